@@ -1,0 +1,43 @@
+const triangle: List<Position> = [
+  Position { x: 0.0, y: 0.0 },
+  Position { x: 4.5, y: 0.0 },
+  Position { x: 0.0, y: -3.0 },
+]
+
+test "a triangle reads the same however it's punctuated" {
+  text = each(
+    "Ward 1: 0,0 4.5,0 0,-3",
+    "Ward 1\r\n0\t0\r\n4.5\t0\r\n0\t-3\r\n0\t0\r\n",
+    "# A note\nWard 1:\n\n[[0, 0], [4.5, 0], [0, -3]]",
+    "Ward 1\n(0, 0); (4.5, 0); (0, -3)",
+    "Ward 1: 0,0,9 4.5,0,9 0,-3,9 0,0,9",
+    "Ward 1: POLYGON ((0 0, 4.5 0, 0 -3, 0 0))",
+    "Ward 1\nPOLYGON Z ((0 0 1, 4.5 0 1, 0 -3 1, 0 0 1))",
+  )
+  expect read(text) == [Shape { name: "Ward 1", rings: [triangle] }]
+}
+
+test "a blank line, a return to the start or a WKT bracket ends a ring" {
+  text = each(
+    "1st Ward\n0,0 4.5,0 0,-3\n\n0,0 4.5,0 0,-3",
+    "1st Ward\n0,0 4.5,0 0,-3 0,0 0,0 4.5,0 0,-3",
+    "1st Ward: MULTIPOLYGON(((0 0,4.5 0,0 -3)),((0 0,4.5 0,0 -3)))",
+  )
+  expect read(text) == [Shape { name: "1st Ward", rings: [triangle, triangle] }]
+}
+
+test "a name may be a number, if a colon follows it" {
+  expect read("12: 0,0 4.5,0 0,-3\nÉtang\n0,0 1,0 0,1").map(shape => shape.name) == ["12", "Étang"]
+}
+
+test "a slip is reported with its line, and isn't taken for a name" {
+  expect read("A\n0,0\n1O.5, 40.2") fails Problem { message: "Line 3: “1O.5” isn't a coordinate." }
+  expect read("A\n0,0 1,NaN") fails Problem { message: "Line 2: “NaN” isn't a coordinate." }
+  expect read("A\n0,0 1") fails Problem {
+    message: "Line 2: each point needs two numbers, and one is left over.",
+  }
+}
+
+test "no text makes it panic" (text: Text) {
+  _ = read(text) catch _ { return }
+}
