@@ -1,0 +1,83 @@
+// Reads GeoJSON: a FeatureCollection, one Feature or a bare geometry.
+import json
+import ../problem { Problem }
+import ./shape { Position, Shape, read_coordinate }
+
+pub data Feature { properties: Map<Text, Text>, rings: List<List<Position>> }
+
+// Points and lines, such as towns and roads, are left out.
+pub fn read(text: Str) -> List<Feature> {
+  all = read_all(text) catch json.Error(error) {
+    fail Problem { message: "That GeoJSON can't be read: {error.public_message()}." }
+  }
+
+  all.filter_map(feature => feature)
+}
+
+fn read_all(text: Str) -> List<Feature?> {
+  document = json.parse(text)
+  match document.at("type").text() {
+    "FeatureCollection" =>
+      document.at("features").items().map(node => read_feature(node, node.at("geometry")))
+    "Feature" => [read_feature(document.root(), document.at("geometry"))]
+    "Topology" => fail Problem { message: "That's TopoJSON. Paste GeoJSON or coordinate lists." }
+    else => [read_feature(document.root(), document.root())]
+  }
+}
+
+fn read_feature(feature: json.Node, geometry: json.Node) -> Feature? {
+  if (geometry.at("type").as_text() else "") is "Point" | "MultiPoint" | "LineString"
+      | "MultiLineString" {
+    return none
+  }
+
+  members = geometry.at("geometries").as_list() else json.no_items
+  polygons = polygons_in(geometry) + members.list().flat_map(member => polygons_in(member))
+  rings = polygons.flat_map(polygon => polygon.items().map(ring => read_ring(ring)))
+  Feature { properties: read_properties(feature), rings }
+}
+
+fn polygons_in(geometry: json.Node) -> List<json.Node> {
+  match geometry.at("type").as_text() else "" {
+    "Polygon" => [geometry.at("coordinates")]
+    "MultiPolygon" => geometry.at("coordinates").items().list()
+    else => []
+  }
+}
+
+fn read_ring(node: json.Node) -> List<Position> {
+  var ring = node.items()
+    .map(pair => Position { x: read_number(pair.item(0)), y: read_number(pair.item(1)) })
+  if ring.size > 1 and ring.first() == ring.last() { ring.truncate(ring.size - 1) }
+  ring
+}
+
+fn read_number(node: json.Node) -> F64 {
+  if node.value() is :number(written) and read_coordinate(written) is some(number) { return number }
+  fail node.error("isn't a coordinate")
+}
+
+fn read_properties(feature: json.Node) -> Map<Text, Text> {
+  var properties = Map<Text, Text>()
+  if feature.at("id").value() is :text(id) | :number(id) { properties["id"] = id }
+  for member in feature.at("properties").as_object() else json.no_members {
+    if member.value.value() is :text(value) | :number(value) { properties[member.name] = value }
+  }
+
+  properties
+}
+
+// The properties that could name these features, best first. The best tells the most features
+// apart, and among equals it's one with "name" in its key.
+pub fn naming_fields(features: [Feature]) -> List<Text> {
+  var values = Map<Text, Set<Text>>()
+  for feature in features {
+    for field, value in feature.properties { values.get_or_insert(field, Set()).add(value) }
+  }
+
+  values.keys().sorted_by(field => (-values[field].size, not field.lower_ascii().contains("name")))
+}
+
+pub fn Feature.named_by(self, field: Str) -> Shape {
+  Shape { name: (@properties.get(field) else "").trim(), rings: @rings }
+}

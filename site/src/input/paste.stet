@@ -1,0 +1,58 @@
+// Reads whatever was pasted into districts that each have a name of their own.
+import ../problem { Problem }
+import ./features
+import ./lists
+import ./shape { Shape }
+
+pub data Paste {
+  shapes: List<Shape>,
+  // For GeoJSON, the properties that could name the districts, best first.
+  fields: List<Text> = [],
+}
+
+pub fn read(text: Str, name_field: Str? = none) -> Paste {
+  var paste = if text.trim().starts_with("\{") {
+    found = features.read(text)
+    fields = features.naming_fields(found)
+    shapes = found.map(feature => feature.named_by(name_field else fields.first() else ""))
+    Paste { shapes, fields }
+  } else {
+    Paste { shapes: lists.read(text) }
+  }
+
+  if paste.shapes.is_empty() {
+    fail Problem { message: "There are no district outlines in that." }
+  }
+
+  tell_apart(edit paste.shapes)
+  for shape in paste.shapes { check_rings(shape) }
+  paste
+}
+
+// Two districts with one name are still two districts, so the second gets a number.
+fn tell_apart(edit shapes: List<Shape>) {
+  var taken = Set<Text>()
+  for index, edit shape in shapes {
+    wanted: Text = if shape.name.is_empty() { "District {index + 1}" } else { shape.name }
+    shape.name = wanted
+    var number = 2
+    while taken.has(shape.name) {
+      shape.name = "{wanted} ({number})"
+      number += 1
+    }
+
+    taken.add(shape.name)
+  }
+}
+
+fn check_rings(shape: Shape) {
+  if shape.rings.is_empty() {
+    fail Problem {
+      message: "“{shape.name.first_bytes(60)}” reads as a district's name, but has no points.",
+    }
+  }
+
+  if shape.rings.any(ring => ring.size < 3) {
+    fail Problem { message: "{shape.name} has an outline with fewer than three points." }
+  }
+}
