@@ -1,0 +1,74 @@
+// A ring is a list of points whose last one joins back to its first.
+import ./point { Point, turn }
+
+// The area is positive if the ring runs counterclockwise.
+pub fn area(ring: [Point]) -> F64 {
+  var doubled = 0.0
+  for at in 2..ring.size { doubled += F64(turn(ring[0], ring[at - 1], ring[at])) }
+  doubled / 2.0
+}
+
+// Roughly how wide the ring is. For a long strip, that's the distance across it.
+pub fn thickness(ring: [Point]) -> F64 {
+  var perimeter = 0.0, previous = ring.last() else return 0.0
+  for point in ring {
+    perimeter += F64(point.x - previous.x).hypot(F64(point.y - previous.y))
+    previous = point
+  }
+
+  if perimeter == 0.0 { 0.0 } else { 2.0 * area(ring).abs() / perimeter }
+}
+
+// Whether the ring goes round the spot halfway from `a` to `b`, which mustn't be on the ring. It
+// counts the edges that pass below that spot.
+pub fn surrounds_midpoint(ring: [Point], a: Point, b: Point) -> Bool {
+  var is_inside = false, previous = ring.last() else return false
+  for point in ring {
+    if passes_below(previous, point, a, b) or passes_below(point, previous, a, b) {
+      is_inside = not is_inside
+    }
+
+    previous = point
+  }
+
+  is_inside
+}
+
+// Whether the edge from `west` to `east` is straight below the spot halfway from `a` to `b`. Its
+// east end doesn't count, so that where two edges meet, just one of them does.
+pub fn passes_below(west: Point, east: Point, a: Point, b: Point) -> Bool {
+  2 * west.x <= a.x + b.x < 2 * east.x and turn(west, east, a) + turn(west, east, b) > 0
+}
+
+// Whether the point is in the shape that these rings bound, and not in a hole or on an edge.
+pub fn is_inside(point: Point, rings: [List<Point>]) -> Bool {
+  not rings.any(ring => is_on_edge(point, ring))
+    and rings.count(ring => surrounds_midpoint(ring, point, point)) % 2 == 1
+}
+
+fn is_on_edge(point: Point, ring: [Point]) -> Bool {
+  for at, corner in ring {
+    if point.is_on(corner, ring[(at + 1) % ring.size]) { return true }
+  }
+
+  false
+}
+
+pub data Bounds { west: Int, south: Int, east: Int, north: Int }
+
+pub fn Bounds.of(points: [Point]) -> Bounds {
+  require points.size > 0
+
+  var west: Int = points[0].x, east = west, south: Int = points[0].y, north = south
+  for point in points {
+    (west, east) = (min(west, point.x), max(east, point.x))
+    (south, north) = (min(south, point.y), max(north, point.y))
+  }
+
+  Bounds { west, south, east, north }
+}
+
+pub fn Bounds.grown(self, margin: F64) -> Bounds {
+  cells = margin.ceil().to_int() else panic("a margin is a finite number")
+  Bounds { west: @west - cells, south: @south - cells, east: @east + cells, north: @north + cells }
+}
