@@ -1,0 +1,22 @@
+// A short way to write points in tests, as in "0,0 10,0 0,10".
+import ./geometry/point { Coordinate, Point }
+import ./stages/snap { Outline }
+
+pub fn points(sketch: Str) -> List<Point> {
+  sketch.words().map(word => {
+    numbers = word.split(',').map(number => Coordinate(number.to_int() else panic("not a number")))
+    Point { x: numbers[0], y: numbers[1] }
+  })
+}
+
+pub fn sketch_of(line: [Point]) -> Text { line.map(point => "{point.x},{point.y}").join(" ") }
+
+// There's a sketch for each district, with a "|" between its rings.
+pub fn outlines(sketches: [Str]) -> List<Outline> {
+  var found = List<Outline>()
+  for district, sketch in sketches {
+    for ring in sketch.split('|') { found.push(Outline { district, points: points(ring) }) }
+  }
+
+  found
+}
