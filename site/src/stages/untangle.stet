@@ -1,0 +1,100 @@
+// Turns outlines into one set of edges in which none is repeated and none crosses another.
+import ../geometry/crossing { Segment, crossings }
+import ../geometry/point { Coordinate, Point, turn }
+import ../problem { Problem }
+import ./snap { Outline }
+
+// A cut is rounded to the grid, which can cause a new crossing, so cutting takes a few rounds.
+const max_rounds = 30
+const max_crossings = 300_000
+
+// `from` comes before `to`, from left to right. Stepping over the edge enters or leaves each of its
+// districts.
+pub data Edge { from: Point, to: Point, districts: List<Size> }
+
+type EdgeSet { by_ends: Map<(Int, Int), Edge> = Map() }
+
+fn EdgeSet.add(edit self, a: Point, b: Point, districts: [Size]) {
+  if a == b { return }
+  (from, to) = if a.id() < b.id() { (a, b) } else { (b, a) }
+  edit edge = @by_ends.get_or_insert((from.id(), to.id()), Edge { from, to, districts: [] })
+  toggle(edit edge.districts, districts)
+}
+
+// An outline that runs along an edge twice, as a spike does, has canceled itself out.
+fn EdgeSet.edges(self) -> List<Edge> {
+  @by_ends.values().filter(edge => not edge.districts.is_empty())
+}
+
+// Adds each district that isn't there, and removes each one that is.
+pub fn toggle(edit present: List<Size>, districts: [Size]) {
+  for district in districts {
+    if present.find(district) is some(at) {
+      _ = present.swap_remove(at)
+    } else {
+      present.push(district)
+    }
+  }
+}
+
+pub fn untangle(outlines: [Outline]) -> List<Edge> {
+  var set = EdgeSet {}
+  for outline in outlines {
+    for at, point in outline.points { set.add(point, outline.after(at), [outline.district]) }
+  }
+
+  for _ in 0..max_rounds {
+    edges = set.edges()
+    segments = List.filled_by(edges.size, line => Segment {
+      from: edges[line].from,
+      to: edges[line].to,
+      line,
+      step: 1,
+    })
+
+    found = crossings(segments, max_crossings)
+    if found.is_empty() { return edges }
+    if found.size > max_crossings { break }
+    set = cut(edges, found)
+  }
+
+  fail Problem { message: "These outlines cross too often to untangle. Are their points in order?" }
+}
+
+fn cut(edges: [Edge], pairs: [(Segment, Segment)]) -> EdgeSet {
+  var stops: List<List<Point>> = edges.map(edge => [edge.from, edge.to])
+  for (one, other) in pairs {
+    for point in meeting_points(one, other) {
+      stops[one.line].push(point)
+      stops[other.line].push(point)
+    }
+  }
+
+  var set = EdgeSet {}
+  for line, edge in edges {
+    path = stops[line].sorted_by(stop => edge.progress(stop))
+    for at in 1..path.size { set.add(path[at - 1], path[at], edge.districts) }
+  }
+
+  set
+}
+
+fn Edge.progress(self, point: Point) -> Int {
+  (point.x - @from.x) * (@to.x - @from.x) + (point.y - @from.y) * (@to.y - @from.y)
+}
+
+fn meeting_points(one: Segment, other: Segment) -> List<Point> {
+  ends = [one.from, one.to, other.from, other.to]
+  touching = ends.filter(end => end.is_on(one.from, one.to) and end.is_on(other.from, other.to))
+  if not touching.is_empty() { return touching }
+
+  before = turn(other.from, other.to, one.from)
+  share = F64(before) / F64(before - turn(other.from, other.to, one.to))
+  [Point { x: blend(one.from.x, one.to.x, share), y: blend(one.from.y, one.to.y, share) }]
+}
+
+fn blend(from: Coordinate, to: Coordinate, share: F64) -> Coordinate {
+  Coordinate(
+    from + ((F64(to - from) * share).round().to_int() else panic("a share is from 0 to 1"))
+  )
+}

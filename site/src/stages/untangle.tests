@@ -1,0 +1,25 @@
+import ../sketches { outlines, sketch_of }
+
+fn shared_edges(sketches: [Str]) -> List<Text> {
+  untangle(outlines(sketches))
+    .filter(edge => edge.districts.size > 1)
+    .map(edge => sketch_of([edge.from, edge.to]))
+}
+
+test "an edge that runs along part of another is shared for that part" {
+  expect shared_edges(["0,0 10,0 10,10 0,10", "10,3 20,3 20,7 10,7"]) == ["10,3 10,7"]
+}
+
+test "a bow tie is cut at its knot, and a spike goes" {
+  edges = untangle(outlines(["0,0 10,10 10,0 0,10 0,30 0,10"]))
+  expect edges.map(edge => sketch_of([edge.from, edge.to])).sorted()
+    == ["0,0 0,10", "0,0 5,5", "0,10 5,5", "10,0 10,10", "5,5 10,0", "5,5 10,10"]
+}
+
+test "any scribble comes out with no crossing, and still closed" (scribble: List<(u8, u8)>) {
+  edges = untangle([Outline { district: 0, points: scribble.map(((x, y)) => Point { x, y }) }])
+  for at, edge in edges {
+    expect not edges[..at].any(other => crossing.cross(edge.from, edge.to, other.from, other.to))
+    expect edges.count(other => other.from == edge.to or other.to == edge.to) % 2 == 0
+  }
+}
