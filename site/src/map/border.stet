@@ -1,0 +1,82 @@
+// A border is stored once, and the districts on both sides of it refer to it.
+import ../geometry/point { Point }
+
+// A line from one junction to the next, or a loop. It has a district, or none, on each side.
+pub data Border { points: List<Point>, left: Size?, right: Size? } where points.size >= 2
+
+pub fn Border.start(self) -> Point { @points[0] }
+pub fn Border.end(self) -> Point { @points[@points.size - 1] }
+pub fn Border.is_shared(self) -> Bool { @left is not none and @right is not none }
+
+// A border as one district walks it, keeping itself on the left.
+pub data Side { border: Size, is_reversed: Bool }
+
+pub fn Side.opposite(self) -> Side { Side { border: @border, is_reversed: not @is_reversed } }
+
+pub fn Side.owner(self, borders: [Border]) -> Size? {
+  if @is_reversed { borders[@border].right } else { borders[@border].left }
+}
+
+pub fn Side.point(self, borders: [Border], at: Size) -> Point {
+  points = borders[@border].points
+  points[if @is_reversed { points.size - 1 - at } else { at }]
+}
+
+pub fn Side.start(self, borders: [Border]) -> Point { @point(borders, 0) }
+pub fn Side.end(self, borders: [Border]) -> Point { @opposite().start(borders) }
+
+pub fn all_sides(borders: [Border]) -> List<Side> {
+  List.filled_by(borders.size * 2, at => Side { border: at / 2, is_reversed: at % 2 == 1 })
+}
+
+// The points along sides that follow on from each other. The very last is left out, since in a
+// ring it's also the first.
+pub fn walk(borders: [Border], sides: [Side]) -> List<Point> {
+  var points = List<Point>()
+  for side in sides {
+    for at in 0..borders[side.border].points.size - 1 { points.push(side.point(borders, at)) }
+  }
+
+  points
+}
+
+// Groups sides by the id of the point that they start from.
+pub fn by_start(borders: [Border], sides: [Side]) -> Map<Int, List<Side>> {
+  var leaving = Map<Int, List<Side>>()
+  for side in sides {
+    leaving.get_or_insert(side.start(borders).id(), []).push(side)
+  }
+
+  leaving
+}
+
+// The points where three or more borders meet.
+pub fn junctions(borders: [Border]) -> List<Point> {
+  meetings = by_start(borders, all_sides(borders)).values()
+  meetings.filter(sides => sides.size >= 3).map(sides => sides[0].start(borders))
+}
+
+// Joins pieces end to end wherever just two meet, so that borders only stop at junctions.
+pub fn join(pieces: [Border]) -> List<Border> {
+  sides = all_sides(pieces)
+  leaving = by_start(pieces, sides)
+  from_junctions = sides.filter(side => leaving[side.start(pieces).id()].size != 2)
+  var is_used = List.filled(pieces.size, false), joined = List<Border>()
+
+  // What the junctions don't lead to is a loop, which can start anywhere.
+  for first in from_junctions + sides {
+    if is_used[first.border] { continue }
+    var run = List<Side>(), side = first
+    while not is_used[side.border] {
+      is_used[side.border] = true
+      run.push(side)
+      [one, other] = leaving[side.end(pieces).id()] else break
+      side = if one == side.opposite() { other } else { one }
+    }
+
+    points = walk(pieces, run) + [run[run.size - 1].end(pieces)]
+    joined.push(Border { points, left: first.owner(pieces), right: first.opposite().owner(pieces) })
+  }
+
+  joined
+}
