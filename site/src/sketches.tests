@@ -1,5 +1,7 @@
 // A short way to write points in tests, as in "0,0 10,0 0,10".
 import ./geometry/point { Coordinate, Point }
+import ./map/atlas { Atlas }
+import ./stages/borders
 import ./stages/snap { Outline }
 
 pub fn points(sketch: Str) -> List<Point> {
@@ -19,4 +21,10 @@ pub fn outlines(sketches: [Str]) -> List<Outline> {
   }
 
   found
+}
+
+// Its districts are called A, B, C and so on.
+pub fn atlas_of(sketches: [Str]) -> Atlas {
+  names: List<Text> = List.filled_by(sketches.size, at => "ABCDEFGH"[at..at + 1])
+  Atlas(borders.find(outlines(sketches), 0.0).borders, names)
 }

@@ -7,6 +7,7 @@ pub data Border { points: List<Point>, left: Size?, right: Size? } where points.
 pub fn Border.start(self) -> Point { @points[0] }
 pub fn Border.end(self) -> Point { @points[@points.size - 1] }
 pub fn Border.is_shared(self) -> Bool { @left is not none and @right is not none }
+pub fn Border.bounds(self, district: Size) -> Bool { @left == district or @right == district }
 
 // A border as one district walks it, keeping itself on the left.
 pub data Side { border: Size, is_reversed: Bool }
@@ -32,12 +33,22 @@ pub fn all_sides(borders: [Border]) -> List<Side> {
 // The points along sides that follow on from each other. The very last is left out, since in a
 // ring it's also the first.
 pub fn walk(borders: [Border], sides: [Side]) -> List<Point> {
-  var points = List<Point>()
-  for side in sides {
-    for at in 0..borders[side.border].points.size - 1 { points.push(side.point(borders, at)) }
+  claim every side in sides {
+    every at in 0..borders[side.border].points.size - 1 { result.has(side.point(borders, at)) }
   }
 
-  points
+  claim every point in result {
+    any side in sides { borders[side.border].points.has(point) }
+  }
+
+  sides.flat_map(side => side.all_but_end(borders))
+}
+
+fn Side.all_but_end(self, borders: [Border]) -> List<Point> {
+  claim result.size == borders[@border].points.size - 1
+  claim every at in 0..result.size { result[at] == @point(borders, at) }
+
+  List.filled_by(borders[@border].points.size - 1, at => @point(borders, at))
 }
 
 // Groups sides by the id of the point that they start from.

@@ -1,0 +1,183 @@
+// A map that keeps the rules. The stages only propose maps, and all that the page exports is read
+// from an Atlas, which can't be made without passing the checks here.
+import ../geometry/crossing { Segment, cross, crossings }
+import ../geometry/point { Point }
+import ../geometry/ring { area }
+import ./border { Border, Side, all_sides, walk }
+import ./parts { Ring, assemble }
+
+// The rings of each piece are together, with its outside first. `ring_counts` says how many each
+// has.
+pub data District { name: Text, rings: List<Ring>, ring_counts: List<Size> }
+
+pub type Refusal = borders_cross | vanishes(name: Text) | comes_apart
+
+pub type Atlas { pub readonly borders: List<Border>, pub readonly districts: List<District> }
+  claim nothing_crosses(@borders)
+  claim every district in @districts { has_ground(@borders, district) }
+  claim every number, district in @districts {
+    every sides in district.rings { is_ring_of(@borders, sides, number) }
+  }
+  claim every number, line in @borders {
+    is_walked(@districts, line.left, Side { border: number, is_reversed: false })
+      and is_walked(@districts, line.right, Side { border: number, is_reversed: true })
+  }
+
+// No segment crosses another, in the same border or a different one.
+pub spec fn nothing_crosses(borders: [Border]) -> Bool {
+  every m, one in borders {
+    every n, other in borders {
+      every i in 1..one.points.size {
+        every j in 1..other.points.size {
+          (m == n and i == j)
+            or not cross(one.points[i - 1], one.points[i], other.points[j - 1], other.points[j])
+        }
+      }
+    }
+  }
+}
+
+fn has_ground(borders: [Border], district: District) -> Bool {
+  areas = district.rings.map(sides => area(walk(borders, sides)))
+  areas.sum() > 0.0 and areas.all(it => it != 0.0)
+}
+
+// Each side is the district's own, and starts where the one before it ends.
+fn is_ring_of(borders: [Border], sides: [Side], district: Size) -> Bool {
+  if not sides.all(side => side.border < borders.size and side.owner(borders) == district) {
+    return false
+  }
+
+  for at, side in sides {
+    next = sides[if at + 1 == sides.size { 0 } else { at + 1 }]
+    if side.end(borders) != next.start(borders) { return false }
+  }
+
+  true
+}
+
+fn is_walked(districts: [District], owner: Size?, side: Side) -> Bool {
+  number = owner else return true
+  number < districts.size and districts[number].rings.any(sides => sides.has(side))
+}
+
+// The borders refer to districts by their positions in `names`.
+pub fn Atlas.new(take borders: List<Border>, names: [Text]) -> Atlas {
+  claim if succeeds { result.borders == old borders and result.names() == names }
+
+  var owned = List.filled(names.size, List<Side>())
+  for side in all_sides(borders) {
+    if side.owner(borders) is some(number) { owned[number].push(side) }
+  }
+
+  districts = List.filled_by(names.size, number => {
+    found = assemble(borders, owned[number])
+    District {
+      name: names[number],
+      rings: found.flat_map(rings => rings),
+      ring_counts: found.map(rings => rings.size),
+    }
+  })
+
+  checked(borders, districts)
+}
+
+fn checked(take borders: List<Border>, take districts: List<District>) -> Atlas {
+  claim if succeeds {
+    result.borders == old borders and result.districts == old districts
+  }
+
+  for number, district in districts {
+    if not district.rings.all(sides => is_ring_of(borders, sides, number)) {
+      fail Refusal.comes_apart
+    }
+
+    if not has_ground(borders, district) { fail Refusal.vanishes(district.name) }
+  }
+
+  for number, line in borders {
+    side = Side { border: number, is_reversed: false }
+    if not is_walked(districts, line.left, side) { fail Refusal.comes_apart }
+    if not is_walked(districts, line.right, side.opposite()) { fail Refusal.comes_apart }
+  }
+
+  if has_crossing(borders) { fail Refusal.borders_cross }
+  Atlas { borders, districts }
+}
+
+fn has_crossing(borders: [Border]) -> Bool {
+  claim result or nothing_crosses(borders)
+
+  not crossings(segments_of(borders), 0).is_empty()
+}
+
+fn segments_of(borders: [Border]) -> List<Segment> {
+  claim every line in 0..borders.size {
+    every step in 1..borders[line].points.size { result.has(segment_at(borders, line, step)) }
+  }
+
+  var segments = List<Segment>()
+  for line in 0..borders.size {
+    for step in 1..borders[line].points.size { segments.push(segment_at(borders, line, step)) }
+  }
+
+  segments
+}
+
+fn segment_at(borders: [Border], line: Size, step: Size) -> Segment {
+  Segment { from: borders[line].points[step - 1], to: borders[line].points[step], line, step }
+}
+
+pub fn Atlas.names(self) -> List<Text> { @districts.map(district => district.name) }
+
+// A district's rings, as points.
+pub fn Atlas.outline(self, district: Size) -> List<List<Point>> {
+  require district < @districts.size
+
+  // Both neighbors have every point of a border, and neither has a point that isn't on one of its
+  // own.
+  claim every line in @borders {
+    if line.bounds(district) {
+      every point in line.points {
+        any points in result { points.has(point) }
+      }
+    }
+  }
+
+  claim every points in result {
+    every point in points {
+      any line in @borders { line.bounds(district) and line.points.has(point) }
+    }
+  }
+
+  @districts[district].rings.map(sides => walk_round(@borders, sides, district))
+}
+
+fn walk_round(borders: [Border], sides: [Side], district: Size) -> List<Point> {
+  proved require is_ring_of(borders, sides, district)
+  claim every side in sides {
+    every point in borders[side.border].points { result.has(point) }
+  }
+
+  claim every point in result {
+    any line in borders { line.bounds(district) and line.points.has(point) }
+  }
+
+  points = walk(borders, sides)
+
+  // A side's end isn't walked, but it's the start of the next side.
+  prove every at, side in sides { points.has(side.end(borders)) } by {
+    prove points.has(sides[if at + 1 == sides.size { 0 } else { at + 1 }].point(borders, 0))
+  }
+
+  prove every side in sides {
+    every at, point in borders[side.border].points { points.has(point) }
+  } by {
+    prove point == side.point(
+      borders,
+      if side.is_reversed { borders[side.border].points.size - 1 - at } else { at },
+    )
+  }
+
+  points
+}
