@@ -1,0 +1,73 @@
+// Which of the pasted districts have been merged. Those that now have the same name are one.
+import json { Json }
+import ../problem { Problem }
+
+pub data Entry is Json { pasted: Text, name: Text }
+
+pub type Roster { pub readonly entries: List<Entry> }
+  // A pasted name is never lent to another district, so splitting can't merge two by accident.
+  claim every one in @entries {
+    every other in @entries {
+      if one.name == other.pasted or one.pasted == other.pasted { one.name == other.name }
+    }
+  }
+
+pub Roster is Json
+
+pub fn Roster.new(names: [Text]) -> Roster {
+  Roster { entries: names.map(name => Entry { pasted: name, name }) }
+}
+
+// The pasted districts that make up the one with this name.
+pub fn Roster.members(self, name: Str) -> List<Text> {
+  @entries.filter(entry => entry.name == name).map(entry => entry.pasted)
+}
+
+spec fn Roster.are_one(self, i: Int, j: Int) -> Bool {
+  require 0 <= i < @entries.size and 0 <= j < @entries.size
+
+  @entries[i].name == @entries[j].name
+}
+
+pub fn Roster.merged(self, chosen: [Text], name: Str) -> Roster {
+  // The chosen districts become one, and no others do.
+  claim if succeeds {
+    result.entries.size == @entries.size and every i, one in @entries {
+      every j, other in @entries {
+        result.are_one(i, j)
+          == (@are_one(i, j) or (chosen.has(one.name) and chosen.has(other.name)))
+      }
+    }
+  }
+
+  if @entries.any(
+    entry => not chosen.has(entry.name) and (entry.name == name or entry.pasted == name)
+  ) {
+    fail Problem { message: "The name “{name}” belongs to another district." }
+  }
+
+  Roster {
+    entries: @entries.map(entry => if chosen.has(entry.name) {
+      Entry { ..entry, name }
+    } else {
+      entry
+    }),
+  }
+}
+
+pub fn Roster.split(self, name: Str) -> Roster {
+  // Districts that were apart stay apart.
+  claim result.entries.size == @entries.size and every i in 0..@entries.size {
+    every j in 0..@entries.size {
+      if result.are_one(i, j) { @are_one(i, j) }
+    }
+  }
+
+  Roster {
+    entries: @entries.map(entry => if entry.name == name {
+      Entry { ..entry, name: entry.pasted }
+    } else {
+      entry
+    }),
+  }
+}
