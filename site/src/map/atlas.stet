@@ -181,3 +181,19 @@ fn walk_round(borders: [Border], sides: [Side], district: Size) -> List<Point> {
 
   points
 }
+
+// Simplifies each border once. Whatever the weights are, the rules hold or the result is refused.
+pub fn Atlas.thinned(self, weights: [List<F64>], tolerance: F64) -> Atlas {
+  claim if succeeds {
+    result.districts == @districts and result.borders.size == @borders.size
+  }
+
+  claim if succeeds {
+    every at, line in @borders { result.borders[at].is_thinned_from(line) }
+  }
+
+  checked(
+    List.filled_by(@borders.size, at => @borders[at].thinned(weights[at], tolerance)),
+    @districts,
+  )
+}

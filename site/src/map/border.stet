@@ -91,3 +91,26 @@ pub fn join(pieces: [Border]) -> List<Border> {
 
   joined
 }
+
+// Keeps the two ends, and the points between them whose weight is over the tolerance.
+pub fn Border.thinned(self, weights: [F64], tolerance: F64) -> Border {
+  claim result.is_thinned_from(self)
+
+  var points = List<Point>()
+  points.push(@start())
+  for at in 1..@points.size - 1 {
+    if weights[at] > tolerance { points.push(@points[at]) }
+  }
+
+  points.push(@end())
+  Border { points, left: @left, right: @right }
+}
+
+// It has the same ends and the same districts beside it, and no point that's new.
+pub spec fn Border.is_thinned_from(self, original: Border) -> Bool {
+  @start() == original.start()
+    and @end() == original.end()
+    and @left == original.left
+    and @right == original.right
+    and every point in @points { original.points.has(point) }
+}

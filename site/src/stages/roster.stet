@@ -6,6 +6,7 @@ pub data Entry is Json { pasted: Text, name: Text }
 
 pub type Roster { pub readonly entries: List<Entry> }
   // A pasted name is never lent to another district, so splitting can't merge two by accident.
+  // allow(slow-guard): it's only read from the tab's own storage, once for each reload.
   claim every one in @entries {
     every other in @entries {
       if one.name == other.pasted or one.pasted == other.pasted { one.name == other.name }
