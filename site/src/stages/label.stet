@@ -1,0 +1,80 @@
+// Finds the roomiest spot in a district. Its center of mass won't do, since that can be outside a
+// crescent, or in a hole.
+import ../geometry/point { Coordinate, Point }
+import ../geometry/ring { Bounds, is_inside }
+import ../geometry/ruler { Ruler }
+
+// The search ends when no spot could have this much more room than the best so far.
+const worthwhile_gain = 1.05
+const probes_once_inside = 600
+const max_probes = 20_000
+
+// `room` is the distance to the nearest border.
+pub data Label { point: Point, room: F64 }
+
+// A rectangle that's still to be searched, and the most room that a spot in it could have.
+type Patch { bounds: Bounds, promise: F64 }
+
+fn is_better(one: Patch, other: Patch) -> Bool { one.promise > other.promise }
+
+// Returns none if the shape is so thin that no grid point is found in it.
+pub fn place_label(rings: [List<Point>], ruler: Ruler) -> Label? {
+  claim if result is some(label) { is_inside(label.point, rings) }
+
+  var best: Label? = none
+  var patches = Heap<Patch>()
+  patches.push(
+    Patch { bounds: Bounds.of(rings.flat_map(points => points)), promise: 0.0 },
+    is_better,
+  )
+  for probes in 0..max_probes {
+    invariant if best is some(label) { is_inside(label.point, rings) }
+
+    patch = patches.pop(is_better) else break
+    if best is some(label)
+        and (probes > probes_once_inside or patch.promise <= label.room * worthwhile_gain) {
+      break
+    }
+
+    point = middle(patch.bounds)
+    room = distance_to_edge(point, rings, ruler)
+    is_within = is_inside(point, rings)
+    if is_within and room > (best?.room else 0.0) { best = Label { point, room } }
+
+    corner = Point { x: Coordinate(patch.bounds.east), y: Coordinate(patch.bounds.north) }
+    promise = ruler.distance(point, corner) + if is_within { room } else { -room }
+    if promise <= 0.0 { continue }
+    for bounds in halves(patch.bounds) { patches.push(Patch { bounds, promise }, is_better) }
+  }
+
+  best
+}
+
+fn middle(bounds: Bounds) -> Point {
+  Point {
+    x: Coordinate((bounds.west + bounds.east) / 2),
+    y: Coordinate((bounds.south + bounds.north) / 2),
+  }
+}
+
+fn halves(bounds: Bounds) -> List<Bounds> {
+  (width, height, cut) = (bounds.east - bounds.west, bounds.north - bounds.south, middle(bounds))
+  if width > height {
+    return [Bounds { ..bounds, east: cut.x }, Bounds { ..bounds, west: cut.x + 1 }]
+  }
+
+  if height == 0 { return [] }
+  [Bounds { ..bounds, north: cut.y }, Bounds { ..bounds, south: cut.y + 1 }]
+}
+
+fn distance_to_edge(point: Point, rings: [List<Point>], ruler: Ruler) -> F64 {
+  var nearest = F64.infinity()
+  for points in rings {
+    for at, corner in points {
+      nearest =
+        min(nearest, ruler.distance_to_segment(point, corner, points[(at + 1) % points.size]))
+    }
+  }
+
+  nearest
+}

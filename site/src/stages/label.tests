@@ -1,0 +1,25 @@
+import ../sketches
+
+fn label_in(sketch: Str) -> Label? {
+  place_label(sketch.split('|').map(it => sketches.points(it)), Ruler {})
+}
+
+test "a square's label is in its middle" {
+  expect label_in("0,0 100,0 100,100 0,100") == Label { point: Point { x: 50, y: 50 }, room: 50.0 }
+}
+
+test "a label avoids a bay, a hole and a small island, and finds the wide side" {
+  sketch = each(
+    "0,0 100,0 100,100 60,100 60,5 5,5 5,100 0,100",
+    "0,0 100,0 100,100 0,100 | 5,5 60,5 60,95 5,95",
+    "0,0 10,0 10,10 0,10 | 60,0 100,0 100,100 60,100",
+  )
+  label = label_in(sketch) else panic("there's room")
+  expect 78 <= label.point.x <= 81 and label.room >= 19.0
+}
+
+test "a long, thin, bent strip gets a label" {
+  expect label_in("0,0 500000,700000 1000000,0 500000,700020") is not none
+}
+
+test "a shape with no grid point inside gets none" { expect label_in("0,0 1,0 1,9 0,9") is none }
