@@ -2,7 +2,7 @@
 import ../problem { Problem }
 import ./shape { Position, Shape, read_coordinate }
 
-type Reader { shapes: List<Shape> = [], ring: List<Position> = [] }
+type Reader { shapes: List<Shape> = [], ring: List<Position> = [], has_just_closed: Bool = false }
 
 pub fn read(text: Str) -> List<Shape> {
   var reader = Reader {}
@@ -62,7 +62,12 @@ fn Reader.read_points(edit self, line: Str, skips_heights: Bool) {
 
   for pair in numbers.chunks(if skips_heights { 3 } else { 2 }) {
     position = Position { x: pair[0], y: pair[1] }
-    if @ring.size >= 3 and position == @ring[0] { @end_ring() } else { @ring.push(position) }
+    if @ring.size >= 3 and position == @ring[0] {
+      @end_ring()
+      @has_just_closed = true
+    } else {
+      @ring.push(position)
+    }
   }
 }
 
@@ -85,8 +90,14 @@ fn Reader.start_shape(edit self, name: Str) {
 }
 
 fn Reader.end_ring(edit self) {
+  follows_closing = replace(edit @has_just_closed, false)
   if @ring.is_empty() { return }
   if @shapes.is_empty() { @shapes.push(Shape { name: "" }) }
   ring = replace(edit @ring, [])
-  @shapes[@shapes.size - 1].rings.push(ring)
+  edit rings = @shapes[@shapes.size - 1].rings
+  if ring.size >= 3 or not follows_closing { return rings.push(ring) }
+
+  // These are too few to be a ring, so the last one was only passing through its start.
+  edit last = rings[rings.size - 1]
+  last += [last[0]] + ring
 }

@@ -26,6 +26,11 @@ test "a blank line, a return to the start or a WKT bracket ends a ring" {
   expect read(text) == [Shape { name: "1st Ward", rings: [triangle, triangle] }]
 }
 
+test "a ring may pass through its start, or repeat its closing point" {
+  expect read("0,0 1,0 1,1 0,0 -1,0 -1,-1")[0].rings.map(ring => ring.size) == [6]
+  expect read("0,0 1,0 1,1 0,0 0,0")[0].rings.size == 1
+}
+
 test "a name may be a number, if a colon follows it" {
   expect read("12: 0,0 4.5,0 0,-3\nÉtang\n0,0 1,0 0,1").map(shape => shape.name) == ["12", "Étang"]
 }
