@@ -1,0 +1,89 @@
+// Runs the slow stages, from the pasted text to the ranking of its points. What's left for each
+// move of the slider is in slim.stet.
+import json { Json }
+import ./input/grid { Axes, Grid }
+import ./input/paste
+import ./input/shape { Shape }
+import ./map/atlas { Atlas, Refusal }
+import ./problem { Problem }
+import ./stages/borders
+import ./stages/merge { merge }
+import ./stages/roster { Roster }
+import ./stages/simplify { Ranking, rank }
+import ./stages/snap { Move, Outline, snap }
+
+// The snap distances on offer, in pixels on a phone.
+pub const snap_pixels = [0.0, 0.005, 0.01, 0.02, 0.05, 0.1, 0.2, 0.5, 1.0, 2.0, 4.0]
+
+pub type SnapStep = Int where 0 <= it <= 10
+
+// How the text is read and snapped. A choice that's none is guessed.
+pub data Options is Json { axes: Axes? = none, name_field: Text? = none, snap_step: SnapStep = 5 }
+
+// The map once its borders have been found, with a report of what that took.
+pub data Traced {
+  atlas: Atlas,
+  grid: Grid,
+  fields: List<Text>,
+  pasted_points: List<Int>,
+  moves: List<Move>,
+  has_overlaps: Bool,
+  gaps_closed: Int,
+}
+
+// The map after merging, ready for the slider.
+pub data Plan { roster: Roster, atlas: Atlas, ranking: Ranking }
+
+pub fn Traced.of(text: Str, options: Options) -> Traced fails Problem {
+  pasted = paste.read(text, name_field: options.name_field)
+  grid = Grid.fitting(pasted.shapes, options.axes else Axes.guess(pasted.shapes))
+  distance = snap_pixels[options.snap_step] * grid.phone_pixel()
+  snapped = snap(outlines_of(pasted.shapes, grid), distance, grid.ruler())
+  found = borders.find(snapped.outlines, distance)
+  Traced {
+    atlas: Atlas(found.borders, pasted.shapes.map(shape => shape.name)) catch refusal {
+      fail explain(refusal)
+    },
+    grid,
+    fields: pasted.fields,
+    pasted_points: pasted.shapes.map(shape => shape.point_count()),
+    moves: snapped.moves,
+    has_overlaps: found.has_overlaps,
+    gaps_closed: found.gaps_closed,
+  }
+}
+
+fn outlines_of(shapes: [Shape], grid: Grid) -> List<Outline> {
+  var outlines = List<Outline>()
+  for district, shape in shapes {
+    for points in grid.rings_of(shape) { outlines.push(Outline { district, points }) }
+  }
+
+  outlines
+}
+
+// A roster that was made for other districts is set aside, and nothing is merged.
+pub fn Traced.plan(self, wanted: Roster? = none) -> Plan fails Problem {
+  names = @atlas.names()
+  roster = if wanted is some(it) and it.entries.map(entry => entry.pasted) == names {
+    it
+  } else {
+    Roster(names)
+  }
+
+  merged = merge(@atlas, roster.entries.map(entry => entry.name)) catch refusal {
+    fail explain(refusal)
+  }
+
+  Plan { roster, ranking: rank(merged, @grid.ruler()), atlas: merged }
+}
+
+pub fn explain(refusal: Refusal) -> Problem {
+  message: Text = match refusal {
+    :vanishes(name) => "{name} would vanish. It has no area, or other districts cover all of it."
+    :borders_cross => "That would make borders cross."
+    :comes_apart => "That would leave a district's outline open."
+  }
+
+  Problem { message }
+}

@@ -1,0 +1,99 @@
+// The map at one position of the slider.
+import ./geometry/point { Point }
+import ./geometry/ring { area }
+import ./geometry/ruler { Ruler }
+import ./input/grid { Grid }
+import ./map/atlas { Atlas }
+import ./pipeline { Plan, explain }
+import ./problem { Problem }
+import ./stages/label { Label, place_label }
+import ./stages/simplify { Hold }
+
+pub const last_step = 66
+pub const usual_step = 34
+
+pub type Step = Int where 0 <= it <= last_step
+
+// How far a border may move, in pixels on a phone. It goes from a hundredth to about 20.
+pub fn pixels_at(step: Step) -> F64 { 10.0.pow(F64(step - 40) / 20.0) }
+
+// A district is tiny if, on a phone, it has no room for a dot of this many pixels across.
+pub const tiny_pixels = 5.0
+
+// A district as it's drawn and exported.
+pub data Figure { name: Text, rings: List<List<Point>>, label: Label, is_tiny: Bool }
+
+pub fn Figure.point_count(self) -> Int { @rings.sum(points => points.size) }
+pub fn Figure.area(self) -> F64 { @rings.sum(points => area(points)) }
+
+// A point that has gone, and how far it was from the segment that replaces it.
+pub data Change { point: Point, from: Point, to: Point, distance: F64, border: Size }
+
+pub data Slim {
+  atlas: Atlas,
+  grid: Grid,
+  figures: List<Figure>,
+  largest_change: Change?,
+  holds: List<Hold>,
+}
+
+pub fn Slim.at(plan: Plan, grid: Grid, step: Step) -> Slim fails Problem {
+  tolerance = pixels_at(step) * grid.phone_pixel()
+  thinned = plan.atlas.thinned(plan.ranking.weights, tolerance) catch refusal {
+    fail explain(refusal)
+  }
+
+  Slim {
+    figures: List.filled_by(thinned.districts.size, district => figure_of(thinned, district, grid)),
+    largest_change: largest_change(plan.atlas, thinned, grid.ruler()),
+    holds: plan.ranking.holds_at(tolerance),
+    atlas: thinned,
+    grid,
+  }
+}
+
+pub fn Slim.point_count(self) -> Int { @figures.sum(figure => figure.point_count()) }
+
+fn figure_of(thinned: Atlas, district: Size, grid: Grid) -> Figure {
+  claim if succeeds {
+    result.name == thinned.districts[district].name and result.rings == thinned.outline(district)
+  }
+
+  claim if succeeds { ring.is_inside(result.label.point, result.rings) }
+
+  (name, rings) = (thinned.districts[district].name, thinned.outline(district))
+  spot = place_label(rings, grid.ruler())
+    else fail Problem { message: "{name} is too thin to hold a label." }
+  Figure { name, rings, label: spot, is_tiny: 2.0 * spot.room < tiny_pixels * grid.phone_pixel() }
+}
+
+fn largest_change(full: Atlas, thinned: Atlas, ruler: Ruler) -> Change? {
+  var largest: Change? = none
+  for border, line in full.borders {
+    kept = thinned.borders[border].points
+    var next = 1
+    for point in line.points[1..] {
+      distance = ruler.distance_to_segment(point, kept[next - 1], kept[next])
+      if distance > (largest?.distance else 0.0) and not point.is_on(kept[next - 1], kept[next]) {
+        largest = Change { point, from: kept[next - 1], to: kept[next], distance, border }
+      }
+
+      if point == kept[next] { next += 1 }
+    }
+  }
+
+  largest
+}
+
+// How many points the outlines have at each position of the slider.
+pub fn points_by_step(plan: Plan, grid: Grid) -> List<Int> {
+  tolerances = List.filled_by(last_step + 1, step => pixels_at(step) * grid.phone_pixel())
+  var leaving = List.filled(last_step + 2, 0)
+  for border, line in plan.atlas.borders {
+    for weight in plan.ranking.weights[border][1..] {
+      leaving[tolerances.partition_point(it => it < weight)] += if line.is_shared() { 2 } else { 1 }
+    }
+  }
+
+  List.filled_by(last_step + 1, step => leaving[step + 1..].sum())
+}

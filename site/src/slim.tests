@@ -1,0 +1,119 @@
+// These run the whole pipeline on generated maps, and judge only the outlines that come out.
+import random
+import ./geometry/point { Coordinate }
+import ./geometry/ring { is_inside }
+import ./input/paste
+import ./pipeline { Options, SnapStep, Traced }
+
+// A patchwork of nine districts with ragged borders. Each has its own slightly wrong copy of them,
+// and the middle one has a town close to its edge.
+fn patchwork(seed: u64) -> Text {
+  var dice = random.new(seed), text = ""
+  wobble = List.filled_by(19 * 19, _ => (dice.float() * 9.0, dice.float() * 9.0))
+  for district in 0..9 {
+    text.add("D{district}:")
+    var x = district % 3 * 6, y = district / 3 * 6
+    for stride in 0..24 {
+      (across, up) = wobble[y * 19 + x]
+      text.add(
+        " {F64(x * 10) + across + dice.float() / 100.0},{F64(y * 10) + up + dice.float() / 100.0}"
+      )
+      x += [1, 0, -1, 0][stride / 6]
+      y += [0, 1, 0, -1][stride / 6]
+    }
+
+    text.add("\n")
+  }
+
+  text + "Town: 69.2,90 69.9,90 70,90.5 69.6,91 69.2,90.6"
+}
+
+fn points_of(rings: [List<Point>]) -> List<Point> { rings.flat_map(points => points) }
+
+test "a ragged patchwork keeps every rule at any step" (seed: u64, step: Step) {
+  set_time_limit(120s)
+  traced = Traced.of(patchwork(seed), Options {})
+  plan = traced.plan()
+  slim = Slim.at(plan, traced.grid, step)
+  before = List.filled_by(10, district => points_of(traced.atlas.outline(district)))
+  after = slim.figures.map(figure => points_of(figure.rings))
+  expect traced.atlas.borders.count(line => line.is_shared()) == 13
+  expect points_by_step(plan, traced.grid)[step] == slim.point_count()
+
+  var farthest = 0.0
+  for district, figure in slim.figures {
+    expect figure.area() >= 0.75 * traced.atlas.outline(district).sum(points => area(points))
+    for point in before[district] {
+      (had, have) = (before.count(it => it.has(point)), after.count(it => it.has(point)))
+      expect have == had or (have == 0 and had < 3)
+      farthest = max(farthest, distance_from(point, figure.rings))
+    }
+  }
+
+  largest = slim.largest_change?.distance else 0.0
+  expect farthest - 1e-6 <= largest <= pixels_at(step) * traced.grid.phone_pixel()
+  expect slim.figures.filter(figure => figure.is_tiny).map(figure => figure.name) == ["Town"]
+}
+
+fn distance_from(point: Point, rings: [List<Point>]) -> F64 {
+  distances = rings.flat_map(
+    it => List.filled_by(
+      it.size,
+      at => Ruler {}.distance_to_segment(point, it[at], it[(at + 1) % it.size]),
+    )
+  )
+  distances.min() else panic("a district has a ring")
+}
+
+// Rings that cross themselves and each other. On so few positions, they often touch and overlap
+// too.
+fn scribbles(seed: u64) -> Text {
+  var dice = random.new(seed)
+  size = [5, 12, 1000][dice.below(3)]
+  lines = List.filled_by(3, district => {
+    "D{district}: "
+      + List.filled_by(3 + dice.below(6), _ => "{dice.below(size)},{dice.below(size)}").join(" ")
+  })
+
+  lines.join("\n")
+}
+
+test "scribbles are refused only if a district has no ground" (
+  seed: u64,
+  snap_step: SnapStep,
+  step: Step,
+  merges: Bool,
+) {
+  set_time_limit(120s)
+  traced = Traced.of(scribbles(seed), Options { snap_step }) catch problem {
+    expect problem.message.contains("would vanish")
+    return
+  }
+
+  roster = traced.plan().roster
+  plan = traced.plan(if merges { roster.merged(["D0", "D2"], "D0") } else { roster })
+  slim = Slim.at(plan, traced.grid, step)
+  expect slim.figures.size == if merges { 2 } else { 3 }
+  for figure in slim.figures {
+    expect slim.figures.count(other => is_inside(figure.label.point, other.rings)) == 1
+  }
+}
+
+test "ground that was covered has one owner, who is among those that covered it" (seed: u64) {
+  set_time_limit(120s)
+  traced = Traced.of(scribbles(seed), Options { snap_step: 0 }) catch _ { return }
+  given = paste.read(scribbles(seed)).shapes.map(shape => traced.grid.rings_of(shape))
+  var dice = random.new(seed)
+  for _ in 0..30 {
+    spot = Point {
+      x: Coordinate(dice.below(traced.grid.width)),
+      y: Coordinate(dice.below(traced.grid.height)),
+    }
+
+    // Cuts are rounded to the grid, which moves an edge by a cell or so.
+    if given.any(rings => distance_from(spot, rings) < 3.0) { continue }
+    owners = [0, 1, 2].filter(district => is_inside(spot, traced.atlas.outline(district)))
+    expect owners.size == min(given.count(rings => is_inside(spot, rings)), 1)
+    expect owners.all(district => is_inside(spot, given[district]))
+  }
+}
