@@ -17,7 +17,7 @@ pub fn read(text: Str) -> List<Shape> {
 }
 
 fn Reader.read_line(edit self, line: Str) {
-  if line.starts_with("#") { return }
+  if line == "#" or line.starts_with("# ") { return }
   if line.is_empty() { return @end_ring() }
   if line.cut_last(':') is (name, some(rest)) {
     @start_shape(name.trim())

@@ -1,0 +1,43 @@
+// The files that the page exports. Each has every district's outline and its label's position.
+import json { Json }
+import ../geometry/point { Point }
+import ../input/grid { Grid }
+import ../slim { Slim }
+import ./json_formats
+import ./svg
+
+pub table Format | label: Str | file_name: Str        | language: Str | advice: Str {
+  topojson       | "TopoJSON" | "districts.topo.json" | "json"        | "Stores each shared border once. Its rings run the way that D3 expects."
+  geojson        | "GeoJSON"  | "districts.geojson"   | "json"        | "Opens in most mapping tools. For D3, use TopoJSON."
+  svg            | "SVG"      | "districts.svg"       | "xml"         | "A drawing at phone size, with names placed and tiny districts circled."
+  lists          | "Lists"    | "districts.txt"       | ""            | "Plain coordinate lists, which you can paste back in here."
+}
+
+Format is Json
+
+pub fn Format.write(self, slim: Slim) -> Text {
+  match self {
+    :topojson => json_formats.topojson(slim)
+    :geojson => json_formats.geojson(slim)
+    :svg => svg.drawing(slim)
+    :lists => lists(slim)
+  }
+}
+
+fn lists(slim: Slim) -> Text {
+  var text = ""
+  for figure in slim.figures {
+    text.add("{figure.name.lines().join(" ")}:\n# label {pair(slim.grid, figure.label.point)}\n")
+    for points in figure.rings {
+      for point in points { text.add("{pair(slim.grid, point)} ") }
+      text.add("{pair(slim.grid, points[0])}\n")
+    }
+  }
+
+  text
+}
+
+fn pair(grid: Grid, point: Point) -> Text {
+  (x, y) = grid.written(point)
+  if grid.axes is :latitude_first { "{y},{x}" } else { "{x},{y}" }
+}

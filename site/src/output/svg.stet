@@ -1,0 +1,49 @@
+// A finished drawing at phone size. Its paths are in whole grid cells, and a transform scales them,
+// so that they aren't rounded.
+import ../geometry/point { Point }
+import ../slim { Slim }
+
+const margin = 8.0
+
+pub fn drawing(slim: Slim) -> Text {
+  up = 1.0 / slim.grid.phone_pixel()
+  across = up * slim.grid.ruler().cell_width
+  (width, height) = (F64(slim.grid.width) * across, F64(slim.grid.height) * up)
+
+  var text: Text = "<svg xmlns='http://www.w3.org/2000/svg' viewBox='"
+  text += [-margin, -margin, width + 2.0 * margin, height + 2.0 * margin]
+    .map(it => it.to_fixed(0))
+    .join(" ")
+  text += "'>\n<g fill='#e8e2d4' fill-rule='evenodd' stroke='#444' stroke-linejoin='round' "
+  text += "transform='matrix({across.to_fixed(10)} 0 0 -{up.to_fixed(10)} 0 {height.to_fixed(2)})'>\n"
+  for figure in slim.figures {
+    text += "<path data-name='{escaped(figure.name)}' vector-effect='non-scaling-stroke' "
+    text += "d='{figure.rings.map(points => path(points)).join("")}'/>\n"
+  }
+
+  text += "</g>\n<g font-family='sans-serif' font-size='9' text-anchor='middle'>\n"
+  for figure in slim.figures {
+    (x, y) =
+      ((F64(figure.label.point.x) * across).to_fixed(1), height - F64(figure.label.point.y) * up)
+    if figure.is_tiny {
+      text += "<circle cx='{x}' cy='{y.to_fixed(1)}' r='5' fill='none' stroke='#444'/>"
+    }
+
+    baseline = y + if figure.is_tiny { -8.0 } else { 3.0 }
+    text += "<text x='{x}' y='{baseline.to_fixed(1)}'>{escaped(figure.name)}</text>\n"
+  }
+
+  text + "</g>\n</svg>"
+}
+
+fn path(points: [Point]) -> Text {
+  steps = List.filled_by(
+    points.size - 1,
+    at => "{points[at + 1].x - points[at].x} {points[at + 1].y - points[at].y}",
+  )
+  "M{points[0].x} {points[0].y}l{steps.join(" ").replace(" -", "-")}z"
+}
+
+fn escaped(name: Str) -> Text {
+  name.replace("&", "&amp;").replace("<", "&lt;").replace(">", "&gt;").replace("'", "&apos;")
+}
