@@ -18,7 +18,7 @@ pub type Step = Int where 0 <= it <= last_step
 pub fn pixels_at(step: Step) -> F64 { 10.0.pow(F64(step - 40) / 20.0) }
 
 // A district is tiny if, on a phone, it has no room for a dot of this many pixels across.
-pub const tiny_pixels = 5.0
+pub const tiny_pixels = 8.0
 
 // A district as it's drawn and exported.
 pub data Figure { name: Text, rings: List<List<Point>>, label: Label, is_tiny: Bool }

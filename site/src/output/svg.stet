@@ -26,10 +26,10 @@ pub fn drawing(slim: Slim) -> Text {
     (x, y) =
       ((F64(figure.label.point.x) * across).to_fixed(1), height - F64(figure.label.point.y) * up)
     if figure.is_tiny {
-      text += "<circle cx='{x}' cy='{y.to_fixed(1)}' r='5' fill='none' stroke='#444'/>"
+      text += "<circle cx='{x}' cy='{y.to_fixed(1)}' r='7' fill='none' stroke='#444'/>"
     }
 
-    baseline = y + if figure.is_tiny { -8.0 } else { 3.0 }
+    baseline = y + if figure.is_tiny { -10.0 } else { 3.0 }
     text += "<text x='{x}' y='{baseline.to_fixed(1)}'>{escaped(figure.name)}</text>\n"
   }
 

@@ -1,0 +1,50 @@
+/* Lines and names are divided by the zoom, so that they keep their size on the screen. */
+.map {
+  --unit: calc(1px / var(--zoom));
+  display: block;
+  width: 100%;
+  height: 100%;
+  user-select: none;
+}
+
+.district {
+  fill-rule: evenodd;
+  stroke: var(--ink);
+  stroke-width: var(--unit);
+  stroke-linejoin: round;
+}
+
+.tint-0 { fill: light-dark(#f1e3c2, #554b35) }
+.tint-1 { fill: light-dark(#d5e0c3, #3f4e38) }
+.tint-2 { fill: light-dark(#f0d3c4, #5a4239) }
+.tint-3 { fill: light-dark(#dcd6e6, #484259) }
+.tint-4 { fill: light-dark(#faf5e6, #5c5a52) }
+.tint-5 { fill: light-dark(#c6ddd5, #34504a) }
+
+.name {
+  font-size: calc(16 * var(--unit));
+  font-weight: 550;
+  text-anchor: middle;
+  dominant-baseline: central;
+  fill: var(--ink);
+  pointer-events: none;
+}
+
+.name.tiny {
+  font-size: calc(14 * var(--unit));
+  font-style: italic;
+  paint-order: stroke;
+  stroke: var(--background);
+  stroke-width: calc(3 * var(--unit));
+  stroke-linejoin: round;
+}
+
+.locator {
+  fill: transparent;
+  stroke: var(--ink);
+  stroke-width: calc(1.2 * var(--unit));
+}
+
+@media (width < 40rem) {
+  .map { --unit: calc(1.6px / var(--zoom)) }
+}

@@ -1,0 +1,43 @@
+// The large map.
+import extra/zoomable { Zoom, Zoomable }
+import ../slim { Figure, Slim }
+import ./frame { Frame, height, tints, width }
+
+pub view MapView(slim: Slim) {
+  var zoom = Zoom()
+  live frame = Frame.fitting(slim.grid)
+  live tint_of = tints(slim.atlas)
+
+  <Zoomable label="Map" zoom={edit @zoom} most={16.0} fills={true}>
+    <svg
+      class="map"
+      viewBox="0 0 {width} {height}"
+      role="img"
+      aria-label="The slimmed districts"
+      style.--zoom="{@zoom.scale}"
+    >
+      for at, figure in slim.figures key figure.name {
+        <path class="district tint-{@tint_of[at]}" d={@frame.shape(figure.rings)}>
+          <title>{figure.name}</title>
+        </path>
+      }
+      for figure in slim.figures key figure.name {
+        <Name figure={figure} frame={@frame} zoom={@zoom.scale}/>
+      }
+    </svg>
+  </Zoomable>
+}
+
+// A name is written where there's room for it. A tiny district is circled, and named above that.
+view Name(figure: Figure, frame: Frame, zoom: F64) {
+  (x, y) = (frame.x(figure.label.point), frame.y(figure.label.point))
+
+  if figure.is_tiny {
+    <circle class="locator" cx={x} cy={y} r={figure.label.room * frame.up + 8.0 / zoom}/>
+    <text class="name tiny" x={x} y={y - figure.label.room * frame.up - 20.0 / zoom}>
+      {figure.name}
+    </text>
+  } else if figure.label.room * frame.up * zoom > 2.5 * F64(figure.name.char_count()) {
+    <text class="name" x={x} y={y}>{figure.name}</text>
+  }
+}
