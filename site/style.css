@@ -12,7 +12,7 @@
 
 .desk {
   display: grid;
-  grid-template: auto minmax(0, 1fr) / minmax(0, 1fr);
+  grid-template: auto minmax(0, 1fr) / minmax(0, 1fr) 27rem;
   height: 100dvh;
   min-height: 36rem;
 }
@@ -34,3 +34,23 @@ main { display: grid; grid-template: minmax(0, 1fr) auto / minmax(0, 1fr) }
 
 .light-table { position: relative; display: grid; grid-template: minmax(0, 1fr) / minmax(0, 1fr); background: var(--water) }
 .light-table > p { place-self: center }
+
+/* This waits before it appears, so that quick changes don't make it flicker. */
+.working {
+  position: absolute;
+  inset: 1rem auto auto 1rem;
+  padding: 0.5rem 0.75rem;
+  border: 1px solid var(--border);
+  border-radius: var(--radius);
+  background: var(--background);
+  animation: appear 150ms 250ms backwards;
+}
+
+@keyframes appear { from { opacity: 0 } }
+
+@media (width < 60rem) {
+  .desk { display: block; height: auto }
+  .masthead { padding-inline: 1rem }
+  .masthead p { flex-basis: 12rem; font-size: 0.8125rem }
+  .light-table { aspect-ratio: 10 / 8; width: 100%; max-height: 70dvh }
+}

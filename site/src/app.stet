@@ -1,7 +1,9 @@
 import site
+import ./state/desk
 import ./state/job
 import ./views/map_view { MapView }
 import ./views/savings { Savings }
+import ./views/stages { Stages }
 
 const config = site.Config { base: "./" }
 
@@ -10,6 +12,7 @@ view Page() {
     <header class="masthead">
       <h1>"Boundary Shapes Slimmer"</h1>
       <p>"District maps light enough for a phone, with every border still joined."</p>
+      <button class="primary" on.click={desk.start_pasting()}>"Paste your own"</button>
     </header>
     <main>
       <div class="light-table">
@@ -18,8 +21,16 @@ view Page() {
           :refused(reason) => <p class="alert danger" role="alert">"Refused. {reason}"</p>
           :empty => <p class="muted">"The map will appear here."</p>
         }
+        if job.ask.running {
+          <div class="working row" role="status">
+            <span class="spinner"></span>
+            "Working…"
+            <button class="small" on.click={job.cancel()}>"Cancel"</button>
+          </div>
+        }
       </div>
       if job.current is some(work) { <Savings work={work}/> }
     </main>
+    <Stages/>
   </div>
 }

@@ -10,11 +10,14 @@ import ../stages/roster { Roster }
 pub data Source { title: Text, text: Text }
 pub data Job { source: Source, options: Options, traced: Traced, plan: Plan }
 
-pub type Request = open_sample
+pub type Request = open_sample | open(Source) | open_file(File) | apply_options
 
 pub var current: Job? = none
 pub var step: Step = usual_step
 pub var format = Format.topojson
+
+// What the controls show. It's ahead of the job's own options while a change is being tried.
+pub var wanted = Options {}
 
 // Why the last request was refused, if it was.
 pub var refusal: Text? = none
@@ -32,20 +35,53 @@ fn preview_of(job: Job, position: Step) -> Preview {
 
 pub fn slide_to(position: Step) { @step = position }
 
+pub fn choose(take options: Options) {
+  @wanted = options
+  ask(:apply_options)
+}
+
+pub fn dismiss_refusal() { @refusal = none }
+
+pub fn cancel() {
+  ask.stop()
+  reset_controls()
+}
+
+fn reset_controls() { @wanted = @current?.options else Options {} }
+
 pub action ask(request: Request) {
   queue if running
 
   @refusal = none
-  await carry_out(request) catch Problem(error) { @refusal = error.message }
+  await carry_out(request) catch Problem(error) {
+    @refusal = error.message
+    reset_controls()
+  }
 }
 
 fn carry_out(request: Request) {
   match request {
     :open_sample => {
       text = await worker.run(() => sample.text()) else fail no_worker()
-      await rebuild(Source { title: sample.title, text }, Options {}, none)
+      await open(Source { title: sample.title, text })
+    }
+    :open(source) => await open(source)
+    :open_file(file) => {
+      title = Files.name(file)
+      text = await Files.read_text(file)
+        else fail Problem { message: "{title} isn't text. Save it as GeoJSON first." }
+      await open(Source { title, text })
+    }
+    :apply_options => {
+      job = @current else return
+      if job.options != @wanted { await rebuild(job.source, @wanted, job.plan.roster) }
     }
   }
+}
+
+fn open(take source: Source) {
+  await rebuild(source, Options {}, none)
+  reset_controls()
 }
 
 // A failure can't leave a worker, so it comes back as a value.

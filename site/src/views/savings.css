@@ -14,7 +14,7 @@
 /* There's a bar above each position of the slider's thumb, as high as the points that it keeps. */
 .bars { display: flex; align-items: end; gap: 2px; height: 2rem; margin: 0.25rem 5px 0 }
 .bars span { flex: 1; min-height: 2px; background: color-mix(in srgb, var(--ink) 20%, transparent) }
-.bars .chosen { background: var(--primary) }
+.bars .chosen { background: var(--primary-text) }
 
 dl { display: flex; gap: 1rem; margin: 0 }
 dl div { width: 7.5rem }

@@ -1,0 +1,20 @@
+// Which stage of the pipeline the reporter is looking at.
+import ./job
+
+pub table Stage | label: Str | heading: Str {
+  paste         | "Paste"    | "Paste the outlines"
+}
+
+pub fn Stage.next(self) -> Stage? { Stage.all.get(Int(self) + 1) }
+
+pub var stage = Stage.paste
+
+pub fn show(chosen: Stage) {
+  @stage = chosen
+  job.dismiss_refusal()
+}
+
+pub fn start_pasting() {
+  show(:paste)
+  Window.focus("outlines")
+}

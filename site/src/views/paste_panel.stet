@@ -1,0 +1,76 @@
+// Where outlines come in, and the choices about how they're read.
+import uploads
+import extra/code_view
+import ../input/grid { Axes }
+import ../pipeline { Options }
+import ../state/job { Job, Source }
+
+const example =
+  "Westside: 0,0 50,0 56,30 50,60 0,60\n\nEastside\n[[50,0], [56,30], [50,60], [99,30]]"
+
+// This is outside the view so that a half-finished paste survives a look at another stage.
+var draft = ""
+
+fn open_files(files: [File]) {
+  if files.first() is some(file) { job.ask(:open_file(file)) }
+}
+
+pub view PastePanel() {
+  <p>
+    "Give each district a name and then its points, or paste GeoJSON. A blank line starts an island or a hole. Nothing leaves this browser."
+  </p>
+  <uploads.DropZone class="stack" on.files={open_files(value)}>
+    <code_view.CodeField
+      id="outlines"
+      aria-label="Outlines"
+      placeholder={example}
+      value={edit @draft}
+    />
+    <div class="row">
+      <button
+        class="primary"
+        disabled={@draft.is_blank()}
+        on.click={job.ask(:open(Source { title: "Your paste", text: @draft }))}
+      >
+        "Read outlines"
+      </button>
+      <uploads.FileButton multiple={false} on.files={open_files(value)}>
+        "Open a file"
+      </uploads.FileButton>
+      <button class="ghost" on.click={job.ask(:open_sample)}>"Use the sample"</button>
+    </div>
+  </uploads.DropZone>
+  if job.current is some(work) { <Reading work={work}/> }
+}
+
+view Reading(work: Job) {
+  traced = work.traced
+
+  <div>
+    <h3>{work.source.title}</h3>
+    <p id="read">
+      "{traced.pasted_points.size.with_noun("district", "districts")}, {traced.pasted_points.sum().with_commas()} points"
+    </p>
+  </div>
+  <label>
+    "The numbers are"
+    <select
+      value={job.wanted.axes else traced.grid.axes}
+      on.change={job.choose(Options { ..job.wanted, axes: value })}
+    >
+      for axes in Axes.all { <option value={axes.name}>{axes.label}</option> }
+    </select>
+  </label>
+  if traced.fields.size > 1 {
+    <label>
+      "Name districts by"
+      <select
+        value={job.wanted.name_field else traced.fields[0]}
+        on.change={job.choose(Options { ..job.wanted, name_field: value })}
+      >
+        for field in traced.fields { <option value={field}>{field}</option> }
+      </select>
+    </label>
+    <small class="muted">"Only this property is exported. Changing it undoes any merges."</small>
+  }
+}

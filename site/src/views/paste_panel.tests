@@ -1,0 +1,54 @@
+import test_tabs { css, wait }
+import ./visits { open_county, paste_in }
+
+with test_tabs
+
+test "a paste is counted and drawn, north up" {
+  tab = open_county()
+  expect tab.texts(css("#read")) == ["4 districts, 22 points"]
+  paste_in(tab, "Only: 0,0 10,0 0,10")
+  expect tab.attribute(css(".district"), "d") == "M180,670 820,670 180,30Z"
+  tab.type("The numbers are", "x, y, with y going down")
+  wait(1s)
+  expect tab.attribute(css(".district"), "d") == "M180,30 180,670 820,30Z"
+}
+
+test "a bad paste is explained, and the map and the text both stay" {
+  tab = open_county()
+  paste_in(tab, "A\n0,0 1,x")
+  expect tab.texts(css(".alert")) == ["Line 2: “x” isn't a coordinate. Nothing was changed."]
+  expect tab.count(css(".district")) == 4 and tab.value("Outlines") == "A\n0,0 1,x"
+  paste_in(tab, "A: 0,0 9,0 0,9\nB: 0,0 9,0 0,9")
+  expect tab.has_text(css(".alert"), "B would vanish.")
+  paste_in(tab, "A: 0,0 9,0 0,9")
+  expect tab.count(css(".alert")) == 0
+}
+
+test "a dropped file is opened, and can be named by another property" {
+  tab = open_county()
+  feature = `{"type":"Feature","properties":{"code":7,"name":"Hill"},`
+    + `"geometry":{"type":"Polygon","coordinates":[[[0,0],[9,0],[0,9]]]}}`
+  tab.add_file("wards.json", "application/json", feature.bytes)
+  tab.drop_files(css(".drop-zone"), ["wards.json"])
+  wait(1s)
+  expect tab.is_visible("wards.json") and tab.texts(css(".name")) == ["Hill"]
+  tab.type("Name districts by", "code")
+  wait(1s)
+  expect tab.texts(css(".name")) == ["7"]
+}
+
+test "a file that isn't text is refused" {
+  tab = open_county()
+  tab.add_file("wards.shp", "application/octet-stream", [0, 255, 254])
+  tab.drop_files(css(".drop-zone"), ["wards.shp"])
+  wait(1s)
+  expect tab.has_text(css(".alert"), "wards.shp isn't text.")
+}
+
+test "a change that's canceled leaves the map and its control as they were" {
+  tab = open_county()
+  tab.type("The numbers are", "x, y, with y going down")
+  tab.click("Cancel")
+  wait(1s)
+  expect tab.value("The numbers are") == "y_up" and not tab.is_visible("Cancel")
+}

@@ -1,0 +1,37 @@
+// The pipeline's stages, as tabs beside the map.
+import icons { Icon }
+import widgets/tabs
+import ../state/desk { Stage }
+import ../state/job
+import ./paste_panel { PastePanel }
+
+pub view Stages() {
+  <aside>
+    <tabs.Tabs
+      id="stages"
+      class="pipeline"
+      aria-label="Stages"
+      items={Stage.all}
+      selected={desk.stage}
+      on.select={desk.show(value)}
+    >
+      view label(stage) { {stage.label} }
+    </tabs.Tabs>
+    <tabs.Panel id="stages" class="panel">
+      <h2>{desk.stage.heading}</h2>
+      if job.refusal is some(reason) {
+        <p class="alert danger" role="alert">"{reason} Nothing was changed."</p>
+      }
+      <Controls/>
+      if job.current is not none and desk.stage.next() is some(next) {
+        <button class="next" on.click={desk.show(next)}>
+          "Next: {next.label}"<Icon name={icons.arrow_right}/>
+        </button>
+      }
+    </tabs.Panel>
+  </aside>
+}
+
+view Controls() {
+  <PastePanel/>
+}
