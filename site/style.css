@@ -54,3 +54,12 @@ main { display: grid; grid-template: minmax(0, 1fr) auto / minmax(0, 1fr) }
   .masthead p { flex-basis: 12rem; font-size: 0.8125rem }
   .light-table { aspect-ratio: 10 / 8; width: 100%; max-height: 70dvh }
 }
+
+/* A list of figures, which doubles as the map's legend. */
+.facts div { display: flex; justify-content: space-between; gap: 1rem; padding: 0.45rem 0; border-top: 1px solid var(--border) }
+.facts dt { display: flex; align-items: center; gap: 0.5rem; color: inherit; font-weight: normal }
+.facts dd { margin: 0; font-weight: 650; font-variant-numeric: tabular-nums; white-space: nowrap }
+
+.key { flex: none; display: inline-block; width: 16px; height: 2px; background: var(--ink) }
+.key.shared { height: 3px; background: var(--shared) }
+.key.dot { width: 10px; height: 10px; margin-inline: 3px; border-radius: 50%; background: var(--primary-text) }

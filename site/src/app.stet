@@ -17,7 +17,7 @@ view Page() {
     <main>
       <div class="light-table">
         match job.preview {
-          :ready(slim) => <MapView slim={slim}/>
+          :ready(slim) => if job.current is some(work) { <MapView work={work} slim={slim}/> }
           :refused(reason) => <p class="alert danger" role="alert">"Refused. {reason}"</p>
           :empty => <p class="muted">"The map will appear here."</p>
         }

@@ -3,6 +3,8 @@ import ./job
 
 pub table Stage | label: Str | heading: Str {
   paste         | "Paste"    | "Paste the outlines"
+  snap          | "Snap"     | "Snap near misses together"
+  borders       | "Borders"  | "Find the shared borders"
 }
 
 pub fn Stage.next(self) -> Stage? { Stage.all.get(Int(self) + 1) }

@@ -1,9 +1,11 @@
 // The large map.
 import extra/zoomable { Zoom, Zoomable }
 import ../slim { Figure, Slim }
+import ../state/job { Job }
+import ./overlays { Overlay }
 import ./frame { Frame, height, tints, width }
 
-pub view MapView(slim: Slim) {
+pub view MapView(work: Job, slim: Slim) {
   var zoom = Zoom()
   live frame = Frame.fitting(slim.grid)
   live tint_of = tints(slim.atlas)
@@ -21,6 +23,7 @@ pub view MapView(slim: Slim) {
           <title>{figure.name}</title>
         </path>
       }
+      <Overlay work={work} slim={slim} frame={@frame}/>
       for figure in slim.figures key figure.name {
         <Name figure={figure} frame={@frame} zoom={@zoom.scale}/>
       }

@@ -3,6 +3,8 @@ import icons { Icon }
 import widgets/tabs
 import ../state/desk { Stage }
 import ../state/job
+import ./borders_panel { BordersPanel }
+import ./snap_panel { SnapPanel }
 import ./paste_panel { PastePanel }
 
 pub view Stages() {
@@ -33,5 +35,10 @@ pub view Stages() {
 }
 
 view Controls() {
-  <PastePanel/>
+  match (desk.stage, job.current) {
+    (:paste, _) => <PastePanel/>
+    (_, none) => <p class="muted">"This stage needs outlines to work on."</p>
+    (:snap, some(work)) => <SnapPanel work={work}/>
+    (:borders, some(work)) => <BordersPanel work={work}/>
+  }
 }

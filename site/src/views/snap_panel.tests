@@ -1,0 +1,42 @@
+import test_tabs { css, wait }
+import ./visits { open_county, paste_in }
+
+with test_tabs
+
+test "the stray corner is snapped, and the borders are counted" {
+  tab = open_county()
+  tab.click("Next: Snap")
+  expect tab.texts(css("#snap-distance")) == ["Snap within 0.1 units, or 0.1 px on a phone"]
+  expect tab.texts(css(".facts dd")) == ["1", "0", "0.001"] and tab.is_visible(css("#overlaps"))
+  expect tab.attribute(css(".moved"), "d") == "M970,376.11h0"
+
+  tab.click("Next: Borders")
+  expect tab.texts(css(".facts dd")) == ["4", "3", "4"]
+  expect (tab.attribute(css("path.shared"), "d") else "").split('M').list().size - 1 == 4
+}
+
+test "junctions stay where they are as the slider moves" {
+  tab = open_county()
+  tab.click("Borders")
+  for position in ["0", "66"] {
+    tab.type("How far borders may move", position)
+    drawn = tab.attribute(css(".junctions"), "d") else ""
+    expect drawn.split_text("h0").list().sorted()
+      == ["", "M500,115", "M500,376.11", "M500,637.22", "M970,376.11"]
+  }
+}
+
+test "neighbors that don't touch are pointed out, and a longer snap joins them" {
+  tab = open_county()
+  paste_in(tab, "A: 0,0 180,0 180,99 0,99\nB: 181,0 360,0 360,99 181,99")
+  tab.click("Borders")
+  expect tab.has_text(css(".alert"), "No two districts share a border.")
+
+  // These come faster than they can be worked out, and the last one has to win.
+  tab.click("Snap")
+  for position in ["10", "2", "9"] { tab.type("Snap distance", position) }
+  wait(1s)
+  expect tab.value("Snap distance") == "9" and not tab.is_visible(css("#overlaps"))
+  tab.click("Borders")
+  expect tab.texts(css(".facts dd")) == ["1", "2", "2"] and tab.count(css(".alert")) == 0
+}
