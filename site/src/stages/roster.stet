@@ -24,6 +24,13 @@ pub fn Roster.members(self, name: Str) -> List<Text> {
   @entries.filter(entry => entry.name == name).map(entry => entry.pasted)
 }
 
+// The names of the districts that have several members.
+pub fn Roster.merged_names(self) -> List<Text> {
+  var counts = Map<Text, Int>()
+  for entry in @entries { counts.get_or_insert(entry.name, 0) += 1 }
+  counts.keys().filter(name => counts[name] > 1)
+}
+
 spec fn Roster.are_one(self, i: Int, j: Int) -> Bool {
   require 0 <= i < @entries.size and 0 <= j < @entries.size
 

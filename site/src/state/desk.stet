@@ -5,6 +5,7 @@ pub table Stage | label: Str | heading: Str {
   paste         | "Paste"    | "Paste the outlines"
   snap          | "Snap"     | "Snap near misses together"
   borders       | "Borders"  | "Find the shared borders"
+  merge         | "Merge"    | "Merge districts, if you like"
 }
 
 pub fn Stage.next(self) -> Stage? { Stage.all.get(Int(self) + 1) }

@@ -10,7 +10,13 @@ import ../stages/roster { Roster }
 pub data Source { title: Text, text: Text }
 pub data Job { source: Source, options: Options, traced: Traced, plan: Plan }
 
-pub type Request = open_sample | open(Source) | open_file(File) | apply_options
+pub type Request =
+  | open_sample
+  | open(Source)
+  | open_file(File)
+  | apply_options
+  | merge(chosen: List<Text>, name: Text)
+  | split(name: Text)
 
 pub var current: Job? = none
 pub var step: Step = usual_step
@@ -76,6 +82,10 @@ fn carry_out(request: Request) {
       job = @current else return
       if job.options != @wanted { await rebuild(job.source, @wanted, job.plan.roster) }
     }
+    :merge(chosen, name) => if @current is some(job) {
+      await regroup(job, job.plan.roster.merged(chosen, name))
+    }
+    :split(name) => if @current is some(job) { await regroup(job, job.plan.roster.split(name)) }
   }
 }
 
@@ -95,6 +105,14 @@ fn build(source: Source, options: Options, roster: Roster?) -> Outcome {
 
 fn rebuild(take source: Source, take options: Options, take roster: Roster?) {
   adopt(await worker.run(() => build(source, options, roster)))
+}
+
+fn replan(job: Job, roster: Roster) -> Outcome {
+  :built(Job { ..job, plan: job.traced.plan(roster) catch error { return :failed(error) } })
+}
+
+fn regroup(take job: Job, take roster: Roster) {
+  adopt(await worker.run(() => replan(job, roster)))
 }
 
 fn adopt(take outcome: Outcome?) {

@@ -48,3 +48,8 @@
 @media (width < 40rem) {
   .map { --unit: calc(1.6px / var(--zoom)) }
 }
+
+.choosing :is(.district, .locator) { cursor: pointer }
+.choosing .district:hover { fill-opacity: 0.65 }
+.district.chosen { fill: light-dark(#ee9a7c, #a8442a) }
+.locator.chosen { stroke: var(--primary-text); stroke-width: calc(3 * var(--unit)) }

@@ -1,9 +1,19 @@
 // The large map.
 import extra/zoomable { Zoom, Zoomable }
 import ../slim { Figure, Slim }
+import ../state/desk
+import ../state/districts
 import ../state/job { Job }
 import ./overlays { Overlay }
 import ./frame { Frame, height, tints, width }
+
+fn is_chosen(name: Str) -> Bool {
+  desk.stage is :merge and districts.listing.selected.has(name)
+}
+
+fn toggle(name: Str) {
+  if desk.stage is :merge { districts.listing.toggle_row(name, false) }
+}
 
 pub view MapView(work: Job, slim: Slim) {
   var zoom = Zoom()
@@ -13,13 +23,20 @@ pub view MapView(work: Job, slim: Slim) {
   <Zoomable label="Map" zoom={edit @zoom} most={16.0} fills={true}>
     <svg
       class="map"
+      class.choosing={desk.stage is :merge}
       viewBox="0 0 {width} {height}"
       role="img"
       aria-label="The slimmed districts"
       style.--zoom="{@zoom.scale}"
     >
       for at, figure in slim.figures key figure.name {
-        <path class="district tint-{@tint_of[at]}" d={@frame.shape(figure.rings)}>
+        <path
+          class="district tint-{@tint_of[at]}"
+          class.chosen={is_chosen(figure.name)}
+          data-name={figure.name}
+          d={@frame.shape(figure.rings)}
+          on.click={toggle(figure.name)}
+        >
           <title>{figure.name}</title>
         </path>
       }
@@ -36,7 +53,14 @@ view Name(figure: Figure, frame: Frame, zoom: F64) {
   (x, y) = (frame.x(figure.label.point), frame.y(figure.label.point))
 
   if figure.is_tiny {
-    <circle class="locator" cx={x} cy={y} r={figure.label.room * frame.up + 8.0 / zoom}/>
+    <circle
+      class="locator"
+      class.chosen={is_chosen(figure.name)}
+      on.click={toggle(figure.name)}
+      cx={x}
+      cy={y}
+      r={figure.label.room * frame.up + 8.0 / zoom}
+    />
     <text class="name tiny" x={x} y={y - figure.label.room * frame.up - 20.0 / zoom}>
       {figure.name}
     </text>

@@ -9,7 +9,7 @@ pub view Overlay(work: Job, slim: Slim, frame: Frame) {
   borders = slim.atlas.borders
 
   match desk.stage {
-    :paste => {}
+    :paste | :merge => {}
     :snap => <path class="dots moved" d={frame.dots(work.traced.moves.map(move => move.to))}/>
     :borders => {
       <path

@@ -5,6 +5,7 @@ import ../state/desk { Stage }
 import ../state/job
 import ./borders_panel { BordersPanel }
 import ./snap_panel { SnapPanel }
+import ./merge_panel { MergePanel }
 import ./paste_panel { PastePanel }
 
 pub view Stages() {
@@ -40,5 +41,6 @@ view Controls() {
     (_, none) => <p class="muted">"This stage needs outlines to work on."</p>
     (:snap, some(work)) => <SnapPanel work={work}/>
     (:borders, some(work)) => <BordersPanel work={work}/>
+    (:merge, some(work)) => <MergePanel roster={work.plan.roster}/>
   }
 }

@@ -2,7 +2,7 @@
 import test_tabs { BrowserTab, open_tab, wait }
 
 // This map is 360 units wide, so a unit is a pixel on a phone. North's copy of one corner is 0.08
-// out. Its border with West has a bump of 2, and South's has a bump of 10 with a town in it.
+// out. West bulges into North by 2, and into South by 10, with a town inside that bulge.
 pub const county = """
   West: 0,0 180,0 190,50 180,100 182,150 180,200 0,200
   South: 180,0 360,0 360,100 180,100 190,50

@@ -1,0 +1,69 @@
+// Choosing districts to merge, and splitting them again.
+import extra/data_table
+import ../stages/roster { Roster }
+import ../state/districts
+import ../state/job
+
+pub view MergePanel(roster: Roster) {
+  <p>"Click districts on the map, or tick them below. The borders between them will go."</p>
+  <MergeForm/>
+  if not roster.merged_names().is_empty() {
+    <ul class="list merges">
+      for name in roster.merged_names() {
+        <li>
+          <div>{name}<small>{roster.members(name).join(", ")}</small></div>
+          <button class="small" aria-label="Split {name}" on.click={job.ask(:split(name))}>
+            "Split"
+          </button>
+        </li>
+      }
+    </ul>
+  }
+  <data_table.Search table={districts.listing} label="Find a district"/>
+  <data_table.Table table={districts.listing} label="Districts" cards={false} class="districts">
+    view cell(row, field) {
+      if field == "area" {
+        "{row.area.to_fixed(1)}%"
+      } else {
+        "{districts.listing.cell_text(row, field)}"
+      }
+    }
+  </data_table.Table>
+  if districts.listing.page_count > 1 { <data_table.Footer table={districts.listing}/> }
+}
+
+view MergeForm() {
+  var typed_name = ""
+  live suggested_name: Text = match districts.chosen {
+    [] | [_] => ""
+    [one, other] => "{one} + {other}"
+    [first, ..] => "{first} + {districts.chosen.size - 1} more"
+  }
+
+  // The name stays after a refusal, so that it can be corrected.
+  task forget_name {
+    run while districts.chosen.is_empty()
+
+    @typed_name = ""
+  }
+
+  fn submit() {
+    job.ask(
+      :merge(
+        districts.chosen,
+        if @typed_name.is_blank() { @suggested_name } else { @typed_name.trim() },
+      )
+    )
+  }
+
+  <form class="merge" on.submit={submit()}>
+    <label>"New name" <input placeholder={@suggested_name} value={edit @typed_name}/></label>
+    <button class="primary" disabled={districts.chosen.size < 2 or job.ask.running}>
+      if districts.chosen.size < 2 {
+        "Choose two or more"
+      } else {
+        "Merge {districts.chosen.size} districts"
+      }
+    </button>
+  </form>
+}

@@ -1,0 +1,69 @@
+import test_tabs { BrowserTab, css, wait }
+import ./visits { open_county }
+
+with test_tabs
+
+fn choose_on_map(tab: BrowserTab, names: [Str]) {
+  for name in names { tab.click(css(".district[data-name='{name}']")) }
+}
+
+fn rows(tab: BrowserTab) -> List<Text> {
+  tab.texts(css("tbody td:not(:first-child)")).chunks(4).map(cells => cells.join(" "))
+}
+
+test "districts chosen on the map are merged, and can be split again" {
+  tab = open_county()
+  tab.click("Merge")
+  choose_on_map(tab, ["West", "South", "West"])
+  expect tab.is_disabled("Choose two or more")
+  choose_on_map(tab, ["North"])
+  tab.click("Merge 2 districts")
+  wait(1s)
+  expect tab.texts(css(".name")) == ["West", "South + North", "Town"]
+  expect rows(tab) == ["West 7 11 100.0%", "South + North 11 9 100.0%", "Town 4 4 100.0%"]
+  expect tab.texts(css(".merges small")) == ["South, North"]
+
+  tab.click("Split South + North")
+  wait(1s)
+  expect tab.texts(css(".name")) == ["West", "South", "North", "Town"]
+  expect tab.count(css(".district.chosen")) == 0
+}
+
+test "the table follows the slider" {
+  tab = open_county()
+  tab.click("Merge")
+  tab.type("How far borders may move", "50")
+  expect rows(tab) == ["West 7 10 99.7%", "South 5 5 100.0%", "North 6 5 100.5%", "Town 4 4 100.0%"]
+}
+
+test "a name that would swallow a third district is refused, and can be corrected" {
+  tab = open_county()
+  tab.click("Merge")
+  choose_on_map(tab, ["South"])
+  tab.click(css(".locator"))
+  tab.type("New name", " West ")
+  tab.click("Merge 2 districts")
+  wait(1s)
+  expect tab.has_text(css(".alert"), "The name “West” belongs to another district.")
+  expect tab.count(css(".district")) == 4 and tab.count(css(".district.chosen")) == 2
+
+  tab.type("New name", "South")
+  tab.click("Merge 2 districts")
+  wait(1s)
+  expect tab.texts(css(".name")) == ["West", "South", "North"] and tab.value("New name") == ""
+}
+
+test "a merge from the table outlasts a new snap, but not a new paste" {
+  tab = open_county()
+  tab.click("Merge")
+  tab.click(css("thead input"))
+  tab.click("Merge 4 districts")
+  tab.click("Snap")
+  tab.type("Snap distance", "7")
+  wait(1s)
+  expect tab.texts(css(".name")) == ["West + 3 more"]
+  tab.click("Paste")
+  tab.click("Read outlines")
+  wait(1s)
+  expect tab.count(css(".district")) == 4
+}
