@@ -63,3 +63,12 @@ main { display: grid; grid-template: minmax(0, 1fr) auto / minmax(0, 1fr) }
 .key { flex: none; display: inline-block; width: 16px; height: 2px; background: var(--ink) }
 .key.shared { height: 3px; background: var(--shared) }
 .key.dot { width: 10px; height: 10px; margin-inline: 3px; border-radius: 50%; background: var(--primary-text) }
+.key.before { background: var(--primary-text) }
+.key.shrinking { background: var(--shared) }
+
+.tint-0 { fill: light-dark(#f1e3c2, #554b35) }
+.tint-1 { fill: light-dark(#d5e0c3, #3f4e38) }
+.tint-2 { fill: light-dark(#f0d3c4, #5a4239) }
+.tint-3 { fill: light-dark(#dcd6e6, #484259) }
+.tint-4 { fill: light-dark(#faf5e6, #5c5a52) }
+.tint-5 { fill: light-dark(#c6ddd5, #34504a) }

@@ -72,3 +72,11 @@ pub fn Bounds.grown(self, margin: F64) -> Bounds {
   cells = margin.ceil().to_int() else panic("a margin is a finite number")
   Bounds { west: @west - cells, south: @south - cells, east: @east + cells, north: @north + cells }
 }
+
+pub fn Bounds.between(a: Point, b: Point) -> Bounds {
+  Bounds { west: min(a.x, b.x), south: min(a.y, b.y), east: max(a.x, b.x), north: max(a.y, b.y) }
+}
+
+pub fn Bounds.overlaps(self, other: Bounds) -> Bool {
+  @west <= other.east and other.west <= @east and @south <= other.north and other.south <= @north
+}

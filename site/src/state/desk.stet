@@ -6,11 +6,15 @@ pub table Stage | label: Str | heading: Str {
   snap          | "Snap"     | "Snap near misses together"
   borders       | "Borders"  | "Find the shared borders"
   merge         | "Merge"    | "Merge districts, if you like"
+  simplify      | "Simplify" | "Simplify each border once"
 }
 
 pub fn Stage.next(self) -> Stage? { Stage.all.get(Int(self) + 1) }
 
-pub var stage = Stage.paste
+pub var stage = Stage.simplify
+pub var shows_magnifier = true
+
+pub fn show_magnifier(is_shown: Bool) { @shows_magnifier = is_shown }
 
 pub fn show(chosen: Stage) {
   @stage = chosen

@@ -23,6 +23,12 @@ pub fn Frame.fitting(grid: Grid) -> Frame {
   }
 }
 
+// A closer look, with the point at the origin.
+pub fn Frame.magnified(self, point: Point, power: F64) -> Frame {
+  (across, up) = (@across * power, @up * power)
+  Frame { left: -F64(point.x) * across, bottom: F64(point.y) * up, across, up }
+}
+
 pub fn Frame.x(self, point: Point) -> F64 { (@left + F64(point.x) * @across).round_to(2) }
 pub fn Frame.y(self, point: Point) -> F64 { (@bottom - F64(point.y) * @up).round_to(2) }
 

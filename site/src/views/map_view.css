@@ -14,13 +14,6 @@
   stroke-linejoin: round;
 }
 
-.tint-0 { fill: light-dark(#f1e3c2, #554b35) }
-.tint-1 { fill: light-dark(#d5e0c3, #3f4e38) }
-.tint-2 { fill: light-dark(#f0d3c4, #5a4239) }
-.tint-3 { fill: light-dark(#dcd6e6, #484259) }
-.tint-4 { fill: light-dark(#faf5e6, #5c5a52) }
-.tint-5 { fill: light-dark(#c6ddd5, #34504a) }
-
 .name {
   font-size: calc(16 * var(--unit));
   font-weight: 550;

@@ -4,6 +4,7 @@ import ../slim { Figure, Slim }
 import ../state/desk
 import ../state/districts
 import ../state/job { Job }
+import ./magnifier { Magnifier }
 import ./overlays { Overlay }
 import ./frame { Frame, height, tints, width }
 
@@ -43,6 +44,15 @@ pub view MapView(work: Job, slim: Slim) {
       <Overlay work={work} slim={slim} frame={@frame}/>
       for figure in slim.figures key figure.name {
         <Name figure={figure} frame={@frame} zoom={@zoom.scale}/>
+      }
+      if desk.stage is :simplify and desk.shows_magnifier and slim.largest_change is some(change) {
+        <Magnifier
+          change={change}
+          original={work.plan.atlas}
+          slim={slim}
+          frame={@frame}
+          zoom={@zoom.scale}
+        />
       }
     </svg>
   </Zoomable>

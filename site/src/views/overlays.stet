@@ -1,9 +1,12 @@
 // What each stage marks on the map.
 import ../map/border { junctions }
 import ../slim { Slim }
+import ../stages/simplify { Harm }
 import ../state/desk
 import ../state/job { Job }
 import ./frame { Frame }
+
+const finest_pixels = 0.05
 
 pub view Overlay(work: Job, slim: Slim, frame: Frame) {
   borders = slim.atlas.borders
@@ -18,5 +21,22 @@ pub view Overlay(work: Job, slim: Slim, frame: Frame) {
       />
       <path class="dots junctions" d={frame.dots(junctions(borders))}/>
     }
+    :simplify => {
+      <Original work={work} frame={frame}/>
+      for harm in Harm.all {
+        held = slim.holds.filter(hold => hold.harm == harm)
+        <path class="dots {harm.name}" d={frame.dots(held.map(hold => hold.point))}/>
+      }
+    }
   }
+}
+
+// The borders before simplifying, without the detail that's too fine for the map to show.
+view Original(work: Job, frame: Frame) {
+  tolerance = finest_pixels * work.traced.grid.phone_pixel()
+  lines = List.filled_by(work.plan.atlas.borders.size, at => {
+    frame.line(work.plan.atlas.borders[at].thinned(work.plan.ranking.weights[at], tolerance).points)
+  })
+
+  <path class="original" d={lines.join("")}/>
 }

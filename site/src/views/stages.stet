@@ -6,6 +6,7 @@ import ../state/job
 import ./borders_panel { BordersPanel }
 import ./snap_panel { SnapPanel }
 import ./merge_panel { MergePanel }
+import ./simplify_panel { SimplifyPanel }
 import ./paste_panel { PastePanel }
 
 pub view Stages() {
@@ -42,5 +43,6 @@ view Controls() {
     (:snap, some(work)) => <SnapPanel work={work}/>
     (:borders, some(work)) => <BordersPanel work={work}/>
     (:merge, some(work)) => <MergePanel roster={work.plan.roster}/>
+    (:simplify, _) => if job.preview is :ready(slim) { <SimplifyPanel slim={slim}/> }
   }
 }
