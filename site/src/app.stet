@@ -1,4 +1,5 @@
 import site
+import widgets/toasts
 import ./state/desk
 import ./state/job
 import ./views/map_view { MapView }
@@ -32,5 +33,6 @@ view Page() {
       if job.current is some(work) { <Savings work={work}/> }
     </main>
     <Stages/>
+    <toasts.ToastList/>
   </div>
 }

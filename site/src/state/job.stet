@@ -41,6 +41,8 @@ fn preview_of(job: Job, position: Step) -> Preview {
 
 pub fn slide_to(position: Step) { @step = position }
 
+pub fn export_as(chosen: Format) { @format = chosen }
+
 pub fn choose(take options: Options) {
   @wanted = options
   ask(:apply_options)
@@ -107,7 +109,7 @@ fn rebuild(take source: Source, take options: Options, take roster: Roster?) {
   adopt(await worker.run(() => build(source, options, roster)))
 }
 
-fn replan(job: Job, roster: Roster) -> Outcome {
+fn replan(job: Job, take roster: Roster) -> Outcome {
   :built(Job { ..job, plan: job.traced.plan(roster) catch error { return :failed(error) } })
 }
 

@@ -46,3 +46,6 @@
 .choosing .district:hover { fill-opacity: 0.65 }
 .district.chosen { fill: light-dark(#ee9a7c, #a8442a) }
 .locator.chosen { stroke: var(--primary-text); stroke-width: calc(3 * var(--unit)) }
+
+/* Names step up to uncover the dots that mark their positions. */
+.exporting .name:not(.tiny) { translate: 0 calc(-14 * var(--unit)) }

@@ -12,6 +12,7 @@ fn is_chosen(name: Str) -> Bool {
   desk.stage is :merge and districts.listing.selected.has(name)
 }
 
+// The table of districts does the same job from the keyboard.
 fn toggle(name: Str) {
   if desk.stage is :merge { districts.listing.toggle_row(name, false) }
 }
@@ -25,6 +26,7 @@ pub view MapView(work: Job, slim: Slim) {
     <svg
       class="map"
       class.choosing={desk.stage is :merge}
+      class.exporting={desk.stage is :output}
       viewBox="0 0 {width} {height}"
       role="img"
       aria-label="The slimmed districts"
@@ -36,6 +38,7 @@ pub view MapView(work: Job, slim: Slim) {
           class.chosen={is_chosen(figure.name)}
           data-name={figure.name}
           d={@frame.shape(figure.rings)}
+          role="presentation"
           on.click={toggle(figure.name)}
         >
           <title>{figure.name}</title>
@@ -66,6 +69,7 @@ view Name(figure: Figure, frame: Frame, zoom: F64) {
     <circle
       class="locator"
       class.chosen={is_chosen(figure.name)}
+      role="presentation"
       on.click={toggle(figure.name)}
       cx={x}
       cy={y}

@@ -28,6 +28,7 @@ pub view Overlay(work: Job, slim: Slim, frame: Frame) {
         <path class="dots {harm.name}" d={frame.dots(held.map(hold => hold.point))}/>
       }
     }
+    :output => <path class="dots labels" d={frame.dots(slim.figures.map(it => it.label.point))}/>
   }
 }
 

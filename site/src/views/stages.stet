@@ -7,6 +7,7 @@ import ./borders_panel { BordersPanel }
 import ./snap_panel { SnapPanel }
 import ./merge_panel { MergePanel }
 import ./simplify_panel { SimplifyPanel }
+import ./export_panel { ExportPanel }
 import ./paste_panel { PastePanel }
 
 pub view Stages() {
@@ -44,5 +45,6 @@ view Controls() {
     (:borders, some(work)) => <BordersPanel work={work}/>
     (:merge, some(work)) => <MergePanel roster={work.plan.roster}/>
     (:simplify, _) => if job.preview is :ready(slim) { <SimplifyPanel slim={slim}/> }
+    (:output, _) => if job.preview is :ready(slim) { <ExportPanel slim={slim}/> }
   }
 }

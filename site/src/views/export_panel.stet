@@ -1,0 +1,75 @@
+// The finished file, and a look at the map at the size that readers will see.
+import icons { Icon }
+import extra/code_view
+import widgets/toasts
+import ../output/formats { Format }
+import ../slim { Slim }
+import ../state/job
+import ./wording
+
+// A longer file would make the slider stutter if it were colored and shown.
+const longest_shown = 60_000
+
+action copy_export() {
+  skip if running
+
+  if await Clipboard.write(job.exported) {
+    toasts.show("Copied.", kind: :success)
+  } else {
+    toasts.show("This browser wouldn't copy it. Download it instead.", kind: :error)
+  }
+}
+
+fn download() {
+  Files.download(Files.from_bytes(job.format.file_name, "application/octet-stream", job.exported))
+}
+
+pub view ExportPanel(slim: Slim) {
+  var shows_text = false
+
+  <div class="segmented" role="group" aria-label="Format">
+    for format in Format.all {
+      <button aria-pressed={format == job.format} on.click={job.export_as(format)}>
+        {format.label}
+      </button>
+    }
+  </div>
+  <p>"{job.format.advice} Each district comes with a label position inside it."</p>
+  <div class="row">
+    <button class="primary" disabled={job.ask.running} on.click={download()}>
+      <Icon name={icons.download}/>"Download {wording.file_size(job.exported.size)}"
+    </button>
+    <button disabled={job.ask.running} on.click={copy_export()}>"Copy it"</button>
+    <button class="ghost" on.click={@shows_text = not @shows_text}>
+      if @shows_text { "Show the phone" } else { "Show the text" }
+    </button>
+  </div>
+  if not @shows_text {
+    <Phone drawing={Format.svg.write(slim)}/>
+  } else if job.exported.size <= longest_shown {
+    <code_view.Code
+      text={job.exported}
+      title={job.format.file_name}
+      language={job.format.language}
+      line_numbers={false}
+      wrap={true}
+    />
+  } else {
+    <p class="muted">"It's too long to show here, but you can copy or download it."</p>
+  }
+}
+
+view Phone(drawing: Text) {
+  var picture: File? = none
+
+  task develop {
+    restart on drawing
+
+    @picture = Files.from_bytes("phone.svg", "image/svg+xml", drawing)
+  }
+
+  <figure class="phone">
+    <figcaption>"Actual size on a phone"</figcaption>
+    if @picture is some(file) { <img file={file} alt="The exported map, with its labels"/> }
+  </figure>
+}
