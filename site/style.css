@@ -34,6 +34,7 @@ main { display: grid; grid-template: minmax(0, 1fr) auto / minmax(0, 1fr) }
 
 .light-table { position: relative; display: grid; grid-template: minmax(0, 1fr) / minmax(0, 1fr); background: var(--water) }
 .light-table > p { place-self: center }
+.light-table > .source { position: absolute; inset: auto auto 0.5rem 1.5rem; color: var(--muted-foreground); pointer-events: none }
 
 /* This waits before it appears, so that quick changes don't make it flicker. */
 .working {

@@ -18,10 +18,13 @@ view Page() {
     <main>
       <div class="light-table">
         match job.preview {
-          :ready(slim) => if job.current is some(work) { <MapView work={work} slim={slim}/> }
+          :ready(slim) => if job.current is some(work) {
+            <MapView key={slim.grid} work={work} slim={slim}/>
+          }
           :refused(reason) => <p class="alert danger" role="alert">"Refused. {reason}"</p>
           :empty => <p class="muted">"The map will appear here."</p>
         }
+        if job.current is some(work) { <small class="source">{work.source.title}</small> }
         if job.ask.running {
           <div class="working row" role="status">
             <span class="spinner"></span>

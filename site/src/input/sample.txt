@@ -12,4 +12,4 @@ Southdown: 44,22 62,22 68,2 48,6
 Gull Point: 24,26 44,22 48,6 30,8 20,6 10,12 8,22 10,22 13,14 22,13
 The Skerries: 3,33 9,30 16,31 17,36 11,40 5,38 3,33 20,31 23,31 22,34 20,31 1,26 3,25 4,27 2,28 1,26
 Old Mint: 88.7,45.4 89.6,45.3 89.8,46.1 88.9,46.3
-St. Agnes: 47.1,12.5 47.9,12.4 48,13.3 47,13.4
+St. Agnes: 47.9,8.7 48.7,8.6 48.8,9.5 47.8,9.6

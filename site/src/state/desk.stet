@@ -7,7 +7,7 @@ pub table Stage | label: Str | heading: Str {
   borders       | "Borders"  | "Find the shared borders"
   merge         | "Merge"    | "Merge districts, if you like"
   simplify      | "Simplify" | "Simplify each border once"
-  output | "Export" | "Export the outlines"
+  output        | "Export"   | "Export the outlines"
 }
 
 pub fn Stage.next(self) -> Stage? { Stage.all.get(Int(self) + 1) }

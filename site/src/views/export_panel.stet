@@ -5,6 +5,7 @@ import widgets/toasts
 import ../output/formats { Format }
 import ../slim { Slim }
 import ../state/job
+import ./phone { Phone }
 import ./wording
 
 // A longer file would make the slider stutter if it were colored and shown.
@@ -45,7 +46,7 @@ pub view ExportPanel(slim: Slim) {
     </button>
   </div>
   if not @shows_text {
-    <Phone drawing={Format.svg.write(slim)}/>
+    <Phone slim={slim}/>
   } else if job.exported.size <= longest_shown {
     <code_view.Code
       text={job.exported}
@@ -57,19 +58,4 @@ pub view ExportPanel(slim: Slim) {
   } else {
     <p class="muted">"It's too long to show here, but you can copy or download it."</p>
   }
-}
-
-view Phone(drawing: Text) {
-  var picture: File? = none
-
-  task develop {
-    restart on drawing
-
-    @picture = Files.from_bytes("phone.svg", "image/svg+xml", drawing)
-  }
-
-  <figure class="phone">
-    <figcaption>"Actual size on a phone"</figcaption>
-    if @picture is some(file) { <img file={file} alt="The exported map, with its labels"/> }
-  </figure>
 }

@@ -15,6 +15,8 @@ test "what's copied and downloaded is what the slider left, at the size that's s
   slimmed = "Square:\n# label 180,180\n0,0 360,0 360,360 0,360 0,0\n"
   expect tab.texts(css("#size > *")) == ["Lists", "52 B", "from 79 B", "34% smaller"]
   expect tab.attribute(css(".labels"), "d") == "M500,350h0"
+  expect tab.attribute(css(".phone path"), "d") == "M0,360 360,360 360,0 0,0Z"
+  expect tab.attribute(css(".phone svg"), "width") == "376"
   tab.click("Copy it")
   expect tab.copied() == slimmed
   tab.click("Download 52 B")

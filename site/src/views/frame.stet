@@ -23,6 +23,11 @@ pub fn Frame.fitting(grid: Grid) -> Frame {
   }
 }
 
+pub fn Frame.on_phone(grid: Grid) -> Frame {
+  up = 1.0 / grid.phone_pixel()
+  Frame { left: 0.0, bottom: F64(grid.height) * up, across: up * grid.ruler().cell_width, up }
+}
+
 // A closer look, with the point at the origin.
 pub fn Frame.magnified(self, point: Point, power: F64) -> Frame {
   (across, up) = (@across * power, @up * power)

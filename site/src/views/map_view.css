@@ -14,38 +14,13 @@
   stroke-linejoin: round;
 }
 
-.name {
-  font-size: calc(16 * var(--unit));
-  font-weight: 550;
-  text-anchor: middle;
-  dominant-baseline: central;
-  fill: var(--ink);
-  pointer-events: none;
-}
-
-.name.tiny {
-  font-size: calc(14 * var(--unit));
-  font-style: italic;
-  paint-order: stroke;
-  stroke: var(--background);
-  stroke-width: calc(3 * var(--unit));
-  stroke-linejoin: round;
-}
-
-.locator {
-  fill: transparent;
-  stroke: var(--ink);
-  stroke-width: calc(1.2 * var(--unit));
-}
-
 @media (width < 40rem) {
   .map { --unit: calc(1.6px / var(--zoom)) }
 }
 
-.choosing :is(.district, .locator) { cursor: pointer }
-.choosing .district:hover { fill-opacity: 0.65 }
-.district.chosen { fill: light-dark(#ee9a7c, #a8442a) }
-.locator.chosen { stroke: var(--primary-text); stroke-width: calc(3 * var(--unit)) }
+.choosing .district, .choosing :global(.locator) { cursor: pointer }
+.choosing .district:hover { fill-opacity: 0.75 }
+.district.chosen { fill: light-dark(#ffb92e, #9a6a00) }
 
 /* Names step up to uncover the dots that mark their positions. */
-.exporting .name:not(.tiny) { translate: 0 calc(-14 * var(--unit)) }
+.exporting :global(.name:not(.tiny)) { translate: 0 calc(-14 * var(--unit)) }

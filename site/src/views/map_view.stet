@@ -1,10 +1,11 @@
 // The large map.
 import extra/zoomable { Zoom, Zoomable }
-import ../slim { Figure, Slim }
+import ../slim { Slim }
 import ../state/desk
 import ../state/districts
 import ../state/job { Job }
 import ./magnifier { Magnifier }
+import ./names { Names }
 import ./overlays { Overlay }
 import ./frame { Frame, height, tints, width }
 
@@ -45,9 +46,12 @@ pub view MapView(work: Job, slim: Slim) {
         </path>
       }
       <Overlay work={work} slim={slim} frame={@frame}/>
-      for figure in slim.figures key figure.name {
-        <Name figure={figure} frame={@frame} zoom={@zoom.scale}/>
-      }
+      <Names
+        figures={slim.figures}
+        frame={@frame}
+        scale={1.0 / @zoom.scale}
+        on.pick={toggle(value)}
+      />
       if desk.stage is :simplify and desk.shows_magnifier and slim.largest_change is some(change) {
         <Magnifier
           change={change}
@@ -59,26 +63,4 @@ pub view MapView(work: Job, slim: Slim) {
       }
     </svg>
   </Zoomable>
-}
-
-// A name is written where there's room for it. A tiny district is circled, and named above that.
-view Name(figure: Figure, frame: Frame, zoom: F64) {
-  (x, y) = (frame.x(figure.label.point), frame.y(figure.label.point))
-
-  if figure.is_tiny {
-    <circle
-      class="locator"
-      class.chosen={is_chosen(figure.name)}
-      role="presentation"
-      on.click={toggle(figure.name)}
-      cx={x}
-      cy={y}
-      r={figure.label.room * frame.up + 8.0 / zoom}
-    />
-    <text class="name tiny" x={x} y={y - figure.label.room * frame.up - 20.0 / zoom}>
-      {figure.name}
-    </text>
-  } else if figure.label.room * frame.up * zoom > 2.5 * F64(figure.name.char_count()) {
-    <text class="name" x={x} y={y}>{figure.name}</text>
-  }
 }

@@ -48,7 +48,7 @@ aside {
 }
 
 .panel > :global(*) { flex: none; margin: 0 }
-h2 { font-size: 1.375rem; font-weight: 700 }
+h2 { font: 700 1.5rem/1.2 var(--font-heading) }
 .panel > .next { margin-top: auto; align-self: end }
 
 @media (width < 60rem) {

@@ -1,0 +1,12 @@
+.phone {
+  padding: 0.5rem 0 1rem;
+  border: 5px solid #4a4640;
+  border-radius: 1.5rem;
+  background: white;
+  color: #666;
+  font-size: 0.75rem;
+  text-align: center;
+}
+
+svg { display: block; max-width: 100%; margin: 0.5rem auto 0 }
+path { fill-rule: evenodd; stroke: var(--ink); stroke-width: 0.6; stroke-linejoin: round }
