@@ -1,4 +1,5 @@
 import test_tabs { css, open_tab, wait }
+import ./views/visits { open_county, paste_in }
 
 with test_tabs
 
@@ -11,4 +12,50 @@ test "the sample keeps all its districts from one end of the slider to the other
     expect tab.count(css(".district")) == 15
     expect tab.texts(css(".name.tiny")) == ["Old Mint", "St. Agnes"]
   }
+}
+
+test "a reload keeps the paste, the snap, the merges, the slider and the format" {
+  tab = open_county()
+  tab.click("Snap")
+  tab.type("Snap distance", "7")
+  wait(1s)
+  tab.click("Merge")
+  for name in ["South", "North"] { tab.click(css("[data-name='{name}']")) }
+  tab.click("Merge 2 districts")
+  wait(1s)
+  tab.type("How far borders may move", "50")
+  tab.click("Export")
+  tab.click("SVG")
+
+  tab.reload()
+  wait(1s)
+  expect tab.texts(css(".name")) == ["West", "South + North", "Town"]
+  expect tab.texts(css("#allowance, #size dt")) == ["3.2 px", "SVG"]
+  tab.click("Snap")
+  expect tab.value("Snap distance") == "7"
+}
+
+test "a map that can't be saved says so, and an older one doesn't take its place" {
+  tab = open_county()
+  tab.set_storage_full(true)
+  paste_in(tab, "Only: 0,0 10,0 0,10")
+  expect tab.is_visible("There's no room to save this map, so a reload will lose it.")
+  tab.reload()
+  wait(1s)
+  expect tab.texts(css(".source")) == ["Heron County, a made-up sample"]
+}
+
+test "every stage fits a phone" {
+  tab = open_county()
+  tab.resize(360, 740)
+  for stage in desk.Stage.all {
+    tab.click(stage.label)
+    expect not tab.overflows_horizontally(css("html"))
+      and not tab.overflows_horizontally(css(".panel"))
+  }
+}
+
+test "random use doesn't break it" {
+  set_time_limit(120s)
+  open_county().run_random_steps(60)
 }

@@ -1,19 +1,21 @@
 // The map that's being worked on. A change is tried in a worker, and is kept only if it succeeds.
 import worker
+import widgets/toasts
 import ../input/sample
 import ../output/formats { Format }
-import ../pipeline { Options, Plan, Traced }
+import ../pipeline { Options, Plan, Source, Traced }
 import ../problem { Problem }
 import ../slim { Slim, Step, usual_step }
 import ../stages/roster { Roster }
+import ./saved { Settings }
 
-pub data Source { title: Text, text: Text }
 pub data Job { source: Source, options: Options, traced: Traced, plan: Plan }
 
 pub type Request =
   | open_sample
   | open(Source)
   | open_file(File)
+  | restore(Source, Settings)
   | apply_options
   | merge(chosen: List<Text>, name: Text)
   | split(name: Text)
@@ -80,6 +82,11 @@ fn carry_out(request: Request) {
         else fail Problem { message: "{title} isn't text. Save it as GeoJSON first." }
       await open(Source { title, text })
     }
+    :restore(source, settings) => {
+      (@step, @format) = (settings.step, settings.format)
+      await rebuild(source, settings.options, settings.roster)
+      reset_controls()
+    }
     :apply_options => {
       job = @current else return
       if job.options != @wanted { await rebuild(job.source, @wanted, job.plan.roster) }
@@ -94,6 +101,9 @@ fn carry_out(request: Request) {
 fn open(take source: Source) {
   await rebuild(source, Options {}, none)
   reset_controls()
+  if not saved.keep_source(source) {
+    toasts.show("There's no room to save this map, so a reload will lose it.", kind: :warning)
+  }
 }
 
 // A failure can't leave a worker, so it comes back as a value.
@@ -128,4 +138,20 @@ fn no_worker() -> Problem {
   Problem { message: "Part of this page didn't load. Check your connection, and try again." }
 }
 
-task start { ask(:open_sample) }
+task start {
+  ask(
+    if saved.load() is some((source, settings)) { :restore(source, settings) } else { :open_sample }
+  )
+}
+
+task save_settings {
+  restart on @current, @step, @format
+
+  job = @current else return
+  saved.keep_settings(Settings {
+    options: job.options,
+    roster: job.plan.roster,
+    step: @step,
+    format: @format,
+  })
+}

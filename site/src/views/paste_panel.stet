@@ -2,8 +2,8 @@
 import uploads
 import extra/code_view
 import ../input/grid { Axes }
-import ../pipeline { Options }
-import ../state/job { Job, Source }
+import ../pipeline { Options, Source }
+import ../state/job { Job }
 
 const example =
   "Westside: 0,0 50,0 56,30 50,60 0,60\n\nEastside\n[[50,0], [56,30], [50,60], [99,30]]"
