@@ -4,12 +4,35 @@ import extra/code_view
 import ../input/grid { Axes }
 import ../pipeline { Options, Source }
 import ../state/job { Job }
+import ./wording
 
 const example =
   "Westside: 0,0 50,0 56,30 50,60 0,60\n\nEastside\n[[50,0], [56,30], [50,60], [99,30]]"
 
 // This is outside the view so that a half-finished paste survives a look at another stage.
 var draft = ""
+
+// A field takes seconds to lay out a few megabytes. So a long paste is set aside, with the text
+// that came before it, and the field holds only what comes after.
+const longest_shown = 200_000
+var set_aside = ""
+
+fn intercept_long_paste(event: TextEvent) {
+  if event.text.size <= longest_shown { return }
+  event.prevent_default()
+  (start, end) = event.selection else (@draft.size, @draft.size)
+  @set_aside += "{@draft[..start]}{event.text}\n"
+  @draft = @draft[end..]
+}
+
+// Once it has been read, the next long paste starts a new map.
+task forget_long_paste {
+  run while not job.ask.running
+
+  if not @set_aside.is_empty() and job.current?.source.text == @set_aside + @draft {
+    (@set_aside, @draft) = ("", "")
+  }
+}
 
 fn open_files(files: [File]) {
   if files.first() is some(file) { job.ask(:open_file(file)) }
@@ -20,17 +43,26 @@ pub view PastePanel() {
     "Give each district a name and then its points, or paste GeoJSON. A blank line starts an island or a hole. Nothing leaves this browser."
   </p>
   <uploads.DropZone class="stack" on.files={open_files(value)}>
+    if not @set_aside.is_empty() {
+      <div class="alert" role="status">
+        <p>
+          "Got {wording.file_size(@set_aside.size)}, which is too much to show. Add more districts below, or read it now. "
+          <button class="link" on.click={@set_aside = ""}>"Discard it"</button>
+        </p>
+      </div>
+    }
     <code_view.CodeField
       id="outlines"
       aria-label="Outlines"
       placeholder={example}
       value={edit @draft}
+      on.paste={intercept_long_paste(event)}
     />
     <div class="row">
       <button
         class="primary"
-        disabled={@draft.is_blank()}
-        on.click={job.ask(:open(Source { title: "Your paste", text: @draft }))}
+        disabled={@set_aside.is_empty() and @draft.is_blank()}
+        on.click={job.ask(:open(Source { title: "Your paste", text: @set_aside + @draft }))}
       >
         "Read outlines"
       </button>

@@ -52,3 +52,21 @@ test "a change that's canceled leaves the map and its control as they were" {
   wait(1s)
   expect tab.value("The numbers are") == "y_up" and not tab.is_visible("Cancel")
 }
+
+test "long pastes are set aside, and are read with what's typed between them" {
+  tab = open_county()
+  padding = " ".repeat(longest_shown)
+  tab.type("Outlines", "Wrong: ")
+  tab.paste("Outlines", "x{padding}")
+  tab.click("Discard it")
+  expect tab.is_disabled("Read outlines")
+
+  tab.type("Outlines", "Été: ")
+  tab.paste("Outlines", "0,0 9,0 0,9{padding}")
+  tab.type("Outlines", "Hiver: ")
+  tab.paste("Outlines", "9,9 9,0 0,9{padding}")
+  expect tab.value("Outlines") == "" and tab.has_text(css(".alert"), "Got 400 KB")
+  tab.click("Read outlines")
+  wait(1s)
+  expect tab.texts(css(".name")) == ["Été", "Hiver"] and tab.count(css(".alert")) == 0
+}
