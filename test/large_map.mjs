@@ -1,0 +1,113 @@
+#!/usr/bin/env node
+// Pastes a map of 400 districts and 320,000 points into the built page, and checks its export with
+// code that shares nothing with the page's.
+import assert from "node:assert/strict";
+import { withPage } from "./support/chromium.mjs";
+
+const side = 20;
+const pointsPerEdge = 200;
+
+// Each shear can be undone, so the warped squares still fit together.
+function warped(x, y) {
+  for (const wave of [2, 7, 23, 71]) {
+    x += Math.sin(y * wave) * (0.4 / wave);
+    y += Math.sin(x * wave) * (0.4 / wave);
+  }
+  return [-100 + x / 4, 35 + y / 4];
+}
+
+function pastedText() {
+  const lines = [];
+  for (let district = 0; district < side * side; district++) {
+    lines.push(`Ward ${district}`);
+    let [x, y] = [district % side, Math.floor(district / side)];
+    for (const [across, up] of [[1, 0], [0, 1], [-1, 0], [0, -1]]) {
+      for (let step = 0; step < pointsPerEdge; step++) {
+        const position = warped(x + (across * step) / pointsPerEdge, y + (up * step) / pointsPerEdge);
+        const slip = Math.sin(lines.length) * 0.00002;
+        lines.push(position.map((number) => (number + slip).toFixed(6)).join(", "));
+      }
+      [x, y] = [x + across, y + up];
+    }
+  }
+  return lines.join("\n");
+}
+
+// The next four functions run in the page.
+async function waitForDistricts(count) {
+  while (document.querySelectorAll(".district").length !== count) {
+    const alert = document.querySelector(".alert.danger");
+    if (alert) throw Error(alert.textContent);
+    await new Promise((resolve) => setTimeout(resolve, 50));
+  }
+}
+
+async function click(label) {
+  [...document.querySelectorAll("button")].find((it) => it.textContent === label).click();
+  await new Promise((resolve) => requestAnimationFrame(() => setTimeout(resolve)));
+}
+
+async function enter(label, value) {
+  const field = document.querySelector(`[aria-label="${label}"]`);
+  const clipboardData = new DataTransfer();
+  clipboardData.setData("text/plain", value);
+  const paste = new ClipboardEvent("paste", { clipboardData, bubbles: true, cancelable: true });
+  if (field.dispatchEvent(paste)) {
+    field.value = value;
+    field.dispatchEvent(new Event("input", { bubbles: true }));
+  }
+  await new Promise((resolve) => requestAnimationFrame(() => setTimeout(resolve)));
+}
+
+function catchCopies() {
+  navigator.clipboard.writeText = async (text) => void (window.copied = text);
+}
+
+function isInside([x, y], ring) {
+  const crossed = ring.slice(1).filter(([x2, y2], at) => {
+    const [x1, y1] = ring[at];
+    return y1 > y !== y2 > y && x < x1 + ((y - y1) * (x2 - x1)) / (y2 - y1);
+  });
+  return crossed.length % 2 === 1;
+}
+
+function check(features) {
+  assert.equal(features.length, side * side);
+  const [points, edges] = [new Set(), new Set()];
+  for (const { properties, geometry } of features) {
+    assert.equal(geometry.type, "Polygon");
+    assert.equal(geometry.coordinates.length, 1);
+    const [ring] = geometry.coordinates;
+    assert(isInside(properties.label, ring), `${properties.name}'s label is outside it`);
+    ring.slice(1).forEach((point, at) => {
+      points.add(`${point}`);
+      edges.add([`${ring[at]}`, `${point}`].sort().join(" "));
+    });
+  }
+
+  // By Euler's formula, any gap or sliver between neighbors would be one face too many.
+  assert.equal(edges.size - points.size + 1, features.length);
+}
+
+async function timed(what, work) {
+  const start = performance.now();
+  await work();
+  console.log(`${what}: ${Math.round(performance.now() - start)} ms`);
+}
+
+await withPage(process.env.SITE, async (inPage) => {
+  await timed("sample", () => inPage(waitForDistricts, 15));
+  await inPage(catchCopies);
+  await inPage(click, "Paste your own");
+  const text = pastedText();
+  await timed("paste", () => inPage(enter, "Outlines", text));
+  await inPage(click, "Read outlines");
+  await timed("pipeline", () => inPage(waitForDistricts, side * side));
+  await inPage(click, "Export");
+  await inPage(click, "GeoJSON");
+  for (const position of ["0", "34", "66"]) {
+    await timed(`slider at ${position}`, () => inPage(enter, "How far borders may move", position));
+    await inPage(click, "Copy it");
+    check(JSON.parse(await inPage(() => window.copied)).features);
+  }
+});
