@@ -26,6 +26,10 @@ pub data Figure { name: Text, rings: List<List<Point>>, label: Label, is_tiny: B
 pub fn Figure.point_count(self) -> Int { @rings.sum(points => points.size) }
 pub fn Figure.area(self) -> F64 { @rings.sum(points => area(points)) }
 
+spec fn Figure.has(self, point: Point) -> Bool {
+  any points in @rings { points.has(point) }
+}
+
 // A point that has gone, and how far it was from the segment that replaces it.
 pub data Change { point: Point, from: Point, to: Point, distance: F64, border: Size }
 
@@ -38,6 +42,27 @@ pub data Slim {
 }
 
 pub fn Slim.at(plan: Plan, grid: Grid, step: Step) -> Slim fails Problem {
+  // Every district is there, drawn from a checked atlas, with its label inside it.
+  claim if succeeds {
+    result.figures.map(figure => figure.name) == plan.atlas.names()
+  }
+
+  claim if succeeds {
+    every district, figure in result.figures {
+      figure.rings == result.atlas.outline(district)
+        and ring.is_inside(figure.label.point, figure.rings)
+    }
+  }
+
+  // Every district still passes through both ends of each border that it had.
+  claim if succeeds {
+    every line in plan.atlas.borders {
+      every district, figure in result.figures {
+        if line.bounds(district) { figure.has(line.start()) and figure.has(line.end()) }
+      }
+    }
+  }
+
   tolerance = pixels_at(step) * grid.phone_pixel()
   thinned = plan.atlas.thinned(plan.ranking.weights, tolerance) catch refusal {
     fail explain(refusal)

@@ -16,6 +16,8 @@ pub type Roster { pub readonly entries: List<Entry> }
 pub Roster is Json
 
 pub fn Roster.new(names: [Text]) -> Roster {
+  claim result.entries.map(entry => entry.name) == names
+
   Roster { entries: names.map(name => Entry { pasted: name, name }) }
 }
 
