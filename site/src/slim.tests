@@ -117,3 +117,18 @@ test "ground that was covered has one owner, who is among those that covered it"
     expect owners.all(district => is_inside(spot, given[district]))
   }
 }
+
+test "a district that's only a point or a line is refused by name" {
+  text = each("B: 1,1 1,1 1,1", "B: 0,0 0,5 0,9", "A: 0,0 9,0 0,9\nB: 1,1 2,2 3,3")
+  expect Traced.of(text, Options {}) fails Problem {
+    message: "B would vanish. It has no area, or other districts cover all of it.",
+  }
+}
+
+test "a district a millionth of the map's width keeps its shape and gets a label" {
+  text = "A: 0,0 1000000,0 1000000,1000000 0,1000000\nB: 5,5 6,5 6,6 5,6"
+  traced = Traced.of(text, Options { snap_step: 10 })
+  speck = Slim.at(traced.plan(), traced.grid, last_step).figures[1]
+  expect speck.is_tiny and speck.point_count() == 4
+  expect traced.grid.written(speck.label.point) == ("5.5", "5.5")
+}

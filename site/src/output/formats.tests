@@ -53,9 +53,10 @@ test "GeoJSON and lists can be pasted back" {
 
 test "the drawing is phone-sized, escapes names and circles what's tiny" {
   drawing = Format.svg.write(slimmed(islands))
-  expect drawing.contains("viewBox='-8 -8 376 286'")
+  expect drawing.contains("viewBox='-8 -20 376 310'")
   expect drawing.contains("matrix(0.0030000000 0 0 -0.0030000000 0 270.00)")
   expect drawing.contains("d='M5000 5000l1000 0 0 1000-1000 0z'")
   expect drawing.contains("<circle cx='16.5' cy='253.5'")
+  expect drawing.contains("<text x='16.5' y='269.5'>Dot</text>")
   expect drawing.contains("&lt;&amp; Co&apos;s&gt;</text>")
 }

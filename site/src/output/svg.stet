@@ -4,6 +4,7 @@ import ../geometry/point { Point }
 import ../slim { Slim }
 
 const margin = 8.0
+const headroom = 20.0  // This leaves space for the name of a tiny district at the top or bottom.
 
 pub fn drawing(slim: Slim) -> Text {
   up = 1.0 / slim.grid.phone_pixel()
@@ -11,7 +12,7 @@ pub fn drawing(slim: Slim) -> Text {
   (width, height) = (F64(slim.grid.width) * across, F64(slim.grid.height) * up)
 
   var text: Text = "<svg xmlns='http://www.w3.org/2000/svg' viewBox='"
-  text += [-margin, -margin, width + 2.0 * margin, height + 2.0 * margin]
+  text += [-margin, -headroom, width + 2.0 * margin, height + 2.0 * headroom]
     .map(it => it.to_fixed(0))
     .join(" ")
   text += "'>\n<g fill='#e8e2d4' fill-rule='evenodd' stroke='#444' stroke-linejoin='round' "
@@ -29,7 +30,15 @@ pub fn drawing(slim: Slim) -> Text {
       text += "<circle cx='{x}' cy='{y.to_fixed(1)}' r='7' fill='none' stroke='#444'/>"
     }
 
-    baseline = y + if figure.is_tiny { -10.0 } else { 3.0 }
+    baseline = y
+      + if not figure.is_tiny {
+        3.0
+      } else if figure.is_named_below(slim.figures) {
+        16.0
+      } else {
+        -10.0
+      }
+
     text += "<text x='{x}' y='{baseline.to_fixed(1)}'>{escaped(figure.name)}</text>\n"
   }
 

@@ -25,7 +25,8 @@ pub view Names(figures: [Figure], frame: Frame, scale: F64, on.pick: Text) {
       />
     }
     if figure.is_tiny and not is_crowded {
-      <text class="name tiny" x={x} y={y - room - 20.0 * scale}>{figure.name}</text>
+      direction = if figure.is_named_below(figures) { 1.0 } else { -1.0 }
+      <text class="name tiny" x={x} y={y + direction * (room + 20.0 * scale)}>{figure.name}</text>
     } else if room > 2.5 * scale * F64(max(figure.name.char_count(), 6)) {
       <text class="name" x={x} y={y}>{figure.name}</text>
     }

@@ -8,5 +8,5 @@
   text-align: center;
 }
 
-svg { display: block; max-width: 100%; margin: 0.5rem auto 0 }
+svg { display: block; overflow: visible; max-width: 100%; margin: 0.5rem auto 0 }
 path { fill-rule: evenodd; stroke: var(--ink); stroke-width: 0.6; stroke-linejoin: round }
