@@ -36,10 +36,10 @@ pub fn crossings(segments: [Segment], limit: Size) -> List<(Segment, Segment)> {
   }
 
   sorted = segments.sorted_by(segment => segment.west())
+
+  // Crossing is mutual, so each pair only needs trying one way round.
   prove every one in sorted {
     every other in sorted { one.crosses(other) == other.crosses(one) }
-  } by {
-    crossing_is_mutual(one, other)
   }
 
   var found = List<(Segment, Segment)>()

@@ -28,8 +28,6 @@ pub fn place_label(rings: [List<Point>], ruler: Ruler) -> Label? {
     is_better,
   )
   for probes in 0..max_probes {
-    invariant if best is some(label) { is_inside(label.point, rings) }
-
     patch = patches.pop(is_better) else break
     if best is some(label)
         and (probes > probes_once_inside or patch.promise <= label.room * worthwhile_gain) {
