@@ -28,7 +28,7 @@ pub fn Figure.area(self) -> F64 { @rings.sum(points => area(points)) }
 
 // A tiny district is named above or below its circle, away from the nearest large district's name.
 pub fn Figure.is_named_below(self, figures: [Figure]) -> Bool {
-  nearest = figures.min_by(other => if other.is_tiny {
+  nearest: read Figure? = figures.min_by(other => if other.is_tiny {
     F64.infinity()
   } else {
     Ruler {}.distance(@label.point, other.label.point)
