@@ -17,7 +17,9 @@ pub const snap_pixels = [0.0, 0.005, 0.01, 0.02, 0.05, 0.1, 0.2, 0.5, 1.0, 2.0, 
 
 pub type SnapStep = Int where 0 <= it <= 10
 
-pub data Source is Json { title: Text, text: Text }
+pub data Source { title: Text, text: Text }
+
+Source is Json { is_saved = true }
 
 // How the text is read and snapped. A choice that's none is guessed.
 pub data Options is Json { axes: Axes? = none, name_field: Text? = none, snap_step: SnapStep = 5 }

@@ -6,7 +6,9 @@ import ../slim { Step }
 import ../stages/roster { Roster }
 
 // These change far more often than the source, so they're saved apart from it.
-pub data Settings is Json { options: Options, roster: Roster, step: Step, format: Format }
+pub data Settings { options: Options, roster: Roster, step: Step, format: Format }
+
+Settings is Json { is_saved = true }
 
 // Returns false if there's no room. The old source goes first, so that it can't come back instead.
 pub fn keep_source(source: Source) -> Bool {
