@@ -46,3 +46,12 @@ test "a tiny district keeps three quarters of its area at any tolerance" {
   slim = atlas.thinned(rank(atlas, Ruler {}).weights, 1e9)
   expect slim.outline(1)[0].size < 8 and area(slim.outline(1)[0]) >= 5.25
 }
+
+test "the two sides of a lake between districts don't both go straight" {
+  atlas = atlas_of([
+    "0,0 100,0 100,40 98,50 100,60 100,100 0,100",
+    "200,0 100,0 100,40 103,50 100,60 100,100 200,100",
+  ])
+  held = rank(atlas, Ruler {}).holds_at(5.0)
+  expect held.map(hold => (sketch_of([hold.point]), hold.harm)) == [("103,50", :shrinking)]
+}

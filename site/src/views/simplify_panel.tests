@@ -1,5 +1,5 @@
 import test_tabs { css }
-import ./visits { open_county }
+import ./visits { open_county, paste_in }
 
 with test_tabs
 
@@ -36,4 +36,18 @@ test "the shortcut that would strand the town is refused, and marked" {
   for name in ["West", "South"] {
     expect (tab.attribute(css("[data-name='{name}']"), "d") else "").contains("526.11,506.67")
   }
+}
+
+// At 60 degrees north this district is square, and its dent of 0.02 degrees is 1,112 m deep.
+test "a map in degrees is drawn and measured for its latitude" {
+  tab = open_county()
+  paste_in(tab, "Fjord: 10,59.5 12,59.5 11.98,60 12,60.5 10,60.5")
+  tab.click("Simplify")
+  tab.type(slider, "55")
+  expect tab.texts(css("#change")) == ["1.1 km on the edge of Fjord. That's 3.6 px on a phone."]
+  expect tab.texts(css(".magnifier text")) == ["1.1 km"]
+  expect tab.attribute(css(".district"), "d") == "M180,670 820,670 820,30 180,30Z"
+  expect tab.attribute(css(".original"), "d") == "M180,670 820,670 813.6,350 820,30 180,30 180,670"
+  expect tab.count(css(".bars .chosen ~ span")) == 66 - 55
+  expect (tab.attribute(css(".bars .chosen"), "style") else "").contains("80%")
 }

@@ -40,3 +40,10 @@ test "neighbors that don't touch are pointed out, and a longer snap joins them" 
   tab.click("Borders")
   expect tab.texts(css(".facts dd")) == ["1", "2", "2"] and tab.count(css(".alert")) == 0
 }
+
+test "a sliver that's too wide at one spot to snap is still closed" {
+  tab = open_county()
+  paste_in(tab, "A: 0,0 180,0 179.85,50 180,99 0,99\nB: 180,0 360,0 360,99 180,99")
+  tab.click("Snap")
+  expect tab.texts(css(".facts dd")) == ["0", "1", "0.001"]
+}
