@@ -34,7 +34,7 @@ each move of the slider. If a check fails, the page says why and exports nothing
 | Neighbors use exactly the same points along a shared border. | In a map that passes the check, both neighbors have every point of their border, and no district has a point that isn't on a border of its own. | Snapping, and finding the borders and who is beside each. |
 | Junctions stay fixed after snapping. | Merging keeps every border between districts that are still apart. After simplifying, every district still passes through both ends of each of its borders. | That borders end wherever three districts meet. |
 | No district vanishes unless it's merged. | A merge joins the chosen districts and no others, and a split joins none. Simplifying keeps every district and ring. That each has some area is checked on every map. | Reading the paste, and the sum that gives an area. That simplifying leaves a district 75% of its area, and that tiny ones are circled. |
-| A simplification that would make borders cross is refused. | This is checked on every map, and the check misses no pair of segments that cross. | That the simplifier avoids such shortcuts one at a time, so that the whole map needn't be refused. That it never jumps a border over an island, or moves one farther than the slider says. |
+| A simplification that would make borders cross is refused. | This is checked on every map, and the check misses no pair of segments that cross. | That a mere touch counts as crossing. That the simplifier avoids such shortcuts one at a time, so that the whole map needn't be refused. That it never jumps a border over an island, or moves one farther than the slider says. |
 | Each label is inside its district. | Every label has passed a test that it's inside. | That test itself, and that the spot is roomy. |
 
 The proofs would also hold for code that refused every map, so tests show that it doesn't, on
