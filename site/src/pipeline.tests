@@ -1,0 +1,58 @@
+// These paste a map, and judge the districts and borders that are found in it.
+import ./geometry/point { Point }
+
+fn sketch(traced: Traced, points: [Point]) -> Text {
+  points.map(point => "{traced.grid.written(point).0},{traced.grid.written(point).1}").join(" ")
+}
+
+// Each district's name, and how many rings each of its pieces has.
+fn pieces(traced: Traced) -> List<Text> {
+  traced.atlas.districts.map(it => "{it.name}: {it.ring_counts.map(count => "{count}").join("+")}")
+}
+
+// Who is beside each shared border, and where it ends.
+fn shared_borders(traced: Traced) -> List<Text> {
+  names = traced.atlas.names()
+  traced.atlas.borders
+    .filter_map(line => {
+      pair = [names[try line.left], names[try line.right]].sorted().join("|")
+      "{pair} {sketch(traced, [line.start(), line.end()].sorted_by(end => end.id()))}"
+    })
+    .sorted()
+}
+
+const west = "POLYGON((0 0,10 0,10 10,0 10,0 0))"
+const east = "POLYGON((10 0,20 0,20 10,10 10,10 0))"
+
+test "each row of a name and a WKT shape is a district" {
+  between = each("\t", " ", ",", " | ", ": ")
+  traced = Traced.of("West{between}{west}\nEast{between}{east}", Options {})
+  expect pieces(traced) == ["West: 1", "East: 1"]
+  expect shared_borders(traced) == ["East|West 10,0 10,10"]
+}
+
+test "a WKT shape keeps its parts and holes, and its name may have brackets or be a number" {
+  text = "Ward 1 (old)\tMULTIPOLYGON(((0 0,10 0,10 10,0 10,0 0),(2 2,4 2,4 4,2 4,2 2)),"
+    + "((30 0,40 0,40 10,30 10,30 0)))\n2\tSRID=4326;{east}"
+  traced = Traced.of(text, Options {})
+  expect pieces(traced) == ["Ward 1 (old): 2+1", "2: 1"]
+  expect shared_borders(traced) == ["2|Ward 1 (old) 10,0 10,10"]
+}
+
+test "a WKT shape takes the name above it only if that has no points yet" {
+  text = "West\n{west}\n{east}\nEast POLYGON((20 0,30 0,30 10,20 10,20 0))"
+  traced = Traced.of(text, Options {})
+  expect pieces(traced) == ["West: 1", "District 2: 1", "East: 1"]
+  expect shared_borders(traced) == ["District 2|East 20,0 20,10", "District 2|West 10,0 10,10"]
+}
+
+test "each outline before the first name is a district" {
+  traced = Traced.of("0,0 10,0 10,10 0,10\n\n10,0 20,0 20,10 10,10", Options {})
+  expect pieces(traced) == ["District 1: 1", "District 2: 1"]
+  expect shared_borders(traced) == ["District 1|District 2 10,0 10,10"]
+}
+
+test "further outlines under a name are that district's" {
+  traced = Traced.of("West\n0,0 10,0 10,10 0,10\n\n30,0 40,0 40,10 30,10", Options {})
+  expect pieces(traced) == ["West: 1+1"]
+}
