@@ -1,3 +1,6 @@
+import random
+import ./shape { Position }
+
 const collection = `{"type": "FeatureCollection", "features": [`
   + `{"properties": {"STATE_NAME": "Ohio", "GEOID": 3901, "NAME": "First"}, "geometry":`
   + `  {"type": "Polygon", "coordinates": [[[0,0],[9,0],[0,9.5],[0,0]], [[1,1],[2,1],[1,2]]]}},`
@@ -40,4 +43,75 @@ test "what can't be a district is refused, and not skipped" {
   expect complaint(collection.replace("9.5", "null")).contains("isn't a coordinate")
   expect complaint(`{"type": "Feature", "properties": {"name": "B"}, "geometry": null}`)
     == "“B” reads as a district's name, but has no points."
+}
+
+// The ways to write a district. One that's `plain` or `wkt` has no name.
+type Style = plain | plain_beside_name | plain_below_name | wkt | wkt_beside_name | wkt_below_name
+
+const names = ["West", "2", "Ward 1 (old)", "-1.5", "Polygon (2)", "Lee, N: [a|b]", "Étang"]
+const dividers = ["\t", " ", ",", " | ", ": ", ":", ",\t"]
+const prefixes = ["", "SRID=4326;", "srid=27700; "]
+const keywords = ["MULTIPOLYGON", "MultiPolygon ", "GEOMETRYCOLLECTION"]
+
+// Each ring is a triangle that's known by its left edge.
+fn triangle_at(x: Int) -> List<Position> {
+  [(x, 0), (x + 1, 0), (x, 1)].map(((across, up)) => Position { x: F64(across), y: F64(up) })
+}
+
+fn written_plainly(lefts: [Int], is_closed: Bool) -> Text {
+  lefts.map(x => "{x},0 {x + 1},0 {x},1" + if is_closed { " {x},0" } else { "\n" }).join("\n")
+}
+
+// The first piece has all the rings but the last, which makes the others its holes.
+fn written_as_wkt(lefts: [Int], edit dice: random.Rng) -> Text {
+  comma = [",", ", ", ",\n  "][dice.below(3)]
+  rings = lefts.map(x => "({x} 0{comma}{x + 1} 0,{x} 1,{x} 0)")
+  (prefix, keyword) = (prefixes[dice.below(prefixes.size)], keywords[dice.below(keywords.size)])
+  if rings.size == 1 or dice.below(3) == 0 { return "{prefix}POLYGON({rings.join(comma)})" }
+  tag = if keyword == "GEOMETRYCOLLECTION" { "POLYGON" } else { "" }
+  parts = rings.chunks(rings.size - 1).map(part => "{tag}({part.join(comma)})")
+  "{prefix}{keyword}({parts.join(comma)})"
+}
+
+test "districts come back as they were written, in any mix of styles" (
+  styles: List<Style>,
+  seed: u64,
+) {
+  var dice = random.new(seed), text = "", expected = List<Shape>(), is_under_a_name = false
+  for place, style in styles {
+    // Under a name, a plain outline is no new district, but an island.
+    if style is :plain and is_under_a_name {
+      text.add("{written_plainly([10 * place], false)}\n")
+      expected[expected.size - 1].rings.push(triangle_at(10 * place))
+      continue
+    }
+
+    // On a line of its own, a name can't be a number or have a colon, unless a colon ends it.
+    name = names[dice.below(names.size)]
+    heading: Text = if name is "2" | "-1.5" or name.has(':') { "{name}:" } else { name }
+    count = if style is :plain { 1 } else { 1 + dice.below(3) }
+    lefts = List.filled_by(count, at => 10 * place + 2 * at)
+    (plain, wkt) = (written_plainly(lefts, dice.below(2) == 0), written_as_wkt(lefts, edit dice))
+    text.add(match style {
+      :plain => "{plain}\n"
+      :plain_beside_name => "{name}: {plain}\n"
+      :plain_below_name => "{heading}\n{plain}\n"
+      :wkt => "{wkt}\n"
+      :wkt_beside_name => "{name}{dividers[dice.below(dividers.size)]}{wkt}\n"
+      :wkt_below_name => "{heading}\n{wkt}\n"
+    })
+
+    is_under_a_name = style is not (:plain | :wkt)
+    repeats = expected.count(it => it.name == name or it.name.starts_with("{name} ("))
+    expected.push(Shape {
+      name: match (is_under_a_name, repeats) {
+        (false, _) => "District {expected.size + 1}"
+        (true, 0) => name
+        else => "{name} ({repeats + 1})"
+      },
+      rings: lefts.map(triangle_at),
+    })
+  }
+
+  if not styles.is_empty() { expect read(text).shapes == expected }
 }
