@@ -13,8 +13,7 @@ written in Stet, whose pages are experimental, and it has only been tried in Chr
 It opens on a made-up county. The slider under the map sets how far a border may move, in pixels on
 a phone, and shows the points and bytes that this saves. The stages are beside it.
 
-1. **Paste** a name and then points for each district, or GeoJSON, or open a file. Most punctuation
-   will do, including WKT's. A blank line, or a return to the first point, ends a ring.
+1. **Paste** a name and then points or a WKT shape for each district, or GeoJSON, or open a file.
 2. **Snap** joins points that nearly match, and closes slivers between neighbors.
 3. **Borders** shows which borders are shared, and where the junctions are.
 4. **Merge** the districts that you click or tick. A merge can be split again.
@@ -22,6 +21,20 @@ a phone, and shows the points and bytes that this saves. The stages are beside i
 6. **Export** TopoJSON, GeoJSON, SVG or plain lists, each with a label position for every district.
 
 The work survives a reload of its tab, if it fits in the browser's storage of about 5 MB.
+
+### Pasting
+
+- In a plain list, most punctuation will do. A blank line, or a return to the first point, ends an
+  outline. Under a name, further outlines are that district's islands and holes.
+- A plain outline that isn't under a name is a district of its own. **A hole can't be told from a
+  district there, so it becomes one.** Give the district a name to keep its hole.
+- Each WKT shape is one district, with all its parts and holes, and may run over several lines. Its
+  name is the text before it on its line, without the tab, spaces, comma, bar or colon between them,
+  or a prefix such as `SRID=4326;`. With no name there, it takes the one above, if that has no
+  points yet.
+- A district with no name is "District N", by its place in the paste. A repeated name gets a number.
+- A name with no points is refused. So is a WKT shape that's empty, that lacks a closing bracket, or
+  that's followed on its line by anything but another shape.
 
 ## The rules, and how far they're proved
 
@@ -45,7 +58,7 @@ takes a few seconds, and checks the export with code of its own.
 ## Where the brief is silent
 
 - Where outlines overlap, the smaller district keeps the ground. A paste is refused if that would
-  leave a district with none. Two districts with one name stay two, and the second gets a number.
+  leave a district with none.
 - A junction goes only when all the districts round it are merged into one.
 - Coordinates are rounded once, before snapping, to a hundred-thousandth of the map's size or
   finer. Tiny rings get more decimals, but an island under about a millionth of the map's size may

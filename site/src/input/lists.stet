@@ -1,8 +1,15 @@
-// Reads plain coordinate lists: a district's name, and then its points.
+// Reads plain coordinate lists and WKT: a district's name, and then its points.
 import ../problem { Problem }
 import ./shape { Position, Shape, read_coordinate }
+import ./wkt
 
-type Reader { shapes: List<Shape> = [], ring: List<Position> = [], has_just_closed: Bool = false }
+type Reader {
+  shapes: List<Shape> = [],
+  ring: List<Position> = [],
+  has_just_closed: Bool = false,
+  // How many brackets are open in the WKT shape that's being read, which may take several lines.
+  depth: Int = 0,
+}
 
 pub fn read(text: Str) -> List<Shape> {
   var reader = Reader {}
@@ -12,6 +19,7 @@ pub fn read(text: Str) -> List<Shape> {
     }
   }
 
+  if reader.depth > 0 { fail reader.cut_short() }
   reader.end_ring()
   reader.shapes
 }
@@ -19,13 +27,16 @@ pub fn read(text: Str) -> List<Shape> {
 fn Reader.read_line(edit self, line: Str) {
   if line == "#" or line.starts_with("# ") { return }
   if line.is_empty() { return @end_ring() }
-  if line.cut_last(':') is (name, some(rest)) {
+  if wkt.is_empty_shape(line) { fail Problem { message: "that shape has no points." } }
+  if @depth > 0 or wkt.find_start(line) is not none {
+    @read_wkt(line)
+  } else if line.cut_last(':') is (name, some(rest)) {
     @start_shape(name.trim())
-    @read_rings(rest)
+    @read_list(rest)
   } else if is_name(line) {
     @start_shape(line)
   } else {
-    @read_rings(line)
+    @read_list(line)
   }
 }
 
@@ -33,18 +44,49 @@ fn Reader.read_line(edit self, line: Str) {
 fn is_name(line: Str) -> Bool {
   words = words_of(line)
   first = words.first() else return false
-  if is_well_known_text(line) or first.to_float() is not none { return false }
+  if first.to_float() is not none { return false }
   not (first[0] is '0'..='9' | '-' | '.' and words[words.size - 1].to_float() is not none)
 }
 
-fn is_well_known_text(line: Str) -> Bool { line.contains("POLYGON") and line.contains("(") }
+fn Reader.read_list(edit self, line: Str) { @read_points(line, has_heights(line.words().list())) }
 
-fn Reader.read_rings(edit self, line: Str) {
-  if not is_well_known_text(line) { return @read_points(line, has_heights(line.words().list())) }
-  for ring in (line.cut('(').1 else "").split(')') {
-    @read_points(ring, has_heights(ring.split(',').list()))
-    @end_ring()
+const brackets = ascii_set("()")
+
+fn Reader.read_wkt(edit self, line: Str) {
+  var rest = line
+  while not rest.is_empty() {
+    if @depth == 0 { rest = @start_wkt(rest) }
+    (piece, after) = rest.cut_in(brackets)
+    if rest.get(piece.size) == '(' {
+      // Only a collection's members have anything before their brackets.
+      if not words_of(wkt.before_keyword(piece) else piece).is_empty() { fail @cut_short() }
+      @depth += 1
+    } else {
+      @read_points(piece, has_heights(piece.split(',').list()))
+      if after is none { return }
+      @end_ring()
+      @depth -= 1
+    }
+
+    rest = after else return
+    if @depth == 0 { rest = rest.trim_start_chars(separators) }
   }
+}
+
+// Returns the text from the shape's first bracket on.
+fn Reader.start_wkt(edit self, text: Str) -> Str {
+  start = wkt.find_start(text)
+    else fail Problem { message: "“{text.first_bytes(40)}” comes after the end of a shape." }
+  @end_ring()
+  is_named_above = @shapes.last() is some(above) and above.rings.is_empty()
+  if not (start.name.is_empty() and is_named_above) { @start_shape(start.name) }
+  start.body
+}
+
+fn Reader.cut_short(self) -> Problem {
+  name = @shapes[@shapes.size - 1].name
+  label: Text = if name.is_empty() { "District {@shapes.size}" } else { name.first_bytes(60) }
+  Problem { message: "“{label}” is missing a closing bracket. Was it cut short?" }
 }
 
 // KML and some WKT give each point a third number.
@@ -92,12 +134,21 @@ fn Reader.start_shape(edit self, name: Str) {
 fn Reader.end_ring(edit self) {
   follows_closing = replace(edit @has_just_closed, false)
   if @ring.is_empty() { return }
-  if @shapes.is_empty() { @shapes.push(Shape { name: "" }) }
   ring = replace(edit @ring, [])
-  edit rings = @shapes[@shapes.size - 1].rings
-  if ring.size >= 3 or not follows_closing { return rings.push(ring) }
+  if ring.size < 3 and follows_closing {
+    // These are too few to be a ring, so the last one was only passing through its start.
+    edit rings = @shapes[@shapes.size - 1].rings
+    edit last = rings[rings.size - 1]
+    last += [last[0]] + ring
+    return
+  }
 
-  // These are too few to be a ring, so the last one was only passing through its start.
-  edit last = rings[rings.size - 1]
-  last += [last[0]] + ring
+  if not @takes_another_ring() { @shapes.push(Shape { name: "" }) }
+  @shapes[@shapes.size - 1].rings.push(ring)
+}
+
+// Only a name, or the brackets of a WKT shape, can make several outlines one district.
+fn Reader.takes_another_ring(self) -> Bool {
+  last = @shapes.last() else return false
+  last.rings.is_empty() or not last.name.is_empty() or @depth > 0
 }

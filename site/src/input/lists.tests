@@ -46,3 +46,31 @@ test "a slip is reported with its line, and isn't taken for a name" {
 test "no text makes it panic" (text: Text) {
   _ = read(text) catch _ { return }
 }
+
+test "WKT shapes that share a line are still separate" {
+  shape = "POLYGON((0 0,4.5 0,0 -3))"
+  expect read("A {shape}, {shape}\tC|{shape};")
+    == ["A", "", "C"].map(name => Shape { name, rings: [triangle] })
+}
+
+test "a WKT shape that's cut short or empty is refused, and doesn't swallow the next" {
+  shape = "POLYGON((0 0,4.5 0,0 -3))"
+  expect read("A\tPOLYGON((0 0,4.5 0,0 -3\nB\t{shape}") fails Problem {
+    message: "Line 2: “A” is missing a closing bracket. Was it cut short?",
+  }
+
+  expect read("{shape}\nPOLYGON((0 0,4.5 0,0 -3)\n{shape}") fails Problem {
+    message: "“District 2” is missing a closing bracket. Was it cut short?",
+  }
+
+  expect read("POLYGON EMPTY\n{shape}") fails Problem {
+    message: "Line 1: that shape has no points.",
+  }
+
+  expect read("{shape}\tA") fails Problem { message: "Line 1: “A” comes after the end of a shape." }
+}
+
+test "no jumble of WKT makes it panic" (picks: List<u8>) {
+  parts = ["POLYGON", "(", ")", "0 0,1 0,0 1", ",0 0", "\n", "É", ":", "SRID=1;", " Z", " EMPTY"]
+  _ = read(picks.map(pick => parts[pick % parts.size]).join("")) catch _ { return }
+}

@@ -40,7 +40,7 @@ fn open_files(files: [File]) {
 
 pub view PastePanel() {
   <p>
-    "Give each district a name and then its points, or paste GeoJSON. A blank line starts an island or a hole. Nothing leaves this browser."
+    "Give each district a name and then its points or a WKT shape, or paste GeoJSON. Under a name, a blank line starts an island or a hole. With no name, each outline is a district. Nothing leaves this browser."
   </p>
   <uploads.DropZone class="stack" on.files={open_files(value)}>
     if not @set_aside.is_empty() {
