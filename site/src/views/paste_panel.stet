@@ -21,7 +21,7 @@ fn intercept_long_paste(event: TextEvent) {
   if event.text.size <= longest_shown { return }
   event.prevent_default()
   (start, end) = event.selection else (@draft.size, @draft.size)
-  @set_aside += "{@draft[..start]}{event.text}\n"
+  @set_aside += "{@draft[..start]}{event.text}\n\n"  // The blank line ends its outline.
   @draft = @draft[end..]
 }
 

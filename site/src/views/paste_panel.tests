@@ -70,3 +70,16 @@ test "long pastes are set aside, and are read with what's typed between them" {
   wait(1s)
   expect tab.texts(css(".name")) == ["Été", "Hiver"] and tab.count(css(".alert")) == 0
 }
+
+test "long pastes with no names stay separate" {
+  tab = open_county()
+  padding = " ".repeat(longest_shown)
+  tab.type("Outlines", "")
+  for outline in ["0,0 9,0 9,9 0,9", "9,0 18,0 18,9 9,9"] {
+    tab.paste("Outlines", "{outline}{padding}")
+  }
+
+  tab.click("Read outlines")
+  wait(1s)
+  expect tab.texts(css(".name")) == ["District 1", "District 2"]
+}
