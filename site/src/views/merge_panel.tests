@@ -1,5 +1,5 @@
-import test_tabs { BrowserTab, css, wait }
-import ./visits { open_county }
+import test_tabs { BrowserTab, css, open_tab, wait }
+import ./visits { county, open_county, paste_in }
 
 with test_tabs
 
@@ -66,4 +66,47 @@ test "a merge from the table outlasts a new snap, but not a new paste" {
   tab.click("Read outlines")
   wait(1s)
   expect tab.count(css(".district")) == 4
+}
+
+fn is_marked(tab: BrowserTab, name: Str) -> Bool {
+  tab.count(css(".district.chosen[data-name='{name}']")) == 1
+}
+
+test "districts that a search hides stay chosen, and are merged" {
+  set_time_limit(120s)
+  tab = open_tab("/")
+  wait(1s)
+  tab.click("Merge")
+  choose_on_map(tab, ["Oxbow"])
+  tab.type("Find a district", "Fenwick")
+  wait(1s)
+  tab.click("Select Fenwick")
+  expect is_marked(tab, "Oxbow") and tab.is_visible("Merge 2 districts")
+
+  tab.type("Find a district", "zzz")
+  wait(1s)
+  expect tab.count(css("tbody input")) == 0
+  tab.click("Merge 2 districts")
+  wait(1s)
+  expect tab.count(css(".district")) == 14 and tab.texts(css(".name")).has("Oxbow + Fenwick")
+  expect tab.count(css(".district.chosen")) == 0 and tab.is_disabled("Choose two or more")
+}
+
+test "a new paste clears the choice, even if it has the same names" {
+  tab = open_county()
+  tab.click("Merge")
+  choose_on_map(tab, ["West", "South"])
+  paste_in(tab, county)
+  tab.click("Merge")
+  expect tab.count(css(".district.chosen")) == 0 and tab.is_disabled("Choose two or more")
+}
+
+test "with Shift held, a tick takes in the rows back to the last one" {
+  tab = open_county()
+  tab.click("Merge")
+  tab.click("Select South")
+  tab.key_down("shift")
+  tab.click("Select Town")
+  tab.key_up("shift")
+  expect tab.is_visible("Merge 3 districts") and not is_marked(tab, "West")
 }
