@@ -1,3 +1,4 @@
+import random
 import test_tabs { BrowserTab, css, open_tab, wait }
 import ./visits { county, open_county, paste_in }
 
@@ -109,4 +110,47 @@ test "with Shift held, a tick takes in the rows back to the last one" {
   tab.click("Select Town")
   tab.key_up("shift")
   expect tab.is_visible("Merge 3 districts") and not is_marked(tab, "West")
+}
+
+test "the chosen districts are those that were picked, whatever is searched for" (seed: u64) {
+  set_time_limit(120s)
+  names = ["West", "South", "North", "Town"]
+  tab = open_county()
+  tab.click("Merge")
+  var dice = random.new(seed), shown = names.list(), picked = List<Str>()
+  for _ in 0..12 {
+    name = names[dice.below(4)]
+    match dice.below(5) {
+      0 | 1 => {
+        search = ["", "th", "w", "north", "zzz"][dice.below(5)]
+        tab.type("Find a district", search)
+        wait(1s)
+        shown = names.filter(it => it.lower_ascii().contains(search))
+      }
+      2 if not shown.is_empty() => {
+        tab.click("Select all rows shown")
+        others = picked.filter(it => not shown.has(it))
+        picked = if shown.all(it => picked.has(it)) { others } else { others + shown }
+      }
+      else => {
+        if shown.has(name) and dice.below(2) == 0 {
+          tab.click("Select {name}")
+        } else {
+          tab.click(if name == "Town" { css(".locator") } else { css("[data-name='{name}']") })
+        }
+
+        picked = if picked.has(name) { picked.filter(it => it != name) } else { picked + [name] }
+      }
+    }
+
+    expect names.filter(it => is_marked(tab, it)) == names.filter(it => picked.has(it))
+    expect shown.all(it => tab.is_checked("Select {it}") == picked.has(it))
+    button: Text = if picked.size < 2 {
+      "Choose two or more"
+    } else {
+      "Merge {picked.size} districts"
+    }
+
+    expect tab.texts(css(".merge button")) == [button]
+  }
 }
