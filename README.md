@@ -16,7 +16,9 @@ a phone, and shows the points and bytes that this saves. The stages are beside i
 1. **Paste** a name and then points or a WKT shape for each district, or GeoJSON, or open a file.
 2. **Snap** joins points that nearly match, and closes slivers between neighbors.
 3. **Borders** shows which borders are shared, and where the junctions are.
-4. **Merge** the districts that you click or tick. A merge can be split again.
+4. **Merge** the districts that you click or tick. A search never changes which are chosen, and the
+   box at the top of the table changes only the rows that are shown. A merge can be split again. A
+   merge, a split or a new paste clears the choice.
 5. **Simplify** puts a magnifier over the largest change, and marks each shortcut that was refused.
 6. **Export** TopoJSON, GeoJSON, SVG or plain lists, each with a label position for every district.
 
@@ -77,4 +79,5 @@ files. Only `state/`, `views/` and `app.stet` have vars or views.
 
 The page uses Stet's look, tabs, toasts, icons, uploads, zoomable, data_table and code_view. It
 leaves out extra/panes, since the side panel is sized to hold a phone at its actual size, and
-extra/undo, since a merge has Split and the other choices are controls that can be put back.
+extra/undo, since a merge has Split and the other choices are controls that can be put back. It
+draws the table's tick boxes itself, since data_table's own forget the rows that a search hides.

@@ -1,6 +1,7 @@
-// The table of districts. The map shares its selection.
+// The table of districts, and which of them are chosen, there or on the map.
 import fields
 import extra/data_table
+import extra/data_table/selection
 import ../geometry/ring { area }
 import ../slim { Slim }
 import ./job { Job }
@@ -34,26 +35,45 @@ live rows: List<Summary> = match (job.current, job.preview) {
 }
 
 live columns = [
+  data_table.column("chosen", "Chosen", cell_class: "table-select", has_data: false),
   data_table.column("name", "District"),
   data_table.column("pasted", "Points", numeric: true, searchable: false),
   data_table.column("kept", "Kept", numeric: true, searchable: false),
   data_table.column("area", "Area", numeric: true, searchable: false),
 ]
 
-pub live listing = data_table.table(@rows, row => row.name, @columns, selectable: true)
+pub live listing = data_table.table(@rows, row => row.name, @columns)
 
-// The selected districts, including any that a search is hiding.
-pub live chosen: List<Text> = if job.current is some(work) {
-  work.plan.atlas.names().filter(name => @listing.selected.has(name))
-} else {
-  []
+// The table's own selection would drop the rows that a search hides, so this one is kept instead.
+var choice = selection.empty<()>()
+
+live shown_names: List<Text> = @listing.page.map(row => row.id)
+
+pub live are_all_shown_chosen = not @shown_names.is_empty() and @shown_names.all(is_chosen)
+pub live is_any_shown_chosen = @shown_names.any(is_chosen)
+
+// The chosen districts, including any that a search is hiding.
+pub live chosen: List<Text> = (@names else []).filter(name => is_chosen(name))
+
+pub fn is_chosen(name: Str) -> Bool { @choice.picked.has(name) }
+
+// With `extend`, the rows that are shown between this one and the last one go with it.
+pub fn toggle(name: Str, extend: Bool = false) {
+  match @shown_names.find(name) {
+    some(at) => @choice.click(@shown_names.map(it => (it, ())), at, extend)
+    none => @choice.set([(name, ())], not is_chosen(name))
+  }
+}
+
+pub fn choose_all_shown(is_wanted: Bool) {
+  @choice.set(@shown_names.map(name => (name, ())), is_wanted)
 }
 
 live names = job.current?.plan.atlas.names()
 
 // After a merge, a split or a new paste, a name may no longer mean the same district.
-task forget_selection {
-  restart on @names
+task forget_choice {
+  restart on @names, job.maps_opened
 
-  @listing.clear_selection()
+  @choice = selection.empty()
 }

@@ -21,6 +21,7 @@ pub type Request =
   | split(name: Text)
 
 pub var current: Job? = none
+pub var maps_opened = 0
 pub var step: Step = usual_step
 pub var format = Format.topojson
 
@@ -100,6 +101,7 @@ fn carry_out(request: Request) {
 
 fn open(take source: Source) {
   await rebuild(source, Options {}, none)
+  @maps_opened += 1
   reset_controls()
   if not saved.keep_source(source) {
     toasts.show("There's no room to save this map, so a reload will lose it.", kind: :warning)

@@ -9,13 +9,11 @@ import ./names { Names }
 import ./overlays { Overlay }
 import ./frame { Frame, height, tints, width }
 
-fn is_chosen(name: Str) -> Bool {
-  desk.stage is :merge and districts.listing.selected.has(name)
-}
+fn is_chosen(name: Str) -> Bool { desk.stage is :merge and districts.is_chosen(name) }
 
 // The table of districts does the same job from the keyboard.
 fn toggle(name: Str) {
-  if desk.stage is :merge { districts.listing.toggle_row(name, false) }
+  if desk.stage is :merge { districts.toggle(name) }
 }
 
 pub view MapView(work: Job, slim: Slim) {

@@ -4,3 +4,4 @@
 
 .districts { font-size: 0.8125rem }
 .districts :global(td), .districts :global(th) { padding: 0.25rem 0.4rem }
+.districts :global(tbody tr:has(:checked)) { --row-background: var(--muted) }

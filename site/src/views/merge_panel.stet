@@ -21,11 +21,31 @@ pub view MergePanel(roster: Roster) {
   }
   <data_table.Search table={districts.listing} label="Find a district"/>
   <data_table.Table table={districts.listing} label="Districts" cards={false} class="districts">
-    view cell(row, field) {
-      if field == "area" {
-        "{row.area.to_fixed(1)}%"
+    view header(index, column) {
+      if column.field == "chosen" {
+        <th scope="col" class="table-select">
+          <input
+            type="checkbox"
+            aria-label="Select all rows shown"
+            checked={districts.are_all_shown_chosen}
+            indeterminate={districts.is_any_shown_chosen and not districts.are_all_shown_chosen}
+            on.change={districts.choose_all_shown(checked)}
+          />
+        </th>
       } else {
-        "{districts.listing.cell_text(row, field)}"
+        <data_table.Header table={districts.listing} index={index} column={column}/>
+      }
+    }
+    view cell(row, field) {
+      match field {
+        "chosen" => <input
+          type="checkbox"
+          aria-label="Select {row.name}"
+          checked={districts.is_chosen(row.name)}
+          on.click={districts.toggle(row.name, extend: event.shift)}
+        />
+        "area" => "{row.area.to_fixed(1)}%"
+        else => "{districts.listing.cell_text(row, field)}"
       }
     }
   </data_table.Table>

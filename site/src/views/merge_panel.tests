@@ -112,19 +112,18 @@ test "with Shift held, a tick takes in the rows back to the last one" {
   expect tab.is_visible("Merge 3 districts") and not is_marked(tab, "West")
 }
 
-test "the chosen districts are those that were picked, whatever is searched for" (seed: u64) {
+test "the chosen districts are those that were picked, whatever is searched for" {
   set_time_limit(120s)
   names = ["West", "South", "North", "Town"]
   tab = open_county()
   tab.click("Merge")
-  var dice = random.new(seed), shown = names.list(), picked = List<Str>()
+  var dice = random.new(u64(each(0..8))), shown = names.list(), picked = List<Str>()
   for _ in 0..12 {
     name = names[dice.below(4)]
     match dice.below(5) {
       0 | 1 => {
         search = ["", "th", "w", "north", "zzz"][dice.below(5)]
         tab.type("Find a district", search)
-        wait(1s)
         shown = names.filter(it => it.lower_ascii().contains(search))
       }
       2 if not shown.is_empty() => {
@@ -143,6 +142,7 @@ test "the chosen districts are those that were picked, whatever is searched for"
       }
     }
 
+    wait(1s)  // Two clicks on the map with no pause between them would zoom it.
     expect names.filter(it => is_marked(tab, it)) == names.filter(it => picked.has(it))
     expect shown.all(it => tab.is_checked("Select {it}") == picked.has(it))
     button: Text = if picked.size < 2 {
