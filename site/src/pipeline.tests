@@ -1,5 +1,6 @@
 // These paste a map, and judge the districts and borders that are found in it.
 import ./geometry/point { Point }
+import ./map/border { junctions }
 
 fn sketch(traced: Traced, points: [Point]) -> Text {
   points.map(point => "{traced.grid.written(point).0},{traced.grid.written(point).1}").join(" ")
@@ -55,4 +56,31 @@ test "each outline before the first name is a district" {
 test "further outlines under a name are that district's" {
   traced = Traced.of("West\n0,0 10,0 10,10 0,10\n\n30,0 40,0 40,10 30,10", Options {})
   expect pieces(traced) == ["West: 1+1"]
+}
+
+const quarters = """
+  SW: 0,0 1000,0 1000.1,999.8 1000,1000 999.8,999.9 0,1000
+  SE: 1000,0 2000,0 2000,1000 1000.2,1000.1 1000,1000 1000.1,999.8
+  NW: 0,1000 999.8,999.9 1000,1000 1000.1,1000.2 1000,2000 0,2000
+  NE: 1000,1000 1000.2,1000.1 2000,1000 2000,2000 1000,2000 1000.1,1000.2
+  """
+
+const quarter_borders: List<Text> = [
+  "NE|NW 1000,1000 1000,2000",
+  "NE|SE 1000,1000 2000,1000",
+  "NW|SW 0,1000 1000,1000",
+  "SE|SW 1000,0 1000,1000",
+]
+
+test "four districts that fit exactly still meet at one point, at every snap distance" {
+  traced = Traced.of(quarters, Options { snap_step: SnapStep(each(0..=10)) })
+  expect pieces(traced) == ["SW: 1", "SE: 1", "NW: 1", "NE: 1"]
+  expect shared_borders(traced) == quarter_borders
+  expect traced.atlas.borders.size == 8 and junctions(traced.atlas.borders).size == 5
+}
+
+test "a district that nearly matches is joined to those that fit, and leaves them as they were" {
+  traced = Traced.of("{quarters}\nFar: 2000.2,0 3000,0 3000,1000 2000.2,1000", Options {})
+  expect pieces(traced) == ["SW: 1", "SE: 1", "NW: 1", "NE: 1", "Far: 1"]
+  expect shared_borders(traced) == ["Far|SE 2000,0 2000,1000"] + quarter_borders
 }
