@@ -1,6 +1,8 @@
 // These paste a map, and judge the districts and borders that are found in it.
+import random
 import ./geometry/point { Point }
 import ./map/border { junctions }
+import ./quilts { pasted, quilt, seams }
 
 fn sketch(traced: Traced, points: [Point]) -> Text {
   points.map(point => "{traced.grid.written(point).0},{traced.grid.written(point).1}").join(" ")
@@ -83,4 +85,34 @@ test "a district that nearly matches is joined to those that fit, and leaves the
   traced = Traced.of("{quarters}\nFar: 2000.2,0 3000,0 3000,1000 2000.2,1000", Options {})
   expect pieces(traced) == ["SW: 1", "SE: 1", "NW: 1", "NE: 1", "Far: 1"]
   expect shared_borders(traced) == ["Far|SE 2000,0 2000,1000"] + quarter_borders
+}
+
+test "a map that fits exactly comes through any snap untouched" (seed: u64, snap_step: SnapStep) {
+  set_time_limit(120s)
+  var dice = random.new(seed)
+  patches = quilt(edit dice)
+  traced = Traced.of(pasted(patches), Options { snap_step })
+  expect pieces(traced) == patches.map(it => "{it.name}: 1")
+  expect shared_borders(traced) == seams(patches)
+  expect traced.moves.is_empty() and traced.gaps_closed == 0 and not traced.has_overlaps
+}
+
+test "a ragged district is joined, and the rest keep their junctions, neighbors and pieces" (
+  seed: u64,
+  snap_step: SnapStep,
+) {
+  set_time_limit(120s)
+  var dice = random.new(seed), patches = quilt(edit dice)
+  expected = seams(patches)
+  slip = (snap_pixels[snap_step] * F64(3 * quilts.patch_size) / 360.0 / 8.0).to_int() else 0
+  ragged = dice.below(patches.size)
+  patches[ragged] = patches[ragged].retraced(slip, edit dice)
+  traced = Traced.of(pasted(patches), Options { snap_step })
+  expect pieces(traced) == patches.map(it => "{it.name}: 1")
+
+  // Where only the ragged one and a neighbor meet, the junction may be either's.
+  found = shared_borders(traced)
+  expect found.map(it => it.cut(' ').0) == expected.map(it => it.cut(' ').0)
+  name = patches[ragged].name
+  expect found.filter(it => not it.contains(name)) == expected.filter(it => not it.contains(name))
 }
