@@ -1,11 +1,13 @@
 #!/usr/bin/env node
-// Pastes a map of 400 districts and 320,000 points into the built page, and checks its export with
-// code that shares nothing with the page's.
+// Pastes two large maps into the built page, and checks their exports with code that shares nothing
+// with the page's. One has 320,000 points that nearly match, and the other 576,000 that fit exactly.
 import assert from "node:assert/strict";
 import { withPage } from "./support/chromium.mjs";
 
-const side = 20;
-const pointsPerEdge = 200;
+const maps = [
+  { side: 20, pointsPerEdge: 200, error: 0.00002 },
+  { side: 12, pointsPerEdge: 1000, error: 0 },
+];
 
 // Each shear can be undone, so the warped squares still fit together.
 function warped(x, y) {
@@ -16,15 +18,16 @@ function warped(x, y) {
   return [-100 + x / 4, 35 + y / 4];
 }
 
-function pastedText() {
+function pastedText({ side, pointsPerEdge, error }) {
   const lines = [];
   for (let district = 0; district < side * side; district++) {
     lines.push(`Ward ${district}`);
     let [x, y] = [district % side, Math.floor(district / side)];
     for (const [across, up] of [[1, 0], [0, 1], [-1, 0], [0, -1]]) {
       for (let step = 0; step < pointsPerEdge; step++) {
-        const position = warped(x + (across * step) / pointsPerEdge, y + (up * step) / pointsPerEdge);
-        const slip = Math.sin(lines.length) * 0.00002;
+        const along = (start, stride) => (start * pointsPerEdge + stride * step) / pointsPerEdge;
+        const position = warped(along(x, across), along(y, up));
+        const slip = Math.sin(lines.length) * error;
         lines.push(position.map((number) => (number + slip).toFixed(6)).join(", "));
       }
       [x, y] = [x + across, y + up];
@@ -71,22 +74,28 @@ function isInside([x, y], ring) {
   return crossed.length % 2 === 1;
 }
 
-function check(features) {
+function check(features, { side, error }) {
   assert.equal(features.length, side * side);
-  const [points, edges] = [new Set(), new Set()];
+  const [points, edges] = [new Map(), new Map()];
+  const note = (map, key, name) => map.set(key, [...(map.get(key) ?? []), name]);
   for (const { properties, geometry } of features) {
     assert.equal(geometry.type, "Polygon");
     assert.equal(geometry.coordinates.length, 1);
     const [ring] = geometry.coordinates;
     assert(isInside(properties.label, ring), `${properties.name}'s label is outside it`);
     ring.slice(1).forEach((point, at) => {
-      points.add(`${point}`);
-      edges.add([`${ring[at]}`, `${point}`].sort().join(" "));
+      note(points, `${point}`, properties.name);
+      note(edges, [`${ring[at]}`, `${point}`].sort().join(" "), properties.name);
     });
   }
 
   // By Euler's formula, any gap or sliver between neighbors would be one face too many.
   assert.equal(edges.size - points.size + 1, features.length);
+  if (error > 0) return;
+
+  const neighbors = new Set([...edges.values()].filter((names) => names.length > 1).map(String));
+  assert.equal(neighbors.size, 2 * side * (side - 1));
+  assert.equal([...points.values()].filter((names) => names.length >= 3).length, (side - 1) ** 2);
 }
 
 async function timed(what, work) {
@@ -98,16 +107,18 @@ async function timed(what, work) {
 await withPage(process.env.SITE, async (inPage) => {
   await timed("sample", () => inPage(waitForDistricts, 15));
   await inPage(catchCopies);
-  await inPage(click, "Paste your own");
-  const text = pastedText();
-  await timed("paste", () => inPage(enter, "Outlines", text));
-  await inPage(click, "Read outlines");
-  await timed("pipeline", () => inPage(waitForDistricts, side * side));
-  await inPage(click, "Export");
-  await inPage(click, "GeoJSON");
-  for (const position of ["0", "34", "66"]) {
-    await timed(`slider at ${position}`, () => inPage(enter, "How far borders may move", position));
-    await inPage(click, "Copy it");
-    check(JSON.parse(await inPage(() => window.copied)).features);
+  for (const map of maps) {
+    await inPage(click, "Paste your own");
+    const text = pastedText(map);
+    await timed("paste", () => inPage(enter, "Outlines", text));
+    await inPage(click, "Read outlines");
+    await timed("pipeline", () => inPage(waitForDistricts, map.side ** 2));
+    await inPage(click, "Export");
+    await inPage(click, "GeoJSON");
+    for (const position of ["0", "34", "66"]) {
+      await timed(`slider at ${position}`, () => inPage(enter, "How far borders may move", position));
+      await inPage(click, "Copy it");
+      check(JSON.parse(await inPage(() => window.copied)).features, map);
+    }
   }
 });

@@ -43,7 +43,7 @@ pub fn Traced.of(text: Str, options: Options) -> Traced fails Problem {
   grid = Grid.fitting(pasted.shapes, options.axes else Axes.guess(pasted.shapes))
   distance = snap_pixels[options.snap_step] * grid.phone_pixel()
   snapped = snap(outlines_of(pasted.shapes, grid), distance, grid.ruler())
-  found = borders.find(snapped.outlines, distance)
+  found = borders.find(snapped.outlines, distance, snapped.fit)
   Traced {
     atlas: Atlas(found.borders, pasted.shapes.map(shape => shape.name)) catch refusal {
       fail explain(refusal)

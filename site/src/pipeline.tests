@@ -1,6 +1,7 @@
 // These paste a map, and judge the districts and borders that are found in it.
 import random
 import ./geometry/point { Point }
+import ./geometry/ruler { Ruler }
 import ./map/border { junctions }
 import ./quilts { pasted, quilt, seams }
 
@@ -108,11 +109,86 @@ test "a ragged district is joined, and the rest keep their junctions, neighbors 
   ragged = dice.below(patches.size)
   patches[ragged] = patches[ragged].retraced(slip, edit dice)
   traced = Traced.of(pasted(patches), Options { snap_step })
-  expect pieces(traced) == patches.map(it => "{it.name}: 1")
-
-  // Where only the ragged one and a neighbor meet, the junction may be either's.
-  found = shared_borders(traced)
-  expect found.map(it => it.cut(' ').0) == expected.map(it => it.cut(' ').0)
   name = patches[ragged].name
-  expect found.filter(it => not it.contains(name)) == expected.filter(it => not it.contains(name))
+  expect shared_borders(traced).filter(it => not it.contains(name))
+    == expected.filter(it => not it.contains(name))
+
+  // One that fits a neighbor is still one piece.
+  for district in traced.atlas.districts {
+    if expected.any(it => it.contains(district.name) and not it.contains(name)) {
+      expect district.ring_counts == [1]
+    }
+  }
+
+  // The ragged one is joined along each of its sides, though it may have crumbs at its corners.
+  long_borders = traced.atlas.borders.filter(line => {
+    line.is_shared() and Ruler {}.distance(line.start(), line.end()) > F64(quilts.patch_size / 2)
+  })
+
+  expect long_borders.size == expected.size
+}
+
+test "shores that are close, with no gap between them, are left alone" {
+  text = each(
+    // One starts a little way along the other's edge.
+    "A: 0,0 1000,0 1000,1000 0,1000\nB: 1000,0.2 2000,0.2 2000,1000 1000,1000",
+    // Their border ends at the tip of a thin cape.
+    "A: 0,0 1000,0 1000,1000 999.9,900 0,900\nB: 1000,0 2000,0 2000,900 1000.1,900 1000,1000",
+    // B has hardly any coast.
+    "A: 0,0 999.7,0 999.9,0 500,900 0,900\nB: 999.9,0 1000.1,0 1500,900 500,900\n"
+      + "C: 1000.1,0 1000.3,0 2000,0 2000,900 1500,900",
+    // B has a peninsula, with a narrow neck between A and C.
+    "A: 0,0 999.7,0 999.9,0 500,900 0,900\nC: 1000.1,0 1000.3,0 2000,0 2000,900 1500,900\n"
+      + "B: 999.9,0 700,-400 1300,-400 1000.1,0 1500,900 500,900",
+  )
+
+  as_pasted = Traced.of(text, Options { snap_step: 0 })
+  traced = Traced.of(text, Options { snap_step: SnapStep(each(1..=10)) })
+  expect traced.moves.is_empty()
+  expect shared_borders(traced) == shared_borders(as_pasted) and pieces(traced) == pieces(as_pasted)
+}
+
+fn square(name: Str, x: F64, y: F64) -> Text {
+  "{name}: {x},{y} {x + 1000.0},{y} {x + 1000.0},{y + 1000.0} {x},{y + 1000.0}\n"
+}
+
+test "one or two districts that have slipped are put back round the same junction" {
+  (across, up) = (each(-0.2, 0.0, 0.2), each(-0.1, 0.0, 0.1))
+  share = each(0.0, 1.0)
+  if across == 0.0 and share == 1.0 { return }  // These still fit, so they'd stay as they are.
+  text = square("SW", 0.0, 0.0)
+    + square("NW", 0.0, 1000.0)
+    + square("SE", 1000.0 + across * share, up * share)
+    + square("NE", 1000.0 + across, 1000.0 + up)
+  traced = Traced.of(text, Options {})
+  expect pieces(traced) == ["SW: 1", "NW: 1", "SE: 1", "NE: 1"] and not traced.has_overlaps
+  found = shared_borders(traced)
+  expect found.map(it => it.cut(' ').0) == ["NE|NW", "NE|SE", "NW|SW", "SE|SW"]
+  expect found.all(it => it.contains(" 1000,1000")) and traced.atlas.borders.size == 8
+}
+
+test "a border that's exact at one end and ragged at the other is joined, and that end stays" {
+  corner = each("1000.2,1000", "999.8,1000")
+  text = "A: 0,0 999.9,0 1000,0 1000,500 1000,1000 0,1000\n"
+    + "B: 1000,0 1000.1,0 2000,0 2000,1000 {corner} 1000,500"
+  expect shared_borders(Traced.of(text, Options {})) == ["A|B 1000,0 1000,1000"]
+}
+
+test "a thin slot between districts that fit is closed without making new neighbors" {
+  text = square("SW", 0.0, 0.0)
+    + square("S", 1000.0, 0.0)
+    + square("SE", 2000.0, 0.0)
+    + square("NW", 0.0, 1000.0)
+    + square("NE", 2000.0, 1000.0)
+    + "N: 1000,1000.2 2000,1000.2 2000,2000 1000,2000"
+  expect shared_borders(Traced.of(text, Options {})).map(it => it.cut(' ').0)
+    == ["NE|SE", "NW|SW", "N|NE", "N|NW", "N|S", "S|SE", "S|SW"]
+}
+
+test "towns on top of districts that fit keep their ground, and snap to the border beside them" {
+  text = "A: 0,0 1000,0 1000,400 1000,600 1000,1000 0,1000\n{square("B", 1000.0, 0.0)}"
+    + "Town: 800,400 999.8,400 999.8,600 800,600\nDot: 500,500 500.1,500 500.1,500.1 500,500.1"
+  traced = Traced.of(text, Options { snap_step: SnapStep(each(5, 10)) })
+  expect pieces(traced) == ["A: 2", "B: 1", "Town: 1", "Dot: 1"]
+  expect shared_borders(traced).has("B|Town 1000,400 1000,600")
 }

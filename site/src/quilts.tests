@@ -34,8 +34,13 @@ pub fn quilt(edit dice: random.Rng) -> List<Patch> {
   var patches = List<Patch>()
   for at in [0, 1, 2, 4, 5, 6, 8, 9, 10] {
     if at is not (0 | 10) and dice.below(5) == 0 { continue }
-    ring: List<Spot> = [corners[at]] + eastward[at] + [corners[at + 1]] + northward[at + 1]
-      + [corners[at + 5]] + eastward[at + 4].reversed() + [corners[at + 4]]
+    ring: List<Spot> = [corners[at]]
+      + eastward[at]
+      + [corners[at + 1]]
+      + northward[at + 1]
+      + [corners[at + 5]]
+      + eastward[at + 4].reversed()
+      + [corners[at + 4]]
       + northward[at].reversed()
     patches.push(Patch {
       name: "P{at % 4}{at / 4}",

@@ -27,3 +27,14 @@ pub fn Point.is_on(self, a: Point, b: Point) -> Bool {
 pub fn Point.is_between(self, a: Point, b: Point) -> Bool {
   @is_on(a, b) and self != a and self != b
 }
+
+// The grid point that's closest to the spot `share` of the way from this one to `other`.
+pub fn Point.toward(self, other: Point, share: F64) -> Point {
+  Point { x: blend(@x, other.x, share), y: blend(@y, other.y, share) }
+}
+
+fn blend(from: Coordinate, to: Coordinate, share: F64) -> Coordinate {
+  Coordinate(
+    from + ((F64(to - from) * share).round().to_int() else panic("a share is from 0 to 1"))
+  )
+}

@@ -1,17 +1,21 @@
 // Finds the borders between snapped outlines, and who is on each side of each.
 //
 // Ground that several districts cover goes to the smallest. So a town that was pasted on top of
-// its county gets a hole cut for it, and isn't hidden.
-import ../geometry/ring { area, passes_below, thickness }
+// its county gets a hole cut for it, and isn't hidden. Slivers go wherever they least disturb the
+// districts that already fit.
+import ../geometry/point { Point }
+import ../geometry/ring { Bounds, area, passes_below, thickness }
+import ../geometry/ruler { Ruler }
 import ../map/border { Border, Side, all_sides, join, walk }
 import ../map/parts { assemble }
+import ./fit { Fit }
 import ./snap { Outline }
 import ./untangle { Edge, toggle, untangle }
 
 pub data Found { borders: List<Border>, has_overlaps: Bool, gaps_closed: Int }
 
 // A gap between districts is closed if it's thinner than `gap_limit`.
-pub fn find(outlines: [Outline], gap_limit: F64) -> Found {
+pub fn find(outlines: [Outline], gap_limit: F64, fit: Fit = Fit.empty()) -> Found {
   edges = untangle(outlines)
   var borders =
     join(edges.map(edge => Border { points: [edge.from, edge.to], left: none, right: none }))
@@ -25,8 +29,17 @@ pub fn find(outlines: [Outline], gap_limit: F64) -> Found {
     give(edit borders, cover.side, cover.districts.min_by(district => (sizes[district], district)))
   }
 
+  reaches = outlines.map(it => Reach {
+    district: it.district,
+    bounds: Bounds.of(it.points),
+    distance: it.reach(gap_limit),
+  })
+
+  return_slivers(edit borders, covers, reaches, fit)
   borders.retain(it => it.left != it.right)
-  gaps_closed = close_gaps(edit borders, gap_limit)
+  gaps_closed = close_gaps(edit borders, gap_limit, fit)
+  borders.retain(it => it.left != it.right)
+  sweep_crumbs(edit borders, reaches, fit)
   borders.retain(it => it.left != it.right)
   Found {
     borders: join(borders),
@@ -77,21 +90,90 @@ fn find_covers(borders: [Border], edges: [Edge]) -> List<Cover> {
 
 fn doubled_x(line: Border) -> Int { line.points[0].x + line.points[1].x }
 
+// Where a ring is, and how far it may snap.
+type Reach { district: Size, bounds: Bounds, distance: F64 }
+
+// Whether a patch of ground is within the reach of each of these districts' rings that's near it.
+// A whole island or a tiny town never is.
+fn is_sliver(patch: [Point], districts: [Size], reaches: [Reach]) -> Bool {
+  (place, width) = (Bounds.of(patch), thickness(patch))
+  reaches.all(
+    it => width <= it.distance or not (districts.has(it.district) and it.bounds.overlaps(place))
+  )
+}
+
+// A ragged outline that laps a little over districts that fit would cover their junctions. So such
+// a sliver stays with the one that fits, whichever is smaller.
+fn return_slivers(edit borders: List<Border>, covers: [Cover], reaches: [Reach], fit: Fit) {
+  contested = covers.filter(cover => cover.districts.size > 1)
+  for districts, group in contested.group_by(cover => cover.districts.sorted()) {
+    keeper = districts.first_where(one => {
+      districts.all(other => other == one or Int(fit.stake(other)) < Int(fit.stake(one)))
+    }) else continue
+
+    for overlap in assemble(borders, group.map(cover => cover.side)) {
+      [rim] = overlap else continue
+      if not is_sliver(walk(borders, rim), districts, reaches) { continue }
+      for side in rim { give(edit borders, side, keeper) }
+    }
+  }
+}
+
 // Gives each sliver to one of its neighbors. A district's own lake is left, and so is any gap that
 // has an island in it.
-fn close_gaps(edit borders: List<Border>, gap_limit: F64) -> Int {
+fn close_gaps(edit borders: List<Border>, gap_limit: F64, fit: Fit) -> Int {
   unowned = all_sides(borders).filter(side => side.owner(borders) is none)
   var closed = 0
   for gap in assemble(borders, unowned) {
     [shore] = gap else continue
-    neighbors = shore.map(side => side.opposite().owner(borders))
+    neighbors = shore.filter_map(side => side.opposite().owner(borders))
     if neighbors.all(it => it == neighbors[0]) or thickness(walk(borders, shore)) > gap_limit {
       continue
     }
 
-    for side in shore { give(edit borders, side, neighbors[0]) }
+    var lengths = Map<Size, F64>()
+    for at, side in shore {
+      length = Ruler {}.distance(side.start(borders), side.end(borders))
+      lengths.get_or_insert(neighbors[at], 0.0) += length
+    }
+
+    heir = lengths.keys().min_by(district => upset_by_growing(district, lengths, fit))
+    for side in shore { give(edit borders, side, heir) }
     closed += 1
   }
 
   closed
+}
+
+// What it would do to an exact fit if this district took a gap, with the worst first: give it new
+// neighbors, move a junction, or just move its coast. Of two that fit, it's the longer shore's.
+fn upset_by_growing(district: Size, shore_lengths: Map<Size, F64>, fit: Fit) -> (Int, Int, F64) {
+  fitting = shore_lengths.keys().filter(other => other != district and fit.joins(district, other))
+  if fitting.is_empty() { return (-1, Int(fit.stake(district)), 0.0) }
+  (
+    fitting.count(other => not fit.shares_an_edge(district, other)),
+    Int(fit.stake(district)),
+    -shore_lengths[district],
+  )
+}
+
+// Joining a ragged border can cut a sliver off a district that otherwise fits. That would be a new
+// piece, so it goes to the neighbor across that border.
+fn sweep_crumbs(edit borders: List<Border>, reaches: [Reach], fit: Fit) {
+  for owner, sides in all_sides(borders).group_by(side => side.owner(borders)) {
+    district = owner else continue
+    if fit.stake(district) is :nothing { continue }
+    if ragged_neighbor(district, sides, borders, fit) is none { continue }
+    for rank, piece in assemble(borders, sides) {
+      [rim] = piece else continue
+      if rank == 0 or not is_sliver(walk(borders, rim), [district], reaches) { continue }
+      heir = ragged_neighbor(district, rim, borders, fit) else continue
+      for side in rim { give(edit borders, side, heir) }
+    }
+  }
+}
+
+fn ragged_neighbor(district: Size, sides: [Side], borders: [Border], fit: Fit) -> Size? {
+  neighbors = sides.filter_map(side => side.opposite().owner(borders))
+  neighbors.first_where(other => other != district and not fit.joins(district, other))
 }

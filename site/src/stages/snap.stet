@@ -1,11 +1,13 @@
 // Makes neighbors that nearly agree about a border agree exactly.
 //
-// A district's points never snap to each other, and a small ring only snaps by a small share of
-// its own width. So a generous distance doesn't crush a tiny district or close a narrow corridor.
-import ../geometry/point { Point }
-import ../geometry/point_index { PointIndex }
+// A district's points never snap to each other, and nor do those of districts that already fit. A
+// small ring only snaps by a small share of its own width. So a generous distance doesn't crush a
+// tiny district, close a narrow corridor or tear a map that was joined.
+import ../geometry/point { Point, turn }
 import ../geometry/ring { Bounds, thickness }
 import ../geometry/ruler { Ruler }
+import ./fit { Fit }
+import ./mesh { Course, Mesh, Shore }
 
 const share_of_thickness = 0.25
 const partners_tried = 4
@@ -14,9 +16,9 @@ const partners_tried = 4
 pub data Outline { district: Size, points: List<Point> }
 
 pub data Move { from: Point, to: Point }
-pub data Snapped { outlines: List<Outline>, moves: List<Move> }
+pub data Snapped { outlines: List<Outline>, moves: List<Move>, fit: Fit }
 
-// A pasted point, however many outlines pass through it. `reach` is how far it may snap.
+// What snapping has made of the mesh's node with the same number. `reach` is how far it may snap.
 type Site {
   point: Point,
   districts: List<Size>,
@@ -25,48 +27,33 @@ type Site {
   leader: Size? = none,
 }
 
-type Sites { ruler: Ruler, all: List<Site>, by_id: Map<Int, Size>, index: PointIndex }
+type Sites { mesh: Mesh, fit: Fit, all: List<Site> }
 
 pub fn snap(outlines: [Outline], distance: F64, ruler: Ruler) -> Snapped {
   var sites = Sites(outlines, distance, ruler)
   for (_, one, other) in sites.close_pairs() { sites.weld(one, other) }
 
-  welded = outlines.map(outline => Outline {
-    district: outline.district,
-    points: outline.points.map(point => sites.destination(point)),
-  })
-
-  edge_uses = count_edges(welded)
+  courses = sites.mesh.courses.map(course => sites.without_stray_nodes(course))
+  edge_uses = sites.count_edges(courses)
+  stitches = sites.without_rivals(courses.map(course => sites.stitches_for(course, edge_uses)))
   Snapped {
-    outlines: welded.map(
-      outline => sites.stitched(outline, reach_of(outline, distance), edge_uses)
-    ),
+    outlines: List.filled_by(courses.size, at => sites.stitched(courses[at], stitches[at])),
     moves: sites.all.filter_map(site => Move {
       from: site.point,
       to: sites.all[try site.leader].point,
     }),
+    fit: sites.fit,
   }
 }
 
-fn reach_of(outline: Outline, distance: F64) -> F64 {
-  min(distance, thickness(outline.points) * share_of_thickness)
+pub fn Outline.reach(self, distance: F64) -> F64 {
+  min(distance, thickness(@points) * share_of_thickness)
 }
 
 fn Sites.new(outlines: [Outline], distance: F64, ruler: Ruler) -> Sites {
-  var all = List<Site>(), by_id = Map<Int, Size>()
-  for outline in outlines {
-    reach = reach_of(outline, distance)
-    for point in outline.points {
-      number = by_id.get_or_insert(point.id(), all.size)
-      if number == all.size { all.push(Site { point, districts: [], reach }) }
-      edit site = all[number]
-      site.reach = min(site.reach, reach)
-      if not site.districts.has(outline.district) { site.districts.push(outline.district) }
-    }
-  }
-
-  index = PointIndex(all.map(site => site.point))
-  Sites { ruler, all, by_id, index }
+  network = Mesh(outlines, distance, ruler)
+  all = network.nodes.map(it => Site { point: it.point, districts: it.owners, reach: it.reach })
+  Sites { fit: Fit(outlines, network), mesh: network, all }
 }
 
 fn Site.shares_a_district(self, other: Site) -> Bool {
@@ -77,10 +64,11 @@ fn Site.shares_a_district(self, other: Site) -> Bool {
 fn Sites.close_pairs(self) -> List<(F64, Size, Size)> {
   var pairs = List<(F64, Size, Size)>()
   for one, site in @all {
+    if @mesh.nodes[one].is_inland() { continue }
     var partners = List<(F64, Size, Size)>()
-    for other in @index.within(Bounds.of([site.point]).grown(site.reach)) {
-      if site.shares_a_district(@all[other]) { continue }
-      partners.push((@ruler.distance(site.point, @all[other].point), one, other))
+    for other in @mesh.index.within(Bounds.of([site.point]).grown(site.reach)) {
+      if site.shares_a_district(@all[other]) or @mesh.nodes[other].is_behind_shore { continue }
+      partners.push((@mesh.ruler.distance(site.point, @all[other].point), one, other))
     }
 
     partners.sort_by(pair => pair.0)
@@ -91,42 +79,80 @@ fn Sites.close_pairs(self) -> List<(F64, Size, Size)> {
   pairs
 }
 
-// The site of the smaller ring stays where it is, and the other comes to it with its followers.
+// The site with more at stake stays where it is, or else that of the smaller ring. The other comes
+// to it with its followers.
 fn Sites.weld(edit self, one: Size, other: Size) {
   (first, second) = (@all[one].leader else one, @all[other].leader else other)
   if @all[first].shares_a_district(@all[second]) { return }
-  (stays, goes) = if @all[first].reach <= @all[second].reach {
+  (stays, goes) = if @readiness(first) <= @readiness(second) {
     (first, second)
   } else {
     (second, first)
   }
 
-  movers = @all[goes].followers + [goes]
-  if movers.any(
-    mover => @ruler.distance(@all[mover].point, @all[stays].point) > @all[stays].reach
-  ) {
-    return
+  if @mesh.nodes[goes].is_inland() or not @is_mismatch(one, other) { return }
+  (movers, reach) = (@members(goes), min(@all[stays].reach, @all[goes].reach))
+  for mover in movers {
+    if @mesh.ruler.distance(@all[mover].point, @all[stays].point) > reach { return }
+    if @members(stays).any(host => @must_stay_apart(mover, host)) { return }
   }
 
   for mover in movers { @all[mover].leader = stays }
   districts = copy @all[goes].districts
   @all[stays].districts.extend(districts)
   @all[stays].followers.extend(movers)
+  @all[stays].reach = reach
 }
 
-fn Sites.destination(self, point: Point) -> Point {
-  leader = @all[@by_id[point.id()]].leader else return point
-  @all[leader].point
+fn Sites.readiness(self, site: Size) -> (Int, F64) {
+  (-Int(@fit.stake_in(@mesh.nodes[site])), @all[site].reach)
 }
 
-fn edge_id(a: Point, b: Point) -> (Int, Int) { (min(a.id(), b.id()), max(a.id(), b.id())) }
+fn Sites.members(self, leader: Size) -> List<Size> { @all[leader].followers + [leader] }
 
-fn count_edges(outlines: [Outline]) -> Map<(Int, Int), Int> {
+// Two nodes are kept apart if welding them would make districts that fit meet at a new spot. It
+// wouldn't where one node is already on the edges of the other's districts, and only slides along.
+fn Sites.must_stay_apart(self, mover: Size, host: Size) -> Bool {
+  (from, to) = (@mesh.nodes[mover], @mesh.nodes[host])
+  from.owners.any(owner => {
+    strangers = to.owners.filter(it => not from.districts.has(it) and not to.districts.has(owner))
+    shores = to.owners.map(district => Shore { district, from: host, to: host })
+    strangers.any(district => @fit.touches_exactly(owner, district))
+      or not (strangers.is_empty() or shores.any(shore => @misses(owner, mover, shore)))
+  })
+}
+
+// Whether any districts of the two nodes need joining at all.
+fn Sites.is_mismatch(self, one: Size, other: Size) -> Bool {
+  @mesh.nodes[one].owners.any(a => @mesh.nodes[other].owners.any(b => not @fit.joins(a, b)))
+}
+
+// Districts that are only ragged somewhere else still part cleanly where their border ends.
+fn Sites.misses(self, owner: Size, node: Size, shore: Shore) -> Bool {
+  not @fit.joins(owner, shore.district)
+    and not (@fit.shares_an_edge(owner, shore.district) and @mesh.leads_to(node, shore))
+}
+
+// A point in the middle of an edge is kept there only if it's from a district that fits.
+fn Sites.without_stray_nodes(self, course: Course) -> Course {
+  nodes = course.nodes.filter(node => {
+    @mesh.nodes[node].owners.any(it => it == course.district or @fit.joins(it, course.district))
+  })
+
+  Course { district: course.district, reach: course.reach, nodes }
+}
+
+fn Sites.destination(self, node: Size) -> Point { @all[@all[node].leader else node].point }
+
+fn Sites.edge_id(self, course: Course, edge: Size) -> (Int, Int) {
+  (a, b) = (@destination(course.nodes[edge]).id(), @destination(course.after(edge)).id())
+  (min(a, b), max(a, b))
+}
+
+fn Sites.count_edges(self, courses: [Course]) -> Map<(Int, Int), Int> {
   var edge_uses = Map<(Int, Int), Int>()
-  for outline in outlines {
-    for at, point in outline.points {
-      edge_uses.get_or_insert(edge_id(point, outline.after(at)), 0) += 1
-    }
+  for course in courses {
+    for edge in 0..course.nodes.size { edge_uses.get_or_insert(@edge_id(course, edge), 0) += 1 }
   }
 
   edge_uses
@@ -134,40 +160,78 @@ fn count_edges(outlines: [Outline]) -> Map<(Int, Int), Int> {
 
 pub fn Outline.after(self, at: Size) -> Point { @points[(at + 1) % @points.size] }
 
-type Stitch { point: Point, edge: Size, along: F64, distance: F64 }
+type Stitch { site: Size, district: Size, edge: Size, along: F64, distance: F64 }
 
 // Where a neighbor has a point beside the middle of an edge, the edge is bent to pass through it.
-fn Sites.stitched(self, outline: Outline, reach: F64, edge_uses: Map<(Int, Int), Int>) -> Outline {
-  var nearest = Map<Int, Stitch>()
-  for edge, start in outline.points {
-    if edge_uses[edge_id(start, outline.after(edge))] > 1 { continue }
-    for stitch in @stitches_beside(outline, edge, reach) {
-      edit best = nearest.get_or_insert(stitch.point.id(), stitch)
+fn Sites.stitches_for(self, course: Course, edge_uses: Map<(Int, Int), Int>) -> List<Stitch> {
+  var nearest = Map<Size, Stitch>()
+  for edge in 0..course.nodes.size {
+    if edge_uses[@edge_id(course, edge)] > 1 { continue }
+    for stitch in @stitches_beside(course, edge) {
+      edit best = nearest.get_or_insert(stitch.site, stitch)
       if stitch.distance < best.distance { best = stitch }
     }
   }
 
-  var stitches = nearest.values()
-  for edge, point in outline.points {
-    stitches.push(Stitch { point, edge, along: 0.0, distance: 0.0 })
-  }
+  stitches = nearest.values().filter(stitch => @may_stitch(course, stitch))
+  if stitches.is_empty() or @fit.stake(course.district) is :nothing { return stitches }
 
-  stitches.sort_by(stitch => F64(stitch.edge) + stitch.along)
-  Outline { district: outline.district, points: stitches.map(stitch => stitch.point) }
+  // A district that fits only bends seaward for a ragged one, so as not to cut its own borders.
+  inward = if @mesh.has_land_on_left(course) { 1 } else { -1 }
+  stitches.filter(stitch => {
+    (start, end) =
+      (@destination(course.nodes[stitch.edge]), @destination(course.after(stitch.edge)))
+    @fit.stake_in(@mesh.nodes[stitch.site]) is not :nothing
+      or inward * turn(start, end, @all[stitch.site].point) <= 0
+  })
 }
 
-fn Sites.stitches_beside(self, outline: Outline, edge: Size, reach: F64) -> List<Stitch> {
-  (start, end) = (outline.points[edge], outline.after(edge))
+fn Sites.stitches_beside(self, course: Course, edge: Size) -> List<Stitch> {
+  (start, end) = (@destination(course.nodes[edge]), @destination(course.after(edge)))
   var stitches = List<Stitch>()
-  for number in @index.within(Bounds.of([start, end]).grown(reach)) {
+  for number in @mesh.index.within(Bounds.of([start, end]).grown(course.reach)) {
     site = @all[number]
-    if site.leader is not none or site.districts.has(outline.district) { continue }
-    along = @ruler.along(site.point, start, end)
-    distance = @ruler.distance_to_segment(site.point, start, end)
-    if 0.0 < along < 1.0 and distance <= min(reach, site.reach) {
-      stitches.push(Stitch { point: site.point, edge, along, distance })
+    if site.leader is not none or site.districts.has(course.district) { continue }
+    along = @mesh.ruler.along(site.point, start, end)
+    distance = @mesh.ruler.distance_to_segment(site.point, start, end)
+    if 0.0 < along < 1.0 and distance <= min(course.reach, site.reach) {
+      stitches.push(Stitch { site: number, district: course.district, edge, along, distance })
     }
   }
 
   stitches
+}
+
+fn Sites.may_stitch(self, course: Course, stitch: Stitch) -> Bool {
+  (node, district) = (@mesh.nodes[stitch.site], course.district)
+  if node.is_behind_shore { return false }
+
+  // A district that fits isn't bent past a nearer shore, give or take a cell. That could tear it.
+  if @fit.stake(district) is not :nothing and stitch.distance > node.distance_to_shore() + 1.0 {
+    return false
+  }
+
+  shore = Shore { district, from: course.nodes[stitch.edge], to: course.after(stitch.edge) }
+  @members(stitch.site).all(member => {
+    owners = @mesh.nodes[member].owners
+    owners.any(owner => @misses(owner, member, shore))
+      and not owners.any(owner => @fit.touches_exactly(owner, district))
+  })
+}
+
+// If two districts that fit both took in a point, they'd meet there. So only the nearer does.
+fn Sites.without_rivals(self, stitches: [List<Stitch>]) -> List<List<Stitch>> {
+  by_site = stitches.flatten().group_by(stitch => stitch.site)
+  stitches.map(offers => offers.filter(stitch => not by_site[stitch.site].any(rival => {
+    rival.district != stitch.district
+      and (rival.distance, rival.district) < (stitch.distance, stitch.district)
+      and @fit.joins(rival.district, stitch.district)
+  })))
+}
+
+fn Sites.stitched(self, course: Course, stitches: [Stitch]) -> Outline {
+  var stops = stitches.map(stitch => (F64(stitch.edge) + stitch.along, stitch.site))
+  for edge, node in course.nodes { stops.push((F64(edge), node)) }
+  stops.sort_by(stop => stop.0)
+  Outline { district: course.district, points: stops.map(stop => @destination(stop.1)) }
 }

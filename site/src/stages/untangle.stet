@@ -1,6 +1,6 @@
 // Turns outlines into one set of edges in which none is repeated and none crosses another.
 import ../geometry/crossing { Segment, crossings }
-import ../geometry/point { Coordinate, Point, turn }
+import ../geometry/point { Point, turn }
 import ../problem { Problem }
 import ./snap { Outline }
 
@@ -90,11 +90,5 @@ fn meeting_points(one: Segment, other: Segment) -> List<Point> {
 
   before = turn(other.from, other.to, one.from)
   share = F64(before) / F64(before - turn(other.from, other.to, one.to))
-  [Point { x: blend(one.from.x, one.to.x, share), y: blend(one.from.y, one.to.y, share) }]
-}
-
-fn blend(from: Coordinate, to: Coordinate, share: F64) -> Coordinate {
-  Coordinate(
-    from + ((F64(to - from) * share).round().to_int() else panic("a share is from 0 to 1"))
-  )
+  [one.from.toward(one.to, share)]
 }

@@ -24,7 +24,9 @@ pub view SnapPanel(work: Job) {
       value={job.wanted.snap_step}
       on.input={job.choose(Options { ..job.wanted, snap_step: value })}
     />
-    <small>"Tiny districts snap less, so that they keep their shapes."</small>
+    <small>
+      "Tiny districts snap less, so that they keep their shapes. Those that already fit are left alone."
+    </small>
   </label>
   <dl class="facts">
     <div>
@@ -36,7 +38,7 @@ pub view SnapPanel(work: Job) {
   </dl>
   if work.traced.has_overlaps {
     <p id="overlaps" class="muted">
-      "Some outlines overlap. Wherever they do, the smaller district keeps the ground."
+      "Some outlines overlap. Wherever that's more than a sliver, the smaller district keeps the ground."
     </p>
   }
 }

@@ -6,7 +6,7 @@ import test_tabs { BrowserTab, open_tab, wait }
 pub const county = """
   West: 0,0 180,0 190,50 180,100 182,150 180,200 0,200
   South: 180,0 360,0 360,100 180,100 190,50
-  North: 180,100 359.92,100 360,220 180,220 180,200 182,150
+  North: 180,100 360,100.08 360,220 180,220 180,200 182,150
   Town: 183,49 185,49 185,51 183,51
   """
 
