@@ -50,8 +50,11 @@ The work survives a reload of its tab, if it fits in the browser's storage of ab
 - Where two groups that each fit nearly meet, two junctions that face each other become one. So one
   of them moves, by no more than the snap distance.
 - If a ragged border is out by more than its points are apart, joining it can leave crumbs near its
-  ends. They're nearly always the ragged district's. But now and then, mostly between two groups
-  that each fit, a district that fits gains a crumb or a tiny border there.
+  ends. They're nearly always the ragged district's. But there, a district that fits can still gain
+  a crumb or a tiny border, or have a junction moved a little. On very jagged generated maps, that
+  happens to under one in a thousand with one ragged district, and to about one in seven where two
+  groups that each fit meet along a ragged seam. On smooth ones, it has only been seen at such a
+  seam, at the two largest distances.
 
 ## The rules, and how far they're proved
 

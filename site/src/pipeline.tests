@@ -103,6 +103,15 @@ test "a ragged district is joined, and the rest keep their junctions, neighbors 
   snap_step: SnapStep,
 ) {
   set_time_limit(120s)
+  check_with_one_ragged(seed, snap_step)
+}
+
+test "the same holds where a ragged point happens to lie exactly on an outline that fits" {
+  (seed, snap_step) = each((664, 3), (781, 3), (1087, 5), (1163, 5), (1473, 3), (2986, 5))
+  check_with_one_ragged(u64(seed), SnapStep(snap_step))
+}
+
+fn check_with_one_ragged(seed: u64, snap_step: SnapStep) {
   var dice = random.new(seed), patches = quilt(edit dice)
   expected = seams(patches)
   slip = (snap_pixels[snap_step] * F64(3 * quilts.patch_size) / 360.0 / 8.0).to_int() else 0

@@ -6,7 +6,7 @@ import ../geometry/ring { Bounds, area, surrounds_midpoint }
 import ../geometry/ruler { Ruler }
 import ./snap { Outline }
 
-// Two spots are across a gap from each other only if the walk along the shore is this many times
+// Two spots are across a gap from each other only if the walk along the edges is this many times
 // as far. A notch is that narrow if its sides are within about 11 degrees.
 const detour_round_gap = 10.0
 
@@ -143,7 +143,7 @@ pub fn Mesh.landing(self, node: Size, shore: Shore) -> Point {
   start.toward(end, @ruler.along(@point(node), start, end))
 }
 
-// Whether a short walk along the coast leads from the node to this shore. Then the two are near
+// Whether a short walk along the edges leads from the node to this shore. Then the two are near
 // because one follows on from the other, and not because there's a thin gap between them.
 pub fn Mesh.leads_to(self, node: Size, shore: Shore) -> Bool {
   goal = @landing(node, shore)
@@ -156,9 +156,7 @@ pub fn Mesh.leads_to(self, node: Size, shore: Shore) -> Bool {
     if is_there and walked + @ruler.distance(@point(here), goal) <= limit { return true }
     for next in @nodes[here].links {
       farther = walked + @ruler.distance(@point(here), @point(next))
-      if farther <= limit and @nodes[here].has_shore_to(next) {
-        ahead.push((farther, next), is_nearer)
-      }
+      if farther <= limit { ahead.push((farther, next), is_nearer) }
     }
   }
 

@@ -111,11 +111,15 @@ fn Sites.readiness(self, site: Size) -> (Int, F64) {
 fn Sites.members(self, leader: Size) -> List<Size> { @all[leader].followers + [leader] }
 
 // Two nodes are kept apart if welding them would make districts that fit meet at a new spot. It
-// wouldn't where one node is already on the edges of the other's districts, and only slides along.
+// wouldn't where one only slides to the next node along an edge that it's already on.
 fn Sites.must_stay_apart(self, mover: Size, host: Size) -> Bool {
   (from, to) = (@mesh.nodes[mover], @mesh.nodes[host])
+  is_next = from.links.has(host)
   from.owners.any(owner => {
-    strangers = to.owners.filter(it => not from.districts.has(it) and not to.districts.has(owner))
+    strangers = to.owners.filter(district => {
+      not (is_next and (from.districts.has(district) or to.districts.has(owner)))
+    })
+
     shores = to.owners.map(district => Shore { district, from: host, to: host })
     strangers.any(district => @fit.touches_exactly(owner, district))
       or not (strangers.is_empty() or shores.any(shore => @misses(owner, mover, shore)))
