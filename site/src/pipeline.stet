@@ -7,7 +7,7 @@ import ./input/shape { Shape }
 import ./map/atlas { Atlas, Refusal }
 import ./problem { Problem }
 import ./stages/borders
-import ./stages/merge { merge }
+import ./stages/merge { are_distinct, is_merge_of, merge }
 import ./stages/roster { Roster }
 import ./stages/simplify { Ranking, rank }
 import ./stages/snap { Move, Outline, snap }
@@ -39,6 +39,15 @@ pub data Traced {
 pub data Plan { roster: Roster, atlas: Atlas, ranking: Ranking }
 
 pub fn Traced.of(text: Str, options: Options) -> Traced fails Problem {
+  // The map has each district that was read from the paste, under a name of its own, and no other.
+  claim if succeeds {
+    if paste.read(text, name_field: options.name_field) returns pasted {
+      result.atlas.names() == pasted.shapes.map(shape => shape.name)
+    }
+  }
+
+  claim if succeeds { are_distinct(result.atlas.names()) }
+
   pasted = paste.read(text, name_field: options.name_field)
   grid = Grid.fitting(pasted.shapes, options.axes else Axes.guess(pasted.shapes))
   distance = snap_pixels[options.snap_step] * grid.phone_pixel()
@@ -68,17 +77,25 @@ fn outlines_of(shapes: [Shape], grid: Grid) -> List<Outline> {
 
 // A roster that was made for other districts is set aside, and nothing is merged.
 pub fn Traced.plan(self, wanted: Roster? = none) -> Plan fails Problem {
+  claim if succeeds {
+    if wanted is some(it) and it.pasted_names() == @atlas.names() {
+      result.roster == it
+    } else {
+      result.roster.pasted_names() == @atlas.names() == result.roster.names()
+    }
+  }
+
+  // The merges that are carried out are just the roster's.
+  claim if succeeds { is_merge_of(result.atlas, @atlas, result.roster.names()) }
+
+  // With no roster, every pasted district is still there.
+  claim if succeeds and wanted is none and are_distinct(@atlas.names()) {
+    result.atlas.districts.size == @atlas.districts.size
+  }
+
   names = @atlas.names()
-  roster = if wanted is some(it) and it.entries.map(entry => entry.pasted) == names {
-    it
-  } else {
-    Roster(names)
-  }
-
-  merged = merge(@atlas, roster.entries.map(entry => entry.name)) catch refusal {
-    fail explain(refusal)
-  }
-
+  roster = if wanted is some(it) and it.pasted_names() == names { it } else { Roster(names) }
+  merged = merge(@atlas, roster.names()) catch refusal { fail explain(refusal) }
   Plan { roster, ranking: rank(merged, @grid.ruler()), atlas: merged }
 }
 

@@ -11,6 +11,8 @@ pub data Paste {
 }
 
 pub fn read(text: Str, name_field: Str? = none) -> Paste {
+  claim if succeeds { are_named_apart(result.shapes) }
+
   var paste = if text.trim().starts_with("\{") {
     found = features.read(text)
     fields = features.naming_fields(found)
@@ -29,10 +31,23 @@ pub fn read(text: Str, name_field: Str? = none) -> Paste {
   paste
 }
 
+// Districts that share a name count as merged, so no two may be pasted that way.
+pub spec fn are_named_apart(shapes: [Shape]) -> Bool {
+  every later, shape in shapes {
+    every earlier in 0..later { shapes[earlier].name != shape.name }
+  }
+}
+
 // Two districts with one name are still two districts, so the second gets a number.
 fn tell_apart(edit shapes: List<Shape>) {
+  claim are_named_apart(shapes) and shapes.size == old shapes.size
+  claim every at, shape in old shapes { identical(shapes[at].rings, shape.rings) }
+
   var taken = Set<Text>()
   for index, edit shape in shapes {
+    invariant every at in 0..index { taken.has(shapes[at].name) }
+    invariant are_named_apart(shapes[..index])
+
     wanted: Text = if shape.name.is_empty() { "District {index + 1}" } else { shape.name }
     shape.name = wanted
     var number = 2

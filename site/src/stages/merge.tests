@@ -7,8 +7,6 @@ fn row_of_three() -> Atlas {
   atlas_of(["0,0 1,0 1,10 0,10", "1,0 3,0 3,10 1,10", "3,0 7,0 7,10 3,10"])
 }
 
-fn names_in(roster: Roster) -> List<Text> { roster.entries.map(entry => entry.name) }
-
 test "neighbors merge into one ring" {
   merged = merge(row_of_three(), ["A", "East", "East"])
   expect merged.names() == ["A", "East"]
@@ -28,8 +26,8 @@ test "merging an enclave fills its hole" {
 
 test "a merged district can be merged again, and split back" {
   roster = Roster(["A", "B", "C", "D"]).merged(["A", "B"], "A").merged(["A", "D"], "Big")
-  expect names_in(roster) == ["Big", "Big", "C", "Big"] and roster.members("Big") == ["A", "B", "D"]
-  expect names_in(roster.split("Big")) == ["A", "B", "C", "D"]
+  expect roster.names() == ["Big", "Big", "C", "Big"] and roster.members("Big") == ["A", "B", "D"]
+  expect roster.split("Big").names() == ["A", "B", "C", "D"]
 }
 
 test "a merge can't take a name that another district has, or would get back" {

@@ -16,10 +16,15 @@ pub type Roster { pub readonly entries: List<Entry> }
 pub Roster is Json
 
 pub fn Roster.new(names: [Text]) -> Roster {
-  claim result.entries.map(entry => entry.name) == names
+  claim result.names() == names and result.pasted_names() == names
 
   Roster { entries: names.map(name => Entry { pasted: name, name }) }
 }
+
+pub fn Roster.pasted_names(self) -> List<Text> { @entries.map(entry => entry.pasted) }
+
+// What each pasted district is called now.
+pub fn Roster.names(self) -> List<Text> { @entries.map(entry => entry.name) }
 
 // The pasted districts that make up the one with this name.
 pub fn Roster.members(self, name: Str) -> List<Text> {
@@ -50,6 +55,17 @@ pub fn Roster.merged(self, chosen: [Text], name: Str) -> Roster {
     }
   }
 
+  // They take the new name, and the others keep theirs. It's still a roster for the same paste.
+  claim if succeeds {
+    result.names() == @names().map(before => if chosen.has(before) { name } else { before })
+      and result.pasted_names() == @pasted_names()
+  }
+
+  // It's refused only for a name that's another district's.
+  claim fails == any entry in @entries {
+    not chosen.has(entry.name) and [entry.name, entry.pasted].has(name)
+  }
+
   if @entries.any(
     entry => not chosen.has(entry.name) and (entry.name == name or entry.pasted == name)
   ) {
@@ -71,6 +87,11 @@ pub fn Roster.split(self, name: Str) -> Roster {
     every j in 0..@entries.size {
       if result.are_one(i, j) { @are_one(i, j) }
     }
+  }
+
+  // Its members get their pasted names back, and every other merge stands.
+  claim result.pasted_names() == @pasted_names() and every at, entry in @entries {
+    result.entries[at].name == if entry.name == name { entry.pasted } else { entry.name }
   }
 
   Roster {
