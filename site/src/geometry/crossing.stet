@@ -1,4 +1,5 @@
 // What it means for borders to cross, and a search that's proved to miss no crossing.
+import ./meaning { Shares, meet, meet_at }
 import ./point { Point, turn }
 
 part crossing_proofs

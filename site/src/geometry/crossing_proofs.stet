@@ -1,8 +1,82 @@
 part of crossing
 
-// This checks `cross` against what crossing means. If the spot `s / n` of the way from `a` to `b`
-// is also `t / n` of the way from `c` to `d`, then `cross` notices, even between grid points.
-pub proof fn a_shared_spot_is_a_crossing(
+// `cross` notices any shared spot, whether the segments pass through each other or only touch.
+pub proof fn no_meeting_is_missed(a: Point, b: Point, c: Point, d: Point) {
+  claim if meet(a, b, c, d) { cross(a, b, c, d) }
+
+  prove every at: Shares {
+    if meet_at(a, b, c, d, at) { cross(a, b, c, d) }
+  } by {
+    (s, t, n) = (at.s, at.t, at.n)
+    if a == b or s == 0 {
+      an_inner_spot_is_between(a, c, d, t, n)
+    } else if s == n {
+      an_inner_spot_is_between(b, c, d, t, n)
+    } else if c == d or t == 0 {
+      an_inner_spot_is_between(c, a, b, s, n)
+    } else if t == n {
+      an_inner_spot_is_between(d, a, b, s, n)
+    } else {
+      a_shared_spot_is_a_crossing(a, b, c, d, s, t, n)
+    }
+  }
+}
+
+// It raises no false alarm.
+pub proof fn a_crossing_is_a_meeting(a: Point, b: Point, c: Point, d: Point) {
+  require a != b and cross(a, b, c, d)
+  claim meet(a, b, c, d)
+
+  if a == c and b == d {
+    prove meet_at(a, b, c, d, Shares { s: 1, t: 1, n: 2 })
+  } else if a == d and b == c {
+    prove meet_at(a, b, c, d, Shares { s: 1, t: 1, n: 2 })
+  } else if a.is_between(c, d) {
+    is_a_share_along(a, c, d)
+    prove meet_at(a, b, c, d, Shares { s: 0, t: stride(c, a), n: stride(c, d) })
+  } else if b.is_between(c, d) {
+    is_a_share_along(b, c, d)
+    prove meet_at(a, b, c, d, Shares { s: stride(c, d), t: stride(c, b), n: stride(c, d) })
+  } else if c.is_between(a, b) {
+    is_a_share_along(c, a, b)
+    prove meet_at(a, b, c, d, Shares { s: stride(a, c), t: 0, n: stride(a, b) })
+  } else if d.is_between(a, b) {
+    is_a_share_along(d, a, b)
+    prove meet_at(a, b, c, d, Shares { s: stride(a, d), t: stride(a, b), n: stride(a, b) })
+  } else {
+    (s, t, n) = (turn(c, d, a), -turn(a, b, c), turn(c, d, a) - turn(c, d, b))
+    prove n == turn(a, b, d) - turn(a, b, c)
+    prove (n - s) * a.x + s * b.x == (n - t) * c.x + t * d.x
+    prove (n - s) * a.y + s * b.y == (n - t) * c.y + t * d.y
+    if n > 0 {
+      prove meet_at(a, b, c, d, Shares { s, t, n })
+    } else {
+      prove meet_at(a, b, c, d, Shares { s: -s, t: -t, n: -n })
+    }
+  }
+}
+
+// A distance that needs no square root, and that's in proportion to the true one along a line.
+spec fn stride(from: Point, to: Point) -> Int { (to.x - from.x).abs() + (to.y - from.y).abs() }
+
+proof fn is_a_share_along(p: Point, a: Point, b: Point) {
+  require p.is_between(a, b)
+
+  spec (t, n) = (stride(a, p), stride(a, b))
+  claim 0 < t < n and n * p.x == (n - t) * a.x + t * b.x and n * p.y == (n - t) * a.y + t * b.y
+}
+
+proof fn an_inner_spot_is_between(p: Point, a: Point, b: Point, t: Int, n: Int) {
+  require a != b and 0 < t < n
+  require n * p.x == (n - t) * a.x + t * b.x and n * p.y == (n - t) * a.y + t * b.y
+  claim p.is_between(a, b)
+
+  spans_overlap(p.x, p.x, a.x, b.x, t, t, n)
+  spans_overlap(p.y, p.y, a.y, b.y, t, t, n)
+  prove n * turn(a, b, p) == 0
+}
+
+proof fn a_shared_spot_is_a_crossing(
   a: Point,
   b: Point,
   c: Point,

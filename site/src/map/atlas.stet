@@ -1,6 +1,7 @@
 // A map that keeps the rules. The stages only propose maps, and all that the page exports is read
 // from an Atlas, which can't be made without passing the checks here.
-import ../geometry/crossing { Segment, cross, crossings }
+import ../geometry/crossing { Segment, crossings, no_meeting_is_missed }
+import ../geometry/meaning { meet }
 import ../geometry/point { Point }
 import ../geometry/ring { area }
 import ./border { Border, Side, all_sides, walk }
@@ -23,14 +24,14 @@ pub type Atlas { pub readonly borders: List<Border>, pub readonly districts: Lis
       and is_walked(@districts, line.right, Side { border: number, is_reversed: true })
   }
 
-// No segment crosses another, in the same border or a different one.
+// No segment crosses or touches another but end to end, in the same border or a different one.
 pub spec fn nothing_crosses(borders: [Border]) -> Bool {
   every m, one in borders {
     every n, other in borders {
       every i in 1..one.points.size {
         every j in 1..other.points.size {
           (m == n and i == j)
-            or not cross(one.points[i - 1], one.points[i], other.points[j - 1], other.points[j])
+            or not meet(one.points[i - 1], one.points[i], other.points[j - 1], other.points[j])
         }
       }
     }
@@ -108,7 +109,16 @@ fn checked(take borders: List<Border>, take districts: List<District>) -> Atlas 
 fn has_crossing(borders: [Border]) -> Bool {
   claim result or nothing_crosses(borders)
 
-  not crossings(segments_of(borders), 0).is_empty()
+  segments = segments_of(borders)
+  prove every one in segments {
+    every other in segments {
+      one == other or one.crosses(other) or not meet(one.from, one.to, other.from, other.to)
+    }
+  } by {
+    no_meeting_is_missed(one.from, one.to, other.from, other.to)
+  }
+
+  not crossings(segments, 0).is_empty()
 }
 
 fn segments_of(borders: [Border]) -> List<Segment> {
