@@ -1,4 +1,5 @@
 // The map at one position of the slider.
+import ./geometry/meaning { lies_inside }
 import ./geometry/point { Point }
 import ./geometry/ring { area }
 import ./geometry/ruler { Ruler }
@@ -61,7 +62,7 @@ pub fn Slim.at(plan: Plan, grid: Grid, step: Step) -> Slim fails Problem {
   claim if succeeds {
     every district, figure in result.figures {
       figure.rings == result.atlas.outline(district)
-        and ring.is_inside(figure.label.point, figure.rings)
+        and lies_inside(figure.label.point, figure.rings)
     }
   }
 
@@ -95,7 +96,7 @@ fn figure_of(thinned: Atlas, district: Size, grid: Grid) -> Figure {
     result.name == thinned.districts[district].name and result.rings == thinned.outline(district)
   }
 
-  claim if succeeds { ring.is_inside(result.label.point, result.rings) }
+  claim if succeeds { lies_inside(result.label.point, result.rings) }
 
   (name, rings) = (thinned.districts[district].name, thinned.outline(district))
   spot = place_label(rings, grid.ruler())

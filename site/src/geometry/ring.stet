@@ -1,12 +1,26 @@
 // A ring is a list of points whose last one joins back to its first.
+import ./meaning { after, is_clear_of, lace, lies_inside, lies_on, passing_east, shoelace, winding }
 import ./point { Point, turn }
 
-// The area is positive if the ring runs counterclockwise.
-pub fn area(ring: [Point]) -> F64 {
-  var doubled = 0.0
-  for at in 2..ring.size { doubled += F64(turn(ring[0], ring[at - 1], ring[at])) }
-  doubled / 2.0
+part ring_proofs
+
+// Twice the area, which is a whole number. It's positive if the ring runs counterclockwise.
+pub fn doubled_area(ring: [Point]) -> i128 {
+  claim result == shoelace(ring)
+
+  if ring.size < 2 { return 0 }
+  var doubled: i128 = 0
+  for at in 2..ring.size {
+    invariant doubled
+      == range_list(0, at - 1).sum(i => lace(ring[i], after(ring, i))) + lace(ring[at - 1], ring[0])
+
+    doubled += turn(ring[0], ring[at - 1], ring[at])
+  }
+
+  doubled
 }
+
+pub fn area(ring: [Point]) -> F64 { F64(doubled_area(ring)) / 2.0 }
 
 // Roughly how wide the ring is. For a long strip, that's the distance across it.
 pub fn thickness(ring: [Point]) -> F64 {
@@ -22,13 +36,16 @@ pub fn thickness(ring: [Point]) -> F64 {
 // Whether the ring goes round the spot halfway from `a` to `b`, which mustn't be on the ring. It
 // counts the edges that pass below that spot.
 pub fn surrounds_midpoint(ring: [Point], a: Point, b: Point) -> Bool {
-  var is_inside = false, previous = ring.last() else return false
-  for point in ring {
-    if passes_below(previous, point, a, b) or passes_below(point, previous, a, b) {
-      is_inside = not is_inside
+  claim if a == b { result == (winding_below(a, ring) % 2 != 0) }
+
+  var is_inside = false
+  for at, from in ring {
+    invariant if a == b {
+      is_inside == (range_list(0, at).sum(i => passing_below(a, ring[i], after(ring, i))) % 2 != 0)
     }
 
-    previous = point
+    to = ring[if at + 1 == ring.size { 0 } else { at + 1 }]
+    if passes_below(from, to, a, b) or passes_below(to, from, a, b) { is_inside = not is_inside }
   }
 
   is_inside
@@ -42,13 +59,27 @@ pub fn passes_below(west: Point, east: Point, a: Point, b: Point) -> Bool {
 
 // Whether the point is in the shape that these rings bound, and not in a hole or on an edge.
 pub fn is_inside(point: Point, rings: [List<Point>]) -> Bool {
-  not rings.any(ring => is_on_edge(point, ring))
-    and rings.count(ring => surrounds_midpoint(ring, point, point)) % 2 == 1
+  claim result == lies_inside(point, rings)
+
+  var is_within = false
+  for at, ring in rings {
+    invariant every earlier in rings[..at] { is_clear_of(point, earlier) }
+    invariant is_within == (rings[..at].sum(it => winding(point, it)) % 2 != 0)
+
+    if is_on_edge(point, ring) { return false }
+    proof either_ray_will_do(point, ring)
+    if surrounds_midpoint(ring, point, point) { is_within = not is_within }
+  }
+
+  is_within
 }
 
 fn is_on_edge(point: Point, ring: [Point]) -> Bool {
+  claim result == not is_clear_of(point, ring)
+
   for at, corner in ring {
-    if point.is_on(corner, ring[(at + 1) % ring.size]) { return true }
+    proof being_on_an_edge(point, corner, after(ring, at))
+    if point.is_on(corner, ring[if at + 1 == ring.size { 0 } else { at + 1 }]) { return true }
   }
 
   false

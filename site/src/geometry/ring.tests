@@ -13,3 +13,14 @@ test "a point in a hole or on an edge isn't inside" {
   expect is_inside(Point { x, y }, [square(1, 8), square(4, 6)])
     == (1 < x < 8 and 1 < y < 8 and not is_in_hole)
 }
+
+test "area stays exact for an outline that goes round the largest map thousands of times" {
+  far = point.max_coordinate
+  lap = [(0, 0), (far, 0), (far, far), (0, far)].map(((x, y)) => Point {
+    x: point.Coordinate(x),
+    y: point.Coordinate(y),
+  })
+
+  ring = List.filled_by(4 * 6000, at => lap[at % 4]) + square(0, 1)
+  expect doubled_area(ring) == i128(2 * 6000) * far * far + 2
+}

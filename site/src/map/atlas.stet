@@ -1,9 +1,9 @@
 // A map that keeps the rules. The stages only propose maps, and all that the page exports is read
 // from an Atlas, which can't be made without passing the checks here.
 import ../geometry/crossing { Segment, crossings, no_meeting_is_missed }
-import ../geometry/meaning { meet }
+import ../geometry/meaning { meet, shoelace }
 import ../geometry/point { Point }
-import ../geometry/ring { area }
+import ../geometry/ring { doubled_area }
 import ./border { Border, Side, all_sides, walk }
 import ./parts { Ring, assemble }
 
@@ -38,9 +38,9 @@ pub spec fn nothing_crosses(borders: [Border]) -> Bool {
   }
 }
 
-fn has_ground(borders: [Border], district: District) -> Bool {
-  areas = district.rings.map(sides => area(walk(borders, sides)))
-  areas.sum() > 0.0 and areas.all(it => it != 0.0)
+spec fn has_ground(borders: [Border], district: District) -> Bool {
+  district.rings.sum(sides => shoelace(walk(borders, sides))) > 0
+    and every sides in district.rings { shoelace(walk(borders, sides)) != 0 }
 }
 
 // Each side is the district's own, and starts where the one before it ends.
@@ -93,7 +93,8 @@ fn checked(take borders: List<Border>, take districts: List<District>) -> Atlas 
       fail Refusal.comes_apart
     }
 
-    if not has_ground(borders, district) { fail Refusal.vanishes(district.name) }
+    areas = district.rings.map(sides => doubled_area(walk(borders, sides)))
+    if areas.sum() <= 0 or areas.has(0) { fail Refusal.vanishes(district.name) }
   }
 
   for number, line in borders {

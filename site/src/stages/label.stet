@@ -1,5 +1,6 @@
 // Finds the roomiest spot in a district. Its center of mass won't do, since that can be outside a
 // crescent, or in a hole.
+import ../geometry/meaning { lies_inside }
 import ../geometry/point { Coordinate, Point }
 import ../geometry/ring { Bounds, is_inside }
 import ../geometry/ruler { Ruler }
@@ -19,7 +20,7 @@ fn is_better(one: Patch, other: Patch) -> Bool { one.promise > other.promise }
 
 // Returns none if the shape is so thin that no grid point is found in it.
 pub fn place_label(rings: [List<Point>], ruler: Ruler) -> Label? {
-  claim if result is some(label) { is_inside(label.point, rings) }
+  claim if result is some(label) { lies_inside(label.point, rings) }
 
   var best: Label? = none
   var patches = Heap<Patch>()
