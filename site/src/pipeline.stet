@@ -104,6 +104,7 @@ pub fn explain(refusal: Refusal) -> Problem {
     :vanishes(name) => "{name} would vanish. It has no area, or other districts cover all of it."
     :borders_cross => "That would make borders cross."
     :comes_apart => "That would leave a district's outline open."
+    :loose_junction => "That would leave a junction free to move."
   }
 
   Problem { message }

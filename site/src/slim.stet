@@ -75,6 +75,26 @@ pub fn Slim.at(plan: Plan, grid: Grid, step: Step) -> Slim fails Problem {
     }
   }
 
+  // A point where three districts met is still on all three.
+  claim if succeeds {
+    every district, figure in result.figures {
+      every point: Point {
+        if plan.atlas.is_junction_of(district, point) { figure.has(point) }
+      }
+    }
+  }
+
+  // A point that one district keeps is kept by every other that had it.
+  claim if succeeds {
+    every figure in result.figures {
+      every district, neighbor in result.figures {
+        every point: Point {
+          if figure.has(point) and plan.atlas.passes(district, point) { neighbor.has(point) }
+        }
+      }
+    }
+  }
+
   tolerance = pixels_at(step) * grid.phone_pixel()
   thinned = plan.atlas.thinned(plan.ranking.weights, tolerance) catch refusal {
     fail explain(refusal)
@@ -97,6 +117,9 @@ fn figure_of(thinned: Atlas, district: Size, grid: Grid) -> Figure {
   }
 
   claim if succeeds { lies_inside(result.label.point, result.rings) }
+  claim if succeeds {
+    every point: Point { result.has(point) == thinned.passes(district, point) }
+  }
 
   (name, rings) = (thinned.districts[district].name, thinned.outline(district))
   spot = place_label(rings, grid.ruler())

@@ -4,17 +4,18 @@ import ../geometry/crossing { Segment, crossings, no_meeting_is_missed }
 import ../geometry/meaning { meet, shoelace }
 import ../geometry/point { Point }
 import ../geometry/ring { doubled_area }
-import ./border { Border, Side, all_sides, walk }
+import ./border { Border, Side, all_sides, has_unmarked_junction, meet_only_at_ends, walk }
 import ./parts { Ring, assemble }
 
 // The rings of each piece are together, with its outside first. `ring_counts` says how many each
 // has.
 pub data District { name: Text, rings: List<Ring>, ring_counts: List<Size> }
 
-pub type Refusal = borders_cross | vanishes(name: Text) | comes_apart
+pub type Refusal = borders_cross | vanishes(name: Text) | comes_apart | loose_junction
 
 pub type Atlas { pub readonly borders: List<Border>, pub readonly districts: List<District> }
   claim nothing_crosses(@borders)
+  claim meet_only_at_ends(@borders)
   claim every district in @districts { has_ground(@borders, district) }
   claim every number, district in @districts {
     every sides in district.rings { is_ring_of(@borders, sides, number) }
@@ -104,6 +105,7 @@ fn checked(take borders: List<Border>, take districts: List<District>) -> Atlas 
   }
 
   if has_crossing(borders) { fail Refusal.borders_cross }
+  if has_unmarked_junction(borders) { fail Refusal.loose_junction }
   Atlas { borders, districts }
 }
 
@@ -140,6 +142,21 @@ fn segment_at(borders: [Border], line: Size, step: Size) -> Segment {
 }
 
 pub fn Atlas.names(self) -> List<Text> { @districts.map(district => district.name) }
+
+// Whether one of the district's borders has this point. Its outline has just those points.
+pub spec fn Atlas.passes(self, district: Size, point: Point) -> Bool {
+  any line in @borders { line.bounds(district) and line.points.has(point) }
+}
+
+// The district has this point, and so have two others.
+pub spec fn Atlas.is_junction_of(self, district: Size, point: Point) -> Bool {
+  @passes(district, point) and any second: Size {
+    any third: Size {
+      (second != district and third != district and second != third)
+        and (@passes(second, point) and @passes(third, point))
+    }
+  }
+}
 
 // A district's rings, as points.
 pub fn Atlas.outline(self, district: Size) -> List<List<Point>> {
@@ -201,6 +218,24 @@ pub fn Atlas.thinned(self, weights: [List<F64>], tolerance: F64) -> Atlas {
 
   claim if succeeds {
     every at, line in @borders { result.borders[at].is_thinned_from(line) }
+  }
+
+  claim if succeeds {
+    every district: Size {
+      every point: Point {
+        if @is_junction_of(district, point) { result.passes(district, point) }
+      }
+    }
+  }
+
+  claim if succeeds {
+    every one: Size {
+      every other: Size {
+        every point: Point {
+          if result.passes(one, point) and @passes(other, point) { result.passes(other, point) }
+        }
+      }
+    }
   }
 
   checked(

@@ -23,3 +23,11 @@ test "a district that leaves out a border, or takes a neighbor's ring, is refuse
   if each(true, false) { districts[0].rings.truncate(1) } else { districts.swap(0, 1) }
   expect checked(atlas.borders, districts) fails Refusal.comes_apart
 }
+
+test "a map in which a border runs on through a junction is refused" {
+  // The town's corner is in the middle of the county's only border.
+  county = Border { points: points("0,0 9,0 9,9 0,0"), left: 0, right: none }
+  sketch = each("9,0 20,0 20,5 9,0", "20,0 20,5 9,0 20,0")
+  town = Border { points: points(sketch), left: 1, right: none }
+  expect Atlas([county, town], ["A", "B"]) fails Refusal.loose_junction
+}

@@ -67,6 +67,65 @@ pub fn junctions(borders: [Border]) -> List<Point> {
   meetings.filter(sides => sides.size >= 3).map(sides => sides[0].start(borders))
 }
 
+// A point in the middle of a border is nowhere else. So borders end wherever they meet.
+pub spec fn meet_only_at_ends(borders: [Border]) -> Bool {
+  every m, one in borders {
+    every i in 1..one.points.size - 1 {
+      every n, other in borders {
+        every j, point in other.points {
+          if point == one.points[i] { m == n and i == j }
+        }
+      }
+    }
+  }
+}
+
+pub fn has_unmarked_junction(borders: [Border]) -> Bool {
+  claim result or meet_only_at_ends(borders)
+
+  var seen = Set<Int>()
+  for line in borders {
+    seen.add(line.start().id())
+    seen.add(line.end().id())
+  }
+
+  for number, line in borders {
+    invariant every other in borders { seen.has(other.start().id()) and seen.has(other.end().id()) }
+    invariant every m in 0..number {
+      every i in 1..borders[m].points.size - 1 { is_settled(borders, seen, m, i) }
+    }
+
+    for at in 1..line.points.size - 1 {
+      invariant every other in borders {
+        seen.has(other.start().id()) and seen.has(other.end().id())
+      }
+
+      invariant every m in 0..number {
+        every i in 1..borders[m].points.size - 1 { is_settled(borders, seen, m, i) }
+      }
+
+      invariant every i in 1..at { is_settled(borders, seen, number, i) }
+
+      if seen.has(line.points[at].id()) { return true }
+      seen.add(line.points[at].id())
+    }
+  }
+
+  false
+}
+
+// Point `i` of border `m` has been seen, and it's no border's end and no earlier point.
+spec fn is_settled(borders: [Border], seen: Set<Int>, m: Int, i: Int) -> Bool {
+  require 0 <= m < borders.size and 0 <= i < borders[m].points.size
+
+  point = borders[m].points[i]
+  seen.has(point.id()) and every n, other in borders {
+    every j, it in other.points {
+      if j == 0 or j == other.points.size - 1 or n < m or (n == m and j < i) { it != point }
+    }
+  }
+}
+
 // Joins pieces end to end wherever just two meet, so that borders only stop at junctions.
 pub fn join(pieces: [Border]) -> List<Border> {
   sides = all_sides(pieces)
@@ -99,6 +158,8 @@ pub fn Border.thinned(self, weights: [F64], tolerance: F64) -> Border {
   var points = List<Point>()
   points.push(@start())
   for at in 1..@points.size - 1 {
+    invariant points.size > 0 and points[0] == @start() and is_picked_from(points, @points[..at])
+
     if weights[at] > tolerance { points.push(@points[at]) }
   }
 
@@ -106,11 +167,24 @@ pub fn Border.thinned(self, weights: [F64], tolerance: F64) -> Border {
   Border { points, left: @left, right: @right }
 }
 
-// It has the same ends and the same districts beside it, and no point that's new.
+// It has the same ends and the same districts beside it, and has only left points out.
 pub spec fn Border.is_thinned_from(self, original: Border) -> Bool {
   @start() == original.start()
     and @end() == original.end()
     and @left == original.left
     and @right == original.right
-    and every point in @points { original.points.has(point) }
+    and is_picked_from(@points, original.points)
+}
+
+// `kept` is `all` with some points left out, and the rest in the same order.
+spec fn is_picked_from(kept: [Point], all: [Point]) -> Bool {
+  claim if result {
+    every point in kept { all.has(point) }
+  }
+
+  if kept.is_empty() { return true }
+  last = all.last() else return false
+  rest = all[..all.size - 1]
+  is_picked_from(kept, rest)
+    or (kept[kept.size - 1] == last and is_picked_from(kept[..kept.size - 1], rest))
 }
