@@ -105,6 +105,7 @@ pub fn explain(refusal: Refusal) -> Problem {
     :borders_cross => "That would make borders cross."
     :comes_apart => "That would leave a district's outline open."
     :loose_junction => "That would leave a junction free to move."
+    :overlaps => "That would put one district on top of another, or a lake outside its district."
   }
 
   Problem { message }

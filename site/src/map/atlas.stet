@@ -2,6 +2,7 @@
 // from an Atlas, which can't be made without passing the checks here.
 import ../geometry/crossing { Segment, crossings, no_meeting_is_missed }
 import ../geometry/meaning { meet, shoelace }
+import ../geometry/overlap { Region, cover_ground_once, has_overlap }
 import ../geometry/point { Point }
 import ../geometry/ring { doubled_area }
 import ./border { Border, Side, all_sides, has_unmarked_junction, meet_only_at_ends, walk }
@@ -11,12 +12,13 @@ import ./parts { Ring, assemble }
 // has.
 pub data District { name: Text, rings: List<Ring>, ring_counts: List<Size> }
 
-pub type Refusal = borders_cross | vanishes(name: Text) | comes_apart | loose_junction
+pub type Refusal = borders_cross | vanishes(name: Text) | comes_apart | loose_junction | overlaps
 
 pub type Atlas { pub readonly borders: List<Border>, pub readonly districts: List<District> }
   claim nothing_crosses(@borders)
   claim meet_only_at_ends(@borders)
-  claim every district in @districts { has_ground(@borders, district) }
+  claim every region in regions_of(@borders, @districts) { has_ground(region) }
+  claim cover_ground_once(regions_of(@borders, @districts))
   claim every number, district in @districts {
     every sides in district.rings { is_ring_of(@borders, sides, number) }
   }
@@ -39,9 +41,27 @@ pub spec fn nothing_crosses(borders: [Border]) -> Bool {
   }
 }
 
-spec fn has_ground(borders: [Border], district: District) -> Bool {
-  district.rings.sum(sides => shoelace(walk(borders, sides))) > 0
-    and every sides in district.rings { shoelace(walk(borders, sides)) != 0 }
+fn regions_of(borders: [Border], districts: [District]) -> List<Region> {
+  districts.map(district => district.rings.map(sides => walk(borders, sides)))
+}
+
+spec fn has_ground(region: Region) -> Bool {
+  region.sum(points => shoelace(points)) > 0 and every points in region { shoelace(points) != 0 }
+}
+
+fn is_groundless(region: Region) -> Bool {
+  claim result == not has_ground(region)
+
+  var total: i128 = 0
+  for at, points in region {
+    invariant total == region[..at].sum(it => shoelace(it))
+
+    doubled = doubled_area(points)
+    if doubled == 0 { return true }
+    total += doubled
+  }
+
+  total <= 0
 }
 
 // Each side is the district's own, and starts where the one before it ends.
@@ -93,9 +113,11 @@ fn checked(take borders: List<Border>, take districts: List<District>) -> Atlas 
     if not district.rings.all(sides => is_ring_of(borders, sides, number)) {
       fail Refusal.comes_apart
     }
+  }
 
-    areas = district.rings.map(sides => doubled_area(walk(borders, sides)))
-    if areas.sum() <= 0 or areas.has(0) { fail Refusal.vanishes(district.name) }
+  regions = regions_of(borders, districts)
+  for number, region in regions {
+    if is_groundless(region) { fail Refusal.vanishes(districts[number].name) }
   }
 
   for number, line in borders {
@@ -106,6 +128,7 @@ fn checked(take borders: List<Border>, take districts: List<District>) -> Atlas 
 
   if has_crossing(borders) { fail Refusal.borders_cross }
   if has_unmarked_junction(borders) { fail Refusal.loose_junction }
+  if has_overlap(regions) { fail Refusal.overlaps }
   Atlas { borders, districts }
 }
 

@@ -31,3 +31,10 @@ test "a map in which a border runs on through a junction is refused" {
   town = Border { points: points(sketch), left: 1, right: none }
   expect Atlas([county, town], ["A", "B"]) fails Refusal.loose_junction
 }
+
+test "a map with one district on top of another is refused, though nothing crosses" {
+  county = Border { points: points("0,0 20,0 0,20 0,0"), left: 0, right: none }
+  town = Border { points: points("1,1 3,1 1,3 1,1"), left: 1, right: none }
+  expect Atlas([county, town], ["A", "B"]) fails Refusal.overlaps
+  expect Atlas([county, Border { ..town, right: 0 }], ["A", "B"]) succeeds
+}

@@ -35,6 +35,18 @@ test "the atlas refuses such a shortcut too, if it's given bad weights" {
   expect atlas.thinned(weights, 1.0) fails Refusal.borders_cross
 }
 
+test "it refuses one that jumps clean over a town or a lake" {
+  speck = "102,45 106,50 102,55"
+  atlas = if each(true, false) {
+    atlas_of([west, east, speck])
+  } else {
+    atlas_of(["{west} | {speck}", east])
+  }
+
+  weights = atlas.borders.map(line => line.points.map(it => if it.x == 110 { 0.0 } else { 9.0 }))
+  expect atlas.thinned(weights, 1.0) fails Refusal.overlaps
+}
+
 test "a refused point goes once its obstacle has" {
   atlas = atlas_of([west, east, "80,10 105,50 80,90 10,90 10,10"])
   expect shared_border(atlas, 24.0) == "100,0 110,50 100,100"
