@@ -102,6 +102,7 @@ pub fn Traced.plan(self, wanted: Roster? = none) -> Plan fails Problem {
 pub fn explain(refusal: Refusal) -> Problem {
   message: Text = match refusal {
     :vanishes(name) => "{name} would vanish. It has no area, or other districts cover all of it."
+    :shrinks(name) => "That would take more than a quarter of the area of {name}."
     :borders_cross => "That would make borders cross."
     :comes_apart => "That would leave a district's outline open."
     :loose_junction => "That would leave a junction free to move."

@@ -1,10 +1,11 @@
 // The map at one position of the slider.
 import ./geometry/meaning { lies_inside }
+import ./geometry/overlap { cover_ground_once }
 import ./geometry/point { Point }
 import ./geometry/ring { area }
 import ./geometry/ruler { Ruler }
 import ./input/grid { Grid }
-import ./map/atlas { Atlas }
+import ./map/atlas { Atlas, ground_of, region_of }
 import ./pipeline { Plan, explain }
 import ./problem { Problem }
 import ./stages/label { Label, place_label }
@@ -95,6 +96,25 @@ pub fn Slim.at(plan: Plan, grid: Grid, step: Step) -> Slim fails Problem {
     }
   }
 
+  // No point is inside two districts.
+  claim if succeeds {
+    cover_ground_once(result.figures.map(figure => figure.rings))
+  }
+
+  // Each keeps three quarters of its area, and that's more than none.
+  claim if succeeds {
+    every at, district in plan.atlas.districts {
+      4 * ground_of(result.figures[at].rings)
+        >= 3 * ground_of(region_of(plan.atlas.borders, district))
+        > 0
+    }
+  }
+
+  // No border has moved farther than the slider says.
+  claim if succeeds {
+    stays_within(pixels_at(step) * grid.phone_pixel(), plan.atlas, result.atlas, grid.ruler())
+  }
+
   tolerance = pixels_at(step) * grid.phone_pixel()
   thinned = plan.atlas.thinned(plan.ranking.weights, tolerance) catch refusal {
     fail explain(refusal)
@@ -102,7 +122,7 @@ pub fn Slim.at(plan: Plan, grid: Grid, step: Step) -> Slim fails Problem {
 
   Slim {
     figures: List.filled_by(thinned.districts.size, district => figure_of(thinned, district, grid)),
-    largest_change: largest_change(plan.atlas, thinned, grid.ruler()),
+    largest_change: largest_change(plan.atlas, thinned, grid.ruler(), tolerance),
     holds: plan.ranking.holds_at(tolerance),
     atlas: thinned,
     grid,
@@ -127,18 +147,41 @@ fn figure_of(thinned: Atlas, district: Size, grid: Grid) -> Figure {
   Figure { name, rings, label: spot, is_tiny: 2.0 * spot.room < tiny_pixels * grid.phone_pixel() }
 }
 
-fn largest_change(full: Atlas, thinned: Atlas, ruler: Ruler) -> Change? {
+spec fn stays_within(limit: F64, full: Atlas, thinned: Atlas, ruler: Ruler) -> Bool {
+  thinned.borders.size == full.borders.size and every border, line in full.borders {
+    every point in line.points { is_near(point, thinned.borders[border].points, ruler, limit) }
+  }
+}
+
+spec fn is_near(point: Point, line: [Point], ruler: Ruler, limit: F64) -> Bool {
+  any next in 1..line.size {
+    point.is_on(line[next - 1], line[next])
+      or ruler.distance_to_segment(point, line[next - 1], line[next]) <= limit
+  }
+}
+
+// Any change that's over the limit is refused.
+fn largest_change(full: Atlas, thinned: Atlas, ruler: Ruler, limit: F64) -> Change? {
+  proved require thinned.borders.size == full.borders.size
+  claim if succeeds { stays_within(limit, full, thinned, ruler) }
+
   var largest: Change? = none
   for border, line in full.borders {
     kept = thinned.borders[border].points
     var next = 1
-    for point in line.points[1..] {
-      distance = ruler.distance_to_segment(point, kept[next - 1], kept[next])
-      if distance > (largest?.distance else 0.0) and not point.is_on(kept[next - 1], kept[next]) {
-        largest = Change { point, from: kept[next - 1], to: kept[next], distance, border }
+    for at, point in line.points {
+      invariant every earlier in line.points[..at] { is_near(earlier, kept, ruler, limit) }
+
+      (from, to) = (kept[next - 1], kept[next])
+      if at > 0 and point == to { next += 1 }
+      distance = ruler.distance_to_segment(point, from, to)
+      if distance <= (largest?.distance else 0.0) and distance <= limit { continue }
+      if point.is_on(from, to) { continue }
+      if not (distance <= limit) {
+        fail Problem { message: "That would move a border farther than the slider allows." }
       }
 
-      if point == kept[next] { next += 1 }
+      largest = Change { point, from, to, distance, border }
     }
   }
 

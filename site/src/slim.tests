@@ -132,3 +132,27 @@ test "a district a millionth of the map's width keeps its shape and gets a label
   expect speck.is_tiny and speck.point_count() == 4
   expect traced.grid.written(speck.label.point) == ("5.5", "5.5")
 }
+
+test "a border may move just as far as the slider says, even if the ranking would let it go on" {
+  // This map is 360 units wide, so a unit is a pixel on a phone. Step 40 is one pixel.
+  for bulge in ["0.999", "1.001"] {
+    traced = Traced.of("A: 0,0 180,-{bulge} 360,0 360,360 0,360", Options { axes: :y_up })
+    var plan = traced.plan()
+    expect Slim.at(plan, traced.grid, 40).point_count() == if bulge == "0.999" { 4 } else { 5 }
+
+    plan.ranking.weights =
+      plan.atlas.borders.map(line => line.points.map(it => if it.y == 0 { 0.0 } else { 1e9 }))
+    if bulge == "0.999" {
+      expect Slim.at(plan, traced.grid, 40).point_count() == 4
+    } else {
+      expect Slim.at(plan, traced.grid, 40) fails Problem {
+        message: "That would move a border farther than the slider allows.",
+      }
+    }
+  }
+}
+
+test "a tall map is measured by a phone's height" {
+  traced = Traced.of("A: 0,0 10,0 10,1120 0,1120", Options {})
+  expect traced.grid.real_length(traced.grid.phone_pixel()).is_near(2.0, 1e-9)
+}

@@ -56,7 +56,7 @@ pub spec fn is_clear_of(point: Point, ring: [Point]) -> Bool {
 }
 
 // The point is on none of the rings, and together they go round it an odd number of times.
-pub spec fn lies_inside(point: Point, rings: [List<Point>]) -> Bool {
+pub spec fn lies_inside(point: Point, rings: [[Point]]) -> Bool {
   (every ring in rings { is_clear_of(point, ring) })
     and rings.sum(ring => winding(point, ring)) % 2 != 0
 }

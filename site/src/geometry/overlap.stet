@@ -13,7 +13,7 @@ pub type Region = List<List<Point>>
 
 // No point is inside two regions. Nor is one inside two pieces of a region, or in a hole that's
 // outside it, and outsides run counterclockwise.
-pub spec fn cover_ground_once(regions: [Region]) -> Bool {
+pub spec fn cover_ground_once(regions: [[[Point]]]) -> Bool {
   every point: Point {
     every m, one in regions {
       goes_round_once(one, point) and every n, other in regions {
@@ -23,7 +23,7 @@ pub spec fn cover_ground_once(regions: [Region]) -> Bool {
   }
 }
 
-spec fn goes_round_once(region: Region, point: Point) -> Bool {
+spec fn goes_round_once(region: [[Point]], point: Point) -> Bool {
   is_clear = every points in region { is_clear_of(point, points) }
   if is_clear { 0 <= region.sum(points => winding(point, points)) <= 1 }
 }

@@ -5,19 +5,35 @@ import ../geometry/meaning { meet, shoelace }
 import ../geometry/overlap { Region, cover_ground_once, has_overlap }
 import ../geometry/point { Point }
 import ../geometry/ring { doubled_area }
-import ./border { Border, Side, all_sides, has_unmarked_junction, meet_only_at_ends, walk }
+import ./border {
+  Border, Side, all_sides, has_unmarked_junction, meet_only_at_ends, path_along, walk,
+}
 import ./parts { Ring, assemble }
 
 // The rings of each piece are together, with its outside first. `ring_counts` says how many each
 // has.
 pub data District { name: Text, rings: List<Ring>, ring_counts: List<Size> }
 
-pub type Refusal = borders_cross | vanishes(name: Text) | comes_apart | loose_junction | overlaps
+pub type Refusal =
+  | borders_cross
+  | vanishes(name: Text)
+  | shrinks(name: Text)
+  | comes_apart
+  | loose_junction
+  | overlaps
 
-pub type Atlas { pub readonly borders: List<Border>, pub readonly districts: List<District> }
+pub type Atlas {
+  pub readonly borders: List<Border>,
+  pub readonly districts: List<District>,
+  // Twice the area of each district.
+  grounds: List<i128>,
+}
   claim nothing_crosses(@borders)
   claim meet_only_at_ends(@borders)
-  claim every region in regions_of(@borders, @districts) { has_ground(region) }
+  claim @grounds.size == @districts.size and every at, district in @districts {
+    has_ground(region_of(@borders, district))
+      and @grounds[at] == ground_of(region_of(@borders, district))
+  }
   claim cover_ground_once(regions_of(@borders, @districts))
   claim every number, district in @districts {
     every sides in district.rings { is_ring_of(@borders, sides, number) }
@@ -41,27 +57,45 @@ pub spec fn nothing_crosses(borders: [Border]) -> Bool {
   }
 }
 
-fn regions_of(borders: [Border], districts: [District]) -> List<Region> {
-  districts.map(district => district.rings.map(sides => walk(borders, sides)))
+pub spec fn region_of(borders: [Border], district: District) -> [[Point]] {
+  district.rings.map(sides => path_along(borders, sides))
 }
 
-spec fn has_ground(region: Region) -> Bool {
-  region.sum(points => shoelace(points)) > 0 and every points in region { shoelace(points) != 0 }
+spec fn regions_of(borders: [Border], districts: [District]) -> [[[Point]]] {
+  districts.map(district => region_of(borders, district))
 }
 
-fn is_groundless(region: Region) -> Bool {
-  claim result == not has_ground(region)
+fn walk_district(borders: [Border], district: District) -> Region {
+  claim result == region_of(borders, district)
+
+  district.rings.map(sides => walk(borders, sides))
+}
+
+// Twice the area, less that of the holes.
+pub spec fn ground_of(region: [[Point]]) -> Int { region.sum(points => shoelace(points)) }
+
+spec fn has_ground(region: [[Point]]) -> Bool {
+  ground_of(region) > 0 and every points in region { shoelace(points) != 0 }
+}
+
+// Returns none if the region or one of its rings has no area.
+fn measure(region: Region) -> i128? {
+  claim if result is some(ground) {
+    has_ground(region) and ground == ground_of(region)
+  } else {
+    not has_ground(region)
+  }
 
   var total: i128 = 0
   for at, points in region {
-    invariant total == region[..at].sum(it => shoelace(it))
+    invariant total == ground_of(region[..at])
 
     doubled = doubled_area(points)
-    if doubled == 0 { return true }
+    if doubled == 0 { return none }
     total += doubled
   }
 
-  total <= 0
+  if total > 0 { total } else { none }
 }
 
 // Each side is the district's own, and starts where the one before it ends.
@@ -115,9 +149,16 @@ fn checked(take borders: List<Border>, take districts: List<District>) -> Atlas 
     }
   }
 
-  regions = regions_of(borders, districts)
+  regions = districts.map(district => walk_district(borders, district))
+  prove regions == regions_of(borders, districts)
+
+  var grounds = List<i128>()
   for number, region in regions {
-    if is_groundless(region) { fail Refusal.vanishes(districts[number].name) }
+    invariant grounds.size == number and every at in 0..number {
+      has_ground(regions[at]) and grounds[at] == ground_of(regions[at])
+    }
+
+    grounds.push(measure(region) else fail Refusal.vanishes(districts[number].name))
   }
 
   for number, line in borders {
@@ -129,7 +170,7 @@ fn checked(take borders: List<Border>, take districts: List<District>) -> Atlas 
   if has_crossing(borders) { fail Refusal.borders_cross }
   if has_unmarked_junction(borders) { fail Refusal.loose_junction }
   if has_overlap(regions) { fail Refusal.overlaps }
-  Atlas { borders, districts }
+  Atlas { borders, districts, grounds }
 }
 
 fn has_crossing(borders: [Border]) -> Bool {
@@ -201,11 +242,15 @@ pub fn Atlas.outline(self, district: Size) -> List<List<Point>> {
     }
   }
 
+  // So the atlas's own rules hold of these rings.
+  claim result == region_of(@borders, @districts[district])
+
   @districts[district].rings.map(sides => walk_round(@borders, sides, district))
 }
 
 fn walk_round(borders: [Border], sides: [Side], district: Size) -> List<Point> {
   proved require is_ring_of(borders, sides, district)
+  claim result == path_along(borders, sides)
   claim every side in sides {
     every point in borders[side.border].points { result.has(point) }
   }
@@ -261,8 +306,22 @@ pub fn Atlas.thinned(self, weights: [List<F64>], tolerance: F64) -> Atlas {
     }
   }
 
-  checked(
+  // Each district keeps three quarters of its area.
+  claim if succeeds {
+    every district in @districts {
+      4 * ground_of(region_of(result.borders, district))
+        >= 3 * ground_of(region_of(@borders, district))
+    }
+  }
+
+  slim = checked(
     List.filled_by(@borders.size, at => @borders[at].thinned(weights[at], tolerance)),
     @districts,
   )
+
+  for at, district in @districts {
+    if 4 * slim.grounds[at] < 3 * @grounds[at] { fail Refusal.shrinks(district.name) }
+  }
+
+  slim
 }

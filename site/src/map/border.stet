@@ -33,6 +33,7 @@ pub fn all_sides(borders: [Border]) -> List<Side> {
 // The points along sides that follow on from each other. The very last is left out, since in a
 // ring it's also the first.
 pub fn walk(borders: [Border], sides: [Side]) -> List<Point> {
+  claim result == path_along(borders, sides)
   claim every side in sides {
     every at in 0..borders[side.border].points.size - 1 { result.has(side.point(borders, at)) }
   }
@@ -44,7 +45,17 @@ pub fn walk(borders: [Border], sides: [Side]) -> List<Point> {
   sides.flat_map(side => side.all_but_end(borders))
 }
 
+pub spec fn path_along(borders: [Border], sides: [Side]) -> [Point] {
+  sides.flat_map(side => leg(borders, side))
+}
+
+spec fn leg(borders: [Border], side: Side) -> [Point] {
+  line = borders.get(side.border) else return []
+  if side.is_reversed { line.points[1..].reversed() } else { line.points[..line.points.size - 1] }
+}
+
 fn Side.all_but_end(self, borders: [Border]) -> List<Point> {
+  claim result == leg(borders, self)
   claim result.size == borders[@border].points.size - 1
   claim every at in 0..result.size { result[at] == @point(borders, at) }
 

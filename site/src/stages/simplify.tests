@@ -59,6 +59,19 @@ test "a tiny district keeps three quarters of its area at any tolerance" {
   expect slim.outline(1)[0].size < 8 and area(slim.outline(1)[0]) >= 5.25
 }
 
+test "the atlas refuses to take more than a quarter, if it's given bad weights" {
+  // The peak is a quarter of the first district, and just over a quarter of the second.
+  for peak in [50, 51] {
+    atlas = atlas_of(["0,0 10,0 10,30 5,{peak} 0,30"])
+    weights = atlas.borders.map(line => line.points.map(it => if it.x == 5 { 0.0 } else { 9.0 }))
+    if peak == 50 {
+      expect atlas.thinned(weights, 1.0).outline(0)[0].size == 4
+    } else {
+      expect atlas.thinned(weights, 1.0) fails Refusal.shrinks("A")
+    }
+  }
+}
+
 test "the two sides of a lake between districts don't both go straight" {
   atlas = atlas_of([
     "0,0 100,0 100,40 98,50 100,60 100,100 0,100",
