@@ -46,13 +46,17 @@ spec fn Figure.has(self, point: Point) -> Bool {
 // A point that has gone, and how far it was from the segment that replaces it.
 pub data Change { point: Point, from: Point, to: Point, distance: F64, border: Size }
 
-pub data Slim {
-  atlas: Atlas,
-  grid: Grid,
-  figures: List<Figure>,
-  largest_change: Change?,
-  holds: List<Hold>,
+pub type Slim {
+  pub readonly atlas: Atlas,
+  pub readonly grid: Grid,
+  pub readonly figures: List<Figure>,
+  pub readonly largest_change: Change?,
+  pub readonly holds: List<Hold>,
 }
+  // The exports read both the atlas and the figures, which can't disagree.
+  claim @figures.size == @atlas.districts.size and every at, district in @atlas.districts {
+    @figures[at].name == district.name and @figures[at].rings == region_of(@atlas.borders, district)
+  }
 
 pub fn Slim.at(plan: Plan, grid: Grid, step: Step) -> Slim fails Problem {
   // Every district is there, drawn from a checked atlas, with its label inside it.

@@ -115,16 +115,50 @@ pub fn Grid.written(self, point: Point) -> (Text, Text) {
 
 // Writes a number of cells in pasted units, exactly, with no needless zeros.
 pub fn Grid.decimal(self, count: Int) -> Text {
+  claim any numeral: Numeral {
+    numeral.is_spelled(result) and numeral.is_worth(count, @decimals)
+  }
+
   var digits = count.abs(), places = @decimals
   while places > 0 and digits % 10 == 0 {
+    invariant digits >= 0 and places <= @decimals and (places >= 0 or places == @decimals)
+    invariant digits * 10.power(@decimals - places) == count.abs()
+
     digits /= 10
     places -= 1
   }
 
   sign = if count < 0 { "-" } else { "" }
-  if places <= 0 { return "{sign}{digits * 10.pow(-places)}" }
+  if places <= 0 {
+    whole = digits * 10.pow(-places)
+    spec numeral = Numeral { is_negative: count < 0, whole, fraction: 0, places: 0 }
+    prove numeral.is_spelled("{sign}{whole}") and numeral.is_worth(count, @decimals)
+    return "{sign}{whole}"
+  }
+
   unit = 10.pow(places)
-  "{sign}{digits / unit}.{(digits % unit).zero_pad(places)}"
+  (whole, fraction) = (digits / unit, digits % unit)
+  text: Text = "{sign}{whole}.{fraction.zero_pad(places)}"
+  spec numeral = Numeral { is_negative: count < 0, whole, fraction, places }
+  prove numeral.is_spelled(text) and numeral.is_worth(count, @decimals)
+  text
+}
+
+// A decimal such as -12.05, whose fraction is 5 and has 2 places.
+spec data Numeral { is_negative: Bool, whole: Int, fraction: Int, places: Int }
+
+spec fn Numeral.is_spelled(self, text: [u8]) -> Bool {
+  sign = if @is_negative { "-" } else { "" }
+  tail: [u8] = if @places > 0 { "." + zero_padded(@fraction, @places) } else { [] }
+  text == sign + signed_decimal(@whole) + tail
+}
+
+// It's exactly `count` times 10 to the power of `-decimals`.
+spec fn Numeral.is_worth(self, count: Int, decimals: Int) -> Bool {
+  (@is_negative == (count < 0) and @whole >= 0 and @places >= 0)
+    and 0 <= @fraction < 10.power(@places)
+    and (@whole * 10.power(@places) + @fraction) * 10.power(max(decimals - @places, 0))
+      == count.abs() * 10.power(max(@places - decimals, 0))
 }
 
 pub fn Grid.ruler(self) -> Ruler {

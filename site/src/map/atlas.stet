@@ -35,6 +35,7 @@ pub type Atlas {
       and @grounds[at] == ground_of(region_of(@borders, district))
   }
   claim cover_ground_once(regions_of(@borders, @districts))
+  claim every district in @districts { district.ring_counts.sum() == district.rings.size }
   claim every number, district in @districts {
     every sides in district.rings { is_ring_of(@borders, sides, number) }
   }
@@ -144,6 +145,7 @@ fn checked(take borders: List<Border>, take districts: List<District>) -> Atlas 
   }
 
   for number, district in districts {
+    if district.ring_counts.sum() != district.rings.size { fail Refusal.comes_apart }
     if not district.rings.all(sides => is_ring_of(borders, sides, number)) {
       fail Refusal.comes_apart
     }

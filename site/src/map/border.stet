@@ -49,7 +49,7 @@ pub spec fn path_along(borders: [Border], sides: [Side]) -> [Point] {
   sides.flat_map(side => leg(borders, side))
 }
 
-spec fn leg(borders: [Border], side: Side) -> [Point] {
+pub spec fn leg(borders: [Border], side: Side) -> [Point] {
   line = borders.get(side.border) else return []
   if side.is_reversed { line.points[1..].reversed() } else { line.points[..line.points.size - 1] }
 }

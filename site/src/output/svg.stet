@@ -2,6 +2,7 @@
 // so that they aren't rounded.
 import ../geometry/point { Point }
 import ../slim { Slim }
+import ./contents { strides_along }
 
 const margin = 8.0
 const headroom = 20.0  // This leaves space for the name of a tiny district at the top or bottom.
@@ -46,11 +47,8 @@ pub fn drawing(slim: Slim) -> Text {
 }
 
 fn path(points: [Point]) -> Text {
-  steps = List.filled_by(
-    points.size - 1,
-    at => "{points[at + 1].x - points[at].x} {points[at + 1].y - points[at].y}",
-  )
-  "M{points[0].x} {points[0].y}l{steps.join(" ").replace(" -", "-")}z"
+  steps = strides_along(points).map(((across, up)) => "{across} {up}")
+  "M{steps[0]}l{steps[1..].join(" ").replace(" -", "-")}z"
 }
 
 fn escaped(name: Str) -> Text {
