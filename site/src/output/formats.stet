@@ -27,7 +27,7 @@ pub fn Format.write(self, slim: Slim) -> Text {
 fn lists(slim: Slim) -> Text {
   var text = ""
   for figure in slim.figures {
-    text.add("{figure.name.lines().join(" ")}:\n# label {pair(slim.grid, figure.label.point)}\n")
+    text.add("{heading(figure.name)}:\n# label {pair(slim.grid, figure.label.point)}\n")
     for points in figure.rings {
       for point in points { text.add("{pair(slim.grid, point)} ") }
       text.add("{pair(slim.grid, points[0])}\n")
@@ -35,6 +35,12 @@ fn lists(slim: Slim) -> Text {
   }
 
   text
+}
+
+// A line that starts with "# " is a note, so a name that starts that way gets a no-break space.
+fn heading(name: Str) -> Text {
+  line = name.lines().join(" ")
+  if line.trim().strip_prefix("# ") is some(rest) { "#\u{a0}{rest}" } else { line }
 }
 
 fn pair(grid: Grid, point: Point) -> Text {

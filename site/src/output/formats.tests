@@ -1,5 +1,9 @@
+import random
+import ../geometry/ring { area, surrounds_midpoint }
 import ../input/grid { Axes }
 import ../pipeline { Options, Traced }
+import ../slim { Step }
+import ./readers { Drawn, Spot, read_geojson, read_lists, read_svg, read_topojson }
 
 fn slimmed(text: Str, axes: Axes = :y_up) -> Slim {
   traced = Traced.of(text, Options { axes })
@@ -59,4 +63,139 @@ test "the drawing is phone-sized, escapes names and circles what's tiny" {
   expect drawing.contains("<circle cx='16.5' cy='253.5'")
   expect drawing.contains("<text x='16.5' y='269.5'>Dot</text>")
   expect drawing.contains("&lt;&amp; Co&apos;s&gt;</text>")
+}
+
+// Two scribbles, which have many pieces, and a lake with an island that has a town on it. The map
+// is any size from a millionth to a million, and may be far from the origin.
+fn tangle(seed: u64) -> Text {
+  var dice = random.new(seed)
+  (shift, power) = (dice.below(3) * 7000 - 7000, dice.below(10) - 8)
+  var text = ""
+  for name in ["A", "B"] {
+    corners = List.filled_by(7, _ => (dice.below(600), dice.below(600)))
+    text.add("{name}: {written(corners, shift, power)}\n")
+  }
+
+  text.add("C:\n")
+  for inset in [0, 50, 100, 200] {
+    (low, high) = (700 + inset, 1300 - inset)
+    text.add("{written([(low, low), (high, low), (high, high), (low, high)], shift, power)}\n\n")
+  }
+
+  text + "Town: {written([(850, 850), (853, 850), (850, 853)], shift, power)}"
+}
+
+fn written(corners: [(Int, Int)], shift: Int, power: Int) -> Text {
+  corners.map(((x, y)) => "{x + shift}e{power},{y - shift}e{power}").join(" ")
+}
+
+// Where the point belongs in this format, and how far off it may be.
+fn place(point: Point, grid: Grid, format: Format) -> (Spot, F64) {
+  if format is :svg {
+    (across, down) = (F64(point.x) * grid.ruler().cell_width, F64(grid.height - point.y))
+    return ((across / grid.phone_pixel(), down / grid.phone_pixel()), 0.01)
+  }
+
+  cell = 10.0.powi(-grid.decimals)
+  (x, y) = (F64(point.x + grid.west) * cell, F64(point.y + grid.south) * cell)
+  spot = match (grid.axes, format) {
+    (:y_down, _) => (x, -y)
+    (:latitude_first, :lists) => (y, x)
+    else => (x, y)
+  }
+
+  (spot, cell / 1000.0)
+}
+
+fn is_at(spot: Spot, wanted: (Spot, F64), slack: F64 = 0.0) -> Bool {
+  ((x, y), error) = wanted
+  max((spot.0 - x).abs(), (spot.1 - y).abs()) <= error + slack
+}
+
+test "every export says just what's drawn" (seed: u64, axes: Axes, step: Step) {
+  set_time_limit(120s)
+  traced = Traced.of(tangle(seed), Options { axes })
+  slim = Slim.at(traced.plan(), traced.grid, step)
+  for format in Format.all {
+    text = format.write(slim)
+    found = match format {
+      :topojson => read_topojson(text)
+      :geojson => read_geojson(text)
+      :svg => read_svg(text)
+      :lists => read_lists(text)
+    }
+
+    expect found.map(it => it.name) == ["A", "B", "C", "Town"]
+    for at, figure in slim.figures {
+      // The drawing's labels are rounded to a tenth of a pixel.
+      slack = if format is :svg { 0.05 } else { 0.0 }
+      expect is_at(found[at].label, place(figure.label.point, slim.grid, format), slack)
+      expect found[at].is_tiny == (figure.is_tiny and format is not :lists)
+
+      rings = found[at].pieces.flatten()
+      expect rings.map(it => it.size) == figure.rings.map(it => it.size)
+      for number, points in figure.rings {
+        for corner, point in points {
+          expect is_at(rings[number][corner], place(point, slim.grid, format))
+        }
+      }
+
+      if format is :topojson | :geojson { check_pieces(found[at], figure.rings) }
+    }
+  }
+}
+
+// Each piece has its outside first, and then just the holes that are in it and in no smaller piece.
+fn check_pieces(drawn: Drawn, rings: [List<Point>]) {
+  var start = 0
+  for piece in drawn.pieces {
+    outside = rings[start]
+    expect area(outside) > 0.0
+    for hole in rings[start + 1..start + piece.size] {
+      around = rings.filter(it => area(it) > 0.0 and surrounds_midpoint(it, hole[0], hole[1]))
+      expect area(hole) < 0.0 and around.min_by(it => area(it)) == outside
+    }
+
+    start += piece.size
+  }
+}
+
+fn named(name: Str) -> Slim {
+  traced = Traced.of("A: 0,0 9,0 0,9\nB: 20,0 29,0 20,9", Options {})
+  Slim.at(traced.plan(traced.plan().roster.merged(["B"], name)), traced.grid, 0)
+}
+
+const name_parts = [
+  "# ",
+  "#",
+  "1",
+  " ",
+  ":",
+  "\n",
+  "\r",
+  "\t",
+  "\u{b}",
+  "\"",
+  "\\",
+  "<",
+  "]]>",
+  "É",
+]
+
+test "no name can break an export" (picks: List<u8>) {
+  name = picks.map(pick => name_parts[pick % name_parts.size]).join("") + "x"
+  slim = named(name)
+  expect read_geojson(Format.geojson.write(slim)).map(it => it.name) == ["A", name]
+  expect read_topojson(Format.topojson.write(slim)).map(it => it.name) == ["A", name]
+  expect slimmed(Format.lists.write(slim)).figures.map(it => it.rings.size) == [1, 1]
+
+  // XML has no way to write most control characters.
+  drawing = Format.svg.write(slim)
+  expect drawing.bytes.all(byte => byte >= ' ' or byte == '\n')
+  expect read_svg(drawing).size == 2 and not read_svg(drawing)[1].name.contains("<")
+}
+
+test "a name that looks like a note is still a name, and the drawing has no control character" {
+  expect slimmed(Format.lists.write(named("# 2"))).atlas.names() == ["A", "#\u{a0}2"]
+  expect Format.svg.write(named("Old\u{b}Town")).contains(">Old Town</text>")
 }

@@ -51,6 +51,8 @@ fn path(points: [Point]) -> Text {
   "M{steps[0]}l{steps[1..].join(" ").replace(" -", "-")}z"
 }
 
+// XML can't hold most control characters, so they become spaces.
 fn escaped(name: Str) -> Text {
-  name.replace("&", "&amp;").replace("<", "&lt;").replace(">", "&gt;").replace("'", "&apos;")
+  printable = name.bytes.map(byte => max(byte, ' ')).utf8_lossy()
+  printable.replace("&", "&amp;").replace("<", "&lt;").replace(">", "&gt;").replace("'", "&apos;")
 }
