@@ -7,10 +7,12 @@ import ./input/shape { Shape }
 import ./map/atlas { Atlas, Refusal }
 import ./problem { Problem }
 import ./stages/borders
+import ./stages/mend { mend }
 import ./stages/merge { are_distinct, is_merge_of, merge }
 import ./stages/roster { Roster }
 import ./stages/simplify { Ranking, rank }
 import ./stages/snap { Move, Outline, snap }
+import ./stages/upsets { Baseline, Upset }
 
 // The snap distances on offer, in pixels on a phone.
 pub const snap_pixels = [0.0, 0.005, 0.01, 0.02, 0.05, 0.1, 0.2, 0.5, 1.0, 2.0, 4.0]
@@ -33,6 +35,8 @@ pub data Traced {
   moves: List<Move>,
   has_overlaps: Bool,
   gaps_closed: Int,
+  // Where snapping has changed districts that fit.
+  upsets: List<Upset>,
 }
 
 // The map after merging, ready for the slider.
@@ -51,18 +55,32 @@ pub fn Traced.of(text: Str, options: Options) -> Traced fails Problem {
   pasted = paste.read(text, name_field: options.name_field)
   grid = Grid.fitting(pasted.shapes, options.axes else Axes.guess(pasted.shapes))
   distance = snap_pixels[options.snap_step] * grid.phone_pixel()
-  snapped = snap(outlines_of(pasted.shapes, grid), distance, grid.ruler())
+  outlines = outlines_of(pasted.shapes, grid)
+  snapped = snap(outlines, distance, grid.ruler())
   found = borders.find(snapped.outlines, distance, snapped.fit)
+  drawn = Atlas(found.borders, pasted.shapes.map(shape => shape.name)) catch refusal {
+    fail explain(refusal)
+  }
+
+  baseline = Baseline {
+    outlines,
+    fit: snapped.fit,
+    joints: snapped.joints,
+    overlaps: found.overlaps,
+    distance,
+    ruler: grid.ruler(),
+  }
+
+  mended = mend(drawn, baseline)
   Traced {
-    atlas: Atlas(found.borders, pasted.shapes.map(shape => shape.name)) catch refusal {
-      fail explain(refusal)
-    },
+    atlas: mended.atlas,
     grid,
     fields: pasted.fields,
     pasted_points: pasted.shapes.map(shape => shape.point_count()),
-    moves: snapped.moves,
+    moves: snapped.moves + mended.moves,
     has_overlaps: found.has_overlaps,
     gaps_closed: found.gaps_closed,
+    upsets: mended.upsets,
   }
 }
 

@@ -4,7 +4,7 @@ import ./geometry/point { Point }
 import ./geometry/ring { area }
 import ./geometry/ruler { Ruler }
 import ./map/border { junctions }
-import ./quilts { pasted, quilt, seams }
+import ./quilts { Patch, Spot, astray, pasted, quilt, seams }
 
 fn sketch(traced: Traced, points: [Point]) -> Text {
   points.map(point => "{traced.grid.written(point).0},{traced.grid.written(point).1}").join(" ")
@@ -97,6 +97,7 @@ test "a map that fits exactly comes through any snap untouched" (seed: u64, snap
   expect pieces(traced) == patches.map(it => "{it.name}: 1")
   expect shared_borders(traced) == seams(patches)
   expect traced.moves.is_empty() and traced.gaps_closed == 0 and not traced.has_overlaps
+  expect traced.upsets.is_empty()
 }
 
 test "a ragged district is joined, and the rest keep their junctions, neighbors and pieces" (
@@ -112,12 +113,32 @@ test "the same holds where a ragged point happens to lie exactly on an outline t
   check_with_one_ragged(u64(seed), SnapStep(snap_step))
 }
 
+test "the same holds where a ragged edge happens to run along a border that fits" {
+  (seed, snap_step) = each((752, 5), (21_163, 4), (24_444, 5))
+  check_with_one_ragged(u64(seed), SnapStep(snap_step))
+}
+
+test "the same holds where joining the ragged district upsets the others, which are mended" {
+  (seed, snap_step) = each((2824, 5), (4406, 7), (5545, 6), (6884, 5), (9497, 8))
+  check_with_one_ragged(u64(seed), SnapStep(snap_step))
+}
+
+// An eighth of the snap distance.
+fn slip_at(snap_step: SnapStep) -> Int {
+  (snap_pixels[snap_step] * F64(3 * quilts.patch_size) / 360.0 / 8.0).to_int() else 0
+}
+
+fn count_long_borders(traced: Traced) -> Int {
+  traced.atlas.borders.count(line => {
+    line.is_shared() and Ruler {}.distance(line.start(), line.end()) > F64(quilts.patch_size / 2)
+  })
+}
+
 fn check_with_one_ragged(seed: u64, snap_step: SnapStep) {
   var dice = random.new(seed), patches = quilt(edit dice)
   expected = seams(patches)
-  slip = (snap_pixels[snap_step] * F64(3 * quilts.patch_size) / 360.0 / 8.0).to_int() else 0
   ragged = dice.below(patches.size)
-  patches[ragged] = patches[ragged].retraced(slip, edit dice)
+  patches[ragged] = patches[ragged].retraced(slip_at(snap_step), edit dice)
   traced = Traced.of(pasted(patches), Options { snap_step })
   name = patches[ragged].name
   expect shared_borders(traced).filter(it => not it.contains(name))
@@ -131,11 +152,61 @@ fn check_with_one_ragged(seed: u64, snap_step: SnapStep) {
   }
 
   // The ragged one is joined along each of its sides, though it may have crumbs at its corners.
-  long_borders = traced.atlas.borders.filter(line => {
-    line.is_shared() and Ruler {}.distance(line.start(), line.end()) > F64(quilts.patch_size / 2)
-  })
+  expect count_long_borders(traced) == expected.size
+}
 
-  expect long_borders.size == expected.size
+test "two groups that each fit are joined, and keep their junctions, neighbors and pieces" (
+  seed: u64,
+  snap_step: SnapStep,
+) {
+  set_time_limit(120s)
+  check_with_two_groups(seed, snap_step)
+}
+
+test "the same holds where that leaves a pinhole, or sweeps one crumb into another" {
+  (seed, snap_step) = each((1699, 10), (4937, 8), (2179, 10), (4605, 6))
+  check_with_two_groups(u64(seed), SnapStep(snap_step))
+}
+
+fn check_with_two_groups(seed: u64, snap_step: SnapStep) {
+  var dice = random.new(seed)
+  (patches, slip) = (quilt(edit dice), slip_at(snap_step))
+  (is_upright, line) = (dice.below(2) == 0, 1 + dice.below(2))
+  near = patches.filter(it => (if is_upright { it.column } else { it.row }) < line)
+  far = patches.filter(it => not near.has(it))
+  slide = (astray(slip, edit dice), astray(slip, edit dice))
+  error = slip * dice.below(2)
+  moved = far.map(it => it.slid(slide, error, near, edit dice))
+  traced = Traced.of(pasted(near + moved), Options { snap_step })
+
+  // A junction on the seam may have joined the one that faces it, and any other is as pasted.
+  seam = line * quilts.patch_size
+  for (group, shift) in [(near, (0, 0)), (far, slide)] {
+    found = shared_borders(traced).filter(it => group.count(patch => it.contains(patch.name)) == 2)
+    expect found.map(it => it.cut(' ').0) == seams(group).map(it => it.cut(' ').0)
+    for at, expected in seams(group) {
+      for (x, y) in ends_in(expected) {
+        is_on_seam = (if is_upright { x } else { y }) == seam
+        is_faced = is_on_seam and [near, far].all(it => it.count(one => one.ring.has((x, y))) == 2)
+        shifts: List<Spot> = if is_faced { [(0, 0), slide] } else { [shift] }
+        expect shifts.any(it => ends_in(found[at]).has((x + it.0, y + it.1)))
+      }
+    }
+
+    for district in traced.atlas.districts {
+      if seams(group).any(it => it.contains(district.name)) { expect district.ring_counts == [1] }
+    }
+  }
+
+  expect count_long_borders(traced) == seams(patches).size
+}
+
+// The two points in a line such as "P00|P10 100000,0 100000,100000".
+fn ends_in(line: Str) -> List<Spot> {
+  line.words().list()[1..].map(word => {
+    numbers = word.split(',').map(it => it.to_int() else panic("a quilt has whole numbers"))
+    (numbers[0], numbers[1])
+  })
 }
 
 test "shores that are close, with no gap between them, are left alone" {
@@ -175,6 +246,23 @@ test "one or two districts that have slipped are put back round the same junctio
   found = shared_borders(traced)
   expect found.map(it => it.cut(' ').0) == ["NE|NW", "NE|SE", "NW|SW", "SE|SW"]
   expect found.all(it => it.contains(" 1000,1000")) and traced.atlas.borders.size == 8
+}
+
+// SW and NE have a border that's shorter than the snap distance, and NW is ragged.
+fn short_border(x: F64, y: F64) -> Traced {
+  text = square("SW", 0.0, 0.0) + square("NE", 1000.0, 999.9) + square("NW", x, y)
+  Traced.of(text, Options {})
+}
+
+test "a very short border that fits is kept beside a ragged district" {
+  traced = short_border(each(-0.1, 0.1), 1000.1)
+  expect shared_borders(traced).has("NE|SW 1000,999.9 1000,1000") and traced.upsets.is_empty()
+}
+
+test "where joining that district takes the border away, that's reported" {
+  traced = short_border(-0.1, 1000.0)
+  expect not shared_borders(traced).any(it => it.starts_with("NE|SW"))
+  expect traced.upsets.any(it => it.kind is :neighbors and it.districts == [0, 1])
 }
 
 test "a border that's exact at one end and ragged at the other is joined, and that end stays" {

@@ -73,11 +73,24 @@ pub fn Patch.retraced(self, slip: Int, edit dice: random.Rng) -> Patch {
   }
 }
 
+// The patch as part of a group that was surveyed apart from `others`. The whole group has slid, so
+// it still fits together. With a `slip`, its side of the seam has been retraced too.
+pub fn Patch.slid(self, by: Spot, slip: Int, others: [Patch], edit dice: random.Rng) -> Patch {
+  ring = @ring.map(spot => {
+    is_on_seam = max(offset(spot.0), offset(spot.1)) > 8 * slip
+      and others.any(other => with_midpoints(other.ring).has(spot))
+    error = if is_on_seam { slip } else { 0 }
+    (spot.0 + by.0 + astray(error, edit dice), spot.1 + by.1 + astray(error, edit dice))
+  })
+
+  Patch { ..self, ring }
+}
+
 fn offset(coordinate: Int) -> Int {
   ((coordinate + patch_size / 2) % patch_size - patch_size / 2).abs()
 }
 
-fn astray(slip: Int, edit dice: random.Rng) -> Int { dice.below(2 * slip + 1) - slip }
+pub fn astray(slip: Int, edit dice: random.Rng) -> Int { dice.below(2 * slip + 1) - slip }
 
 pub fn pasted(patches: [Patch]) -> Text {
   patches.map(it => "{it.name}: {it.ring.map(((x, y)) => "{x},{y}").join(" ")}").join("\n")

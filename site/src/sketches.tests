@@ -1,8 +1,10 @@
 // A short way to write points in tests, as in "0,0 10,0 0,10".
 import ./geometry/point { Coordinate, Point }
+import ./geometry/ruler { Ruler }
 import ./map/atlas { Atlas }
 import ./stages/borders
-import ./stages/snap { Outline }
+import ./stages/snap { Outline, snap }
+import ./stages/upsets { Baseline }
 
 pub fn points(sketch: Str) -> List<Point> {
   sketch.words().map(word => {
@@ -27,4 +29,16 @@ pub fn outlines(sketches: [Str]) -> List<Outline> {
 pub fn atlas_of(sketches: [Str]) -> Atlas {
   names: List<Text> = List.filled_by(sketches.size, at => "ABCDEFGH"[at..at + 1])
   Atlas(borders.find(outlines(sketches), 0.0).borders, names)
+}
+
+pub fn baseline_of(sketches: [Str], distance: F64) -> Baseline {
+  snapped = snap(outlines(sketches), distance, Ruler {})
+  Baseline {
+    outlines: outlines(sketches),
+    overlaps: borders.find(snapped.outlines, distance, snapped.fit).overlaps,
+    fit: snapped.fit,
+    joints: snapped.joints,
+    distance,
+    ruler: Ruler {},
+  }
 }

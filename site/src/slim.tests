@@ -102,6 +102,7 @@ test "scribbles are refused only if a district has no ground" (
 test "ground that was covered has one owner, who is among those that covered it" (seed: u64) {
   set_time_limit(120s)
   traced = Traced.of(scribbles(seed), Options { snap_step: 0 }) catch _ { return }
+  expect traced.upsets.is_empty()
   given = paste.read(scribbles(seed)).shapes.map(shape => traced.grid.rings_of(shape))
   var dice = random.new(seed)
   for _ in 0..30 {

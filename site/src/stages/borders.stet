@@ -12,7 +12,16 @@ import ./fit { Fit }
 import ./snap { Outline }
 import ./untangle { Edge, toggle, untangle }
 
-pub data Found { borders: List<Border>, has_overlaps: Bool, gaps_closed: Int }
+// Ground that these districts all covered, and that's more than a sliver.
+pub data Overlap { districts: List<Size>, bounds: Bounds }
+
+// `has_overlaps` counts slivers too.
+pub data Found {
+  borders: List<Border>,
+  has_overlaps: Bool,
+  overlaps: List<Overlap>,
+  gaps_closed: Int,
+}
 
 // A gap between districts is closed if it's thinner than `gap_limit`.
 pub fn find(outlines: [Outline], gap_limit: F64, fit: Fit = Fit.empty()) -> Found {
@@ -29,21 +38,22 @@ pub fn find(outlines: [Outline], gap_limit: F64, fit: Fit = Fit.empty()) -> Foun
     give(edit borders, cover.side, cover.districts.min_by(district => (sizes[district], district)))
   }
 
-  reaches = outlines.map(it => Reach {
-    district: it.district,
-    bounds: Bounds.of(it.points),
-    distance: it.reach(gap_limit),
-  })
-
-  return_slivers(edit borders, covers, reaches, fit)
+  reaches = reaches_of(outlines, gap_limit)
+  overlaps = return_slivers(edit borders, covers, reaches, fit)
   borders.retain(it => it.left != it.right)
   gaps_closed = close_gaps(edit borders, gap_limit, fit)
   borders.retain(it => it.left != it.right)
-  sweep_crumbs(edit borders, reaches, fit)
-  borders.retain(it => it.left != it.right)
+
+  // A crumb may be swept to another that's then swept away from it.
+  for _ in 0..2 {
+    sweep_crumbs(edit borders, reaches, fit)
+    borders.retain(it => it.left != it.right)
+  }
+
   Found {
     borders: join(borders),
     has_overlaps: covers.any(it => it.districts.size > 1),
+    overlaps,
     gaps_closed,
   }
 }
@@ -91,7 +101,15 @@ fn find_covers(borders: [Border], edges: [Edge]) -> List<Cover> {
 fn doubled_x(line: Border) -> Int { line.points[0].x + line.points[1].x }
 
 // Where a ring is, and how far it may snap.
-type Reach { district: Size, bounds: Bounds, distance: F64 }
+pub data Reach { district: Size, bounds: Bounds, distance: F64 }
+
+pub fn reaches_of(outlines: [Outline], distance: F64) -> List<Reach> {
+  outlines.map(it => Reach {
+    district: it.district,
+    bounds: Bounds.of(it.points),
+    distance: it.reach(distance),
+  })
+}
 
 // Whether a patch of ground is within the reach of each of these districts' rings that's near it.
 // A whole island or a tiny town never is.
@@ -103,20 +121,32 @@ fn is_sliver(patch: [Point], districts: [Size], reaches: [Reach]) -> Bool {
 }
 
 // A ragged outline that laps a little over districts that fit would cover their junctions. So such
-// a sliver stays with the one that fits, whichever is smaller.
-fn return_slivers(edit borders: List<Border>, covers: [Cover], reaches: [Reach], fit: Fit) {
+// a sliver stays with the one that fits, whichever is smaller. This returns the wider overlaps.
+fn return_slivers(
+  edit borders: List<Border>,
+  covers: [Cover],
+  reaches: [Reach],
+  fit: Fit,
+) -> List<Overlap> {
   contested = covers.filter(cover => cover.districts.size > 1)
+  var wider = List<Overlap>()
   for districts, group in contested.group_by(cover => cover.districts.sorted()) {
+    if districts.all(it => fit.stake(it) is :nothing) { continue }
     keeper = districts.first_where(one => {
       districts.all(other => other == one or Int(fit.stake(other)) < Int(fit.stake(one)))
-    }) else continue
+    })
 
     for overlap in assemble(borders, group.map(cover => cover.side)) {
-      [rim] = overlap else continue
-      if not is_sliver(walk(borders, rim), districts, reaches) { continue }
-      for side in rim { give(edit borders, side, keeper) }
+      rim = walk(borders, overlap[0])
+      if not is_sliver(rim, districts, reaches) {
+        wider.push(Overlap { districts, bounds: Bounds.of(rim) })
+      } else if keeper is not none and overlap.size == 1 {
+        for side in overlap[0] { give(edit borders, side, keeper) }
+      }
     }
   }
+
+  wider
 }
 
 // Gives each sliver to one of its neighbors. A district's own lake is left, and so is any gap that

@@ -72,7 +72,7 @@ pub fn Fit.touches_exactly(self, one: Size, other: Size) -> Bool {
   @contacts.get(pair(one, other)) is some(contact) and not contact.is_ragged
 }
 
-fn Fit.is_ragged(self, one: Size, other: Size) -> Bool {
+pub fn Fit.is_ragged(self, one: Size, other: Size) -> Bool {
   @contacts.get(pair(one, other))?.is_ragged else false
 }
 
@@ -82,17 +82,31 @@ fn Fit.contact(edit self, one: Size, other: Size) -> edit Contact {
   @contacts.get_or_insert(pair(one, other), Contact {})
 }
 
+// A ragged outline may happen to run a little way along a border that two others share. That isn't
+// a fit, unless it goes on for longer than it could snap.
 fn Fit.find_shared_edges(edit self, mesh: Mesh) {
+  var still_needed = Map<(Size, Size), F64>()
   for course in mesh.courses {
     for at, from in course.nodes {
       to = course.after(at)
       if from == to or mesh.nodes[from].has_shore_to(to) { continue }
+      is_crowded = mesh.nodes[from].links.count(it => it == to) > 2
       for other in mesh.nodes[from].districts {
-        if other > course.district and mesh.nodes[to].districts.has(other) {
+        if other <= course.district or not mesh.nodes[to].districts.has(other) { continue }
+        if is_crowded {
+          length = mesh.ruler.distance(mesh.point(from), mesh.point(to))
+          still_needed.get_or_insert((course.district, other), course.reach) -= length
+        } else {
           @contact(course.district, other).shares_an_edge = true
         }
       }
     }
+  }
+
+  for (one, other), length in still_needed {
+    edit contact = @contact(one, other)
+    if length < 0.0 { contact.shares_an_edge = true }
+    if not contact.shares_an_edge { contact.is_ragged = true }
   }
 }
 

@@ -7,6 +7,7 @@ import ../geometry/point { Point, turn }
 import ../geometry/ring { Bounds, thickness }
 import ../geometry/ruler { Ruler }
 import ./fit { Fit }
+import ./joints { Joints }
 import ./mesh { Course, Mesh, Shore }
 
 const share_of_thickness = 0.25
@@ -16,7 +17,7 @@ const partners_tried = 4
 pub data Outline { district: Size, points: List<Point> }
 
 pub data Move { from: Point, to: Point }
-pub data Snapped { outlines: List<Outline>, moves: List<Move>, fit: Fit }
+pub data Snapped { outlines: List<Outline>, moves: List<Move>, fit: Fit, joints: Joints }
 
 // What snapping has made of the mesh's node with the same number. `reach` is how far it may snap.
 type Site {
@@ -42,6 +43,7 @@ pub fn snap(outlines: [Outline], distance: F64, ruler: Ruler) -> Snapped {
       from: site.point,
       to: sites.all[try site.leader].point,
     }),
+    joints: Joints.as_pasted(sites.mesh, sites.fit),
     fit: sites.fit,
   }
 }
@@ -111,13 +113,15 @@ fn Sites.readiness(self, site: Size) -> (Int, F64) {
 fn Sites.members(self, leader: Size) -> List<Size> { @all[leader].followers + [leader] }
 
 // Two nodes are kept apart if welding them would make districts that fit meet at a new spot. It
-// wouldn't where one only slides to the next node along an edge that it's already on.
+// wouldn't where one only slides to the next node along an edge that it's already on, unless
+// that edge is an exact border between the two, which would be lost.
 fn Sites.must_stay_apart(self, mover: Size, host: Size) -> Bool {
   (from, to) = (@mesh.nodes[mover], @mesh.nodes[host])
-  is_next = from.links.has(host)
+  uses = from.links.count(it => it == host)
   from.owners.any(owner => {
     strangers = to.owners.filter(district => {
-      not (is_next and (from.districts.has(district) or to.districts.has(owner)))
+      slides = uses > 0 and (from.districts.has(district) or to.districts.has(owner))
+      not slides or (uses == 2 and @fit.touches_exactly(owner, district))
     })
 
     shores = to.owners.map(district => Shore { district, from: host, to: host })
