@@ -47,3 +47,27 @@ test "a sliver that's too wide at one spot to snap is still closed" {
   tab.click("Snap")
   expect tab.texts(css(".facts dd")) == ["0", "1", "0.001"]
 }
+
+test "a fit that snapping couldn't keep is pointed out at each stage, until the snap is shorter" {
+  tab = open_county()
+  expect tab.count(css("#upsets")) == 0
+
+  // Joining NW takes away the very short border between the other two.
+  text = """
+    SW: 0,0 1000,0 1000,1000 0,1000
+    NE: 1000,999.9 2000,999.9 2000,1999.9 1000,1999.9
+    NW: -0.1,1000 999.9,1000 999.9,2000 -0.1,2000
+    """
+  paste_in(tab, text)
+  for stage in ["Export", "Snap"] {
+    tab.click(stage)
+    expect tab.texts(css("#upsets")) == [
+      "Snapping has changed a junction, a neighbor or a piece of SW and NE, which already fit. "
+        + "Look near 1000, 1000, or try a shorter snap distance.",
+    ]
+  }
+
+  tab.type("Snap distance", "0")
+  wait(1s)
+  expect tab.count(css("#upsets")) == 0
+}

@@ -9,6 +9,7 @@ import ./merge_panel { MergePanel }
 import ./simplify_panel { SimplifyPanel }
 import ./export_panel { ExportPanel }
 import ./paste_panel { PastePanel }
+import ./upset_warning { UpsetWarning }
 
 pub view Stages() {
   <aside>
@@ -26,6 +27,9 @@ pub view Stages() {
       <h2>{desk.stage.heading}</h2>
       if job.refusal is some(reason) {
         <p class="alert danger" role="alert">"{reason} Nothing was changed."</p>
+      }
+      if job.current is some(work) and desk.stage is not :paste {
+        <UpsetWarning traced={work.traced}/>
       }
       <Controls/>
       if job.current is not none and desk.stage.next() is some(next) {
