@@ -1,12 +1,14 @@
 #!/usr/bin/env node
-// Pastes two large maps into the built page, and checks their exports with code that shares nothing
-// with the page's. One has 320,000 points that nearly match, and the other 576,000 that fit exactly.
+// Pastes large maps into the built page, and checks their exports with code that shares nothing with
+// the page's. One has 320,000 points that nearly match, and one 576,000 that fit exactly. The last
+// has 400,000, in two halves that each fit but that have slid apart.
 import assert from "node:assert/strict";
 import { withPage } from "./support/chromium.mjs";
 
 const maps = [
   { side: 20, pointsPerEdge: 200, error: 0.00002 },
   { side: 12, pointsPerEdge: 1000, error: 0 },
+  { side: 10, pointsPerEdge: 1000, error: 0, slide: -0.00013 },
 ];
 
 // Each shear can be undone, so the warped squares still fit together.
@@ -18,7 +20,7 @@ function warped(x, y) {
   return [-100 + x / 4, 35 + y / 4];
 }
 
-function pastedText({ side, pointsPerEdge, error }) {
+function pastedText({ side, pointsPerEdge, error, slide = 0 }) {
   const lines = [];
   for (let district = 0; district < side * side; district++) {
     lines.push(`Ward ${district}`);
@@ -27,7 +29,7 @@ function pastedText({ side, pointsPerEdge, error }) {
       for (let step = 0; step < pointsPerEdge; step++) {
         const along = (start, stride) => (start * pointsPerEdge + stride * step) / pointsPerEdge;
         const position = warped(along(x, across), along(y, up));
-        const slip = Math.sin(lines.length) * error;
+        const slip = Math.sin(lines.length) * error + (district % side < side / 2 ? 0 : slide);
         lines.push(position.map((number) => (number + slip).toFixed(6)).join(", "));
       }
       [x, y] = [x + across, y + up];
@@ -74,7 +76,7 @@ function isInside([x, y], ring) {
   return crossed.length % 2 === 1;
 }
 
-function check(features, { side, error }) {
+function check(features, { side, error, slide }) {
   assert.equal(features.length, side * side);
   const [points, edges] = [new Map(), new Map()];
   const note = (map, key, name) => map.set(key, [...(map.get(key) ?? []), name]);
@@ -94,6 +96,14 @@ function check(features, { side, error }) {
   if (error > 0) return;
 
   const neighbors = new Set([...edges.values()].filter((names) => names.length > 1).map(String));
+  if (slide) {
+    // Across the seam, two junctions may both stay where they were, with a tiny border between.
+    const isWest = (name) => name.split(" ")[1] % side < side / 2;
+    const inOneHalf = [...neighbors].filter((pair) => new Set(pair.split(",").map(isWest)).size === 1);
+    assert.equal(inOneHalf.length, 2 * side * (side - 1) - side);
+    return;
+  }
+
   assert.equal(neighbors.size, 2 * side * (side - 1));
   assert.equal([...points.values()].filter((names) => names.length >= 3).length, (side - 1) ** 2);
 }
@@ -114,6 +124,7 @@ await withPage(process.env.SITE, async (inPage) => {
     await inPage(click, "Read outlines");
     await timed("pipeline", () => inPage(waitForDistricts, map.side ** 2));
     await inPage(click, "Export");
+    assert.equal(await inPage(() => document.querySelector("#upsets")?.textContent), undefined);
     await inPage(click, "GeoJSON");
     for (const position of ["0", "34", "66"]) {
       await timed(`slider at ${position}`, () => inPage(enter, "How far borders may move", position));

@@ -41,11 +41,12 @@ pub fn find(outlines: [Outline], gap_limit: F64, fit: Fit = Fit.empty()) -> Foun
   reaches = reaches_of(outlines, gap_limit)
   overlaps = return_slivers(edit borders, covers, reaches, fit)
   borders.retain(it => it.left != it.right)
-  gaps_closed = close_gaps(edit borders, gap_limit, fit)
-  borders.retain(it => it.left != it.right)
 
-  // A crumb may be swept to another that's then swept away from it.
+  // Sweeping a crumb can leave another behind, or turn its lake into a gap between districts.
+  var gaps_closed = 0
   for _ in 0..2 {
+    gaps_closed += close_gaps(edit borders, gap_limit, fit)
+    borders.retain(it => it.left != it.right)
     sweep_crumbs(edit borders, reaches, fit)
     borders.retain(it => it.left != it.right)
   }
