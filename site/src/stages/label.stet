@@ -70,8 +70,13 @@ fn distance_to_edge(point: Point, rings: [List<Point>], ruler: Ruler) -> F64 {
   var nearest = F64.infinity()
   for points in rings {
     for at, corner in points {
-      nearest =
-        min(nearest, ruler.distance_to_segment(point, corner, points[(at + 1) % points.size]))
+      next = points[if at + 1 == points.size { 0 } else { at + 1 }]
+
+      // Most edges are too far off, one way or the other, to be worth measuring.
+      up = max(min(corner.y, next.y) - point.y, point.y - max(corner.y, next.y))
+      across = max(min(corner.x, next.x) - point.x, point.x - max(corner.x, next.x))
+      if F64(up) > nearest or F64(across) * ruler.cell_width > nearest { continue }
+      nearest = min(nearest, ruler.distance_to_segment(point, corner, next))
     }
   }
 

@@ -23,3 +23,17 @@ test "a long, thin, bent strip gets a label" {
 }
 
 test "a shape with no grid point inside gets none" { expect label_in("0,0 1,0 1,9 0,9") is none }
+
+test "skipping far edges doesn't change the distance" (
+  corners: List<(u8, u8)>,
+  spot: (u8, u8),
+  is_narrow: Bool,
+) {
+  (ring, point) = (corners.map(((x, y)) => Point { x, y }), Point { x: spot.0, y: spot.1 })
+  ruler = Ruler { cell_width: if is_narrow { 0.25 } else { 1.0 } }
+  distances = List.filled_by(ring.size, at => {
+    ruler.distance_to_segment(point, ring[at], ring[(at + 1) % ring.size])
+  })
+
+  expect distance_to_edge(point, [ring], ruler) == (distances.min() else F64.infinity())
+}

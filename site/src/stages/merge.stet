@@ -13,6 +13,14 @@ pub fn merge(atlas: Atlas, new_names: [Text]) -> Atlas {
   claim if succeeds and are_distinct(new_names) { result.names() == new_names }
 
   names = without_repeats(new_names)
+
+  // With nothing to merge, there's no need to check the same map again.
+  if names == new_names
+      and names == atlas.names()
+      and atlas.borders.all(it => it.left != it.right) {
+    return atlas
+  }
+
   numbers = new_names.map(name => names.find(name) else panic("every name was added"))
   renumbered = atlas.borders.map(line => Border {
     ..line,
