@@ -48,7 +48,9 @@ fn is_name(line: Str) -> Bool {
   not (first[0] is '0'..='9' | '-' | '.' and words[words.size - 1].to_float() is not none)
 }
 
-fn Reader.read_list(edit self, line: Str) { @read_points(line, has_heights(line.words().list())) }
+fn Reader.read_list(edit self, line: Str) {
+  @read_points(line, point_size(line.words().list(), [3]))
+}
 
 const brackets = ascii_set("()")
 
@@ -62,7 +64,7 @@ fn Reader.read_wkt(edit self, line: Str) {
       if not words_of(wkt.before_keyword(piece) else piece).is_empty() { fail @cut_short() }
       @depth += 1
     } else {
-      @read_points(piece, has_heights(piece.split(',').list()))
+      @read_points(piece, point_size(piece.split(',').list(), [3, 4]))
       if after is none { return }
       @end_ring()
       @depth -= 1
@@ -89,20 +91,22 @@ fn Reader.cut_short(self) -> Problem {
   Problem { message: "“{label}” is missing a closing bracket. Was it cut short?" }
 }
 
-// KML and some WKT give each point a third number.
-fn has_heights(points: [Str]) -> Bool { points.all(point => words_of(point).size is 0 | 3) }
+// How many numbers each point has. KML and some WKT add a height, and WKT may add a measure too.
+fn point_size(points: [Str], longer_sizes: [Size]) -> Size {
+  longer_sizes.first_where(size => points.all(point => [0, size].has(words_of(point).size))) else 2
+}
 
-fn Reader.read_points(edit self, line: Str, skips_heights: Bool) {
+fn Reader.read_points(edit self, line: Str, size: Size) {
   numbers = words_of(line).map(word => {
     read_coordinate(word)
       else fail Problem { message: "“{word.first_bytes(40)}” isn't a coordinate." }
   })
 
-  if not skips_heights and numbers.size % 2 == 1 {
+  if size == 2 and numbers.size % 2 == 1 {
     fail Problem { message: "each point needs two numbers, and one is left over." }
   }
 
-  for pair in numbers.chunks(if skips_heights { 3 } else { 2 }) {
+  for pair in numbers.chunks(size) {
     position = Position { x: pair[0], y: pair[1] }
     if @ring.size >= 3 and position == @ring[0] {
       @end_ring()

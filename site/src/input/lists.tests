@@ -13,6 +13,7 @@ test "a triangle reads the same however it's punctuated" {
     "Ward 1: 0,0,9 4.5,0,9 0,-3,9 0,0,9",
     "Ward 1: POLYGON ((0 0, 4.5 0, 0 -3, 0 0))",
     "Ward 1\nPOLYGON Z ((0 0 1, 4.5 0 1, 0 -3 1, 0 0 1))",
+    "Ward 1\nPOLYGON ZM ((0 0 1 7, 4.5 0 1 8, 0 -3 1 9, 0 0 1 7))",
   )
   expect read(text) == [Shape { name: "Ward 1", rings: [triangle] }]
 }
