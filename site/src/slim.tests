@@ -157,3 +157,10 @@ test "a tall map is measured by a phone's height" {
   traced = Traced.of("A: 0,0 10,0 10,1120 0,1120", Options {})
   expect traced.grid.real_length(traced.grid.phone_pixel()).is_near(2.0, 1e-9)
 }
+
+test "what overlaps do to scribbles isn't blamed on snapping" {
+  // In the first, two districts meet only because they overlap. In the second, a pinhole opens.
+  (seed, snap_step) =
+    each((u64(10_471_930_345_216_839_252), 1), (u64(1_393_645_422_882_860_356), 0))
+  expect Traced.of(scribbles(seed), Options { snap_step: SnapStep(snap_step) }).upsets.is_empty()
+}

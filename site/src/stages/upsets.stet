@@ -29,6 +29,9 @@ pub data Baseline {
 }
 
 pub fn Baseline.upsets_in(self, atlas: Atlas) -> List<Upset> {
+  // Nothing is snapped at no distance, so any change is an overlap's doing.
+  if @distance == 0.0 { return [] }
+
   now = Joints.of(atlas.borders, @fit)
   found = missing_neighbors(@joints, now)
     + missing_neighbors(now, @joints)
@@ -37,9 +40,13 @@ pub fn Baseline.upsets_in(self, atlas: Atlas) -> List<Upset> {
   found.filter(upset => not @is_overlapped(upset.districts, upset.place))
 }
 
+// Two districts that overlap each other never fitted, wherever else they meet.
 fn Baseline.is_overlapped(self, districts: [Size], place: [Point]) -> Bool {
   bounds = Bounds.of(place)
-  @overlaps.any(it => it.bounds.overlaps(bounds) and districts.any(one => it.districts.has(one)))
+  @overlaps.any(overlap => {
+    involved = districts.count(district => overlap.districts.has(district))
+    involved == 2 or (involved == 1 and overlap.bounds.overlaps(bounds))
+  })
 }
 
 fn missing_neighbors(expected: Joints, found: Joints) -> List<Upset> {
