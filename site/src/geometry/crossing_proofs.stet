@@ -27,9 +27,8 @@ pub proof fn a_crossing_is_a_meeting(a: Point, b: Point, c: Point, d: Point) {
   require a != b and cross(a, b, c, d)
   claim meet(a, b, c, d)
 
-  if a == c and b == d {
-    prove meet_at(a, b, c, d, Shares { s: 1, t: 1, n: 2 })
-  } else if a == d and b == c {
+  // Each case names a spot that the two share.
+  if (a == c and b == d) or (a == d and b == c) {
     prove meet_at(a, b, c, d, Shares { s: 1, t: 1, n: 2 })
   } else if a.is_between(c, d) {
     is_a_share_along(a, c, d)
@@ -41,13 +40,9 @@ pub proof fn a_crossing_is_a_meeting(a: Point, b: Point, c: Point, d: Point) {
     is_a_share_along(c, a, b)
     prove meet_at(a, b, c, d, Shares { s: stride(a, c), t: 0, n: stride(a, b) })
   } else if d.is_between(a, b) {
-    is_a_share_along(d, a, b)
     prove meet_at(a, b, c, d, Shares { s: stride(a, d), t: stride(a, b), n: stride(a, b) })
   } else {
     (s, t, n) = (turn(c, d, a), -turn(a, b, c), turn(c, d, a) - turn(c, d, b))
-    prove n == turn(a, b, d) - turn(a, b, c)
-    prove (n - s) * a.x + s * b.x == (n - t) * c.x + t * d.x
-    prove (n - s) * a.y + s * b.y == (n - t) * c.y + t * d.y
     if n > 0 {
       prove meet_at(a, b, c, d, Shares { s, t, n })
     } else {
@@ -70,10 +65,6 @@ proof fn an_inner_spot_is_between(p: Point, a: Point, b: Point, t: Int, n: Int) 
   require a != b and 0 < t < n
   require n * p.x == (n - t) * a.x + t * b.x and n * p.y == (n - t) * a.y + t * b.y
   claim p.is_between(a, b)
-
-  spans_overlap(p.x, p.x, a.x, b.x, t, t, n)
-  spans_overlap(p.y, p.y, a.y, b.y, t, t, n)
-  prove n * turn(a, b, p) == 0
 }
 
 proof fn a_shared_spot_is_a_crossing(

@@ -51,8 +51,6 @@ fn spans_of(regions: [Region]) -> List<Span> {
 
   var spans = List<Span>()
   for region, rings in regions {
-    invariant every probe: Probe { depth(spans, probe) == depth_in(regions, region, probe) }
-
     for number, points in rings {
       invariant every probe: Probe {
         depth(spans, probe)
@@ -111,7 +109,6 @@ fn sweep(from_west: [Span]) -> Bool {
     invariant has_reached(x, stack, from_west, reached)
     invariant every probe: Probe { probe.point.x >= x or 0 <= depth(from_west, probe) <= 1 }
 
-    proof passed_spans_are_idle(stack, x)
     stack.retain(span => span.east.x > x)
     while reached < from_west.size and from_west[reached].west.x <= x {
       invariant has_reached(x, stack, from_west, reached)

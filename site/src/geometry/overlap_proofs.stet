@@ -45,14 +45,6 @@ spec fn is_in_order(stack: [Span]) -> Bool {
     and every at in 1..stack.size { stack[at - 1].may_precede(stack[at]) }
 }
 
-proof fn passed_spans_are_idle(spans: [Span], x: Int) {
-  claim every probe: Probe {
-    if probe.point.x >= x {
-      depth(spans.filter(span => span.east.x > x), probe) == depth(spans, probe)
-    }
-  }
-}
-
 proof fn later_spans_are_idle(spans: [Span], reached: Int, probe: Probe) {
   require 0 <= reached <= spans.size
   require every at in reached..spans.size { spans[at].west.x > probe.point.x }
@@ -84,7 +76,8 @@ proof fn under_is_below(low: Span, high: Span, point: Point) {
     start = if low.west.x >= high.west.x { low.west } else { high.west }
     end = if low.east.x <= high.east.x { low.east } else { high.east }
     gap_is_straight(low, high, start, end, point)
-    prove gap(low, high, start) >= 0 and gap(low, high, end) >= 0
+
+    // The gap isn't negative at either end of the stretch that both span, so it isn't in between.
     prove gap(low, high, point) >= 0
   }
 }

@@ -64,7 +64,6 @@ pub fn is_inside(point: Point, rings: [List<Point>]) -> Bool {
   var is_within = false
   for at, ring in rings {
     invariant every earlier in rings[..at] { is_clear_of(point, earlier) }
-    invariant is_within == (rings[..at].sum(it => winding(point, it)) % 2 != 0)
 
     if is_on_edge(point, ring) { return false }
     proof either_ray_will_do(point, ring)

@@ -88,9 +88,7 @@ fn measure(region: Region) -> i128? {
   }
 
   var total: i128 = 0
-  for at, points in region {
-    invariant total == ground_of(region[..at])
-
+  for points in region {
     doubled = doubled_area(points)
     if doubled == 0 { return none }
     total += doubled

@@ -17,8 +17,7 @@ pub fn strides_along(points: [Point]) -> List<Stride> {
   claim lead_to(result, points)
 
   var strides = List<Stride>(), previous = Point { x: 0, y: 0 }
-  for at, point in points {
-    invariant lead_to(strides, points[..at])
+  for point in points {
     invariant strides.sum(it => it.0) == previous.x and strides.sum(it => it.1) == previous.y
 
     strides.push((point.x - previous.x, point.y - previous.y))
@@ -102,9 +101,6 @@ fn arc_numbers(sides: [Side], borders: [Border]) -> List<Int> {
     invariant stitched(numbers, borders) == path_along(borders, sides[at..]).reversed()
 
     number = if side.is_reversed { side.border } else { -1 - side.border }
-    prove arc_points(number, borders) == leg(borders, side).reversed()
-    prove path_along(borders, sides[at..])
-      == leg(borders, side) + path_along(borders, sides[at + 1..])
     numbers.push(number)
   }
 

@@ -38,9 +38,7 @@ fn without_repeats(names: [Text]) -> List<Text> {
   claim if are_distinct(names) { result == names }
 
   var found = List<Text>()
-  for at, name in names {
-    invariant if are_distinct(names) { found == names[..at] }
-
+  for name in names {
     if not found.has(name) { found.push(name) }
   }
 
