@@ -78,6 +78,7 @@ proof fn under_is_below(low: Span, high: Span, point: Point) {
     gap_is_straight(low, high, start, end, point)
 
     // The gap isn't negative at either end of the stretch that both span, so it isn't in between.
+    prove gap(low, high, start) >= 0 and gap(low, high, end) >= 0
     prove gap(low, high, point) >= 0
   }
 }
