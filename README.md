@@ -8,6 +8,12 @@ written in Stet, whose pages are experimental, and it has only been tried in Chr
     stet prove --thorough            # proves the claims
     stet test --thorough --scripts   # runs the tests, which need Node 22 and Chromium
 
+## An open question
+
+Now and then, joining a ragged district changes districts that already fit, in a way that can't be
+mended. Should that map be refused? Today it's shown and can be exported, under a warning that names
+the districts, since a refusal would leave the reporter with no map on which to shorten the snap.
+
 ## Using it
 
 It opens on a made-up county. The slider under the map sets how far a border may move, in pixels on
@@ -36,6 +42,7 @@ The work survives a reload of its tab, if it fits in the browser's storage of ab
   or a prefix such as `SRID=4326;`. With no name there, it takes the one above, if that has no
   points yet.
 - A district with no name is "District N", by its place in the paste. A repeated name gets a number.
+- A height or a measure after a WKT point's two numbers is dropped.
 - A name with no points is refused. So is a WKT shape that's empty, that lacks a closing bracket, or
   that's followed on its line by anything but another shape.
 
@@ -43,18 +50,19 @@ The work survives a reload of its tab, if it fits in the browser's storage of ab
 
 - Two districts fit if they touch, or are linked by exact borders, with no overlap or thin gap
   between them. One may have points on the other's edge, or start a little way along it.
-- Nothing is snapped between districts that fit, at any distance. A ragged neighbor comes to them,
+- Running a little way along a border that two others share isn't a fit, unless it's for longer
+  than the snap distance.
+- Districts that fit aren't snapped to each other, at any distance. A ragged neighbor comes to them,
   and gives up any sliver that it overlaps them by.
 - A notch between two districts is a thin gap, and is closed, if the walk round it is over ten times
   the way across. A channel or a shared lake that's narrower than the snap distance is closed too.
-- Where two groups that each fit nearly meet, two junctions that face each other become one. So one
-  of them moves, by no more than the snap distance.
+- Where two groups that each fit nearly meet, two junctions that face each other may become one. So
+  one of them moves, by no more than the snap distance. Or both stay, with a tiny border between.
 - If a ragged border is out by more than its points are apart, joining it can leave crumbs near its
-  ends. They're nearly always the ragged district's. But there, a district that fits can still gain
-  a crumb or a tiny border, or have a junction moved a little. On very jagged generated maps, that
-  happens to under one in a thousand with one ragged district, and to about one in seven where two
-  groups that each fit meet along a ragged seam. On smooth ones, it has only been seen at such a
-  seam, at the two largest distances.
+  ends. Where that would change districts that fit, every point within the snap distance of that
+  junction is gathered onto it. So a point there can move up to twice the snap distance in all.
+- If they're still changed after that, every stage but Paste has a warning. On very jagged generated
+  maps, that's about one in ten thousand. There's never one at a snap distance of zero.
 
 ## The rules, and how far they're proved
 
@@ -64,18 +72,25 @@ each move of the slider. If a check fails, the page says why and exports nothing
 
 | Rule | Proved | Only tested |
 |-|-|-|
-| Neighbors use exactly the same points along a shared border. | In a map that passes the check, both neighbors have every point of their border, and no district has a point that isn't on a border of its own. | Snapping, and finding the borders and who is beside each. |
-| Snapping keeps the junctions, neighbors and pieces of districts that fit. | Nothing. | All of it, on generated maps that fit exactly, and on those with one ragged district. |
-| Junctions stay fixed after snapping. | Merging keeps every border between districts that are still apart. After simplifying, every district still passes through both ends of each of its borders. | That borders end wherever three districts meet. |
-| No district vanishes unless it's merged. | A merge joins the chosen districts and no others, and a split joins none. Simplifying keeps every district and ring. That each has some area is checked on every map. | Reading the paste into separate districts, and the sum that gives an area. That simplifying leaves a district 75% of its area, and that tiny ones are circled. |
-| A simplification that would make borders cross is refused. | This is checked on every map, and the check misses no pair of segments that cross. | That a mere touch counts as crossing. That the simplifier avoids such shortcuts one at a time, so that the whole map needn't be refused. That it never jumps a border over an island, or moves one farther than the slider says. |
-| Each label is inside its district. | Every label has passed a test that it's inside. | That test itself, and that the spot is roomy. |
+| Neighbors use exactly the same points along a shared border. | In a map that passes the check, both neighbors have every point of their border, and no district has a point that isn't on a border of its own. After simplifying, a point that two districts shared is kept by both or by neither. | That snapping joins borders that nearly match, and closes thin gaps. |
+| Snapping keeps the junctions, neighbors and pieces of districts that fit. | Only that mending leaves no more changes than it found, and doesn't touch a map that has none. The rule is checked on every snapped map, but breaking it gives a warning and not a refusal. | That check, and finding which districts fit. It counts a district's pieces and holes together, and excuses changes near a real overlap. That the rule is kept, on generated maps that fit exactly, that have one ragged district, and that have two groups with a ragged seam. |
+| Junctions stay fixed after snapping. | That borders end wherever they meet is checked on every map. Merging keeps every border between districts that are still apart, point for point. A point on three districts is still on all three after simplifying, and both ends of every border stay. | |
+| No district vanishes unless it's merged. | Each district that's read from the paste is in the traced map, under a name of its own, and there are no others. A merge joins the chosen districts and no others, and a split undoes just that merge. The merged map has one district for each name that's left, and just the borders between them. Simplifying keeps every district and ring, and that each has some area is checked on every map. | Reading the text into separate districts. That each gets the ground that was pasted for it. That the page passes on the districts that were ticked, and keeps merges through a new snap or a reload. |
+| Tiny districts stay visible. | That simplifying leaves each district 75% of its area is checked on every map. | That tiny ones are circled, and keep their shapes in snapping. |
+| A simplification that would make borders cross is refused. | This is checked on every map, and the check misses no two segments that cross or touch, other than end to end. It also misses no grid point that's inside two districts, or in a hole outside its district, as when a border jumps an island. A simplified border only leaves points out, and keeps the rest in order. | That the simplifier avoids such shortcuts one at a time, so that the whole map needn't be refused. |
+| No border moves farther than the slider says. | This is checked on every map, for every point that a border had before simplifying. | The sums that give a distance and a phone's pixel. The slider's figure is rounded to two digits. |
+| Each label is inside its district. | Every label is inside its district's rings, and on none of them. | That the spot is roomy. |
+| The exports say what's drawn. | The numbers that go into GeoJSON and TopoJSON give every district's name, label and rings, each point in order. TopoJSON's arcs and the SVG's paths add up to their points. A number of grid cells is written as exactly that decimal. | Spelling all that out as text, adding the map's origin back, and which piece a hole goes with. The rest of the SVG and the lists. All four formats are read back by readers of their own. |
 
-The proofs would also hold for code that refused every map, so tests show that it doesn't, on
-generated patchworks and scribbles. Writing the exports, and everything on the screen, is only
-tested. [test/large_map.mjs](test/large_map.mjs) pastes a ragged map of 320,000 points and an exact
-one of 576,000 into the built page, which takes a few seconds for each, and checks the exports with
-code of its own.
+What the claims mean by crossing, area and being inside is in
+[meaning.stet](site/src/geometry/meaning.stet), which calls none of the code that it judges. That
+code is proved to agree with it.
+
+The proofs about maps would also hold for code that refused every map, so tests show that it
+doesn't, on generated patchworks and scribbles. Everything on the screen is only tested.
+[test/large_map.mjs](test/large_map.mjs) pastes three maps of 320,000 to 576,000 points into the
+built page: one ragged, one exact, and one in two halves that have slid apart. Each takes several
+seconds, and the script checks the exports with code of its own.
 
 ## Where the brief is silent
 
@@ -90,6 +105,10 @@ code of its own.
   stretch for their latitude, and a map that straddles the 180th meridian isn't joined up.
 - Of GeoJSON's properties, only the one that names the districts is exported. Points and lines are
   left out.
+- In the lists, a name that starts with "# " gets a no-break space, so that it isn't read back as a
+  note. In the SVG, a control character in a name becomes a space, and labels are rounded to a tenth
+  of a pixel.
+- Up to one very jagged generated map in 10,000 is refused, because it can't be untangled.
 
 ## The code
 
