@@ -168,6 +168,11 @@ test "the same holds where that leaves a pinhole, or sweeps one crumb into anoth
   check_with_two_groups(u64(seed), SnapStep(snap_step))
 }
 
+test "the same holds where the seam is cut at a very shallow angle" {
+  (seed, snap_step) = each((695, 10), (702, 8), (29_539, 10))
+  check_with_two_groups(u64(seed), SnapStep(snap_step))
+}
+
 fn check_with_two_groups(seed: u64, snap_step: SnapStep) {
   var dice = random.new(seed)
   (patches, slip) = (quilt(edit dice), slip_at(snap_step))

@@ -23,3 +23,10 @@ test "any scribble comes out with no crossing, and still closed" (scribble: List
     expect edges.count(other => other.from == edge.to or other.to == edge.to) % 2 == 0
   }
 }
+
+test "a bow tie with a long, thin wing is untangled" {
+  edges = untangle(outlines(["115,40 10,68 77,62 6,68"]))
+  expect edges.all(one => not edges.any(other => {
+    one != other and crossing.cross(one.from, one.to, other.from, other.to)
+  }))
+}
