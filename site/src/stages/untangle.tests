@@ -1,3 +1,6 @@
+import random
+import ../geometry/point { Coordinate }
+import ../geometry/ruler { Ruler }
 import ../sketches { outlines, sketch_of }
 
 fn shared_edges(sketches: [Str]) -> List<Text> {
@@ -29,4 +32,22 @@ test "a bow tie with a long, thin wing is untangled" {
   expect edges.all(one => not edges.any(other => {
     one != other and crossing.cross(one.from, one.to, other.from, other.to)
   }))
+}
+
+// Two copies of a ragged border are like this: long edges that are a few cells apart.
+test "a scribble along one line is untangled, and stays on that line" (seed: u64) {
+  set_time_limit(120s)
+  var dice = random.new(seed)
+  far = Point { x: Coordinate(dice.below(100_000)), y: Coordinate(dice.below(100_000)) }
+  origin = Point { x: 0, y: 0 }
+  points = List.filled_by(12, _ => {
+    spot = origin.toward(far, dice.float())
+    Point { x: spot.x + dice.below(3), y: spot.y + dice.below(3) }
+  })
+
+  edges = untangle([Outline { district: 0, points }])
+  for at, edge in edges {
+    expect not edges[..at].any(other => crossing.cross(edge.from, edge.to, other.from, other.to))
+    expect Ruler {}.distance_to_segment(edge.from, origin, far) < 6.0
+  }
 }
