@@ -1,6 +1,7 @@
 // Turns outlines into one set of edges in which none is repeated and none crosses another.
 import ../geometry/crossing { Segment, crossings }
 import ../geometry/point { Point, turn }
+import ../geometry/ring { Bounds }
 import ../problem { Problem }
 import ./snap { Outline }
 
@@ -83,12 +84,21 @@ fn Edge.progress(self, point: Point) -> Int {
   (point.x - @from.x) * (@to.x - @from.x) + (point.y - @from.y) * (@to.y - @from.y)
 }
 
+// An end that's all but on the other segment is cut at in place of the crossing. Rounding that to
+// the grid would only move it a little way along two edges that run side by side.
 fn meeting_points(one: Segment, other: Segment) -> List<Point> {
   ends = [one.from, one.to, other.from, other.to]
-  touching = ends.filter(end => end.is_on(one.from, one.to) and end.is_on(other.from, other.to))
+  touching = ends.filter(end => passes_cell(one, end) and passes_cell(other, end))
   if not touching.is_empty() { return touching }
 
   before = turn(other.from, other.to, one.from)
   share = F64(before) / F64(before - turn(other.from, other.to, one.to))
   [one.from.toward(one.to, share)]
+}
+
+// Whether some spot on the segment would be rounded to this point.
+fn passes_cell(segment: Segment, point: Point) -> Bool {
+  (a, b) = (segment.from, segment.to)
+  Bounds.between(a, b).overlaps(Bounds.of([point]))
+    and 2 * turn(a, b, point).abs() < (b.x - a.x).abs() + (b.y - a.y).abs()
 }
