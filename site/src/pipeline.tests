@@ -3,6 +3,7 @@ import random
 import ./geometry/point { Point }
 import ./geometry/ring { area }
 import ./geometry/ruler { Ruler }
+import ./input/sample
 import ./map/border { junctions }
 import ./quilts { Patch, Spot, astray, pasted, quilt, seams }
 
@@ -204,6 +205,12 @@ fn check_with_two_groups(seed: u64, snap_step: SnapStep) {
   }
 
   expect count_long_borders(traced) == seams(patches).size
+}
+
+test "snapping the sample farther gives no district a new piece or lake" {
+  set_time_limit(120s)
+  usual = pieces(Traced.of(sample.text(), Options {}))
+  expect pieces(Traced.of(sample.text(), Options { snap_step: SnapStep(each(7, 10)) })) == usual
 }
 
 // The two points in a line such as "P00|P10 100000,0 100000,100000".
