@@ -4,8 +4,9 @@ import ./geometry/point { Point }
 import ./geometry/ring { area }
 import ./geometry/ruler { Ruler }
 import ./input/sample
-import ./map/border { junctions }
-import ./quilts { Patch, Spot, astray, pasted, quilt, seams }
+import ./map/border { all_sides, junctions }
+import ./map/parts { assemble }
+import ./quilts { Patch, Spot, astray, pasted, quilt, seams, traced_apart }
 
 fn sketch(traced: Traced, points: [Point]) -> Text {
   points.map(point => "{traced.grid.written(point).0},{traced.grid.written(point).1}").join(" ")
@@ -205,6 +206,31 @@ fn check_with_two_groups(seed: u64, snap_step: SnapStep) {
   }
 
   expect count_long_borders(traced) == seams(patches).size
+}
+
+type LongSnap = Int where 7 <= it <= 10
+
+test "districts that were all traced apart are joined, with no crumbs or pinholes" (
+  seed: u64,
+  snap_step: LongSnap,
+) {
+  set_time_limit(120s)
+  check_traced_apart(seed, snap_step)
+}
+
+fn check_traced_apart(seed: u64, snap_step: SnapStep) {
+  var dice = random.new(seed)
+  patches = traced_apart(1 + dice.below(slip_at(snap_step)), edit dice)
+  traced = Traced.of(pasted(patches), Options { snap_step })
+  lines = traced.atlas.borders
+
+  // The coast may be pinched beside a junction, which leaves a speck that borders only the sea.
+  for district in traced.atlas.districts {
+    expect district.rings[1..].flatten().all(side => not lines[side.border].is_shared())
+  }
+
+  // There's no lake, so the only edge that isn't shared is the coast.
+  expect assemble(lines, all_sides(lines).filter(side => side.owner(lines) is none)).is_empty()
 }
 
 test "snapping the sample farther gives no district a new piece or lake" {

@@ -114,3 +114,38 @@ pub fn seams(patches: [Patch]) -> List<Text> {
 
   found.sorted()
 }
+
+// Nine districts with winding borders, of which no two fit. Each has points of its own along its
+// borders, and each point is up to `slip` out each way.
+pub fn traced_apart(slip: Int, edit dice: random.Rng) -> List<Patch> {
+  (left, bottom) = (dice.float() * 9.0, dice.float() * 9.0)
+  List.filled_by(9, at => {
+    var ring = List<Spot>(), x = left + F64(at % 3), y = bottom + F64(at / 3)
+    for (across, up) in [(1.0, 0.0), (0.0, 1.0), (-1.0, 0.0), (0.0, -1.0)] {
+      for step in 0..points_per_side {
+        share = if step == 0 { 0.0 } else { (F64(step) + dice.float()) / F64(points_per_side) }
+        spot = wound(x + across * share, y + up * share)
+        ring.push((spot.0 + astray(slip, edit dice), spot.1 + astray(slip, edit dice)))
+      }
+
+      (x, y) = (x + across, y + up)
+    }
+
+    Patch { name: "P{at % 3}{at / 3}", column: at % 3, row: at / 3, ring }
+  })
+}
+
+const points_per_side = 80
+
+// Each shear can be undone, so borders that didn't cross still don't.
+fn wound(across: F64, up: F64) -> Spot {
+  var x = across, y = up
+  for wave in [2.0, 7.0, 23.0] {
+    x += (y * wave).sin() * 0.3 / wave
+    y += (x * wave).sin() * 0.3 / wave
+  }
+
+  (whole(x), whole(y))
+}
+
+fn whole(patches: F64) -> Int { (patches * F64(patch_size)).to_int() else panic("it's finite") }
