@@ -125,6 +125,10 @@ test "the same holds where joining the ragged district upsets the others, which 
   check_with_one_ragged(u64(seed), SnapStep(snap_step))
 }
 
+test "the same holds where a crumb of the ragged district lies at the others' junction" {
+  check_with_one_ragged(600, 8)
+}
+
 // An eighth of the snap distance.
 fn slip_at(snap_step: SnapStep) -> Int {
   (snap_pixels[snap_step] * F64(3 * quilts.patch_size) / 360.0 / 8.0).to_int() else 0
@@ -217,6 +221,8 @@ test "districts that were all traced apart are joined, with no crumbs or pinhole
   set_time_limit(120s)
   check_traced_apart(seed, snap_step)
 }
+
+test "the same holds where it takes three sweeps" { check_traced_apart(u64(each(673, 1700)), 10) }
 
 fn check_traced_apart(seed: u64, snap_step: SnapStep) {
   var dice = random.new(seed)

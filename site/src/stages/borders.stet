@@ -12,6 +12,8 @@ import ./fit { Fit }
 import ./snap { Outline }
 import ./untangle { Edge, toggle, untangle }
 
+const max_sweeps = 8
+
 // Ground that these districts all covered, and that's more than a sliver.
 pub data Overlap { districts: List<Size>, bounds: Bounds }
 
@@ -44,10 +46,10 @@ pub fn find(outlines: [Outline], gap_limit: F64, fit: Fit = Fit.empty()) -> Foun
 
   // Sweeping a crumb can leave another behind, or turn its lake into a gap between districts.
   var gaps_closed = 0
-  for _ in 0..2 {
-    gaps_closed += close_gaps(edit borders, gap_limit, fit)
+  for _ in 0..max_sweeps {
+    gaps_closed += close_gaps(edit borders, gap_limit, reaches, fit)
     borders.retain(it => it.left != it.right)
-    sweep_crumbs(edit borders, reaches, fit)
+    if not sweep_crumbs(edit borders, reaches, fit) { break }
     borders.retain(it => it.left != it.right)
   }
 
@@ -150,16 +152,19 @@ fn return_slivers(
   wider
 }
 
-// Gives each sliver to one of its neighbors. A district's own lake is left, and so is any gap that
-// has an island in it.
-fn close_gaps(edit borders: List<Border>, gap_limit: F64, fit: Fit) -> Int {
+// Gives each sliver to one of its neighbors. A gap that has an island in it is left. So is a
+// district's own lake, unless it's a pinhole that joining a ragged border has opened.
+fn close_gaps(edit borders: List<Border>, gap_limit: F64, reaches: [Reach], fit: Fit) -> Int {
   unowned = all_sides(borders).filter(side => side.owner(borders) is none)
   var closed = 0
   for gap in assemble(borders, unowned) {
     [shore] = gap else continue
-    neighbors = shore.filter_map(side => side.opposite().owner(borders))
-    if neighbors.all(it => it == neighbors[0]) or thickness(walk(borders, shore)) > gap_limit {
-      continue
+    neighbors = neighbors_along(shore, borders)
+    rim = walk(borders, shore)
+    if thickness(rim) > gap_limit { continue }
+    if neighbors.all(it => it == neighbors[0]) {
+      is_pinhole = fit.has_ragged_border(neighbors[0]) and is_sliver(rim, neighbors, reaches)
+      if not is_pinhole { continue }
     }
 
     var lengths = Map<Size, F64>()
@@ -188,23 +193,35 @@ fn upset_by_growing(district: Size, shore_lengths: Map<Size, F64>, fit: Fit) -> 
   )
 }
 
-// Joining a ragged border can cut a sliver off a district that otherwise fits. That would be a new
-// piece, so it goes to the neighbor across that border.
-fn sweep_crumbs(edit borders: List<Border>, reaches: [Reach], fit: Fit) {
+// Joining a ragged border can cut a sliver off a district. That would be a new piece, so it goes to
+// the neighbor across that border. This returns false if there were none.
+fn sweep_crumbs(edit borders: List<Border>, reaches: [Reach], fit: Fit) -> Bool {
+  var has_swept = false
   for owner, sides in all_sides(borders).group_by(side => side.owner(borders)) {
     district = owner else continue
-    if fit.stake(district) is :nothing { continue }
-    if ragged_neighbor(district, sides, borders, fit) is none { continue }
+    if neighbors_along(sides, borders).all(other => fit.joins(district, other)) { continue }
     for rank, piece in assemble(borders, sides) {
       [rim] = piece else continue
+      heir = heir_to_crumb(district, neighbors_along(rim, borders), fit) else continue
       if rank == 0 or not is_sliver(walk(borders, rim), [district], reaches) { continue }
-      heir = ragged_neighbor(district, rim, borders, fit) else continue
       for side in rim { give(edit borders, side, heir) }
+      has_swept = true
     }
   }
+
+  has_swept
 }
 
-fn ragged_neighbor(district: Size, sides: [Side], borders: [Border], fit: Fit) -> Size? {
-  neighbors = sides.filter_map(side => side.opposite().owner(borders))
-  neighbors.first_where(other => other != district and not fit.joins(district, other))
+fn neighbors_along(sides: [Side], borders: [Border]) -> List<Size> {
+  sides.filter_map(side => side.opposite().owner(borders))
+}
+
+// A district that fits nothing keeps a crumb rather than move a junction of two that do.
+fn heir_to_crumb(district: Size, neighbors: [Size], fit: Fit) -> Size? {
+  neighbors.first_where(heir => {
+    moves_a_junction = neighbors.any(other => other != heir and fit.joins(heir, other))
+    heir != district
+      and not fit.joins(district, heir)
+      and not (moves_a_junction and fit.stake(district) is :nothing)
+  })
 }

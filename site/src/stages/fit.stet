@@ -18,10 +18,11 @@ pub type Fit {
   contacts: Map<(Size, Size), Contact>,
   stakes: Map<Size, Stake>,
   blocks: Map<Size, Size>,
+  ragged: Set<Size>,
 }
 
 // Nothing is known to fit.
-pub fn Fit.empty() -> Fit { Fit { contacts: Map(), stakes: Map(), blocks: Map() } }
+pub fn Fit.empty() -> Fit { Fit { contacts: Map(), stakes: Map(), blocks: Map(), ragged: Set() } }
 
 pub fn Fit.new(outlines: [Outline], mesh: Mesh) -> Fit {
   var fit = Fit.empty()
@@ -33,7 +34,12 @@ pub fn Fit.new(outlines: [Outline], mesh: Mesh) -> Fit {
 
   var linked = UnionFind()
   for (one, other), contact in copy fit.contacts {
-    if contact.is_ragged { continue }
+    if contact.is_ragged {
+      fit.ragged.add(one)
+      fit.ragged.add(other)
+      continue
+    }
+
     if contact.shares_an_edge { _ = linked.union(one, other) }
     stake = if contact.shares_an_edge { Stake.border } else { Stake.corner }
     for district in [one, other] {
@@ -75,6 +81,8 @@ pub fn Fit.touches_exactly(self, one: Size, other: Size) -> Bool {
 pub fn Fit.is_ragged(self, one: Size, other: Size) -> Bool {
   @contacts.get(pair(one, other))?.is_ragged else false
 }
+
+pub fn Fit.has_ragged_border(self, district: Size) -> Bool { @ragged.has(district) }
 
 fn pair(one: Size, other: Size) -> (Size, Size) { (min(one, other), max(one, other)) }
 
