@@ -381,3 +381,9 @@ test "the merges of another paste aren't carried out" {
   roster = Roster(["A", "B", "D", "C"]).merged(["A", "B"], "AB")
   expect Traced.of(strips, Options {}).plan(roster).atlas.names() == ["A", "B", "C", "D"]
 }
+
+test "in the far north, a gap that runs north and south is snapped like any other" {
+  // The gap is 22 m wide, and the snap distance is 31 m.
+  text = "A: 10,59.5 11,59.5 11,60.5 10,60.5\nB: 11.0004,59.5 12,59.5 12,60.5 11.0004,60.5"
+  expect shared_borders(Traced.of(text, Options {})) == ["A|B 11,59.5 11,60.5"]
+}
