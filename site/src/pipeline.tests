@@ -387,3 +387,40 @@ test "in the far north, a gap that runs north and south is snapped like any othe
   text = "A: 10,59.5 11,59.5 11,60.5 10,60.5\nB: 11.0004,59.5 12,59.5 12,60.5 11.0004,60.5"
   expect shared_borders(Traced.of(text, Options {})) == ["A|B 11,59.5 11,60.5"]
 }
+
+type Latitude = Int where -80 <= it <= 80
+
+// Corners that face each other, corners that face an edge, or a sliver with no point near another.
+type Mismatch = corners | edge | sliver
+
+// The map is 360 pixels each way, and the usual snap distance is a tenth of one.
+fn pair_at(latitude: Latitude, mismatch: Mismatch, is_upright: Bool, gap: F64) -> Text {
+  (near, far) = (180.0, 180.0 + gap)
+  first: List<(F64, F64)> = [(0.0, 0.0), (near, 0.0), (near, 360.0), (0.0, 360.0)]
+  facing: List<(F64, F64)> = match mismatch {
+    :corners => [(far, 360.0), (far, 0.0)]
+    :edge => [(far, 300.0), (far, 60.0)]
+    :sliver => [(near, 360.0), (far + gap, 180.0), (near, 0.0)]
+  }
+
+  rings = [first, facing + [(360.0, 0.0), (360.0, 360.0)]].map(ring => {
+    ring.map(((across, along)) => {
+      (x, y) = if is_upright { (across, along) } else { (along, across) }
+      "{x / 360.0 / F64(latitude).to_radians().cos()},{F64(latitude) + y / 360.0 - 0.5}"
+    })
+  })
+
+  "A: {rings[0].join(" ")}\nB: {rings[1].join(" ")}"
+}
+
+test "the snap distance is the same on the ground, at any latitude and in either direction" (
+  latitude: Latitude,
+  mismatch: Mismatch,
+  is_upright: Bool,
+) {
+  for gap in [0.09, 0.11] {
+    traced =
+      Traced.of(pair_at(latitude, mismatch, is_upright, gap), Options { axes: :longitude_first })
+    expect shared_borders(traced).size == if gap < 0.1 { 1 } else { 0 }
+  }
+}
