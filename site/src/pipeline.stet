@@ -57,7 +57,7 @@ pub fn Traced.of(text: Str, options: Options) -> Traced fails Problem {
   distance = snap_pixels[options.snap_step] * grid.phone_pixel()
   outlines = outlines_of(pasted.shapes, grid)
   snapped = snap(outlines, distance, grid.ruler())
-  found = borders.find(snapped.outlines, distance, snapped.fit)
+  found = borders.find(snapped.outlines, distance, grid.ruler(), snapped.fit)
   drawn = Atlas(found.borders, pasted.shapes.map(shape => shape.name)) catch refusal {
     fail explain(refusal)
   }

@@ -28,14 +28,14 @@ pub fn outlines(sketches: [Str]) -> List<Outline> {
 // Its districts are called A, B, C and so on.
 pub fn atlas_of(sketches: [Str]) -> Atlas {
   names: List<Text> = List.filled_by(sketches.size, at => "ABCDEFGH"[at..at + 1])
-  Atlas(borders.find(outlines(sketches), 0.0).borders, names)
+  Atlas(borders.find(outlines(sketches), 0.0, Ruler {}).borders, names)
 }
 
 pub fn baseline_of(sketches: [Str], distance: F64) -> Baseline {
   snapped = snap(outlines(sketches), distance, Ruler {})
   Baseline {
     outlines: outlines(sketches),
-    overlaps: borders.find(snapped.outlines, distance, snapped.fit).overlaps,
+    overlaps: borders.find(snapped.outlines, distance, Ruler {}, snapped.fit).overlaps,
     fit: snapped.fit,
     joints: snapped.joints,
     distance,

@@ -1,6 +1,7 @@
 // A ring is a list of points whose last one joins back to its first.
 import ./meaning { after, is_clear_of, lace, lies_inside, lies_on, passing_east, shoelace, winding }
 import ./point { Point, turn }
+import ./ruler { Ruler }
 
 part ring_proofs
 
@@ -23,14 +24,14 @@ pub fn doubled_area(ring: [Point]) -> i128 {
 pub fn area(ring: [Point]) -> F64 { F64(doubled_area(ring)) / 2.0 }
 
 // Roughly how wide the ring is. For a long strip, that's the distance across it.
-pub fn thickness(ring: [Point]) -> F64 {
+pub fn thickness(ring: [Point], ruler: Ruler) -> F64 {
   var perimeter = 0.0, previous = ring.last() else return 0.0
   for point in ring {
-    perimeter += F64(point.x - previous.x).hypot(F64(point.y - previous.y))
+    perimeter += ruler.distance(previous, point)
     previous = point
   }
 
-  if perimeter == 0.0 { 0.0 } else { 2.0 * area(ring).abs() / perimeter }
+  if perimeter == 0.0 { 0.0 } else { 2.0 * area(ring).abs() * ruler.cell_width / perimeter }
 }
 
 // Whether the ring goes round the spot halfway from `a` to `b`, which mustn't be on the ring. It
@@ -98,10 +99,13 @@ pub fn Bounds.of(points: [Point]) -> Bounds {
   Bounds { west, south, east, north }
 }
 
-pub fn Bounds.grown(self, margin: F64) -> Bounds {
-  cells = margin.ceil().to_int() else panic("a margin is a finite number")
-  Bounds { west: @west - cells, south: @south - cells, east: @east + cells, north: @north + cells }
+// These bounds, and all that the ruler puts within `margin` of them.
+pub fn Bounds.grown(self, margin: F64, ruler: Ruler) -> Bounds {
+  (across, up) = (whole_cells(margin / ruler.cell_width), whole_cells(margin))
+  Bounds { west: @west - across, south: @south - up, east: @east + across, north: @north + up }
 }
+
+fn whole_cells(margin: F64) -> Int { margin.ceil().to_int() else panic("a margin is finite") }
 
 pub fn Bounds.between(a: Point, b: Point) -> Bounds {
   Bounds { west: min(a.x, b.x), south: min(a.y, b.y), east: max(a.x, b.x), north: max(a.y, b.y) }

@@ -4,7 +4,8 @@ fn square(low: u8, high: u8) -> List<Point> {
 
 test "area has a sign, and thickness doesn't" {
   expect area(square(2, 12)) == 100.0 and area(square(2, 12).reversed()) == -100.0
-  expect thickness(square(2, 12).reversed()) == 5.0 and thickness(square(2, 2)) == 0.0
+  expect thickness(square(2, 12).reversed(), Ruler {}) == 5.0
+  expect thickness(square(2, 2), Ruler {}) == 0.0
 }
 
 test "a point in a hole or on an edge isn't inside" {

@@ -86,7 +86,8 @@ fn Grid.between(low: Position, high: Position, axes: Axes, decimals: Int) -> Gri
 }
 
 fn Grid.thinnest_ring(self, shapes: [Shape]) -> F64 {
-  shapes.flat_map(shape => @rings_of(shape).map(points => ring.thickness(points))).min() else 0.0
+  shapes.flat_map(shape => @rings_of(shape).map(points => ring.thickness(points, Ruler {}))).min()
+    else 0.0
 }
 
 fn scaled(length: F64, decimals: Int) -> F64 { length * 10.0.powi(decimals) }

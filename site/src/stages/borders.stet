@@ -26,7 +26,7 @@ pub data Found {
 }
 
 // A gap between districts is closed if it's thinner than `gap_limit`.
-pub fn find(outlines: [Outline], gap_limit: F64, fit: Fit = Fit.empty()) -> Found {
+pub fn find(outlines: [Outline], gap_limit: F64, ruler: Ruler, fit: Fit = Fit.empty()) -> Found {
   edges = untangle(outlines)
   var borders =
     join(edges.map(edge => Border { points: [edge.from, edge.to], left: none, right: none }))
@@ -40,16 +40,16 @@ pub fn find(outlines: [Outline], gap_limit: F64, fit: Fit = Fit.empty()) -> Foun
     give(edit borders, cover.side, cover.districts.min_by(district => (sizes[district], district)))
   }
 
-  reaches = reaches_of(outlines, gap_limit)
-  overlaps = return_slivers(edit borders, covers, reaches, fit)
+  gauge = Gauge { gap_limit, ruler, reaches: reaches_of(outlines, gap_limit, ruler) }
+  overlaps = return_slivers(edit borders, covers, gauge, fit)
   borders.retain(it => it.left != it.right)
 
   // Sweeping a crumb can leave another behind, or turn its lake into a gap between districts.
   var gaps_closed = 0
   for _ in 0..max_sweeps {
-    gaps_closed += close_gaps(edit borders, gap_limit, reaches, fit)
+    gaps_closed += close_gaps(edit borders, gauge, fit)
     borders.retain(it => it.left != it.right)
-    if not sweep_crumbs(edit borders, reaches, fit) { break }
+    if not sweep_crumbs(edit borders, gauge, fit) { break }
     borders.retain(it => it.left != it.right)
   }
 
@@ -106,19 +106,22 @@ fn doubled_x(line: Border) -> Int { line.points[0].x + line.points[1].x }
 // Where a ring is, and how far it may snap.
 pub data Reach { district: Size, bounds: Bounds, distance: F64 }
 
-pub fn reaches_of(outlines: [Outline], distance: F64) -> List<Reach> {
+pub fn reaches_of(outlines: [Outline], distance: F64, ruler: Ruler) -> List<Reach> {
   outlines.map(it => Reach {
     district: it.district,
     bounds: Bounds.of(it.points),
-    distance: it.reach(distance),
+    distance: it.reach(distance, ruler),
   })
 }
 
+// Tells which patches of ground are thin enough to change hands.
+type Gauge { gap_limit: F64, ruler: Ruler, reaches: List<Reach> }
+
 // Whether a patch of ground is within the reach of each of these districts' rings that's near it.
 // A whole island or a tiny town never is.
-fn is_sliver(patch: [Point], districts: [Size], reaches: [Reach]) -> Bool {
-  (place, width) = (Bounds.of(patch), thickness(patch))
-  reaches.all(
+fn Gauge.is_sliver(self, patch: [Point], districts: [Size]) -> Bool {
+  (place, width) = (Bounds.of(patch), thickness(patch, @ruler))
+  @reaches.all(
     it => width <= it.distance or not (districts.has(it.district) and it.bounds.overlaps(place))
   )
 }
@@ -128,7 +131,7 @@ fn is_sliver(patch: [Point], districts: [Size], reaches: [Reach]) -> Bool {
 fn return_slivers(
   edit borders: List<Border>,
   covers: [Cover],
-  reaches: [Reach],
+  gauge: Gauge,
   fit: Fit,
 ) -> List<Overlap> {
   contested = covers.filter(cover => cover.districts.size > 1)
@@ -141,7 +144,7 @@ fn return_slivers(
 
     for overlap in assemble(borders, group.map(cover => cover.side)) {
       rim = walk(borders, overlap[0])
-      if not is_sliver(rim, districts, reaches) {
+      if not gauge.is_sliver(rim, districts) {
         wider.push(Overlap { districts, bounds: Bounds.of(rim) })
       } else if keeper is not none and overlap.size == 1 {
         for side in overlap[0] { give(edit borders, side, keeper) }
@@ -154,22 +157,22 @@ fn return_slivers(
 
 // Gives each sliver to one of its neighbors. A gap that has an island in it is left. So is a
 // district's own lake, unless it's a pinhole that joining a ragged border has opened.
-fn close_gaps(edit borders: List<Border>, gap_limit: F64, reaches: [Reach], fit: Fit) -> Int {
+fn close_gaps(edit borders: List<Border>, gauge: Gauge, fit: Fit) -> Int {
   unowned = all_sides(borders).filter(side => side.owner(borders) is none)
   var closed = 0
   for gap in assemble(borders, unowned) {
     [shore] = gap else continue
     neighbors = neighbors_along(shore, borders)
     rim = walk(borders, shore)
-    if thickness(rim) > gap_limit { continue }
+    if thickness(rim, gauge.ruler) > gauge.gap_limit { continue }
     if neighbors.all(it => it == neighbors[0]) {
-      is_pinhole = fit.has_ragged_border(neighbors[0]) and is_sliver(rim, neighbors, reaches)
+      is_pinhole = fit.has_ragged_border(neighbors[0]) and gauge.is_sliver(rim, neighbors)
       if not is_pinhole { continue }
     }
 
     var lengths = Map<Size, F64>()
     for at, side in shore {
-      length = Ruler {}.distance(side.start(borders), side.end(borders))
+      length = gauge.ruler.distance(side.start(borders), side.end(borders))
       lengths.get_or_insert(neighbors[at], 0.0) += length
     }
 
@@ -195,7 +198,7 @@ fn upset_by_growing(district: Size, shore_lengths: Map<Size, F64>, fit: Fit) -> 
 
 // Joining a ragged border can cut a sliver off a district. That would be a new piece, so it goes to
 // the neighbor across that border. This returns false if there were none.
-fn sweep_crumbs(edit borders: List<Border>, reaches: [Reach], fit: Fit) -> Bool {
+fn sweep_crumbs(edit borders: List<Border>, gauge: Gauge, fit: Fit) -> Bool {
   var has_swept = false
   for owner, sides in all_sides(borders).group_by(side => side.owner(borders)) {
     district = owner else continue
@@ -203,7 +206,7 @@ fn sweep_crumbs(edit borders: List<Border>, reaches: [Reach], fit: Fit) -> Bool 
     for rank, piece in assemble(borders, sides) {
       [rim] = piece else continue
       heir = heir_to_crumb(district, neighbors_along(rim, borders), fit) else continue
-      if rank == 0 or not is_sliver(walk(borders, rim), [district], reaches) { continue }
+      if rank == 0 or not gauge.is_sliver(walk(borders, rim), [district]) { continue }
       for side in rim { give(edit borders, side, heir) }
       has_swept = true
     }

@@ -2,6 +2,8 @@ import ../sketches { outlines, sketch_of }
 
 const west = "0,0 10,0 10,10 0,10"
 
+fn find_in(sketches: [Str]) -> Found { find(outlines(sketches), 0.0, Ruler {}) }
+
 // The area of each of a district's rings, part by part.
 fn areas(found: Found, district: Size) -> List<List<F64>> {
   sides = all_sides(found.borders).filter(side => side.owner(found.borders) == district)
@@ -9,39 +11,38 @@ fn areas(found: Found, district: Size) -> List<List<F64>> {
 }
 
 test "two neighbors have one border between them" {
-  found = find(outlines(["0,0 10,0 12,5 10,10 0,10", "10,0 12,5 10,10 20,10 20,0"]), 0.0)
+  found = find_in(["0,0 10,0 12,5 10,10 0,10", "10,0 12,5 10,10 20,10 20,0"])
   [shared] = found.borders.filter(it => it.is_shared()) else panic("there isn't just one")
   expect (sketch_of(shared.points), shared.left, shared.right) == ("10,0 12,5 10,10", 0, 1)
   expect found.borders.size == 3 and not found.has_overlaps
 }
 
 test "three districts meet at a junction, even in the middle of an edge" {
-  found = find(outlines([west, "10,0 20,0 20,4 10,4", "10,4 20,4 20,10 10,10"]), 0.0)
+  found = find_in([west, "10,0 20,0 20,4 10,4", "10,4 20,4 20,10 10,10"])
   expect sketch_of(border.junctions(found.borders).sorted_by(it => it.id()))
     == "10,0 10,4 10,10 20,4"
 }
 
 test "an overlap goes to the smaller district" {
-  found = find(outlines([west, "8,2 14,2 14,8 8,8", "2,2 4,2 4,4 2,4"]), 0.0)
+  found = find_in([west, "8,2 14,2 14,8 8,8", "2,2 4,2 4,4 2,4"])
   expect found.has_overlaps
   expect [areas(found, 0), areas(found, 1), areas(found, 2)] == [[[88.0, -4.0]], [[36.0]], [[4.0]]]
 }
 
 test "a hole belongs to the island that it's in" {
   nested = "{west} | 1,1 9,1 9,9 1,9 | 2,2 8,2 8,8 2,8 | 4,4 5,4 5,5 4,5"
-  expect areas(find(outlines([nested]), 0.0), 0) == [[100.0, -64.0], [36.0, -1.0]]
+  expect areas(find_in([nested]), 0) == [[100.0, -64.0], [36.0, -1.0]]
 }
 
 test "pieces that touch at corners are separate parts, and a hole may touch the outside" {
-  expect areas(find(outlines(["0,0 5,0 2,5 5,10 0,10 | 5,0 12,0 12,10 5,10 8,5"]), 0.0), 0)
-    == [[55.0], [35.0]]
-  expect areas(find(outlines(["{west} | 0,0 4,2 2,4"]), 0.0), 0) == [[100.0, -6.0]]
+  expect areas(find_in(["0,0 5,0 2,5 5,10 0,10 | 5,0 12,0 12,10 5,10 8,5"]), 0) == [[55.0], [35.0]]
+  expect areas(find_in(["{west} | 0,0 4,2 2,4"]), 0) == [[100.0, -6.0]]
 }
 
 test "a sliver between districts is closed, but a lake isn't" {
   given = outlines(["0,0 10,0 9,5 10,10 0,10 | 2,2 3,2 3,3", "10,0 20,0 20,10 10,10"])
-  found = find(given, 1.0)
+  found = find(given, 1.0, Ruler {})
   expect found.gaps_closed == 1 and found.borders.count(it => it.is_shared()) == 1
   expect areas(found, 0)[0][1] == -0.5
-  expect find(given, 0.4).gaps_closed == 0
+  expect find(given, 0.4, Ruler {}).gaps_closed == 0
 }

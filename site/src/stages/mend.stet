@@ -36,7 +36,7 @@ type Hub { point: Point, radius: F64, bounds: Bounds }
 
 fn hubs_for(upsets: [Upset], baseline: Baseline) -> List<Hub> {
   (junctions, distance, ruler) = (baseline.junctions(), baseline.distance, baseline.ruler)
-  reaches = borders.reaches_of(baseline.outlines, distance)
+  reaches = borders.reaches_of(baseline.outlines, distance, ruler)
   var hubs = List<Hub>()
   for upset in upsets {
     point = center_of(upset, junctions, baseline) else continue
@@ -45,7 +45,7 @@ fn hubs_for(upsets: [Upset], baseline: Baseline) -> List<Hub> {
     if hubs.any(hub => ruler.distance(hub.point, point) <= distance) { continue }
 
     // It reaches no farther than any ring there may snap, so that a tiny one isn't crushed.
-    bounds = Bounds.of([point]).grown(distance / ruler.cell_width)
+    bounds = Bounds.of([point]).grown(distance, ruler)
     radius = reaches.filter(it => it.bounds.overlaps(bounds)).map(it => it.distance).min()
     hubs.push(Hub { point, radius: radius else distance, bounds })
   }
@@ -87,6 +87,7 @@ fn gathered(atlas: Atlas, hubs: [Hub], baseline: Baseline) -> Mended {
     }
   }
 
-  redrawn = Atlas(borders.find(outlines, baseline.distance, baseline.fit).borders, atlas.names())
+  found = borders.find(outlines, baseline.distance, baseline.ruler, baseline.fit)
+  redrawn = Atlas(found.borders, atlas.names())
   Mended { upsets: baseline.upsets_in(redrawn), atlas: redrawn, moves: moves.values() }
 }

@@ -37,7 +37,7 @@ pub data Mesh { ruler: Ruler, nodes: List<Node>, index: PointIndex, courses: Lis
 pub fn Mesh.new(outlines: [Outline], distance: F64, ruler: Ruler) -> Mesh {
   var nodes = List<Node>(), by_id = Map<Int, Size>(), pasted = List<Course>()
   for outline in outlines {
-    var course = Course { district: outline.district, reach: outline.reach(distance), nodes: [] }
+    var course = Course { district: outline.district, reach: outline.reach(distance, ruler), nodes: [] }
     for point in outline.points {
       number = by_id.get_or_insert(point.id(), nodes.size)
       if number == nodes.size { nodes.push(Node { point, reach: course.reach }) }
@@ -118,7 +118,7 @@ pub fn Mesh.shores(self, course: Course) -> List<Shore> {
 // An outline that overlaps this shore by its reach can reach as far again.
 fn Mesh.look_out_from(edit self, shore: Shore, reach: F64) {
   (start, end) = (@point(shore.from), @point(shore.to))
-  for number in @index.within(Bounds.between(start, end).grown(2.0 * reach)) {
+  for number in @index.within(Bounds.between(start, end).grown(2.0 * reach, @ruler)) {
     distance = @ruler.distance_to_segment(@point(number), start, end)
     edit node = @nodes[number]
     if node.districts.has(shore.district) {

@@ -48,8 +48,8 @@ pub fn snap(outlines: [Outline], distance: F64, ruler: Ruler) -> Snapped {
   }
 }
 
-pub fn Outline.reach(self, distance: F64) -> F64 {
-  min(distance, thickness(@points) * share_of_thickness)
+pub fn Outline.reach(self, distance: F64, ruler: Ruler) -> F64 {
+  min(distance, thickness(@points, ruler) * share_of_thickness)
 }
 
 fn Sites.new(outlines: [Outline], distance: F64, ruler: Ruler) -> Sites {
@@ -68,7 +68,7 @@ fn Sites.close_pairs(self) -> List<(F64, Size, Size)> {
   for one, site in @all {
     if @mesh.nodes[one].is_inland() { continue }
     var partners = List<(F64, Size, Size)>()
-    for other in @mesh.index.within(Bounds.of([site.point]).grown(site.reach)) {
+    for other in @mesh.index.within(Bounds.of([site.point]).grown(site.reach, @mesh.ruler)) {
       if site.shares_a_district(@all[other]) or @mesh.nodes[other].is_behind_shore { continue }
       partners.push((@mesh.ruler.distance(site.point, @all[other].point), one, other))
     }
@@ -197,7 +197,7 @@ fn Sites.stitches_for(self, course: Course, edge_uses: Map<(Int, Int), Int>) -> 
 fn Sites.stitches_beside(self, course: Course, edge: Size) -> List<Stitch> {
   (start, end) = (@destination(course.nodes[edge]), @destination(course.after(edge)))
   var stitches = List<Stitch>()
-  for number in @mesh.index.within(Bounds.of([start, end]).grown(course.reach)) {
+  for number in @mesh.index.within(Bounds.of([start, end]).grown(course.reach, @mesh.ruler)) {
     site = @all[number]
     if site.leader is not none or site.districts.has(course.district) { continue }
     along = @mesh.ruler.along(site.point, start, end)

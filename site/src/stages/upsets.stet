@@ -131,7 +131,10 @@ fn Baseline.changed_pieces(self, atlas: Atlas) -> List<Upset> {
 
 // One district's rings with no others near it. An outline that touches itself may make several.
 fn rings_alone(outlines: [Outline]) -> List<List<Point>> {
-  lines = borders.find(outlines, 0.0).borders catch _ { return outlines.map(it => it.points) }
+  lines = borders.find(outlines, 0.0, Ruler {}).borders catch _ {
+    return outlines.map(it => it.points)
+  }
+
   own = all_sides(lines).filter(side => side.owner(lines) is not none)
   assemble(lines, own).flatten().map(sides => walk(lines, sides))
 }

@@ -14,7 +14,7 @@ const change_length = 16.0
 pub view Magnifier(change: Change, original: Atlas, slim: Slim, frame: Frame, zoom: F64) {
   power = max(change_length / (change.distance * frame.up), 2.0 * zoom)
   lens = frame.magnified(change.point, power)
-  sight = Bounds.of([change.point]).grown(radius / lens.across)
+  sight = Bounds.of([change.point]).grown(radius / lens.up, slim.grid.ruler())
   share = slim.grid.ruler().along(change.point, change.from, change.to)
 
   // Near the edge of the drawing, the lens moves in far enough to be seen whole.
