@@ -46,3 +46,8 @@ test "a sliver between districts is closed, but a lake isn't" {
   expect areas(found, 0)[0][1] == -0.5
   expect find(given, 0.4, Ruler {}).gaps_closed == 0
 }
+
+test "a ring of suburbs is smaller than its county, since its hole isn't its own" {
+  found = find_in(["0,0 100,0 100,100 0,100", "5,5 95,5 95,95 5,95 | 10,10 90,10 90,90 10,90"])
+  expect areas(found, 1) == [[8100.0, -6400.0]]
+}
