@@ -51,3 +51,32 @@ test "a ring of suburbs is smaller than its county, since its hole isn't its own
   found = find_in(["0,0 100,0 100,100 0,100", "5,5 95,5 95,95 5,95 | 10,10 90,10 90,90 10,90"])
   expect areas(found, 1) == [[8100.0, -6400.0]]
 }
+
+type Corner = Int where 0 <= it <= 5
+
+// A rectangle, given by two corners. Where a district's two overlap, it has a hole.
+type Block { x: Corner, y: Corner, other_x: Corner, other_y: Corner }
+
+fn Block.sketch(self) -> Text {
+  (left, right, bottom, top) = (2 * @x, 2 * @other_x, 2 * @y, 2 * @other_y)
+  "{left},{bottom} {right},{bottom} {right},{top} {left},{top}"
+}
+
+fn Block.has(self, x: Int, y: Int) -> Bool {
+  (@x <= x) != (@other_x <= x) and (@y <= y) != (@other_y <= y)
+}
+
+test "each spot goes to the district that covers the least ground" (blocks: [(Block, Block); 3]) {
+  sketches: List<Text> = blocks.map(((one, other)) => "{one.sketch()} | {other.sketch()}")
+  found = find_in(sketches.map(it => it[..]))
+  cells = List.filled_by(25, at => (at % 5, at / 5))
+  grounds = blocks.map(((one, other)) => cells.filter(((x, y)) => one.has(x, y) != other.has(x, y)))
+  for district, ground in grounds {
+    kept = ground.count(cell => {
+      rivals = [0, 1, 2].filter(it => grounds[it].has(cell))
+      rivals.min_by(it => grounds[it].size) == district
+    })
+
+    expect areas(found, district).flatten().sum() == 4.0 * F64(kept)
+  }
+}
