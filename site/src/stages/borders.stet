@@ -30,12 +30,8 @@ pub fn find(outlines: [Outline], gap_limit: F64, ruler: Ruler, fit: Fit = Fit.em
   edges = untangle(outlines)
   var borders =
     join(edges.map(edge => Border { points: [edge.from, edge.to], left: none, right: none }))
-  var sizes = Map<Size, F64>()
-  for outline in outlines {
-    sizes.get_or_insert(outline.district, 0.0) += area(outline.points).abs()
-  }
-
   covers = find_covers(borders, edges)
+  sizes = areas_covered(borders, covers)
   for cover in covers {
     give(edit borders, cover.side, cover.districts.min_by(district => (sizes[district], district)))
   }
@@ -102,6 +98,19 @@ fn find_covers(borders: [Border], edges: [Edge]) -> List<Cover> {
 }
 
 fn doubled_x(line: Border) -> Int { line.points[0].x + line.points[1].x }
+
+// The area that each district was pasted with. It's the sum of the fans from the origin to its
+// sides.
+fn areas_covered(borders: [Border], covers: [Cover]) -> Map<Size, F64> {
+  fans = borders.map(line => area([Point { x: 0, y: 0 }] + line.points))
+  var sizes = Map<Size, F64>()
+  for cover in covers {
+    fan = if cover.side.is_reversed { -fans[cover.side.border] } else { fans[cover.side.border] }
+    for district in cover.districts { sizes.get_or_insert(district, 0.0) += fan }
+  }
+
+  sizes
+}
 
 // Where a ring is, and how far it may snap.
 pub data Reach { district: Size, bounds: Bounds, distance: F64 }
