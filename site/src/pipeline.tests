@@ -424,3 +424,22 @@ test "the snap distance is the same on the ground, at any latitude and in either
     expect shared_borders(traced).size == if gap < 0.1 { 1 } else { 0 }
   }
 }
+
+// A tiny town stands at the head of a long, thin gap between two ragged districts.
+fn town_by_a_gap(half_town: F64, half_gap: F64, place: Size) -> Text {
+  (left, right, bottom) = (180.0 - half_town, 180.0 + half_town, 100.0 - 2.0 * half_town)
+  (west_bank, east_bank) = (left - 0.01, right + 0.01)
+  var lines: List<Text> = [
+    "A: 0,0 {west_bank},0 {west_bank},100.01 {180.0 - half_gap},100.01 180,300 180,360 0,360",
+    "B: 360,0 {east_bank},0 {east_bank},100.01 {180.0 + half_gap},100.01 180,300 180,360 360,360",
+  ]
+
+  lines.insert(place, "Town: {left},{bottom} {right},{bottom} {right},100 {left},100")
+  lines.join("\n")
+}
+
+test "a tiny town isn't given the long gap beside it" {
+  traced = Traced.of(town_by_a_gap(0.1, 0.06, 0), Options {})
+  expect traced.gaps_closed == 1
+    and not sketch(traced, traced.atlas.outline(0)[0]).contains("180,300")
+}
