@@ -443,3 +443,19 @@ test "a tiny town isn't given the long gap beside it" {
   expect traced.gaps_closed == 1
     and not sketch(traced, traced.atlas.outline(0)[0]).contains("180,300")
 }
+
+type Tenths = Int where 1 <= it <= 9
+
+test "a tiny town keeps about its size, whatever is closed beside it" (
+  town: Tenths,
+  gap: Tenths,
+  snap_step: SnapStep,
+) {
+  half_town = F64(town) / 20.0
+  for place in 0..3 {
+    text = town_by_a_gap(half_town, half_town * F64(gap) / 10.0, place)
+    traced = Traced.of(text, Options { snap_step })
+    ground = area(traced.atlas.outline(place)[0]) * traced.grid.real_length(1.0).powi(2)
+    expect 0.5 <= ground / (2.0 * half_town).powi(2) <= 2.0
+  }
+}
