@@ -14,6 +14,9 @@ import ./untangle { Edge, toggle, untangle }
 
 const max_sweeps = 8
 
+// No gap or crumb adds more than this share to the district that takes it.
+const most_growth = 0.25
+
 // Ground that these districts all covered, and that's more than a sliver.
 pub data Overlap { districts: List<Size>, bounds: Bounds }
 
@@ -36,7 +39,7 @@ pub fn find(outlines: [Outline], gap_limit: F64, ruler: Ruler, fit: Fit = Fit.em
     give(edit borders, cover.side, cover.districts.min_by(district => (sizes[district], district)))
   }
 
-  gauge = Gauge { gap_limit, ruler, reaches: reaches_of(outlines, gap_limit, ruler) }
+  gauge = Gauge { gap_limit, ruler, reaches: reaches_of(outlines, gap_limit, ruler), sizes }
   overlaps = return_slivers(edit borders, covers, gauge, fit)
   borders.retain(it => it.left != it.right)
 
@@ -124,7 +127,11 @@ pub fn reaches_of(outlines: [Outline], distance: F64, ruler: Ruler) -> List<Reac
 }
 
 // Tells which patches of ground are thin enough to change hands.
-type Gauge { gap_limit: F64, ruler: Ruler, reaches: List<Reach> }
+type Gauge { gap_limit: F64, ruler: Ruler, reaches: List<Reach>, sizes: Map<Size, F64> }
+
+fn Gauge.has_room_for(self, district: Size, patch: [Point]) -> Bool {
+  area(patch).abs() <= most_growth * @sizes[district]
+}
 
 // Whether a patch of ground is within the reach of each of these districts' rings that's near it.
 // A whole island or a tiny town never is.
@@ -185,7 +192,8 @@ fn close_gaps(edit borders: List<Border>, gauge: Gauge, fit: Fit) -> Int {
       lengths.get_or_insert(neighbors[at], 0.0) += length
     }
 
-    heir = lengths.keys().min_by(district => upset_by_growing(district, lengths, fit))
+    heirs = lengths.keys().filter(district => gauge.has_room_for(district, rim))
+    heir = heirs.min_by(district => upset_by_growing(district, lengths, fit)) else continue
     for side in shore { give(edit borders, side, heir) }
     closed += 1
   }
@@ -215,7 +223,9 @@ fn sweep_crumbs(edit borders: List<Border>, gauge: Gauge, fit: Fit) -> Bool {
     for rank, piece in assemble(borders, sides) {
       [rim] = piece else continue
       heir = heir_to_crumb(district, neighbors_along(rim, borders), fit) else continue
-      if rank == 0 or not gauge.is_sliver(walk(borders, rim), [district]) { continue }
+      if rank == 0 { continue }
+      crumb = walk(borders, rim)
+      if not (gauge.is_sliver(crumb, [district]) and gauge.has_room_for(heir, crumb)) { continue }
       for side in rim { give(edit borders, side, heir) }
       has_swept = true
     }
