@@ -459,3 +459,25 @@ test "a tiny town keeps about its size, whatever is closed beside it" (
     expect 0.5 <= ground / (2.0 * half_town).powi(2) <= 2.0
   }
 }
+
+// Two districts that fit exactly, but for a lake on their border. A unit is a pixel on a phone.
+fn round_a_lake(width: F64, length: F64, corners: Int) -> Traced {
+  banks: List<Text> = [-0.5, 0.5].map(side => {
+    spots: List<Text> = List.filled_by(corners + 2, at => {
+      angle = (180.0 * F64(at) / F64(corners + 1)).to_radians()
+      "{180.0 + side * width * angle.sin()},{100.0 - length / 2.0 * angle.cos()}"
+    })
+
+    spots.join(" ")
+  })
+
+  text = "A: 0,0 180,0 {banks[0]} 180,360 0,360\nB: 360,0 180,0 {banks[1]} 180,360 360,360"
+  Traced.of(text, Options { snap_step: 8 })
+}
+
+test "a pond that's wider than the snap distance stays, and a sliver goes without a warning" {
+  pond = round_a_lake(1.8, 2.0, 9)
+  expect shared_borders(pond) == ["A|B 180,0 180,99", "A|B 180,101 180,360"]
+  sliver = round_a_lake(1.5, 50.0, 1)
+  expect shared_borders(sliver) == ["A|B 180,0 180,360"] and sliver.upsets.is_empty()
+}
