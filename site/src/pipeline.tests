@@ -481,3 +481,18 @@ test "a pond that's wider than the snap distance stays, and a sliver goes withou
   sliver = round_a_lake(1.5, 50.0, 1)
   expect shared_borders(sliver) == ["A|B 180,0 180,360"] and sliver.upsets.is_empty()
 }
+
+type Thirtieths = Int where 1 <= it <= 90
+
+test "a lake on an exact border is either kept whole or closed, and is never warned of" (
+  across: Thirtieths,
+  along: Thirtieths,
+  corners: Tenths,
+) {
+  (width, length) = (F64(across) / 30.0, F64(along).powi(2) / 50.0)
+  traced = round_a_lake(width, length, corners)
+  expect traced.upsets.is_empty() and pieces(traced) == ["A: 1", "B: 1"]
+  borders = shared_borders(traced).size
+  if width <= 1.0 and length > 30.0 * width { expect borders == 1 }
+  if width > 2.2 or width < length < 3.0 * width { expect borders == 2 }
+}
