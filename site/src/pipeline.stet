@@ -67,6 +67,7 @@ pub fn Traced.of(text: Str, options: Options) -> Traced fails Problem {
     fit: snapped.fit,
     joints: snapped.joints,
     overlaps: found.overlaps,
+    slot_rims: found.slot_rims,
     distance,
     ruler: grid.ruler(),
   }

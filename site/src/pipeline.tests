@@ -170,7 +170,7 @@ test "two groups that each fit are joined, and keep their junctions, neighbors a
 }
 
 test "the same holds where that leaves a pinhole, or sweeps one crumb into another" {
-  (seed, snap_step) = each((1699, 10), (4937, 8), (2179, 10), (4605, 6))
+  (seed, snap_step) = each((1699, 10), (4937, 8), (2179, 10), (4605, 6), (248, 8), (1086, 10))
   check_with_two_groups(u64(seed), SnapStep(snap_step))
 }
 
@@ -323,8 +323,10 @@ test "a thin slot between districts that fit is closed without making new neighb
     + square("NW", 0.0, 1000.0)
     + square("NE", 2000.0, 1000.0)
     + "N: 1000,1000.2 2000,1000.2 2000,2000 1000,2000"
-  expect shared_borders(Traced.of(text, Options {})).map(it => it.cut(' ').0)
+  traced = Traced.of(text, Options {})
+  expect shared_borders(traced).map(it => it.cut(' ').0)
     == ["NE|SE", "NW|SW", "N|NE", "N|NW", "N|S", "S|SE", "S|SW"]
+  expect traced.upsets.is_empty()
 }
 
 test "towns on top of districts that fit keep their ground, and snap to the border beside them" {
@@ -494,5 +496,5 @@ test "a lake on an exact border is either kept whole or closed, and is never war
   expect traced.upsets.is_empty() and pieces(traced) == ["A: 1", "B: 1"]
   borders = shared_borders(traced).size
   if width <= 1.0 and length > 30.0 * width { expect borders == 1 }
-  if width > 2.2 or width < length < 3.0 * width { expect borders == 2 }
+  if min(width, length) > 2.2 or width < length < 3.0 * width { expect borders == 2 }
 }

@@ -33,9 +33,11 @@ pub fn atlas_of(sketches: [Str]) -> Atlas {
 
 pub fn baseline_of(sketches: [Str], distance: F64) -> Baseline {
   snapped = snap(outlines(sketches), distance, Ruler {})
+  found = borders.find(snapped.outlines, distance, Ruler {}, snapped.fit)
   Baseline {
     outlines: outlines(sketches),
-    overlaps: borders.find(snapped.outlines, distance, Ruler {}, snapped.fit).overlaps,
+    overlaps: found.overlaps,
+    slot_rims: found.slot_rims,
     fit: snapped.fit,
     joints: snapped.joints,
     distance,

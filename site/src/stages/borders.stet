@@ -17,6 +17,9 @@ const max_sweeps = 8
 // No gap or crumb adds more than this share to the district that takes it.
 const most_growth = 0.25
 
+// A gap that's more than this many times as long as it's thick is a slot, and not a pond.
+const longest_pond = 20.0
+
 // Ground that these districts all covered, and that's more than a sliver.
 pub data Overlap { districts: List<Size>, bounds: Bounds }
 
@@ -26,6 +29,8 @@ pub data Found {
   has_overlaps: Bool,
   overlaps: List<Overlap>,
   gaps_closed: Int,
+  // The points round the long, thin gaps among districts that otherwise fit.
+  slot_rims: Set<Point>,
 }
 
 // A gap between districts is closed if it's thinner than `gap_limit`.
@@ -44,9 +49,9 @@ pub fn find(outlines: [Outline], gap_limit: F64, ruler: Ruler, fit: Fit = Fit.em
   borders.retain(it => it.left != it.right)
 
   // Sweeping a crumb can leave another behind, or turn its lake into a gap between districts.
-  var gaps_closed = 0
+  var gaps_closed = 0, slot_rims = Set<Point>()
   for _ in 0..max_sweeps {
-    gaps_closed += close_gaps(edit borders, gauge, fit)
+    gaps_closed += close_gaps(edit borders, edit slot_rims, gauge, fit)
     borders.retain(it => it.left != it.right)
     if not sweep_crumbs(edit borders, gauge, fit) { break }
     borders.retain(it => it.left != it.right)
@@ -57,6 +62,7 @@ pub fn find(outlines: [Outline], gap_limit: F64, ruler: Ruler, fit: Fit = Fit.em
     has_overlaps: covers.any(it => it.districts.size > 1),
     overlaps,
     gaps_closed,
+    slot_rims,
   }
 }
 
@@ -129,6 +135,10 @@ pub fn reaches_of(outlines: [Outline], distance: F64, ruler: Ruler) -> List<Reac
 // Tells which patches of ground are thin enough to change hands.
 type Gauge { gap_limit: F64, ruler: Ruler, reaches: List<Reach>, sizes: Map<Size, F64> }
 
+fn Gauge.is_pond(self, patch: [Point]) -> Bool {
+  area(patch).abs() * @ruler.cell_width <= longest_pond * thickness(patch, @ruler).powi(2)
+}
+
 fn Gauge.has_room_for(self, district: Size, patch: [Point]) -> Bool {
   area(patch).abs() <= most_growth * @sizes[district]
 }
@@ -171,9 +181,15 @@ fn return_slivers(
   wider
 }
 
-// Gives each sliver to one of its neighbors. A gap that has an island in it is left. So is a
-// district's own lake, unless it's a pinhole that joining a ragged border has opened.
-fn close_gaps(edit borders: List<Border>, gauge: Gauge, fit: Fit) -> Int {
+// Gives each sliver to one of its neighbors. A gap is left if it has an island in it, or is a pond
+// that was pasted among districts that fit. So is a district's own lake, unless it's a pinhole that
+// joining a ragged border has opened.
+fn close_gaps(
+  edit borders: List<Border>,
+  edit slot_rims: Set<Point>,
+  gauge: Gauge,
+  fit: Fit,
+) -> Int {
   unowned = all_sides(borders).filter(side => side.owner(borders) is none)
   var closed = 0
   for gap in assemble(borders, unowned) {
@@ -184,6 +200,9 @@ fn close_gaps(edit borders: List<Border>, gauge: Gauge, fit: Fit) -> Int {
     if neighbors.all(it => it == neighbors[0]) {
       is_pinhole = fit.has_ragged_border(neighbors[0]) and gauge.is_sliver(rim, neighbors)
       if not is_pinhole { continue }
+    } else if is_pasted_among_fits(shore, neighbors, borders, fit) {
+      if gauge.is_pond(rim) { continue }
+      for point in rim { slot_rims.add(point) }
     }
 
     var lengths = Map<Size, F64>()
@@ -199,6 +218,16 @@ fn close_gaps(edit borders: List<Border>, gauge: Gauge, fit: Fit) -> Int {
   }
 
   closed
+}
+
+// Snapping can open a gap between districts that fit too, but only by parting them at a new point.
+fn is_pasted_among_fits(shore: [Side], neighbors: [Size], borders: [Border], fit: Fit) -> Bool {
+  for at, side in shore {
+    is_parting = neighbors[at] != neighbors[(at + 1) % shore.size]
+    if is_parting and not fit.has_parting_at(side.end(borders)) { return false }
+  }
+
+  fit.joins_all(neighbors)
 }
 
 // What it would do to an exact fit if this district took a gap, with the worst first: give it new

@@ -1,6 +1,7 @@
 // Finds which districts already fit exactly, so that snapping can leave them as they are.
 import graph { UnionFind }
 import ../geometry/crossing { cross }
+import ../geometry/point { Point }
 import ../geometry/ring { Bounds, surrounds_midpoint }
 import ./mesh { Mesh, Node, Shore }
 import ./snap { Outline }
@@ -19,10 +20,12 @@ pub type Fit {
   stakes: Map<Size, Stake>,
   blocks: Map<Size, Size>,
   ragged: Set<Size>,
+  // The points where districts that touch leave each other.
+  partings: Set<Point>,
 }
 
 // Nothing is known to fit.
-pub fn Fit.empty() -> Fit { Fit { contacts: Map(), stakes: Map(), blocks: Map(), ragged: Set() } }
+pub fn Fit.empty() -> Fit { Fit { contacts: Map(), stakes: Map(), blocks: Map(), ragged: Set(), partings: Set() } }
 
 pub fn Fit.new(outlines: [Outline], mesh: Mesh) -> Fit {
   var fit = Fit.empty()
@@ -30,6 +33,10 @@ pub fn Fit.new(outlines: [Outline], mesh: Mesh) -> Fit {
   fit.find_near_misses(outlines, mesh)
   for course in mesh.courses {
     for shore in mesh.shores(course) { fit.find_overlaps_from(shore, outlines, mesh) }
+  }
+
+  for node in mesh.nodes {
+    if node.districts.size > 1 and not node.is_inland() { fit.partings.add(node.point) }
   }
 
   var linked = UnionFind()
@@ -55,6 +62,11 @@ pub fn Fit.new(outlines: [Outline], mesh: Mesh) -> Fit {
 pub fn Fit.joins(self, one: Size, other: Size) -> Bool {
   if @contacts.get(pair(one, other)) is some(contact) { return not contact.is_ragged }
   @blocks.has(one) and @blocks.get(one) == @blocks.get(other)
+}
+
+pub fn Fit.joins_all(self, districts: [Size]) -> Bool {
+  distinct = Set.of(districts).keys()
+  distinct.all(one => distinct.all(other => one == other or @joins(one, other)))
 }
 
 pub fn Fit.stake(self, district: Size) -> Stake { @stakes.get(district) else :nothing }
@@ -83,6 +95,8 @@ pub fn Fit.is_ragged(self, one: Size, other: Size) -> Bool {
 }
 
 pub fn Fit.has_ragged_border(self, district: Size) -> Bool { @ragged.has(district) }
+
+pub fn Fit.has_parting_at(self, point: Point) -> Bool { @partings.has(point) }
 
 fn pair(one: Size, other: Size) -> (Size, Size) { (min(one, other), max(one, other)) }
 

@@ -1,7 +1,8 @@
 // Checks that snapping kept the junctions, neighbors and pieces of the districts that fit.
 //
-// Two changes are meant, and aren't upsets. Junctions that face each other across a ragged seam
-// become one, and a district gives up ground where a smaller one was pasted on top of it.
+// Three changes are meant, and aren't upsets. Junctions that face each other across a ragged seam
+// become one, a district gives up ground where a smaller one was pasted on top of it, and a long,
+// thin gap is closed.
 import ../geometry/point { Point }
 import ../geometry/ring { Bounds, area }
 import ../geometry/ruler { Ruler }
@@ -24,6 +25,7 @@ pub data Baseline {
   fit: Fit,
   joints: Joints,
   overlaps: List<Overlap>,
+  slot_rims: Set<Point>,
   distance: F64,
   ruler: Ruler,
 }
@@ -33,10 +35,9 @@ pub fn Baseline.upsets_in(self, atlas: Atlas) -> List<Upset> {
   if @distance == 0.0 { return [] }
 
   now = Joints.of(atlas.borders, @fit)
-  found = missing_neighbors(@joints, now)
-    + missing_neighbors(now, @joints)
-    + @changed_junctions(now)
-    + @changed_pieces(atlas)
+  at_points =
+    missing_neighbors(@joints, now) + missing_neighbors(now, @joints) + @changed_junctions(now)
+  found = at_points.filter(upset => not @slot_rims.has(upset.place[0])) + @changed_pieces(atlas)
   found.filter(upset => not @is_overlapped(upset.districts, upset.place))
 }
 
