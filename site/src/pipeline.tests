@@ -1,7 +1,7 @@
 // These paste a map, and judge the districts and borders that are found in it.
 import random
 import ./geometry/point { Point }
-import ./geometry/ring { area }
+import ./geometry/ring { area, is_inside }
 import ./geometry/ruler { Ruler }
 import ./input/sample
 import ./map/border { all_sides, junctions }
@@ -497,4 +497,29 @@ test "a lake on an exact border is either kept whole or closed, and is never war
   borders = shared_borders(traced).size
   if width <= 1.0 and length > 30.0 * width { expect borders == 1 }
   if min(width, length) > 2.2 or width < length < 3.0 * width { expect borders == 2 }
+}
+
+// A square lake, from which a creek narrows to nothing over 250 pixels.
+fn lake_with_a_creek(width: F64, creek: F64, snap_step: SnapStep) -> Traced {
+  banks: List<Text> = [-0.5, 0.5].map(side => {
+    (shore, mouth, top) = (180.0 + side * width, 180.0 + side * creek, 50.0 + width)
+    "180,50 {shore},50 {shore},{top} {mouth},{top} 180,310"
+  })
+
+  text = "A: 0,0 180,0 {banks[0]} 180,360 0,360\nB: 360,0 180,0 {banks[1]} 180,360 360,360"
+  Traced.of(text, Options { snap_step })
+}
+
+fn is_water(traced: Traced, x: F64, y: F64) -> Bool {
+  cell = traced.grid.real_length(1.0)
+  spot = Point {
+    x: (x / cell).to_int_clamped(0, 1_000_000),
+    y: (y / cell).to_int_clamped(0, 1_000_000),
+  }
+
+  [0, 1].all(district => not is_inside(spot, traced.atlas.outline(district)))
+}
+
+test "a lake isn't filled in along with its creek" {
+  expect is_water(lake_with_a_creek(2.5, 0.12, 5), 179.5, 51.0)
 }
