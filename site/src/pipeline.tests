@@ -523,3 +523,14 @@ fn is_water(traced: Traced, x: F64, y: F64) -> Bool {
 test "a lake isn't filled in along with its creek" {
   expect is_water(lake_with_a_creek(2.5, 0.12, 5), 179.5, 51.0)
 }
+
+test "water that's farther than the snap distance from any shore stays water" (
+  across: Thirtieths,
+  creek: Tenths,
+  snap_step: SnapStep,
+) {
+  distance = max(snap_pixels[snap_step], 0.01)
+  width = (3.0 + F64(across) / 9.0) * distance
+  traced = lake_with_a_creek(width, F64(creek) / 4.0 * distance, snap_step)
+  expect is_water(traced, 180.0 - distance / 4.0, 50.0 + width / 2.0)
+}
