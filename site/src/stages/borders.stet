@@ -9,6 +9,7 @@ import ../geometry/ruler { Ruler }
 import ../map/border { Border, Side, all_sides, join, walk }
 import ../map/parts { assemble }
 import ./fit { Fit }
+import ./label { roomiest_spot }
 import ./snap { Outline }
 import ./untangle { Edge, toggle, untangle }
 
@@ -135,6 +136,11 @@ pub fn reaches_of(outlines: [Outline], distance: F64, ruler: Ruler) -> List<Reac
 // Tells which patches of ground are thin enough to change hands.
 type Gauge { gap_limit: F64, ruler: Ruler, reaches: List<Reach>, sizes: Map<Size, F64> }
 
+// It has to be thin on average, and also have no spot that's farther than the limit from its rim.
+fn Gauge.is_thin_gap(self, rim: [Point]) -> Bool {
+  thickness(rim, @ruler) <= @gap_limit and roomiest_spot([rim], @ruler, @gap_limit) is none
+}
+
 fn Gauge.is_pond(self, patch: [Point]) -> Bool {
   area(patch).abs() * @ruler.cell_width <= longest_pond * thickness(patch, @ruler).powi(2)
 }
@@ -196,7 +202,7 @@ fn close_gaps(
     [shore] = gap else continue
     neighbors = neighbors_along(shore, borders)
     rim = walk(borders, shore)
-    if thickness(rim, gauge.ruler) > gauge.gap_limit { continue }
+    if not gauge.is_thin_gap(rim) { continue }
     if neighbors.all(it => it == neighbors[0]) {
       is_pinhole = fit.has_ragged_border(neighbors[0]) and gauge.is_sliver(rim, neighbors)
       if not is_pinhole { continue }

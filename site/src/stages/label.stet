@@ -22,6 +22,13 @@ fn is_better(one: Patch, other: Patch) -> Bool { one.promise > other.promise }
 pub fn place_label(rings: [List<Point>], ruler: Ruler) -> Label? {
   claim if result is some(label) { lies_inside(label.point, rings) }
 
+  roomiest_spot(rings, ruler, 0.0)
+}
+
+// Returns none if no grid point is found that has more than `least_room`.
+pub fn roomiest_spot(rings: [List<Point>], ruler: Ruler, least_room: F64) -> Label? {
+  claim if result is some(label) { lies_inside(label.point, rings) }
+
   var best: Label? = none
   var patches = Heap<Patch>()
   patches.push(
@@ -38,11 +45,11 @@ pub fn place_label(rings: [List<Point>], ruler: Ruler) -> Label? {
     point = middle(patch.bounds)
     room = distance_to_edge(point, rings, ruler)
     is_within = is_inside(point, rings)
-    if is_within and room > (best?.room else 0.0) { best = Label { point, room } }
+    if is_within and room > (best?.room else least_room) { best = Label { point, room } }
 
     corner = Point { x: Coordinate(patch.bounds.east), y: Coordinate(patch.bounds.north) }
     promise = ruler.distance(point, corner) + if is_within { room } else { -room }
-    if promise <= 0.0 { continue }
+    if promise <= least_room { continue }
     for bounds in halves(patch.bounds) { patches.push(Patch { bounds, promise }, is_better) }
   }
 
