@@ -22,6 +22,10 @@ test "a long, thin, bent strip gets a label" {
   expect label_in("0,0 500000,700000 1000000,0 500000,700020") is not none
 }
 
+test "so does one that's too thin for the search to land on" {
+  expect label_in("0,0 2000000,0 2000000,2000000 1999980,2000000 1999980,20 0,20") is not none
+}
+
 test "a shape with no grid point inside gets none" { expect label_in("0,0 1,0 1,9 0,9") is none }
 
 test "skipping far edges doesn't change the distance" (
