@@ -41,3 +41,13 @@ test "skipping far edges doesn't change the distance" (
 
   expect distance_to_edge(point, [ring], ruler) == (distances.min() else F64.infinity())
 }
+
+type Length = Int where 100 <= it <= 30_000_000
+type Width = Int where 2 <= it <= 40
+
+test "any frame that has grid points in it gets a label" (across: Length, up: Length, wall: Width) {
+  set_time_limit(120s)
+  (right, top) = (across - wall, up - wall)
+  outside = "0,0 {across},0 {across},{up} 0,{up}"
+  expect label_in("{outside} | {wall},{wall} {wall},{top} {right},{top} {right},{wall}") is not none
+}
