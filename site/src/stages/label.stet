@@ -9,6 +9,7 @@ import ../geometry/ruler { Ruler }
 const worthwhile_gain = 1.05
 const probes_once_inside = 600
 const max_probes = 20_000
+const edges_tried = 100
 
 // `room` is the distance to the nearest border.
 pub data Label { point: Point, room: F64 }
@@ -22,7 +23,27 @@ fn is_better(one: Patch, other: Patch) -> Bool { one.promise > other.promise }
 pub fn place_label(rings: [List<Point>], ruler: Ruler) -> Label? {
   claim if result is some(label) { lies_inside(label.point, rings) }
 
-  roomiest_spot(rings, ruler, 0.0)
+  roomiest_spot(rings, ruler, 0.0) else try spot_beside_an_edge(rings, ruler)
+}
+
+// The search can miss a hairline, but any spot in one is as good as another.
+fn spot_beside_an_edge(rings: [List<Point>], ruler: Ruler) -> Label? {
+  claim if result is some(label) { lies_inside(label.point, rings) }
+
+  for points in rings {
+    for at in 1..min(points.size, edges_tried) {
+      middle_of_edge = points[at - 1].toward(points[at], 0.5)
+      for (across, up) in [(1, 0), (0, 1), (-1, 0), (0, -1)] {
+        x = Coordinate.of(middle_of_edge.x + across) else continue
+        point = Point { x, y: Coordinate.of(middle_of_edge.y + up) else continue }
+        if is_inside(point, rings) {
+          return Label { point, room: distance_to_edge(point, rings, ruler) }
+        }
+      }
+    }
+  }
+
+  none
 }
 
 // Returns none if no grid point is found that has more than `least_room`.
