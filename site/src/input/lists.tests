@@ -75,3 +75,13 @@ test "no jumble of WKT makes it panic" (picks: List<u8>) {
   parts = ["POLYGON", "(", ")", "0 0,1 0,0 1", ",0 0", "\n", "É", ":", "SRID=1;", " Z", " EMPTY"]
   _ = read(picks.map(pick => parts[pick % parts.size]).join("")) catch _ { return }
 }
+
+test "a height is dropped from a list of arrays" {
+  text = "A: [[0, 0, 9], [4.5, 0, 9], [0, -3, 9], [0, 0, 9]]"
+  expect read(text) == [Shape { name: "A", rings: [triangle] }]
+}
+
+test "points of which only some have a height are refused" {
+  text = each("A: [[0, 0, 9], [4.5, 0], [0, -3, 9]]", "A: POLYGON((0 0 9, 4.5 0, 0 -3 9))")
+  expect read(text) fails Problem { message: "Line 1: some points have a height, and some don't." }
+}
