@@ -85,3 +85,28 @@ test "points of which only some have a height are refused" {
   text = each("A: [[0, 0, 9], [4.5, 0], [0, -3, 9]]", "A: POLYGON((0 0 9, 4.5 0, 0 -3 9))")
   expect read(text) fails Problem { message: "Line 1: some points have a height, and some don't." }
 }
+
+// How a point is opened, divided and closed, and what comes between two points.
+const punctuations = [
+  ("", ",", "", " "),
+  ("", " ", "", ", "),
+  ("", "\t", "", ","),
+  ("", ",", "", ";"),
+  ("", ", ", "", "; "),
+  ("[", ",", "]", ","),
+  ("[", ", ", "]", ", "),
+  ("(", " ", ")", ""),
+]
+
+test "points come back as they were written, with heights or without, in any punctuation" (
+  spots: List<(i16, i16)>,
+  height: i16?,
+) {
+  // The first point is like no other, so the outline never returns to it.
+  ring = triangle[1..] + spots.map(((x, y)) => Position { x: F64(x), y: F64(y) })
+  for (opening, divider, closing, between) in punctuations {
+    tail: Text = if height is some(it) { "{divider}{it}" } else { "" }
+    line = ring.map(it => "{opening}{it.x}{divider}{it.y}{tail}{closing}").join(between)
+    expect read("A: {line}") == [Shape { name: "A", rings: [ring] }]
+  }
+}
