@@ -48,8 +48,18 @@ fn is_name(line: Str) -> Bool {
   not (first[0] is '0'..='9' | '-' | '.' and words[words.size - 1].to_float() is not none)
 }
 
-fn Reader.read_list(edit self, line: Str) {
-  @read_points(line, point_size(line.words().list(), [3]))
+fn Reader.read_list(edit self, line: Str) { @read_points(line, point_size(points_in(line), [3])) }
+
+// The line's points, cut apart by whichever mark leaves two or three numbers in each. If none does,
+// the numbers are just paired off.
+fn points_in(line: Str) -> List<Str> {
+  for mark in "]);,".bytes {
+    if not line.has(mark) { continue }
+    points = line.split(mark).list().filter(point => not words_of(point).is_empty())
+    if points.size > 1 and points.all(point => words_of(point).size is 2 | 3) { return points }
+  }
+
+  line.words().list()
 }
 
 const brackets = ascii_set("()")
@@ -93,7 +103,12 @@ fn Reader.cut_short(self) -> Problem {
 
 // How many numbers each point has. KML and some WKT add a height, and WKT may add a measure too.
 fn point_size(points: [Str], longer_sizes: [Size]) -> Size {
-  longer_sizes.first_where(size => points.all(point => [0, size].has(words_of(point).size))) else 2
+  sizes = points.map(point => words_of(point).size).filter(size => size > 0)
+  if sizes.has(2) and sizes.has(3) and sizes.all(size => size is 2 | 3) {
+    fail Problem { message: "some points have a height, and some don't." }
+  }
+
+  longer_sizes.first_where(longer => sizes.all(size => size == longer)) else 2
 }
 
 fn Reader.read_points(edit self, line: Str, size: Size) {
