@@ -110,3 +110,14 @@ test "points come back as they were written, with heights or without, in any pun
     expect read("A: {line}") == [Shape { name: "A", rings: [ring] }]
   }
 }
+
+test "a point that starts with a stray character isn't taken for a new district" {
+  expect read("A\n0,0\n5,-1\n9,0\n−1.5, 5\n9,9\n5,8\n0,9") fails Problem {
+    message: "Line 5: “−1.5” isn't a coordinate.",
+  }
+}
+
+test "a line of invisible spaces is blank" {
+  text = "A\n0,0 4.5,0 0,-3\n\u{a0}\n0,0 4.5,0 0,-3"
+  expect read(text) == [Shape { name: "A", rings: [triangle, triangle] }]
+}

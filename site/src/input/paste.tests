@@ -115,3 +115,7 @@ test "districts come back as they were written, in any mix of styles" (
 
   if not styles.is_empty() { expect read(text).shapes == expected }
 }
+
+test "GeoJSON may start with a byte order mark" {
+  expect summary(read("\u{feff}{collection}")) == ["First 2/6", "Second 1/4"]
+}
