@@ -121,3 +121,17 @@ test "a line of invisible spaces is blank" {
   text = "A\n0,0 4.5,0 0,-3\n\u{a0}\n0,0 4.5,0 0,-3"
   expect read(text) == [Shape { name: "A", rings: [triangle, triangle] }]
 }
+
+const strays = ["−", "–", "l", "O", "~", "'", "\u{a0}", "\u{feff}", "\u{2003}"]
+
+test "no stray character in a point makes a district" (x: i16, y: i16, pick: u8, place: u8) {
+  (point, stray) = ("{x}.5, {y}.5", strays[pick % strays.size])
+  at = place % (point.size + 1)
+  for slip in [
+    "{point[..at]}{stray}{point[at..]}",
+    "{point[..at]}{stray}{point[min(at + 1, point.size)..]}",
+  ] {
+    shapes = read("A\n0,0 5,-1 9,0\n{slip}\n9,9 5,8 0,9") catch _ { continue }
+    expect shapes.size == 1
+  }
+}
