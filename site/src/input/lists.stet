@@ -1,4 +1,5 @@
 // Reads plain coordinate lists and WKT: a district's name, and then its points.
+import unicode
 import ../problem { Problem }
 import ./shape { Position, Shape, read_coordinate }
 import ./wkt
@@ -14,7 +15,7 @@ type Reader {
 pub fn read(text: Str) -> List<Shape> {
   var reader = Reader {}
   for index, line in text.lines() {
-    reader.read_line(line.trim()) catch problem {
+    reader.read_line(unicode.trim(line)) catch problem {
       fail Problem { message: "Line {index + 1}: {problem.message}" }
     }
   }
@@ -40,12 +41,20 @@ fn Reader.read_line(edit self, line: Str) {
   }
 }
 
-// "1st Ward" and "Ward 1" are names, but "1O.5, 40.2" is a point with a slip in it.
+// "1st Ward" and "Ward 1" are names, but "1O.5, 40.2" and "l0.5, 40.2" are points with slips in.
 fn is_name(line: Str) -> Bool {
   words = words_of(line)
   first = words.first() else return false
   if first.to_float() is not none { return false }
-  not (first[0] is '0'..='9' | '-' | '.' and words[words.size - 1].to_float() is not none)
+  if words.size == 1 { return true }
+  last = words[words.size - 1]
+  if first[0] is '0'..='9' | '-' | '.' and last.to_float() is not none { return false }
+  not (is_nearly_a_number(first) and is_nearly_a_number(last))
+}
+
+fn is_nearly_a_number(word: Str) -> Bool {
+  strays = word.char_count() - word.bytes.count(byte => byte is '0'..='9' | '-' | '.')
+  strays <= 1 and word.bytes.any(byte => byte.is_digit())
 }
 
 fn Reader.read_list(edit self, line: Str) { @read_points(line, point_size(points_in(line), [3])) }

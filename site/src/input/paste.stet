@@ -1,4 +1,5 @@
 // Reads whatever was pasted into districts that each have a name of their own.
+import unicode
 import ../problem { Problem }
 import ./features
 import ./lists
@@ -13,8 +14,9 @@ pub data Paste {
 pub fn read(text: Str, name_field: Str? = none) -> Paste {
   claim if succeeds { are_named_apart(result.shapes) }
 
-  var paste = if text.trim().starts_with("\{") {
-    found = features.read(text)
+  trimmed = unicode.trim(text)
+  var paste = if trimmed.starts_with("\{") {
+    found = features.read(trimmed)
     fields = features.naming_fields(found)
     shapes = found.map(feature => feature.named_by(name_field else fields.first() else ""))
     Paste { shapes, fields }

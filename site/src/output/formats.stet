@@ -1,5 +1,6 @@
 // The files that the page exports. Each has every district's outline and its label's position.
 import json { Json }
+import unicode
 import ../geometry/point { Point }
 import ../input/grid { Grid }
 import ../slim { Slim }
@@ -40,7 +41,7 @@ fn lists(slim: Slim) -> Text {
 // A line that starts with "# " is a note, so a name that starts that way gets a no-break space.
 fn heading(name: Str) -> Text {
   line = name.lines().join(" ")
-  if line.trim().strip_prefix("# ") is some(rest) { "#\u{a0}{rest}" } else { line }
+  if unicode.trim(line).strip_prefix("# ") is some(rest) { "#\u{a0}{rest}" } else { line }
 }
 
 fn pair(grid: Grid, point: Point) -> Text {

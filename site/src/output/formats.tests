@@ -180,6 +180,7 @@ const name_parts = [
   "<",
   "]]>",
   "É",
+  "\u{a0}",
 ]
 
 test "no name can break an export" (picks: List<u8>) {
