@@ -135,3 +135,10 @@ test "no stray character in a point makes a district" (x: i16, y: i16, pick: u8,
     expect shapes.size == 1
   }
 }
+
+test "only its bracket ends a WKT ring" {
+  split = read("A: POLYGON((0 0,9 0,9 9,\n\n5 12,0 9,-3 5,0 0))")
+  expect split[0].rings.map(ring => ring.size) == [6]
+  knotted = read("A: POLYGON((0 0,9 0,9 9,0 0,-9 0,-20 5,-20 -5,-9 0,-9 -9,0 -9,0 0))")
+  expect knotted[0].rings.map(ring => ring.size) == [10]
+}
