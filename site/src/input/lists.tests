@@ -142,3 +142,15 @@ test "only its bracket ends a WKT ring" {
   knotted = read("A: POLYGON((0 0,9 0,9 9,0 0,-9 0,-20 5,-20 -5,-9 0,-9 -9,0 -9,0 0))")
   expect knotted[0].rings.map(ring => ring.size) == [10]
 }
+
+type Few = Int where 0 <= it <= 2
+
+test "a WKT ring has just the points between its brackets" (spots: List<(Few, Few, Few)>) {
+  var text = "A: POLYGON((0 0", ring = [Position { x: 0.0, y: 0.0 }].list()
+  for (x, y, newlines) in spots {
+    text.add(",{"\n".repeat(newlines)}{x} {y}")
+    ring.push(Position { x: F64(x), y: F64(y) })
+  }
+
+  expect read("{text},0 0))") == [Shape { name: "A", rings: [ring] }]
+}
