@@ -27,7 +27,7 @@ pub fn read(text: Str) -> List<Shape> {
 
 fn Reader.read_line(edit self, line: Str) {
   if line == "#" or line.starts_with("# ") { return }
-  if line.is_empty() { return @end_ring() }
+  if line.is_empty() and @depth == 0 { return @end_ring() }
   if wkt.is_empty_shape(line) { fail Problem { message: "that shape has no points." } }
   if @depth > 0 or wkt.find_start(line) is not none {
     @read_wkt(line)
@@ -85,6 +85,7 @@ fn Reader.read_wkt(edit self, line: Str) {
     } else {
       @read_points(piece, point_size(piece.split(',').list(), [3, 4]))
       if after is none { return }
+      if @ring.size > 1 and @ring.first() == @ring.last() { _ = @ring.pop() }
       @end_ring()
       @depth -= 1
     }
@@ -132,7 +133,7 @@ fn Reader.read_points(edit self, line: Str, size: Size) {
 
   for pair in numbers.chunks(size) {
     position = Position { x: pair[0], y: pair[1] }
-    if @ring.size >= 3 and position == @ring[0] {
+    if @depth == 0 and @ring.size >= 3 and position == @ring[0] {
       @end_ring()
       @has_just_closed = true
     } else {
