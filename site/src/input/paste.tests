@@ -119,3 +119,10 @@ test "districts come back as they were written, in any mix of styles" (
 test "GeoJSON may start with a byte order mark" {
   expect summary(read("\u{feff}{collection}")) == ["First 2/6", "Second 1/4"]
 }
+
+test "a district keeps its name, even if an earlier one would be given it" {
+  shape = "0,0 9,0 0,9"
+  expect read("{shape}\n\nDistrict 1: {shape}").shapes[1].name == "District 1"
+  expect read("A: {shape}\nA: {shape}\nA (2): {shape}").shapes.map(it => it.name)
+    == ["A", "A (3)", "A (2)"]
+}
