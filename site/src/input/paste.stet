@@ -45,6 +45,13 @@ fn tell_apart(edit shapes: List<Shape>) {
   claim are_named_apart(shapes) and shapes.size == old shapes.size
   claim every at, shape in old shapes { identical(shapes[at].rings, shape.rings) }
 
+  // A name that was pasted never goes to a district that was pasted with another.
+  claim every at, shape in old shapes {
+    every other in old shapes {
+      if shapes[at].name == other.name { shape.name == other.name }
+    }
+  }
+
   var taken = Set<Text>()
   for index, edit shape in shapes {
     invariant every at in 0..index { taken.has(shapes[at].name) }
