@@ -85,7 +85,7 @@ fn Reader.read_wkt(edit self, line: Str) {
     } else {
       @read_points(piece, point_size(piece.split(',').list(), [3, 4]))
       if after is none { return }
-      if @ring.size > 1 and @ring.first() == @ring.last() { _ = @ring.pop() }
+      if @ring.size > 3 and @ring.first() == @ring.last() { _ = @ring.pop() }
       @end_ring()
       @depth -= 1
     }

@@ -146,7 +146,7 @@ test "only its bracket ends a WKT ring" {
 type Few = Int where 0 <= it <= 2
 
 test "a WKT ring has just the points between its brackets" (spots: List<(Few, Few, Few)>) {
-  var text = "A: POLYGON((0 0", ring = [Position { x: 0.0, y: 0.0 }].list()
+  var text = "A: POLYGON((0 0,4.5 0,0 -3", ring = copy triangle
   for (x, y, newlines) in spots {
     text.add(",{"\n".repeat(newlines)}{x} {y}")
     ring.push(Position { x: F64(x), y: F64(y) })

@@ -126,3 +126,7 @@ test "a district keeps its name, even if an earlier one would be given it" {
   expect read("A: {shape}\nA: {shape}\nA (2): {shape}").shapes.map(it => it.name)
     == ["A", "A (3)", "A (2)"]
 }
+
+test "a WKT ring that has collapsed to a line doesn't get the paste refused" {
+  expect summary(read("A: POLYGON((0 0,9 0,0 9,0 0),(1 1,2 2,1 1))")) == ["A 2/6"]
+}
