@@ -534,3 +534,16 @@ test "water that's farther than the snap distance from any shore stays water" (
   traced = lake_with_a_creek(width, F64(creek) / 4.0 * distance, snap_step)
   expect is_water(traced, 180.0 - distance / 4.0, 50.0 + width / 2.0)
 }
+
+test "parts of one shape that overlap or repeat are still its ground" {
+  isle = "((30 0,40 0,40 10,30 10,30 0))"
+  text = "A: MULTIPOLYGON(((0 0,10 0,10 10,0 10,0 0)),((2 2,4 2,4 4,2 4,2 2)),{isle},{isle})"
+  expect pieces(Traced.of(text, Options {})) == ["A: 1+1"]
+}
+
+test "a GeoJSON collection inside another keeps its polygons" {
+  near = `{"type":"Polygon","coordinates":[[[0,0],[9,0],[0,9]]]}`
+  far = `{"type":"Polygon","coordinates":[[[20,0],[29,0],[20,9]]]}`
+  start = `{"type":"GeometryCollection","geometries":[`
+  expect pieces(Traced.of("{start}{near},{start}{far}]}]}", Options {})) == ["District 1: 1+1"]
+}
