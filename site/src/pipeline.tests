@@ -547,3 +547,50 @@ test "a GeoJSON collection inside another keeps its polygons" {
   start = `{"type":"GeometryCollection","geometries":[`
   expect pieces(Traced.of("{start}{near},{start}{far}]}]}", Options {})) == ["District 1: 1+1"]
 }
+
+type Offset = Int where 0 <= it <= 3
+
+// A square that's three units wide, which may have a hole in its middle unit.
+type Tile { x: Offset, y: Offset, has_hole: Bool, is_nested: Bool }
+type Tiles = List<Tile> where 1 <= it.size <= 5
+
+fn Tile.rings(self) -> List<List<Spot>> {
+  insets: List<Int> = if @has_hole { [0, 1] } else { [0] }
+  insets.map(inset => {
+    (left, right, bottom, top) = (@x + inset, @x + 3 - inset, @y + inset, @y + 3 - inset)
+    [(left, bottom), (right, bottom), (right, top), (left, top), (left, bottom)]
+  })
+}
+
+fn Tile.as_wkt(self) -> Text {
+  "({@rings().map(ring => "({ring.map(((x, y)) => "{x} {y}").join(",")})").join(",")})"
+}
+
+fn collection_of(members: [Text]) -> Text {
+  `{"type":"GeometryCollection","geometries":[` + members.join(",") + "]}"
+}
+
+fn Tile.as_geojson(self) -> Text {
+  rings = @rings().map(ring => "[{ring.map(((x, y)) => "[{x},{y}]").join(",")}]").join(",")
+  polygon: Text = `{"type":"Polygon","coordinates":[` + rings + "]}"
+  if @is_nested { collection_of([polygon]) } else { polygon }
+}
+
+test "a district has just the ground that any of its polygons has" (tiles: Tiles) {
+  units = List.filled_by(36, at => (at % 6, at / 6)).count(((x, y)) => tiles.any(it => {
+    0 <= x - it.x < 3 and 0 <= y - it.y < 3 and not (it.has_hole and (x, y) == (it.x + 1, it.y + 1))
+  }))
+
+  texts: List<Text> = [
+    "MULTIPOLYGON({tiles.map(it => it.as_wkt()).join(",")})",
+    "GEOMETRYCOLLECTION({tiles.map(it => "POLYGON{it.as_wkt()}").join(",")})",
+    collection_of(tiles.map(it => it.as_geojson())),
+  ]
+
+  for text in texts {
+    traced = Traced.of(text, Options {})
+    ground = traced.atlas.outline(0).sum(points => area(points))
+    expect (ground * traced.grid.real_length(1.0).powi(2)).is_near(F64(units), 1e-6)
+    expect traced.upsets.is_empty() and not traced.has_overlaps
+  }
+}
