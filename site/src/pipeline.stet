@@ -88,7 +88,9 @@ pub fn Traced.of(text: Str, options: Options) -> Traced fails Problem {
 fn outlines_of(shapes: [Shape], grid: Grid) -> List<Outline> {
   var outlines = List<Outline>()
   for district, shape in shapes {
-    for points in grid.rings_of(shape) { outlines.push(Outline { district, points }) }
+    for ring, points in grid.rings_of(shape) {
+      outlines.push(Outline { district, polygon: shape.polygon_of(ring), points })
+    }
   }
 
   outlines

@@ -3,7 +3,8 @@ import json
 import ../problem { Problem }
 import ./shape { Position, Shape, read_coordinate }
 
-pub data Feature { properties: Map<Text, Text>, rings: List<List<Position>> }
+// Its shape has no name yet.
+pub data Feature { properties: Map<Text, Text>, shape: Shape }
 
 // Points and lines, such as towns and roads, are left out.
 pub fn read(text: Str) -> List<Feature> {
@@ -31,16 +32,20 @@ fn read_feature(feature: json.Node, geometry: json.Node) -> Feature? {
     return none
   }
 
-  members = geometry.at("geometries").as_list() else json.no_items
-  polygons = polygons_in(geometry) + members.list().flat_map(member => polygons_in(member))
-  rings = polygons.flat_map(polygon => polygon.items().map(ring => read_ring(ring)))
-  Feature { properties: read_properties(feature), rings }
+  var shape = Shape { name: "" }
+  for polygon in polygons_in(geometry) {
+    shape.start_polygon()
+    for ring in polygon.items() { shape.rings.push(read_ring(ring)) }
+  }
+
+  Feature { properties: read_properties(feature), shape }
 }
 
 fn polygons_in(geometry: json.Node) -> List<json.Node> {
   match geometry.at("type").as_text() else "" {
     "Polygon" => [geometry.at("coordinates")]
     "MultiPolygon" => geometry.at("coordinates").items().list()
+    "GeometryCollection" => geometry.at("geometries").items().list().flat_map(it => polygons_in(it))
     else => []
   }
 }
@@ -79,5 +84,5 @@ pub fn naming_fields(features: [Feature]) -> List<Text> {
 }
 
 pub fn Feature.named_by(self, field: Str) -> Shape {
-  Shape { name: (@properties.get(field) else "").trim(), rings: @rings }
+  Shape { ..@shape, name: (@properties.get(field) else "").trim() }
 }

@@ -10,6 +10,7 @@ type Reader {
   has_just_closed: Bool = false,
   // How many brackets are open in the WKT shape that's being read, which may take several lines.
   depth: Int = 0,
+  has_just_opened: Bool = false,
 }
 
 pub fn read(text: Str) -> List<Shape> {
@@ -81,12 +82,17 @@ fn Reader.read_wkt(edit self, line: Str) {
     if rest.get(piece.size) == '(' {
       // Only a collection's members have anything before their brackets.
       if not words_of(wkt.before_keyword(piece) else piece).is_empty() { fail @cut_short() }
+
+      // Two brackets in a row open a polygon, and one alone opens a further ring of it.
+      if @has_just_opened { @shapes[@shapes.size - 1].start_polygon() }
+      @has_just_opened = true
       @depth += 1
     } else {
       @read_points(piece, point_size(piece.split(',').list(), [3, 4]))
       if after is none { return }
       if @ring.size > 3 and @ring.first() == @ring.last() { _ = @ring.pop() }
       @end_ring()
+      @has_just_opened = false
       @depth -= 1
     }
 

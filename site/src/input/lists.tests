@@ -24,7 +24,8 @@ test "a blank line, a return to the start or a WKT bracket ends a ring" {
     "1st Ward\n0,0 4.5,0 0,-3 0,0 0,0 4.5,0 0,-3",
     "1st Ward: MULTIPOLYGON(((0 0,4.5 0,0 -3)),((0 0,4.5 0,0 -3)))",
   )
-  expect read(text) == [Shape { name: "1st Ward", rings: [triangle, triangle] }]
+  polygon_starts: List<Size> = if text.contains("MULTI") { [1] } else { [] }
+  expect read(text) == [Shape { name: "1st Ward", rings: [triangle, triangle], polygon_starts }]
 }
 
 test "a ring may pass through its start, or repeat its closing point" {

@@ -102,6 +102,8 @@ test "districts come back as they were written, in any mix of styles" (
     })
 
     is_under_a_name = style is not (:plain | :wkt)
+    has_two_pieces = style is :wkt | :wkt_beside_name | :wkt_below_name
+      and keywords.any(keyword => wkt.contains(keyword))
     repeats = expected.count(it => it.name == name or it.name.starts_with("{name} ("))
     expected.push(Shape {
       name: match (is_under_a_name, repeats) {
@@ -110,6 +112,7 @@ test "districts come back as they were written, in any mix of styles" (
         else => "{name} ({repeats + 1})"
       },
       rings: lefts.map(triangle_at),
+      polygon_starts: if has_two_pieces { [count - 1] } else { [] },
     })
   }
 

@@ -11,7 +11,7 @@ import ../map/parts { assemble }
 import ./fit { Fit }
 import ./label { roomiest_spot }
 import ./snap { Outline }
-import ./untangle { Edge, toggle, untangle }
+import ./untangle { Edge, Polygon, toggle, untangle }
 
 const max_sweeps = 8
 
@@ -78,7 +78,7 @@ fn give(edit borders: List<Border>, side: Side, owner: Size?) {
 // The districts that cover the ground beside one side of a border.
 type Cover { side: Side, districts: List<Size> }
 
-// A spot is in a district if an odd number of that district's edges pass below it. This sweeps
+// A spot is in a polygon if an odd number of that polygon's edges pass below it. This sweeps
 // from west to east, and asks that at the middle of each border's first edge.
 fn find_covers(borders: [Border], edges: [Edge]) -> List<Cover> {
   from_west = edges.sorted_by(edge => edge.from.x)
@@ -91,20 +91,26 @@ fn find_covers(borders: [Border], edges: [Edge]) -> List<Cover> {
     }
 
     nearby.retain(at => 2 * from_west[at].to.x >= x)
-    var below = List<Size>(), above = List<Size>()
+    var below = List<Polygon>(), above = List<Polygon>()
     for at in nearby {
       edge = from_west[at]
-      if passes_below(edge.from, edge.to, a, b) { toggle(edit below, edge.districts) }
-      if (edge.from, edge.to) == (a, b) or (edge.from, edge.to) == (b, a) { above = edge.districts }
+      if passes_below(edge.from, edge.to, a, b) { toggle(edit below, edge.polygons) }
+      if (edge.from, edge.to) == (a, b) or (edge.from, edge.to) == (b, a) {
+        above = copy edge.polygons
+      }
     }
 
     toggle(edit above, below)
     eastward = Side { border: number, is_reversed: b.id() < a.id() }
-    covers.push(Cover { side: eastward, districts: above })
-    covers.push(Cover { side: eastward.opposite(), districts: below })
+    covers.push(Cover { side: eastward, districts: districts_of(above) })
+    covers.push(Cover { side: eastward.opposite(), districts: districts_of(below) })
   }
 
   covers
+}
+
+fn districts_of(polygons: [Polygon]) -> List<Size> {
+  Set.of(polygons.map(it => it.district)).keys()
 }
 
 fn doubled_x(line: Border) -> Int { line.points[0].x + line.points[1].x }

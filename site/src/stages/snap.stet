@@ -13,8 +13,8 @@ import ./mesh { Course, Mesh, Shore }
 const share_of_thickness = 0.25
 const partners_tried = 4
 
-// One ring of a district, which is known by its position in the paste.
-pub data Outline { district: Size, points: List<Point> }
+// One ring of one of a district's polygons. The district is known by its position in the paste.
+pub data Outline { district: Size, polygon: Size = 0, points: List<Point> }
 
 pub data Move { from: Point, to: Point }
 pub data Snapped { outlines: List<Outline>, moves: List<Move>, fit: Fit, joints: Joints }
@@ -38,7 +38,11 @@ pub fn snap(outlines: [Outline], distance: F64, ruler: Ruler) -> Snapped {
   edge_uses = sites.count_edges(courses)
   stitches = sites.without_rivals(courses.map(course => sites.stitches_for(course, edge_uses)))
   Snapped {
-    outlines: List.filled_by(courses.size, at => sites.stitched(courses[at], stitches[at])),
+    outlines: List.filled_by(courses.size, at => Outline {
+      district: outlines[at].district,
+      polygon: outlines[at].polygon,
+      points: sites.stitched(courses[at], stitches[at]),
+    }),
     moves: sites.all.filter_map(site => Move {
       from: site.point,
       to: sites.all[try site.leader].point,
@@ -237,9 +241,9 @@ fn Sites.without_rivals(self, stitches: [List<Stitch>]) -> List<List<Stitch>> {
   })))
 }
 
-fn Sites.stitched(self, course: Course, stitches: [Stitch]) -> Outline {
+fn Sites.stitched(self, course: Course, stitches: [Stitch]) -> List<Point> {
   var stops = stitches.map(stitch => (F64(stitch.edge) + stitch.along, stitch.site))
   for edge, node in course.nodes { stops.push((F64(edge), node)) }
   stops.sort_by(stop => stop.0)
-  Outline { district: course.district, points: stops.map(stop => @destination(stop.1)) }
+  stops.map(stop => @destination(stop.1))
 }

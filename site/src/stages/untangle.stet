@@ -9,31 +9,33 @@ import ./snap { Outline }
 const max_rounds = 30
 const max_crossings = 300_000
 
+pub data Polygon { district: Size, number: Size }
+
 // `from` comes before `to`, from left to right. Stepping over the edge enters or leaves each of its
-// districts.
-pub data Edge { from: Point, to: Point, districts: List<Size> }
+// polygons.
+pub data Edge { from: Point, to: Point, polygons: List<Polygon> }
 
 type EdgeSet { by_ends: Map<(Int, Int), Edge> = Map() }
 
-fn EdgeSet.add(edit self, a: Point, b: Point, districts: [Size]) {
+fn EdgeSet.add(edit self, a: Point, b: Point, polygons: [Polygon]) {
   if a == b { return }
   (from, to) = if a.id() < b.id() { (a, b) } else { (b, a) }
-  edit edge = @by_ends.get_or_insert((from.id(), to.id()), Edge { from, to, districts: [] })
-  toggle(edit edge.districts, districts)
+  edit edge = @by_ends.get_or_insert((from.id(), to.id()), Edge { from, to, polygons: [] })
+  toggle(edit edge.polygons, polygons)
 }
 
 // An outline that runs along an edge twice, as a spike does, has canceled itself out.
 fn EdgeSet.edges(self) -> List<Edge> {
-  @by_ends.values().filter(edge => not edge.districts.is_empty())
+  @by_ends.values().filter(edge => not edge.polygons.is_empty())
 }
 
-// Adds each district that isn't there, and removes each one that is.
-pub fn toggle(edit present: List<Size>, districts: [Size]) {
-  for district in districts {
-    if present.find(district) is some(at) {
+// Adds each polygon that isn't there, and removes each one that is.
+pub fn toggle(edit present: List<Polygon>, polygons: [Polygon]) {
+  for polygon in polygons {
+    if present.find(polygon) is some(at) {
       _ = present.swap_remove(at)
     } else {
-      present.push(district)
+      present.push(polygon)
     }
   }
 }
@@ -41,7 +43,8 @@ pub fn toggle(edit present: List<Size>, districts: [Size]) {
 pub fn untangle(outlines: [Outline]) -> List<Edge> {
   var set = EdgeSet {}
   for outline in outlines {
-    for at, point in outline.points { set.add(point, outline.after(at), [outline.district]) }
+    polygon = Polygon { district: outline.district, number: outline.polygon }
+    for at, point in outline.points { set.add(point, outline.after(at), [polygon]) }
   }
 
   for _ in 0..max_rounds {
@@ -74,7 +77,7 @@ fn cut(edges: [Edge], pairs: [(Segment, Segment)]) -> EdgeSet {
   var set = EdgeSet {}
   for line, edge in edges {
     path = stops[line].sorted_by(stop => edge.progress(stop))
-    for at in 1..path.size { set.add(path[at - 1], path[at], edge.districts) }
+    for at in 1..path.size { set.add(path[at - 1], path[at], edge.polygons) }
   }
 
   set

@@ -5,7 +5,7 @@ import ../sketches { outlines, sketch_of }
 
 fn shared_edges(sketches: [Str]) -> List<Text> {
   untangle(outlines(sketches))
-    .filter(edge => edge.districts.size > 1)
+    .filter(edge => edge.polygons.size > 1)
     .map(edge => sketch_of([edge.from, edge.to]))
 }
 
