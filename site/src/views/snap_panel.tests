@@ -71,3 +71,15 @@ test "a fit that snapping couldn't keep is pointed out at each stage, until the 
   wait(1s)
   expect tab.count(css("#upsets")) == 0
 }
+
+// From position 7 on, these two snap together, and one of them would vanish.
+const twins = "A: 0,0 360,0 360,360 0,360\nB: 0.2,0.2 360.2,0.2 360.2,360.2 0.2,360.2"
+
+test "a drag to a snap that's refused says why" {
+  tab = open_county()
+  paste_in(tab, twins)
+  tab.click("Snap")
+  for position in ["7", "8"] { tab.type("Snap distance", position) }
+  wait(1s)
+  expect tab.value("Snap distance") == "5" and tab.count(css(".alert.danger")) == 1
+}
