@@ -83,3 +83,18 @@ test "a drag to a snap that's refused says why" {
   wait(1s)
   expect tab.value("Snap distance") == "5" and tab.count(css(".alert.danger")) == 1
 }
+
+test "a drag ends as its last position would alone, whatever it passed on the way" {
+  set_time_limit(120s)
+  tab = open_county()
+  paste_in(tab, twins)
+  tab.click("Snap")
+  for path in ["8 4", "3 9", "7 8 6", "9 2 10", "10 9 8"] {
+    drag = path.words().list()
+    for position in drag { tab.type("Snap distance", position) }
+    wait(1s)
+    is_refused = drag[drag.size - 1] is "7" | "8" | "9" | "10"
+    expect tab.count(css(".alert.danger")) == if is_refused { 1 } else { 0 }
+    expect (tab.value("Snap distance") == drag[drag.size - 1]) != is_refused
+  }
+}
