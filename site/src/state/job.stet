@@ -48,6 +48,7 @@ pub fn export_as(chosen: Format) { @format = chosen }
 
 pub fn choose(take options: Options) {
   @wanted = options
+  @refusal = none
   ask(:apply_options)
 }
 
@@ -63,10 +64,13 @@ fn reset_controls() { @wanted = @current?.options else Options {} }
 pub action ask(request: Request) {
   queue if running
 
-  @refusal = none
+  // A choice may have been waiting behind the request that was refused, so it doesn't clear that.
+  (is_choice, tried) = (request is :apply_options, @wanted)
+  if not is_choice { @refusal = none }
   await carry_out(request) catch Problem(error) {
+    if is_choice and @wanted != tried { return }  // A later choice is waiting its turn.
     @refusal = error.message
-    reset_controls()
+    if is_choice { reset_controls() }
   }
 }
 
