@@ -45,6 +45,27 @@ test "a map that can't be saved says so, and an older one doesn't take its place
   expect tab.texts(css(".source")) == ["Heron County, a made-up sample"]
 }
 
+test "a reload keeps outlines that haven't been read yet" {
+  tab = open_county()
+  tab.type("Outlines", "Half done: 0,0 10,0")
+  tab.reload()
+  wait(1s)
+  tab.click("Paste")
+  expect tab.value("Outlines") == "Half done: 0,0 10,0"
+}
+
+test "a merge that can't be saved says so, once" {
+  tab = open_county()
+  tab.set_storage_full(true)
+  tab.click("Merge")
+  tab.click(css("thead input"))
+  tab.click("Merge 4 districts")
+  wait(1s)
+  tab.type("How far borders may move", "50")
+  warning = "There's no room to save your changes, so a reload will lose them."
+  expect tab.screen().split_text(warning).list().size == 2
+}
+
 test "every stage fits a phone" {
   tab = open_county()
   tab.resize(360, 740)
