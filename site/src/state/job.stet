@@ -107,9 +107,19 @@ fn open(take source: Source) {
   await rebuild(source, Options {}, none)
   @maps_opened += 1
   reset_controls()
-  if not saved.keep_source(source) {
+  @has_warned_of_room = not saved.keep_source(source)
+  if @has_warned_of_room {
     toasts.show("There's no room to save this map, so a reload will lose it.", kind: :warning)
   }
+}
+
+// Once for each map is enough, or every move of the slider would say it again.
+var has_warned_of_room = false
+
+pub fn warn_of_unsaved_changes() {
+  if @has_warned_of_room { return }
+  @has_warned_of_room = true
+  toasts.show("There's no room to save your changes, so a reload will lose them.", kind: :warning)
 }
 
 // A failure can't leave a worker, so it comes back as a value.
@@ -154,10 +164,6 @@ task save_settings {
   restart on @current, @step, @format
 
   job = @current else return
-  saved.keep_settings(Settings {
-    options: job.options,
-    roster: job.plan.roster,
-    step: @step,
-    format: @format,
-  })
+  settings = Settings { options: job.options, roster: job.plan.roster, step: @step, format: @format }
+  if not saved.keep_settings(settings) { warn_of_unsaved_changes() }
 }

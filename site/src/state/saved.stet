@@ -16,9 +16,13 @@ pub fn keep_source(source: Source) -> Bool {
   Storage.set(:session, "source", json.encode(source))
 }
 
-pub fn keep_settings(settings: Settings) {
-  _ = Storage.set(:session, "settings", json.encode(settings))
+pub fn keep_settings(settings: Settings) -> Bool {
+  Storage.set(:session, "settings", json.encode(settings))
 }
+
+pub fn keep_draft(text: Str) -> Bool { Storage.set(:session, "draft", text) }
+
+pub fn load_draft() -> Text { Storage.get(:session, "draft") else "" }
 
 pub fn load() -> (Source, Settings)? {
   source = try json.try_decode<Source>(try Storage.get(:session, "source"))

@@ -4,13 +4,20 @@ import extra/code_view
 import ../input/grid { Axes }
 import ../pipeline { Options, Source }
 import ../state/job { Job }
+import ../state/saved
 import ./wording
 
 const example =
   "Westside: 0,0 50,0 56,30 50,60 0,60\n\nEastside\n[[50,0], [56,30], [50,60], [99,30]]"
 
 // This is outside the view so that a half-finished paste survives a look at another stage.
-var draft = ""
+var draft = saved.load_draft()
+
+task save_draft {
+  restart on @draft
+
+  if not saved.keep_draft(@draft) and not @draft.is_empty() { job.warn_of_unsaved_changes() }
+}
 
 // A field takes seconds to lay out a few megabytes. So a long paste is set aside, with the text
 // that came before it, and the field holds only what comes after.
