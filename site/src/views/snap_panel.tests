@@ -98,3 +98,17 @@ test "a drag ends as its last position would alone, whatever it passed on the wa
     expect (tab.value("Snap distance") == drag[drag.size - 1]) != is_refused
   }
 }
+
+test "the warning gives its place in the order that the numbers were pasted" {
+  tab = open_county()
+  text = """
+    SW: 40,10 40,11 41,11 41,10
+    NE: 40.9999,11 40.9999,12 41.9999,12 41.9999,11
+    NW: 41,9.9999 41,10.9999 42,10.9999 42,9.9999
+    """
+  paste_in(tab, text)
+  tab.type("The numbers are", "Latitude, longitude")
+  wait(1s)
+  tab.click("Snap")
+  expect tab.has_text(css("#upsets"), "Look near 41, 11,")
+}
