@@ -114,6 +114,12 @@ pub fn Grid.written(self, point: Point) -> (Text, Text) {
   (@decimal(point.x + @west), @decimal(if @axes is :y_down { -y } else { y }))
 }
 
+// The same two numbers, in the order that they were pasted.
+pub fn Grid.as_pasted(self, point: Point) -> (Text, Text) {
+  (x, y) = @written(point)
+  if @axes is :latitude_first { (y, x) } else { (x, y) }
+}
+
 // Writes a number of cells in pasted units, exactly, with no needless zeros.
 pub fn Grid.decimal(self, count: Int) -> Text {
   claim any numeral: Numeral {

@@ -45,6 +45,6 @@ fn heading(name: Str) -> Text {
 }
 
 fn pair(grid: Grid, point: Point) -> Text {
-  (x, y) = grid.written(point)
-  if grid.axes is :latitude_first { "{y},{x}" } else { "{x},{y}" }
+  (first, second) = grid.as_pasted(point)
+  "{first},{second}"
 }

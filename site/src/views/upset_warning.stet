@@ -5,7 +5,7 @@ const most_named = 3
 
 pub view UpsetWarning(traced: Traced) {
   first = traced.upsets.first() else return
-  (x, y) = traced.grid.written(first.place[0])
+  (x, y) = traced.grid.as_pasted(first.place[0])
   districts = Set.of(traced.upsets.flat_map(upset => upset.districts))
   names = traced.atlas.names()
 
