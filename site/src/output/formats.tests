@@ -200,3 +200,12 @@ test "a name that looks like a note is still a name, and the drawing has no cont
   expect slimmed(Format.lists.write(named("# 2"))).atlas.names() == ["A", "#\u{a0}2"]
   expect Format.svg.write(named("Old\u{b}Town")).contains(">Old Town</text>")
 }
+
+test "the name of a town on the map's edge isn't cut off" {
+  text = "Big: 0,0 360,0 360,200 0,200\nSaint Augustine Beach: 1,100 3,100 3,102 1,102"
+  drawing = Format.svg.write(slimmed(text))
+
+  // In Chromium, this name is just over 91 pixels wide, and it's centered 2 from the edge.
+  left = drawing.cut_text("viewBox='").1?.cut(' ').0.to_int() else panic("there's no viewBox")
+  expect left <= -44
+}
