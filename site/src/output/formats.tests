@@ -209,3 +209,19 @@ test "the name of a town on the map's edge isn't cut off" {
   left = drawing.cut_text("viewBox='").1?.cut(' ').0.to_int() else panic("there's no viewBox")
   expect left <= -44
 }
+
+type Across = Int where 0 <= it <= 340
+type Letters = Int where 1 <= it <= 40
+
+test "every name is within the drawing" (x: Across, letters: Letters, is_tiny: Bool) {
+  (name, right) = ("N".repeat(letters), x + if is_tiny { 2 } else { 20 })
+  town = "{name}: {x},100 {right},100 {right},120 {x},120"
+  drawing = Format.svg.write(slimmed("Big: 0,0 360,0 360,200 0,200\n{town}"))
+  box = (drawing.cut_text("viewBox='").1 else "").words().list()
+  (left, width) =
+    (box[0].to_float() else panic("no left"), box[2].to_float() else panic("no width"))
+
+  // At this size, a capital N is 6.5 pixels wide.
+  (middle, half) = (read_svg(drawing)[1].label.0, 3.25 * F64(letters))
+  expect left <= middle - half and middle + half <= left + width
+}
