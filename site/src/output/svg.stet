@@ -6,14 +6,22 @@ import ./contents { strides_along }
 
 const margin = 8.0
 const headroom = 20.0  // This leaves space for the name of a tiny district at the top or bottom.
+const letter_width = 6.5  // That's a capital's. Small letters are narrower.
 
 pub fn drawing(slim: Slim) -> Text {
   up = 1.0 / slim.grid.phone_pixel()
   across = up * slim.grid.ruler().cell_width
   (width, height) = (F64(slim.grid.width) * across, F64(slim.grid.height) * up)
 
+  // The drawing is widened for any name that would run off its side.
+  var west = -margin, east = width + margin
+  for figure in slim.figures {
+    (middle, half) = (F64(figure.label.point.x) * across, width_of(figure.name) / 2.0)
+    (west, east) = (min(west, (middle - half).floor()), max(east, (middle + half).ceil()))
+  }
+
   var text: Text = "<svg xmlns='http://www.w3.org/2000/svg' viewBox='"
-  text += [-margin, -headroom, width + 2.0 * margin, height + 2.0 * headroom]
+  text += [west, -headroom, east - west, height + 2.0 * headroom]
     .map(it => it.to_fixed(0))
     .join(" ")
   text += "'>\n<g fill='#e8e2d4' fill-rule='evenodd' stroke='#444' stroke-linejoin='round' "
@@ -45,6 +53,9 @@ pub fn drawing(slim: Slim) -> Text {
 
   text + "</g>\n</svg>"
 }
+
+// A letter that takes several bytes may be a wide one, so it counts for more.
+fn width_of(name: Str) -> F64 { letter_width * F64(name.char_count() + name.size) / 2.0 }
 
 fn path(points: [Point]) -> Text {
   steps = strides_along(points).map(((across, up)) => "{across} {up}")
