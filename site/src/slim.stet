@@ -71,6 +71,14 @@ pub fn Slim.at(plan: Plan, grid: Grid, step: Step) -> Slim fails Problem {
     }
   }
 
+  // It's the planned map on the same grid, with every ring, and with only points left out.
+  claim if succeeds {
+    result.grid == grid
+      and result.atlas.districts == plan.atlas.districts
+      and result.atlas.borders.size == plan.atlas.borders.size
+      and every at, line in plan.atlas.borders { result.atlas.borders[at].is_thinned_from(line) }
+  }
+
   // Every district still passes through both ends of each border that it had.
   claim if succeeds {
     every line in plan.atlas.borders {
