@@ -148,4 +148,6 @@ fn wound(across: F64, up: F64) -> Spot {
   (whole(x), whole(y))
 }
 
-fn whole(patches: F64) -> Int { (patches * F64(patch_size)).to_int() else panic("it's finite") }
+fn whole(patches: F64) -> Int {
+  (patches * F64(patch_size)).to_int() else panic("it's finite")
+}

@@ -5,7 +5,7 @@ import ../slim { Slim }
 import ./contents { strides_along }
 
 const margin = 8.0
-const headroom = 20.0  // This leaves space for the name of a tiny district at the top or bottom.
+const headroom = 20.0     // This leaves space for the name of a tiny district at the top or bottom.
 const letter_width = 6.5  // That's a capital's. Small letters are narrower.
 
 pub fn drawing(slim: Slim) -> Text {

@@ -25,7 +25,9 @@ pub type Fit {
 }
 
 // Nothing is known to fit.
-pub fn Fit.empty() -> Fit { Fit { contacts: Map(), stakes: Map(), blocks: Map(), ragged: Set(), partings: Set() } }
+pub fn Fit.empty() -> Fit {
+  Fit { contacts: Map(), stakes: Map(), blocks: Map(), ragged: Set(), partings: Set() }
+}
 
 pub fn Fit.new(outlines: [Outline], mesh: Mesh) -> Fit {
   var fit = Fit.empty()

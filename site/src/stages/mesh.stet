@@ -37,7 +37,12 @@ pub data Mesh { ruler: Ruler, nodes: List<Node>, index: PointIndex, courses: Lis
 pub fn Mesh.new(outlines: [Outline], distance: F64, ruler: Ruler) -> Mesh {
   var nodes = List<Node>(), by_id = Map<Int, Size>(), pasted = List<Course>()
   for outline in outlines {
-    var course = Course { district: outline.district, reach: outline.reach(distance, ruler), nodes: [] }
+    var course = Course {
+      district: outline.district,
+      reach: outline.reach(distance, ruler),
+      nodes: [],
+    }
+
     for point in outline.points {
       number = by_id.get_or_insert(point.id(), nodes.size)
       if number == nodes.size { nodes.push(Node { point, reach: course.reach }) }

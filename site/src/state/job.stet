@@ -164,6 +164,12 @@ task save_settings {
   restart on @current, @step, @format
 
   job = @current else return
-  settings = Settings { options: job.options, roster: job.plan.roster, step: @step, format: @format }
+  settings = Settings {
+    options: job.options,
+    roster: job.plan.roster,
+    step: @step,
+    format: @format,
+  }
+
   if not saved.keep_settings(settings) { warn_of_unsaved_changes() }
 }
