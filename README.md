@@ -8,11 +8,29 @@ written in Stet, whose pages are experimental, and it has only been tried in Chr
     stet prove --thorough            # proves the claims
     stet test --thorough --scripts   # runs the tests, which need Node 22 and Chromium
 
-## An open question
+## Open questions
 
-Now and then, joining a ragged district changes districts that already fit, in a way that can't be
-mended. Should that map be refused? Today it's shown and can be exported, under a warning that names
-the districts, since a refusal would leave the reporter with no map on which to shorten the snap.
+Each is a harm that the rules allow, so they want the owner's answer before a release.
+
+1. **Should a map be refused if snapping has changed districts that fit?** Now and then, joining a
+   ragged district does that in a way that can't be mended. Today it can be exported, under a
+   warning that names the districts, since a refusal would leave no map on which to shorten the
+   snap.
+2. **Should a district that an overlap has all but covered be refused, or named in a warning?** If
+   one is pasted twice and slightly shifted, the second copy is a hairline. It's circled and
+   labeled, but only the Snap stage mentions overlaps, and the table says that it has all its area.
+3. **Should "Use the sample", a new paste or a new naming property ask first?** Each drops the
+   merges at once, and there's no undo. A long paste that has been read has to be pasted again.
+4. **Should a map that straddles the 180th meridian be joined up?** Today the Aleutians make a map
+   of the United States 358 degrees wide, so a phone's pixel, and with it every snap and shortcut,
+   is about three times too large. Joining it would mean exporting longitudes beyond 180.
+5. **Should a lost speck of an island be reported?** One that's under about a millionth of the map's
+   size may be rounded away in silence. Refusing it would block a map over a rock.
+6. **Should an outline with no name, inside another, be its hole?** Today it's a district, since a
+   town in a county looks the same.
+7. **Should the page ask how a plain list's numbers are grouped?** Decimal commas, as in
+   `10,5;59,3`, and heights with no mark between the points, are paired off into a scribble with no
+   complaint.
 
 ## Using it
 
@@ -29,7 +47,9 @@ a phone, and shows the points and bytes that this saves. The stages are beside i
 5. **Simplify** puts a magnifier over the largest change, and marks each shortcut that was refused.
 6. **Export** TopoJSON, GeoJSON, SVG or plain lists, each with a label position for every district.
 
-The work survives a reload of its tab, if it fits in the browser's storage of about 5 MB.
+The work survives a reload of its tab, and so does the text in the Paste field, if they fit in the
+browser's storage of about 5 MB. The page says when they don't. A paste that's too long to show is
+kept only once it has been read.
 
 ### Pasting
 
@@ -37,12 +57,19 @@ The work survives a reload of its tab, if it fits in the browser's storage of ab
   outline. Under a name, further outlines are that district's islands and holes.
 - A plain outline that isn't under a name is a district of its own. **A hole can't be told from a
   district there, so it becomes one.** Give the district a name to keep its hole.
+- A name on a line of its own needs a colon after it if it's a number, or all but two numbers, such
+  as "A1 2". Otherwise it's taken for a point with a slip in it, and is refused.
 - Each WKT shape is one district, with all its parts and holes, and may run over several lines. Its
   name is the text before it on its line, without the tab, spaces, comma, bar or colon between them,
   or a prefix such as `SRID=4326;`. With no name there, it takes the one above, if that has no
   points yet.
+- In WKT or GeoJSON, a district has the ground of all its polygons, even where they overlap. In a
+  plain list, wherever two of its outlines overlap is a hole.
 - A district with no name is "District N", by its place in the paste. A repeated name gets a number.
-- A height or a measure after a WKT point's two numbers is dropped.
+  Neither takes a name that was pasted for another district.
+- A height after a point's two numbers is dropped, and so is a measure in WKT. A line on which only
+  some points have a height is refused. So are three columns of numbers, unless bare commas divide
+  them. Numbers in any other groups are paired off.
 - A name with no points is refused. So is a WKT shape that's empty, that lacks a closing bracket, or
   that's followed on its line by anything but another shape.
 
@@ -55,14 +82,21 @@ The work survives a reload of its tab, if it fits in the browser's storage of ab
 - Districts that fit aren't snapped to each other, at any distance. A ragged neighbor comes to them,
   and gives up any sliver that it overlaps them by.
 - A notch between two districts is a thin gap, and is closed, if the walk round it is over ten times
-  the way across. A channel or a shared lake that's narrower than the snap distance is closed too.
+  the way across. An enclosed gap is closed if it's on average narrower than the snap distance, and
+  has no spot that's farther than that from its shores.
+- A pond among districts that fit stays, unless it's long and thin. So does a gap that would add
+  over a quarter to each district beside it, and any lake or island that was pasted as a ring.
+- Crumbs that joining breaks off a district go to its neighbor, and pinholes are filled. A long snap
+  can still pinch a speck off the coast, beside a junction.
 - Where two groups that each fit nearly meet, two junctions that face each other may become one. So
   one of them moves, by no more than the snap distance. Or both stay, with a tiny border between.
 - If a ragged border is out by more than its points are apart, joining it can leave crumbs near its
   ends. Where that would change districts that fit, every point within the snap distance of that
   junction is gathered onto it. So a point there can move up to twice the snap distance in all.
 - If they're still changed after that, every stage but Paste has a warning. On very jagged generated
-  maps, that's about one in ten thousand. There's never one at a snap distance of zero.
+  maps, that's about one in ten thousand, so a long `stet test --for` can fail on one. Outlines that
+  cross themselves and overlap can draw the warning too. There's never one at a snap distance of
+  zero.
 
 ## The rules, and how far they're proved
 
@@ -72,14 +106,14 @@ each move of the slider. If a check fails, the page says why and exports nothing
 
 | Rule | Proved | Only tested |
 |-|-|-|
-| Neighbors use exactly the same points along a shared border. | In a map that passes the check, both neighbors have every point of their border, and no district has a point that isn't on a border of its own. After simplifying, a point that two districts shared is kept by both or by neither. | That snapping joins borders that nearly match, and closes thin gaps. |
-| Snapping keeps the junctions, neighbors and pieces of districts that fit. | Only that mending leaves no more changes than it found, and doesn't touch a map that has none. The rule is checked on every snapped map, but breaking it gives a warning and not a refusal. | That check, and finding which districts fit. It counts a district's pieces and holes together, and excuses changes near a real overlap. That the rule is kept, on generated maps that fit exactly, that have one ragged district, and that have two groups with a ragged seam. |
+| Neighbors use exactly the same points along a shared border. | In a map that passes the check, both neighbors have every point of their border, and no district has a point that isn't on a border of its own. After simplifying, a point that two districts shared is kept by both or by neither. | That snapping joins borders that nearly match, at any latitude, and closes thin gaps but not lakes. That it leaves no crumbs where every district was traced apart. |
+| Snapping keeps the junctions, neighbors and pieces of districts that fit. | Only that mending leaves no more changes than it found, and doesn't touch a map that has none. The rule is checked on every snapped map, but breaking it gives a warning and not a refusal. | That check, and finding which districts fit. It counts a district's pieces and holes together, and excuses changes near a real overlap or on the rim of a long, thin gap. That the rule is kept, on generated maps that fit exactly, that have one ragged district, and that have two groups with a ragged seam. |
 | Junctions stay fixed after snapping. | That borders end wherever they meet is checked on every map. Merging keeps every border between districts that are still apart, point for point. A point on three districts is still on all three after simplifying, and both ends of every border stay. | |
-| No district vanishes unless it's merged. | Each district that's read from the paste is in the traced map, under a name of its own, and there are no others. A merge joins the chosen districts and no others, and a split undoes just that merge. The merged map has one district for each name that's left, and just the borders between them. Simplifying keeps every district and ring, and that each has some area is checked on every map. | Reading the text into separate districts. That each gets the ground that was pasted for it. That the page passes on the districts that were ticked, and keeps merges through a new snap or a reload. |
-| Tiny districts stay visible. | That simplifying leaves each district 75% of its area is checked on every map. | That tiny ones are circled, and keep their shapes in snapping. |
+| No district vanishes unless it's merged. | Each district that's read from the paste is in the traced map, under a name of its own, and there are no others. A name that's made up is none that was pasted. A merge joins the chosen districts and no others, and a split undoes just that merge. The merged map has one district for each name that's left, and just the borders between them. Simplifying keeps every district and ring, and that each has some area is checked on every map. | Reading the text into separate districts. That each gets the ground that was pasted for it. That the page passes on the districts that were ticked, and keeps merges through a new snap or a reload. |
+| Tiny districts stay visible. | That simplifying leaves each district 75% of its area is checked on every map. | That tiny ones are circled, and keep about their shapes and sizes in snapping. |
 | A simplification that would make borders cross is refused. | This is checked on every map, and the check misses no two segments that cross or touch, other than end to end. It also misses no grid point that's inside two districts, or in a hole outside its district, as when a border jumps an island. A simplified border only leaves points out, and keeps the rest in order. | That the simplifier avoids such shortcuts one at a time, so that the whole map needn't be refused. |
 | No border moves farther than the slider says. | This is checked on every map, for every point that a border had before simplifying. | The sums that give a distance and a phone's pixel. The slider's figure is rounded to two digits. |
-| Each label is inside its district. | Every label is inside its district's rings, and on none of them. | That the spot is roomy. |
+| Each label is inside its district. | Every label is inside its district's rings, and on none of them. | That a spot is found, and is roomy. |
 | The exports say what's drawn. | The numbers that go into GeoJSON and TopoJSON give every district's name, label and rings, each point in order. TopoJSON's arcs and the SVG's paths add up to their points. A number of grid cells is written as exactly that decimal. | Spelling all that out as text, adding the map's origin back, and which piece a hole goes with. The rest of the SVG and the lists. All four formats are read back by readers of their own. |
 
 What the claims mean by crossing, area and being inside is in
@@ -90,7 +124,11 @@ The proofs about maps would also hold for code that refused every map, so tests 
 doesn't, on generated patchworks and scribbles. Everything on the screen is only tested.
 [test/large_map.mjs](test/large_map.mjs) pastes three maps of 320,000 to 576,000 points into the
 built page: one ragged, one exact, and one in two halves that have slid apart. Each takes several
-seconds, and the script checks the exports with code of its own.
+seconds, and the script checks the exports with code of its own. No real survey has been tried.
+
+Three kinds of map are slower. With 3,000 districts or 10,000 islands, a move of the slider takes
+one or two seconds. A map that needs mending takes half as long again to load. And the time grows
+with the square of the points on one exactly north-south line, to about a minute for 50,000 of them.
 
 ## Where the brief is silent
 
@@ -106,9 +144,11 @@ seconds, and the script checks the exports with code of its own.
 - Of GeoJSON's properties, only the one that names the districts is exported. Points and lines are
   left out.
 - In the lists, a name that starts with "# " gets a no-break space, so that it isn't read back as a
-  note. In the SVG, a control character in a name becomes a space, and labels are rounded to a tenth
-  of a pixel.
-- Up to one very jagged generated map in 10,000 is refused, because it can't be untangled.
+  note. In the SVG, a control character in a name becomes a space, and the drawing is widened for a
+  name that would run off its side. Its labels are rounded to a tenth of a pixel, so a district
+  that's smaller than that may be just off the middle of its circle.
+- Outlines that cross more than 300,000 times are refused. Untangling isn't proved to finish, but no
+  generated map with fewer crossings has been refused.
 
 ## The code
 
