@@ -1,8 +1,10 @@
 // These paste maps that straddle the 180th meridian, and read back what's exported.
+import random
 import ./input/grid { Axes }
 import ./output/formats { Format }
 import ./output/readers { Drawn, Spot, read_geojson }
-import ./pipeline { Options, Traced }
+import ./pipeline { Options, SnapStep, Traced, snap_pixels }
+import ./quilts { patch_size, quilt }
 import ./slim { Slim, usual_step }
 
 pub const alaska = """
@@ -57,4 +59,135 @@ test "nor is a map whose empty band is exactly 180 degrees wide" {
     [[(-100.5, 10.0), (-100.5, 20.0), (-90.0, 10.0), (-90.0, 20.0)]],
     [[(90.0, 10.0), (90.0, 20.0), (100.5, 10.0), (100.5, 20.0)]],
   ]
+}
+
+type Longitude = Int where -180 <= it <= 175
+type Corners = Int where 3 <= it <= 4
+
+// A triangle or a square that's five degrees wide.
+type Isle { west: Longitude, corners: Corners }
+type Isles = List<Isle> where 1 <= it.size <= 4
+
+fn Isle.ring(self, row: Int) -> List<(Int, Int)> {
+  offsets = [(0, 0), (5, 0), (5, 5), (0, 5)]
+  offsets[..@corners].map(((x, y)) => (@west + x, 10 * row + y))
+}
+
+// Where a longitude belongs, in the words of the rule.
+fn where_it_belongs(longitude: Int, all: [Int]) -> Int {
+  for west in all {
+    east = all.filter(it => it > west).min() else continue
+    if east - west <= 180 { continue }
+    if all.count(it => it >= east) <= all.count(it => it <= west) {
+      return if longitude >= east { longitude - 360 } else { longitude }
+    }
+
+    return if longitude <= west { longitude + 360 } else { longitude }
+  }
+
+  longitude
+}
+
+test "islands anywhere on the globe are exported where they belong" (isles: Isles, axes: Axes) {
+  set_time_limit(120s)
+  rings = List.filled_by(isles.size, row => isles[row].ring(row))
+  lines = rings.map(ring => {
+    ring.map(((x, y)) => if axes is :latitude_first { "{y},{x}" } else { "{x},{y}" }).join(" ")
+  })
+
+  all = rings.flatten().map(spot => spot.0)
+  expected = rings.map(ring => {
+    moved = ring.map(((x, y)) => (if axes.is_in_degrees { where_it_belongs(x, all) } else { x }, y))
+    moved.map(((x, y)) => (F64(x), F64(y))).sorted()
+  })
+
+  expect exported(lines.join("\n\n"), axes: axes).flat_map(it => corners(it)) == expected
+}
+
+// Each district's pieces and holes, and who is beside each shared border.
+fn layout(traced: Traced) -> List<Text> {
+  names = traced.atlas.names()
+  pieces: List<Text> = traced.atlas.districts.map(it => {
+    "{it.name}: {it.ring_counts.sorted().map(count => "{count}").join("+")}"
+  })
+
+  pairs: List<Text> = traced.atlas.borders.filter_map(line => {
+    [names[try line.left], names[try line.right]].sorted().join("|")
+  })
+
+  pieces + pairs.sorted()
+}
+
+// `parts` are in ten-thousandths of a degree, and none crosses the meridian.
+fn on_the_globe(name: Str, parts: [List<quilts.Spot>], east: Int) -> Text {
+  polygons = parts.map(ring => {
+    shift = if ring.any(spot => spot.0 + east > 1_800_000) { east - 3_600_000 } else { east }
+    "(({ring.map(((x, y)) => "{x + shift}e-4 {y}e-4").join(",")}))"
+  })
+
+  "{name}\tMULTIPOLYGON({polygons.join(",")})\n"
+}
+
+type Owner = Int where 0 <= it <= 3
+
+test "tiles that are cut by the meridian have the pieces, lakes and neighbors that they would elsewhere" (
+  owners: [Owner; 12],
+  snap_step: SnapStep,
+) {
+  set_time_limit(120s)
+  var straddling = "", elsewhere = ""
+  for owner in 0..3 {
+    tiles = List.filled_by(12, at => at).filter(at => owners[at] == owner).map(at => {
+      (x, y) = (at % 4 * 10_000, at / 4 * 10_000)
+      [(x, y), (x + 10_000, y), (x + 10_000, y + 10_000), (x, y + 10_000)].list()
+    })
+
+    if tiles.is_empty() { continue }
+    straddling += on_the_globe("D{owner}", tiles, 1_780_000)
+    elsewhere += on_the_globe("D{owner}", tiles, 0)
+  }
+
+  if elsewhere.is_empty() { return }
+  options = Options { axes: :longitude_first, snap_step }
+  (joined, whole) = (Traced.of(straddling, options), Traced.of(elsewhere, options))
+  expect layout(joined) == layout(whole) and joined.upsets.is_empty()
+  expect joined.atlas.borders == whole.atlas.borders
+}
+
+// The part of the ring that's on one side of a north-south line.
+fn clipped(ring: [quilts.Spot], line: Int, side: Int) -> List<quilts.Spot> {
+  var kept = List<quilts.Spot>()
+  for at, from in ring {
+    to = ring[(at + 1) % ring.size]
+    if (from.0 - line) * side >= 0 { kept.push(from) }
+    if (from.0 - line) * (to.0 - line) < 0 {
+      (west, east) = (min(from, to), max(from, to))
+      kept.push((line, west.1 + (east.1 - west.1) * (line - west.0) / (east.0 - west.0)))
+    }
+  }
+
+  kept
+}
+
+test "jagged districts that are cut by the meridian are whole, even with a ragged one among them" (
+  seed: u64,
+  snap_step: SnapStep,
+) {
+  set_time_limit(120s)
+  var dice = random.new(seed), patches = quilt(edit dice), text = ""
+  ragged = dice.below(patches.size)
+  slip = (snap_pixels[snap_step] * F64(patch_size) / 2000.0).to_int() else 0
+  patches[ragged] = patches[ragged].retraced(slip, edit dice)
+  line = patch_size * 7 / 5
+  for patch in patches {
+    parts = [-1, 1].map(side => clipped(patch.ring, line, side)).filter(it => not it.is_empty())
+    text += on_the_globe(patch.name, parts, 1_800_000 - line)
+  }
+
+  traced = Traced.of(text, Options { axes: :longitude_first, snap_step })
+  expect traced.upsets.is_empty() and traced.grid.real_length(F64(traced.grid.width)) < 4e6
+  for seam in quilts.seams(patches) { expect layout(traced).has(seam.cut(' ').0) }
+  for number, patch in patches {
+    if number != ragged { expect layout(traced).has("{patch.name}: 1") }
+  }
 }
