@@ -2,6 +2,7 @@
 // move of the slider is in slim.stet.
 import json { Json }
 import ./input/grid { Axes, Grid }
+import ./input/meridian { Join, joined_up }
 import ./input/paste
 import ./input/shape { Shape }
 import ./map/atlas { Atlas, Refusal }
@@ -30,6 +31,8 @@ pub data Options is Json { axes: Axes? = none, name_field: Text? = none, snap_st
 pub data Traced {
   atlas: Atlas,
   grid: Grid,
+  // How the map was joined up, if it straddles the 180th meridian.
+  join: Join?,
   fields: List<Text>,
   pasted_points: List<Int>,
   moves: List<Move>,
@@ -53,9 +56,11 @@ pub fn Traced.of(text: Str, options: Options) -> Traced fails Problem {
   claim if succeeds { are_distinct(result.atlas.names()) }
 
   pasted = paste.read(text, name_field: options.name_field)
-  grid = Grid.fitting(pasted.shapes, options.axes else Axes.guess(pasted.shapes))
+  axes = options.axes else Axes.guess(pasted.shapes)
+  joined = joined_up(pasted.shapes, axes)
+  grid = Grid.fitting(joined.shapes, axes)
   distance = snap_pixels[options.snap_step] * grid.phone_pixel()
-  outlines = outlines_of(pasted.shapes, grid)
+  outlines = outlines_of(joined.shapes, grid)
   snapped = snap(outlines, distance, grid.ruler())
   found = borders.find(snapped.outlines, distance, grid.ruler(), snapped.fit)
   drawn = Atlas(found.borders, pasted.shapes.map(shape => shape.name)) catch refusal {
@@ -76,6 +81,7 @@ pub fn Traced.of(text: Str, options: Options) -> Traced fails Problem {
   Traced {
     atlas: mended.atlas,
     grid,
+    join: joined.join,
     fields: pasted.fields,
     pasted_points: pasted.shapes.map(shape => shape.point_count()),
     moves: snapped.moves + mended.moves,

@@ -21,7 +21,14 @@ fn exported(text: Str, axes: Axes? = none) -> List<Drawn> {
 
 // The corners of each of a district's rings, from west to east.
 fn corners(district: Drawn) -> List<List<Spot>> {
-  district.pieces.flatten().map(ring => ring.sorted())
+  district.pieces.flatten().map(ring => ring.filter(spot => turns_at(spot, ring)).sorted())
+}
+
+// A ring keeps the point that it starts at, which may be in the middle of a straight edge.
+fn turns_at(spot: Spot, ring: [Spot]) -> Bool {
+  at = ring.find(spot) else panic("it's one of the ring's")
+  (from, to) = (ring[(at + ring.size - 1) % ring.size], ring[(at + 1) % ring.size])
+  (spot.0 - from.0) * (to.1 - spot.1) != (spot.1 - from.1) * (to.0 - spot.0)
 }
 
 test "an island beyond the meridian is brought round to its mainland" {
@@ -59,6 +66,26 @@ test "nor is a map whose empty band is exactly 180 degrees wide" {
     [[(-100.5, 10.0), (-100.5, 20.0), (-90.0, 10.0), (-90.0, 20.0)]],
     [[(90.0, 10.0), (90.0, 20.0), (100.5, 10.0), (100.5, 20.0)]],
   ]
+}
+
+test "nor is one whose band is that wide between decimals that a computer can't hold exactly" {
+  hundredths = each(1, 7, 1010, 3333, 5199, 6401, 8999, 12_803, 16_901)
+  (west, east) = (F64(hundredths - 18_000) / 100.0, F64(hundredths) / 100.0)
+  text = "W: {west},0 {west},9 -179.995,9\nE: {east},0 {east},9 179.995,9"
+  expect Traced.of(text, Options {}).join is none
+}
+
+test "nor is one with a belt round the globe, which would vanish" {
+  text = "Tropics: -180,-23.5 180,-23.5 180,23.5 -180,23.5\nAttu: 172.5,52.5 174.5,52.5 173.5,53.5"
+  expect corners(exported(text)[0])
+    == [[(-180.0, -23.5), (-180.0, 23.5), (180.0, -23.5), (180.0, 23.5)]]
+}
+
+test "districts that meet at the meridian are neighbors, and in a tie the positive side moves" {
+  text = "A: 179,0.5 180,0.5 180,2 179,2\nB: -180,0.5 -179,0.5 -179,2 -180,2"
+  expect layout(Traced.of(text, Options {})) == ["A: 1", "B: 1", "A|B"]
+  expect corners(exported(text)[0])
+    == [[(-181.0, 0.5), (-181.0, 2.0), (-180.0, 0.5), (-180.0, 2.0)]]
 }
 
 type Longitude = Int where -180 <= it <= 175
@@ -155,7 +182,7 @@ test "tiles that are cut by the meridian have the pieces, lakes and neighbors th
 }
 
 // The part of the ring that's on one side of a north-south line.
-fn clipped(ring: [quilts.Spot], line: Int, side: Int) -> List<quilts.Spot> {
+fn clipped(ring: [quilts.Spot], line: Int, side: Int, edit dice: random.Rng) -> List<quilts.Spot> {
   var kept = List<quilts.Spot>()
   for at, from in ring {
     to = ring[(at + 1) % ring.size]
@@ -166,7 +193,10 @@ fn clipped(ring: [quilts.Spot], line: Int, side: Int) -> List<quilts.Spot> {
     }
   }
 
-  kept
+  // A tool that cuts a ring often starts each part at the cut.
+  cuts = List.filled_by(kept.size, at => at).filter(at => kept[at].0 == line)
+  start = if cuts.is_empty() { 0 } else { cuts[dice.below(cuts.size)] }
+  kept[start..] + kept[..start]
 }
 
 test "jagged districts that are cut by the meridian are whole, even with a ragged one among them" (
@@ -180,7 +210,9 @@ test "jagged districts that are cut by the meridian are whole, even with a ragge
   patches[ragged] = patches[ragged].retraced(slip, edit dice)
   line = patch_size * 7 / 5
   for patch in patches {
-    parts = [-1, 1].map(side => clipped(patch.ring, line, side)).filter(it => not it.is_empty())
+    parts = [-1, 1]
+      .map(side => clipped(patch.ring, line, side, edit dice))
+      .filter(it => not it.is_empty())
     text += on_the_globe(patch.name, parts, 1_800_000 - line)
   }
 
