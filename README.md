@@ -21,9 +21,6 @@ Each is a harm that the rules allow, so they want the owner's answer before a re
    labeled, but only the Snap stage mentions overlaps, and the table says that it has all its area.
 3. **Should "Use the sample", a new paste or a new naming property ask first?** Each drops the
    merges at once, and there's no undo. A long paste that has been read has to be pasted again.
-4. **Should a map that straddles the 180th meridian be joined up?** Today the Aleutians make a map
-   of the United States 358 degrees wide, so a phone's pixel, and with it every snap and shortcut,
-   is about three times too large. Joining it would mean exporting longitudes beyond 180.
 5. **Should a lost speck of an island be reported?** One that's under about a millionth of the map's
    size may be rounded away in silence. Refusing it would block a map over a rock.
 6. **Should an outline with no name, inside another, be its hole?** Today it's a district, since a
@@ -73,6 +70,19 @@ kept only once it has been read.
 - A name with no points is refused. So is a WKT shape that's empty, that lacks a closing bracket, or
   that's followed on its line by anything but another shape.
 
+### The 180th meridian
+
+- A map in degrees is joined up if it has points on both sides of an empty band of longitude that's
+  over 180 wide. The side with fewer points moves by 360, and in a tie the positive side does. No
+  other map is moved, and nor is one whose numbers are set to x, y.
+- The joined map is what's drawn, measured, snapped, simplified and exported, so longitudes may go
+  beyond 180. Paste and Export say which side was moved. If you paste such an export back, it's
+  guessed to be x, y, and you can set it to degrees.
+- Parts of a district that were cut exactly along the meridian become one piece, and districts that
+  meet there are neighbors.
+- A map isn't joined if that would fold an outline into a line, as it would a belt whose only points
+  are at -180 and 180.
+
 ### Snapping
 
 - Two districts fit if they touch, or are linked by exact borders, with no overlap or thin gap
@@ -113,6 +123,7 @@ each move of the slider. If a check fails, the page says why and exports nothing
 | Tiny districts stay visible. | That simplifying leaves each district 75% of its area is checked on every map. | That tiny ones are circled, and keep about their shapes and sizes in snapping. |
 | A simplification that would make borders cross is refused. | This is checked on every map, and the check misses no two segments that cross or touch, other than end to end. It also misses no grid point that's inside two districts, or in a hole outside its district, as when a border jumps an island. A simplified border only leaves points out, and keeps the rest in order. | That the simplifier avoids such shortcuts one at a time, so that the whole map needn't be refused. |
 | No border moves farther than the slider says. | This is checked on every map, for every point that a border had before simplifying. | The sums that give a distance and a phone's pixel. The slider's figure is rounded to two digits. |
+| Joining a map moves a point only by 360 degrees of longitude. | Joining keeps every district, outline and point, in order. A point keeps its latitude, and its longitude stays or has 360 added or taken away. Nothing moves in a map of x, y. The other rules' proofs are about the map after joining. | Finding the empty band and the side that moves. That the later stages are given the joined map, and make one piece of a district that was cut. |
 | Each label is inside its district. | Every label is inside its district's rings, and on none of them. | That a spot is found, and is roomy. |
 | The exports say what's drawn. | The numbers that go into GeoJSON and TopoJSON give every district's name, label and rings, each point in order. TopoJSON's arcs and the SVG's paths add up to their points. A number of grid cells is written as exactly that decimal. | Spelling all that out as text, adding the map's origin back, and which piece a hole goes with. The rest of the SVG and the lists. All four formats are read back by readers of their own. |
 
@@ -140,7 +151,7 @@ with the square of the points on one exactly north-south line, to about a minute
   be lost there. If a whole district would be, the paste is refused.
 - A phone is 360 by 560 pixels. A district is tiny if it has no room there for a dot 8 pixels wide.
 - Whether the numbers are degrees is guessed, and can be corrected. Degrees are drawn with a plain
-  stretch for their latitude, and a map that straddles the 180th meridian isn't joined up.
+  stretch for their latitude.
 - Of GeoJSON's properties, only the one that names the districts is exported. Points and lines are
   left out.
 - In the lists, a name that starts with "# " gets a no-break space, so that it isn't read back as a

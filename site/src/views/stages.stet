@@ -5,6 +5,7 @@ import ../state/desk { Stage }
 import ../state/job
 import ./borders_panel { BordersPanel }
 import ./snap_panel { SnapPanel }
+import ./join_notice { JoinNotice }
 import ./merge_panel { MergePanel }
 import ./simplify_panel { SimplifyPanel }
 import ./export_panel { ExportPanel }
@@ -31,6 +32,7 @@ pub view Stages() {
       if job.current is some(work) and desk.stage is not :paste {
         <UpsetWarning traced={work.traced}/>
       }
+      if desk.stage is :paste | :output { <JoinNotice join={job.current?.traced.join}/> }
       <Controls/>
       if job.current is not none and desk.stage.next() is some(next) {
         <button class="next" on.click={desk.show(next)}>
