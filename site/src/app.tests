@@ -9,7 +9,7 @@ test "the sample keeps all its districts from one end of the slider to the other
   wait(1s)
   for position in ["0", "66"] {
     tab.type("How far borders may move", position)
-    expect tab.count(css(".district")) == 15 and tab.count(css("#upsets")) == 0
+    expect tab.count(css(".district")) == 15 and tab.count(css("#upsets, #covered")) == 0
     expect tab.texts(css(".name.tiny")) == ["Old Mint", "St. Agnes"]
   }
 }

@@ -1,0 +1,43 @@
+import test_tabs { BrowserTab, css, wait }
+import ../state/desk { Stage }
+import ./visits { open_county, paste_in }
+
+with test_tabs
+
+const half_covered = "County: 0,0 100,0 100,100 0,100\nWest: 0,0 50,0 50,100 0,100"
+const nearly_covered = "{half_covered}\nEast: 50,0 100,0 100,99 50,99"
+
+fn warning_in(tab: BrowserTab) -> Text { tab.texts(css("#covered")).join("") }
+
+test "a county that its wards all but cover is warned of, except while it's merged" {
+  set_time_limit(120s)
+  warning = "Overlaps leave County with only 0.5% of the ground that was pasted for it. "
+    + "Where outlines overlap, the smaller district keeps the ground."
+  tab = open_county()
+  paste_in(tab, nearly_covered)
+  for stage in Stage.all {
+    tab.click(stage.label)
+    expect warning_in(tab) == if stage is :paste { "" } else { warning }
+  }
+
+  tab.click("Lists")
+  tab.click("Copy it")
+  expect (tab.copied() else "").lines().filter(it => it.ends_with(":"))
+    == ["County:", "West:", "East:"]
+
+  tab.click("Merge")
+  for name in ["County", "East"] { tab.click("Select {name}") }
+  tab.click("Merge 2 districts")
+  wait(1s)
+  expect warning_in(tab) == ""
+  tab.click("Split County + East")
+  wait(1s)
+  expect warning_in(tab) == warning
+}
+
+test "a county that keeps exactly half isn't warned of" {
+  tab = open_county()
+  paste_in(tab, half_covered)
+  tab.click("Export")
+  expect tab.count(css(".district")) == 2 and warning_in(tab) == ""
+}
