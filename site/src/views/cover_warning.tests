@@ -1,4 +1,6 @@
+import random
 import test_tabs { BrowserTab, css, wait }
+import ../covers { pile }
 import ../state/desk { Stage }
 import ./visits { open_county, paste_in }
 
@@ -40,4 +42,25 @@ test "a county that keeps exactly half isn't warned of" {
   paste_in(tab, half_covered)
   tab.click("Export")
   expect tab.count(css(".district")) == 2 and warning_in(tab) == ""
+}
+
+test "in any pile of districts, the warning names the three that keep least, and counts the rest" {
+  set_time_limit(120s)
+  tab = open_county()
+  var dice = random.new(1)
+  for count in 0..=4 {
+    var drawn = pile(edit dice)
+    while drawn.losers().size != count { drawn = pile(edit dice) }
+    paste_in(tab, drawn.text)
+    tab.click("Snap")
+    (warning, named) = (warning_in(tab), drawn.losers()[..min(count, 3)])
+    mentioned = warning.words().list().filter(word => word.starts_with("D"))
+    expect mentioned.join(" ") == named.map(it => it.name).join(" ")
+    for loser in named {
+      percent = (100.0 * F64(loser.kept) / F64(loser.pasted)).round_to(1)
+      expect warning.contains("{loser.name} with only {percent}%")
+    }
+
+    expect warning.contains("1 more") == (count == 4) and warning.is_empty() == (count == 0)
+  }
 }
