@@ -16,9 +16,6 @@ Each is a harm that the rules allow, so they want the owner's answer before a re
    ragged district does that in a way that can't be mended. Today it can be exported, under a
    warning that names the districts, since a refusal would leave no map on which to shorten the
    snap.
-2. **Should a district that an overlap has all but covered be refused, or named in a warning?** If
-   one is pasted twice and slightly shifted, the second copy is a hairline. It's circled and
-   labeled, but only the Snap stage mentions overlaps, and the table says that it has all its area.
 3. **Should "Use the sample", a new paste or a new naming property ask first?** Each drops the
    merges at once, and there's no undo. A long paste that has been read has to be pasted again.
 5. **Should a lost speck of an island be reported?** One that's under about a millionth of the map's
@@ -108,6 +105,16 @@ kept only once it has been read.
   cross themselves and overlap can draw the warning too. There's never one at a snap distance of
   zero.
 
+### Overlaps
+
+- Where outlines overlap by more than a sliver, the smaller district keeps the ground. A paste is
+  refused if that would leave a district with none.
+- If a district is left with less than half of the ground that was pasted for it, every stage but
+  Paste has a warning, and the map can still be exported. The warning names the three that keep
+  least, with their shares, and counts the rest. A district drops out of it while it's merged.
+- The share is measured after snapping and before simplifying. Ground that snapping adds doesn't
+  count toward it.
+
 ## The rules, and how far they're proved
 
 The stages only propose maps. What's exported comes from an `Atlas`
@@ -120,6 +127,7 @@ each move of the slider. If a check fails, the page says why and exports nothing
 | Snapping keeps the junctions, neighbors and pieces of districts that fit. | Only that mending leaves no more changes than it found, and doesn't touch a map that has none. The rule is checked on every snapped map, but breaking it gives a warning and not a refusal. | That check, and finding which districts fit. It counts a district's pieces and holes together, and excuses changes near a real overlap or on the rim of a long, thin gap. That the rule is kept, on generated maps that fit exactly, that have one ragged district, and that have two groups with a ragged seam. |
 | Junctions stay fixed after snapping. | That borders end wherever they meet is checked on every map. Merging keeps every border between districts that are still apart, point for point. A point on three districts is still on all three after simplifying, and both ends of every border stay. | |
 | No district vanishes unless it's merged. | Each district that's read from the paste is in the traced map, under a name of its own, and there are no others. A name that's made up is none that was pasted. A merge joins the chosen districts and no others, and a split undoes just that merge. The merged map has one district for each name that's left, and just the borders between them. Simplifying keeps every district and ring, and that each has some area is checked on every map. | Reading the text into separate districts. That each gets the ground that was pasted for it. That the page passes on the districts that were ticked, and keeps merges through a new snap or a reload. |
+| No unmerged district loses over half of its ground to overlaps without a warning. | Of the districts that were found to have lost that much, just the merged ones are left out of the warning. | Finding them and their shares, on generated piles of rectangles and on a few other shapes. |
 | Tiny districts stay visible. | That simplifying leaves each district 75% of its area is checked on every map. | That tiny ones are circled, and keep about their shapes and sizes in snapping. |
 | A simplification that would make borders cross is refused. | This is checked on every map, and the check misses no two segments that cross or touch, other than end to end. It also misses no grid point that's inside two districts, or in a hole outside its district, as when a border jumps an island. A simplified border only leaves points out, and keeps the rest in order. | That the simplifier avoids such shortcuts one at a time, so that the whole map needn't be refused. |
 | No border moves farther than the slider says. | This is checked on every map, for every point that a border had before simplifying. | The sums that give a distance and a phone's pixel. The slider's figure is rounded to two digits. |
@@ -143,8 +151,6 @@ with the square of the points on one exactly north-south line, to about a minute
 
 ## Where the brief is silent
 
-- Where outlines overlap by more than a sliver, the smaller district keeps the ground. A paste is
-  refused if that would leave a district with none.
 - A junction goes only when all the districts round it are merged into one.
 - Coordinates are rounded once, before snapping, to a hundred-thousandth of the map's size or
   finer. Tiny rings get more decimals, but an island under about a millionth of the map's size may

@@ -8,6 +8,7 @@ import ./input/shape { Shape }
 import ./map/atlas { Atlas, Refusal }
 import ./problem { Problem }
 import ./stages/borders
+import ./stages/losses { Loss }
 import ./stages/mend { mend }
 import ./stages/merge { are_distinct, is_merge_of, merge }
 import ./stages/roster { Roster }
@@ -40,6 +41,8 @@ pub data Traced {
   gaps_closed: Int,
   // Where snapping has changed districts that fit.
   upsets: List<Upset>,
+  // The districts that overlaps have left with less than half of their ground.
+  losses: List<Loss>,
 }
 
 // The map after merging, ready for the slider.
@@ -79,6 +82,7 @@ pub fn Traced.of(text: Str, options: Options) -> Traced fails Problem {
 
   mended = mend(drawn, baseline)
   Traced {
+    losses: losses.find(baseline.outlines, found.sizes, mended.atlas),
     atlas: mended.atlas,
     grid,
     join: joined.join,

@@ -27,6 +27,8 @@ pub data Overlap { districts: List<Size>, bounds: Bounds }
 // `has_overlaps` counts slivers too.
 pub data Found {
   borders: List<Border>,
+  // The area that each district's outlines cover, before any of it goes to another.
+  sizes: Map<Size, F64>,
   has_overlaps: Bool,
   overlaps: List<Overlap>,
   gaps_closed: Int,
@@ -37,8 +39,7 @@ pub data Found {
 // A gap between districts is closed if it's thinner than `gap_limit`.
 pub fn find(outlines: [Outline], gap_limit: F64, ruler: Ruler, fit: Fit = Fit.empty()) -> Found {
   edges = untangle(outlines)
-  var borders =
-    join(edges.map(edge => Border { points: [edge.from, edge.to], left: none, right: none }))
+  var borders = unowned_borders(edges)
   covers = find_covers(borders, edges)
   sizes = areas_covered(borders, covers)
   for cover in covers {
@@ -60,11 +61,26 @@ pub fn find(outlines: [Outline], gap_limit: F64, ruler: Ruler, fit: Fit = Fit.em
 
   Found {
     borders: join(borders),
+    sizes,
     has_overlaps: covers.any(it => it.districts.size > 1),
     overlaps,
     gaps_closed,
     slot_rims,
   }
+}
+
+// How much of this district's ground another's outlines cover too, out of 1. It's none if they
+// cross too often to tell.
+pub fn share_overlapped(outlines: [Outline], district: Size) -> F64? {
+  edges = untangle(outlines) catch _ { return none }
+  borders = unowned_borders(edges)
+  covers = find_covers(borders, edges)
+  shared = areas_covered(borders, covers.filter(cover => cover.districts.size > 1))
+  (shared.get(district) else 0.0) / try areas_covered(borders, covers).get(district)
+}
+
+fn unowned_borders(edges: [Edge]) -> List<Border> {
+  join(edges.map(edge => Border { points: [edge.from, edge.to], left: none, right: none }))
 }
 
 fn give(edit borders: List<Border>, side: Side, owner: Size?) {

@@ -38,6 +38,13 @@ pub fn Roster.merged_names(self) -> List<Text> {
   counts.keys().filter(name => counts[name] > 1)
 }
 
+// Whether the district at this place in the paste has been merged with another.
+pub fn Roster.is_merged(self, district: Size) -> Bool {
+  name = @entries[district].name
+  @entries[..district].any(it => it.name == name)
+    or @entries[district + 1..].any(it => it.name == name)
+}
+
 spec fn Roster.are_one(self, i: Int, j: Int) -> Bool {
   require 0 <= i < @entries.size and 0 <= j < @entries.size
 

@@ -4,6 +4,7 @@ import widgets/tabs
 import ../state/desk { Stage }
 import ../state/job
 import ./borders_panel { BordersPanel }
+import ./cover_warning { CoverWarning }
 import ./snap_panel { SnapPanel }
 import ./join_notice { JoinNotice }
 import ./merge_panel { MergePanel }
@@ -31,6 +32,7 @@ pub view Stages() {
       }
       if job.current is some(work) and desk.stage is not :paste {
         <UpsetWarning traced={work.traced}/>
+        <CoverWarning traced={work.traced} roster={work.plan.roster}/>
       }
       if desk.stage is :paste | :output { <JoinNotice join={job.current?.traced.join}/> }
       <Controls/>

@@ -1,4 +1,4 @@
-// How numbers are put to the reporter.
+// How numbers and lists are put to the reporter.
 import ../input/grid { Grid }
 
 pub fn file_size(bytes: Int) -> Text {
@@ -26,6 +26,22 @@ pub fn rounded(number: F64) -> Text {
   number.round_to(places).without_exponent()
 }
 
+pub const most_listed = 3
+
+pub fn listed(names: [Text]) -> Text {
+  if names.size > most_listed {
+    return "{names[..most_listed].join(", ")} and {names.size - most_listed} more"
+  }
+
+  if names is [only] {
+    only
+  } else {
+    "{names[..names.size - 1].join(", ")} and {names[names.size - 1]}"
+  }
+}
+
+expect listed(["A"]) == "A" and listed(["A", "B", "C"]) == "A, B and C"
+expect listed(["A", "B", "C", "D"]) == "A, B, C and 1 more"
 expect [999, 1540, 287_400, 999_700].map(file_size) == ["999 B", "1.5 KB", "287 KB", "1 MB"]
 expect [0.0, 0.01234, 0.501, 9.97, 123.4].map(rounded) == ["0", "0.012", "0.5", "10", "123"]
 expect saving(100_000, 1) == "99% smaller" and saving(10, 40) == "No smaller"

@@ -1,0 +1,45 @@
+// Finds the districts that overlaps have left with less than half of their ground.
+import ../geometry/ring { area }
+import ../map/atlas { Atlas }
+import ./borders
+import ./roster { Roster }
+import ./snap { Outline }
+
+// `share` is how much the district still has of the ground that was pasted for it, out of 1.
+pub data Loss { district: Size, share: F64 }
+
+// `sizes` has the area that each district covered once it was snapped. Those that keep least are
+// first.
+pub fn find(pasted: [Outline], sizes: Map<Size, F64>, atlas: Atlas) -> List<Loss> {
+  var found = List<Loss>()
+  for district, outlines in pasted.group_by(outline => outline.district) {
+    rings = atlas.outline(district)
+    ground = rings.sum(points => area(points))
+
+    // Laying one over the other is slow, so it's skipped for a district that plainly has enough. A
+    // ring snaps by at most a quarter of its thickness, which is worth half of its area.
+    most_pasted = sizes[district] + outlines.sum(it => area(it.points).abs()) / 2.0
+    if 2.0 * ground >= most_pasted { continue }
+
+    overlay = outlines + rings.map(points => Outline { district: district + 1, points })
+    share = borders.share_overlapped(overlay, district) else ground / sizes[district]
+    if share < 0.5 { found.push(Loss { district, share }) }
+  }
+
+  found.sorted_by(loss => loss.share)
+}
+
+// The losses to warn of, in the same order.
+pub fn unmerged(losses: [Loss], roster: Roster) -> List<Loss> {
+  require losses.all(loss => loss.district < roster.entries.size)
+
+  claim identical(result, losses.filter(loss => stands_alone(loss.district, roster)))
+
+  losses.filter(loss => not roster.is_merged(loss.district))
+}
+
+spec fn stands_alone(district: Size, roster: Roster) -> Bool {
+  district < roster.entries.size and every other, entry in roster.entries {
+    other == district or entry.name != roster.entries[district].name
+  }
+}
