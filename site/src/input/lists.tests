@@ -155,3 +155,25 @@ test "a WKT ring has just the points between its brackets" (spots: List<(Few, Fe
 
   expect read("{text},0 0))") == [Shape { name: "A", rings: [ring] }]
 }
+
+fn ring_of(spots: [(F64, F64)]) -> List<Position> { spots.map(((x, y)) => Position { x, y }) }
+
+test "a column from a European spreadsheet has decimal commas" {
+  (divider, (written, east)) = (each(";", "\t"), each(("11,5", 11.5), ("12", 12.0)))
+  text = "Nord\n10,5;59,3\n{written};59,3\n{written};60,3\n10,5;60,3".replace(";", divider)
+  rectangle = ring_of([(10.5, 59.3), (east, 59.3), (east, 60.3), (10.5, 60.3)])
+  expect read(text) == [Shape { name: "Nord", rings: [rectangle] }]
+}
+
+test "in any other list, a comma still divides two numbers" {
+  text = each(
+    "Nord: 0,0;10,0;10,10;0,10",
+    "Nord\n0,0;10,0\n10,10;0,10",
+    "Nord\n0,0\t10,0\n10,10\n0,10",
+    "Nord\n0,0\n10,0\n10,10;0,10",
+    "Nord\n0,0 10,0\n10,10 0,10\n0,0",
+    "Nord\nPOLYGON((\n0\t0,10\t0,\n10\t10,0\t10))",
+  )
+  square = ring_of([(0.0, 0.0), (10.0, 0.0), (10.0, 10.0), (0.0, 10.0)])
+  expect read(text) == [Shape { name: "Nord", rings: [square] }]
+}
