@@ -177,3 +177,48 @@ test "in any other list, a comma still divides two numbers" {
   square = ring_of([(0.0, 0.0), (10.0, 0.0), (10.0, 10.0), (0.0, 10.0)])
   expect read(text) == [Shape { name: "Nord", rings: [square] }]
 }
+
+// A spreadsheet has a point on each row. A list has commas between its numbers.
+type Layout = semicolons | padded_semicolons | tabs | list_of_lines | list_on_one_line
+type Ending = blank_line | first_point | new_name | name_beside_next
+
+// Its spots are in hundredths, and come after three that are like no others.
+type Written { layout: Layout, ending: Ending, spots: List<(i16, i16)>, has_note: Bool }
+
+fn Layout.write(self, position: Position) -> Text {
+  (x, y) = ("{position.x}".replace(".", ","), "{position.y}".replace(".", ","))
+  match self {
+    :semicolons => "{x};{y}\n"
+    :padded_semicolons => " {x} ; {y}\r\n"
+    :tabs => "{x}\t{y}\n"
+    :list_of_lines => "{position.x},{position.y}\n"
+    :list_on_one_line => "{position.x},{position.y};"
+  }
+}
+
+test "each outline comes back as it was written, with decimal commas or without" (
+  outlines: List<Written>,
+) {
+  var text = "A\n", expected = List<List<Position>>()
+  for outline in outlines {
+    spots = outline.spots.map(((x, y)) => (F64(x) / 100.0, F64(y) / 100.0))
+    ring = ring_of([(400.5, -400.25), (401.0, 402.0), (-403.0, 0.5)]) + ring_of(spots)
+    for position in ring { text += outline.layout.write(position) }
+    if outline.has_note {
+      text += if text.ends_with("\n") { "# A note\n" } else { "\n# A note\n" }
+    }
+
+    if outline.ending is :first_point { text += outline.layout.write(ring[0]) }
+    if not text.ends_with("\n") { text += "\n" }
+    text += match outline.ending {
+      :blank_line => "\n"
+      :first_point => ""
+      :new_name => "B\n"
+      :name_beside_next => "C: "
+    }
+
+    expected.push(ring)
+  }
+
+  expect read(text).flat_map(shape => shape.rings) == expected
+}
