@@ -22,9 +22,6 @@ Each is a harm that the rules allow, so they want the owner's answer before a re
    size may be rounded away in silence. Refusing it would block a map over a rock.
 6. **Should an outline with no name, inside another, be its hole?** Today it's a district, since a
    town in a county looks the same.
-7. **Should the page ask how a plain list's numbers are grouped?** Decimal commas, as in
-   `10,5;59,3`, and heights with no mark between the points, are paired off into a scribble with no
-   complaint.
 
 ## Using it
 
@@ -61,6 +58,13 @@ kept only once it has been read.
   plain list, wherever two of its outlines overlap is a hole.
 - A district with no name is "District N", by its place in the paste. A repeated name gets a number.
   Neither takes a name that was pasted for another district.
+- If a plain outline has three or more lines, and each is just two numbers with a semicolon or a tab
+  between them, a comma inside a number is a decimal comma, as in `10,5;59,3`. The first of those
+  lines may follow a name and a colon.
+- That's the only place for a decimal comma, and the page never asks how numbers are grouped.
+  Anywhere else, as with a third column or a mark for thousands on any line of the outline, a comma
+  divides two numbers, which can give a scribble with no complaint. And on such lines, `0,0;10,0` is
+  one point and not two, and `1,234` is a little over one.
 - A height after a point's two numbers is dropped, and so is a measure in WKT. A line on which only
   some points have a height is refused. So are three columns of numbers, unless bare commas divide
   them. Numbers in any other groups are paired off.

@@ -1,12 +1,18 @@
 // Reads plain coordinate lists and WKT: a district's name, and then its points.
 import unicode
 import ../problem { Problem }
+import ./rows
 import ./shape { Position, Shape, read_coordinate }
 import ./wkt
+
+type Line { number: Size, text: Str }
+type Row { line: Line, point: Position }
 
 type Reader {
   shapes: List<Shape> = [],
   ring: List<Position> = [],
+  // Lines that may be a spreadsheet's. What their commas mean depends on how the outline goes on.
+  held: List<Row> = [],
   has_just_closed: Bool = false,
   // How many brackets are open in the WKT shape that's being read, which may take several lines.
   depth: Int = 0,
@@ -15,31 +21,61 @@ type Reader {
 
 pub fn read(text: Str) -> List<Shape> {
   var reader = Reader {}
-  for index, line in text.lines() {
-    reader.read_line(unicode.trim(line)) catch problem {
-      fail Problem { message: "Line {index + 1}: {problem.message}" }
-    }
+  for index, untrimmed in text.lines() {
+    line = Line { number: index + 1, text: unicode.trim(untrimmed) }
+    if line.text == "#" or line.text.starts_with("# ") or reader.hold(line) { continue }
+    if not reader.held.is_empty() { reader.read_held(is_list(line.text)) }
+    reader.read_line(line.text, line.number) catch problem { fail line.blamed_for(problem) }
   }
 
+  reader.read_held(false)
   if reader.depth > 0 { fail reader.cut_short() }
   reader.end_ring()
   reader.shapes
 }
 
-fn Reader.read_line(edit self, line: Str) {
-  if line == "#" or line.starts_with("# ") { return }
+fn Line.blamed_for(self, problem: Problem) -> Problem {
+  Problem { message: "Line {@number}: {problem.message}" }
+}
+
+// Returns false if the line isn't a row, or its outline already has a line that isn't.
+fn Reader.hold(edit self, line: Line) -> Bool {
+  from line
+
+  if @depth > 0 or not @ring.is_empty() { return false }
+  @held.push(Row { line, point: rows.point_in(line.text) else return false })
+  true
+}
+
+fn Reader.read_held(edit self, is_followed_by_list: Bool) {
+  held = replace(edit @held, [])
+  count = rows.count_in_outlines(held.map(row => row.point), is_followed_by_list)
+  for row in held[..count] { @add_point(row.point) }
+  for row in held[count..] {
+    @read_list(row.line.text) catch problem { fail row.line.blamed_for(problem) }
+  }
+}
+
+fn Reader.read_line(edit self, line: Str, number: Size) {
+  from line
+
   if line.is_empty() and @depth == 0 { return @end_ring() }
   if wkt.is_empty_shape(line) { fail Problem { message: "that shape has no points." } }
   if @depth > 0 or wkt.find_start(line) is not none {
     @read_wkt(line)
   } else if line.cut_last(':') is (name, some(rest)) {
     @start_shape(name.trim())
-    @read_list(rest)
+    if not @hold(Line { number, text: rest.trim() }) { @read_list(rest) }
   } else if is_name(line) {
     @start_shape(line)
   } else {
     @read_list(line)
   }
+}
+
+// Whether the line has nothing but points.
+fn is_list(line: Str) -> Bool {
+  not (line.is_empty() or wkt.find_start(line) is not none or line.has(':') or is_name(line))
 }
 
 // "1st Ward" and "Ward 1" are names, but "1O.5, 40.2" and "l0.5, 40.2" are points with slips in.
@@ -137,14 +173,15 @@ fn Reader.read_points(edit self, line: Str, size: Size) {
     fail Problem { message: "each point needs two numbers, and one is left over." }
   }
 
-  for pair in numbers.chunks(size) {
-    position = Position { x: pair[0], y: pair[1] }
-    if @depth == 0 and @ring.size >= 3 and position == @ring[0] {
-      @end_ring()
-      @has_just_closed = true
-    } else {
-      @ring.push(position)
-    }
+  for pair in numbers.chunks(size) { @add_point(Position { x: pair[0], y: pair[1] }) }
+}
+
+fn Reader.add_point(edit self, position: Position) {
+  if @depth == 0 and @ring.size >= 3 and position == @ring[0] {
+    @end_ring()
+    @has_just_closed = true
+  } else {
+    @ring.push(position)
   }
 }
 

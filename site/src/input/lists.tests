@@ -222,3 +222,19 @@ test "each outline comes back as it was written, with decimal commas or without"
 
   expect read(text).flat_map(shape => shape.rings) == expected
 }
+
+test "a spreadsheet's outline may repeat its closing point, or have WKT after it" {
+  ending = each("0;0\n0;0", "0,0;0,0\n0,0;0,0", "POLYGON((0 0,1 0,0 1))")
+  expect read("0;0\n4,5;0\n0;-3\n{ending}")[0].rings[0][..3] == triangle
+  expect read("0;0\n4,5;0\n0;-3\n{ending}").size == if ending.has('(') { 2 } else { 1 }
+}
+
+test "a slip in a line that might have been a row is reported with that line" {
+  expect read("A\n1;2\n3,5\t4\n\nB") fails Problem {
+    message: "Line 3: each point needs two numbers, and one is left over.",
+  }
+
+  expect read("A\n10,5;59,3\n11,5;59,3\n11,5;6O,3\n10,5;60,3") fails Problem {
+    message: "Line 4: “6O” isn't a coordinate.",
+  }
+}

@@ -27,9 +27,8 @@ pub fn joined_up(take shapes: List<Shape>, axes: Axes) -> Joined {
 
 // They're the same districts and outlines, and each point is still at the same place on the globe.
 spec fn is_only_taken_round(shapes: [Shape], pasted: [Shape], axes: Axes) -> Bool {
-  shapes.size == pasted.size and every at, shape in pasted {
-    is_same_on_the_globe(shapes[at], shape, axes)
-  }
+  shapes.size == pasted.size
+    and every at, shape in pasted { is_same_on_the_globe(shapes[at], shape, axes) }
 }
 
 spec fn is_same_on_the_globe(shape: Shape, pasted: Shape, axes: Axes) -> Bool {
