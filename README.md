@@ -16,8 +16,6 @@ Each is a harm that the rules allow, so they want the owner's answer before a re
    ragged district does that in a way that can't be mended. Today it can be exported, under a
    warning that names the districts, since a refusal would leave no map on which to shorten the
    snap.
-3. **Should "Use the sample", a new paste or a new naming property ask first?** Each drops the
-   merges at once, and there's no undo. A long paste that has been read has to be pasted again.
 5. **Should a lost speck of an island be reported?** One that's under about a millionth of the map's
    size may be rounded away in silence. Refusing it would block a map over a rock.
 6. **Should an outline with no name, inside another, be its hole?** Today it's a district, since a
@@ -37,6 +35,12 @@ a phone, and shows the points and bytes that this saves. The stages are beside i
    merge, a split or a new paste clears the choice.
 5. **Simplify** puts a magnifier over the largest change, and marks each shortcut that was refused.
 6. **Export** TopoJSON, GeoJSON, SVG or plain lists, each with a label position for every district.
+
+Reading a paste, opening a file, using the sample and changing the naming property each drop the
+merges. So if there are any, the page asks first, and says how many would go, counting each merged
+district as one. "Use the sample" also asks if it would replace a map of your own. Nothing else
+asks. If you decline or press Escape, everything is as it was, and a paste that's refused leaves the
+merges too.
 
 The work survives a reload of its tab, and so does the text in the Paste field, if they fit in the
 browser's storage of about 5 MB. The page says when they don't. A paste that's too long to show is
@@ -132,6 +136,7 @@ each move of the slider. If a check fails, the page says why and exports nothing
 | Junctions stay fixed after snapping. | That borders end wherever they meet is checked on every map. Merging keeps every border between districts that are still apart, point for point. A point on three districts is still on all three after simplifying, and both ends of every border stay. | |
 | No district vanishes unless it's merged. | Each district that's read from the paste is in the traced map, under a name of its own, and there are no others. A name that's made up is none that was pasted. A merge joins the chosen districts and no others, and a split undoes just that merge. The merged map has one district for each name that's left, and just the borders between them. Simplifying keeps every district and ring, and that each has some area is checked on every map. | Reading the text into separate districts. That each gets the ground that was pasted for it. That the page passes on the districts that were ticked, and keeps merges through a new snap or a reload. |
 | No unmerged district loses over half of its ground to overlaps without a warning. | Of the districts that were found to have lost that much, just the merged ones are left out of the warning. | Finding them and their shares, on generated piles of rectangles and on a few other shapes. |
+| No control drops the merges, unless you split them or agree. | No control starts a map afresh unless the count of merges was zero or you agreed to a question. | That count, and what the question says. That the other controls pass on the merges that there are, and that declining changes nothing. |
 | Tiny districts stay visible. | That simplifying leaves each district 75% of its area is checked on every map. | That tiny ones are circled, and keep about their shapes and sizes in snapping. |
 | A simplification that would make borders cross is refused. | This is checked on every map, and the check misses no two segments that cross or touch, other than end to end. It also misses no grid point that's inside two districts, or in a hole outside its district, as when a border jumps an island. A simplified border only leaves points out, and keeps the rest in order. | That the simplifier avoids such shortcuts one at a time, so that the whole map needn't be refused. |
 | No border moves farther than the slider says. | This is checked on every map, for every point that a border had before simplifying. | The sums that give a distance and a phone's pixel. The slider's figure is rounded to two digits. |
@@ -177,7 +182,7 @@ It's in site/src. `pipeline.stet` runs the slow stages, and `slim.stet` does wha
 move of the slider. They use `input/`, `stages/`, `map/` and `geometry/`, and `output/` writes the
 files. Only `state/`, `views/` and `app.stet` have vars or views.
 
-The page uses Stet's look, tabs, toasts, icons, uploads, zoomable, data_table and code_view. It
+The page uses Stet's look, tabs, dialog, toasts, icons, uploads, zoomable, data_table and code_view. It
 leaves out extra/panes, since the side panel is sized to hold a phone at its actual size, and
 extra/undo, since a merge has Split and the other choices are controls that can be put back. It
 draws the table's tick boxes itself, since data_table's own forget the rows that a search hides.

@@ -47,6 +47,9 @@ main { display: grid; grid-template: minmax(0, 1fr) auto / minmax(0, 1fr) }
   animation: appear 150ms 250ms backwards;
 }
 
+/* A request that's waiting for an answer isn't being worked on. */
+.desk:has(dialog) .working { display: none }
+
 @keyframes appear { from { opacity: 0 } }
 
 @media (width < 60rem) {

@@ -1,5 +1,7 @@
 import site
+import widgets/dialog
 import widgets/toasts
+import ./state/consent
 import ./state/desk
 import ./state/job
 import ./views/map_view { MapView }
@@ -7,6 +9,13 @@ import ./views/savings { Savings }
 import ./views/stages { Stages }
 
 const config = site.Config { base: "./" }
+
+// No control builds a map without a roster, unless there were no merges or the reporter agreed.
+claim before job.rebuild(_, _, roster) {
+  roster is not none or any consent.is_given(_, merges, _) returned true {
+    merges == 0 or dialog.confirm returned true
+  }
+}
 
 view Page() {
   <div class="desk">
@@ -36,6 +45,7 @@ view Page() {
       if job.current is some(work) { <Savings work={work}/> }
     </main>
     <Stages/>
+    <dialog.ConfirmDialog/>
     <toasts.ToastList/>
   </div>
 }

@@ -7,6 +7,7 @@ import ../pipeline { Options, Plan, Source, Traced }
 import ../problem { Problem }
 import ../slim { Slim, Step, usual_step }
 import ../stages/roster { Roster }
+import ./consent { Change }
 import ./saved { Settings }
 
 pub data Job { source: Source, options: Options, traced: Traced, plan: Plan }
@@ -47,8 +48,9 @@ pub fn slide_to(position: Step) { @step = position }
 pub fn export_as(chosen: Format) { @format = chosen }
 
 pub fn choose(take options: Options) {
+  // A new naming property may be declined, and then has to have changed nothing.
+  if options.name_field == @wanted.name_field { @refusal = none }
   @wanted = options
-  @refusal = none
   ask(:apply_options)
 }
 
@@ -65,8 +67,9 @@ pub action ask(request: Request) {
   queue if running
 
   // A choice may have been waiting behind the request that was refused, so it doesn't clear that.
+  // A request that may be declined clears it only once it's agreed to.
   (is_choice, tried) = (request is :apply_options, @wanted)
-  if not is_choice { @refusal = none }
+  if request is :merge(_, _) | :split(_) { @refusal = none }
   await carry_out(request) catch Problem(error) {
     if is_choice and @wanted != tried { return }  // A later choice is waiting its turn.
     @refusal = error.message
@@ -76,12 +79,12 @@ pub action ask(request: Request) {
 
 fn carry_out(request: Request) {
   match request {
-    :open_sample => {
+    :open_sample => if await is_agreed(:use_sample) {
       text = await worker.run(() => sample.text()) else fail no_worker()
       await open(Source { title: sample.title, text })
     }
-    :open(source) => await open(source)
-    :open_file(file) => {
+    :open(source) => if await is_agreed(:read_paste) { await open(source) }
+    :open_file(file) => if await is_agreed(:open_file) {
       title = Files.name(file)
       text = await Files.read_text(file)
         else fail Problem { message: "{title} isn't text. Save it as GeoJSON first." }
@@ -94,13 +97,42 @@ fn carry_out(request: Request) {
     }
     :apply_options => {
       job = @current else return
-      if job.options != @wanted { await rebuild(job.source, @wanted, job.plan.roster) }
+      if job.naming_field(@wanted) == job.naming_field(job.options) {
+        if job.options != @wanted { await rebuild(job.source, @wanted, job.plan.roster) }
+      } else if await is_agreed(:rename) {
+        await rebuild(job.source, @wanted, none)
+      } else {
+        @wanted.name_field = job.options.name_field
+        if job.options != @wanted { ask(:apply_options) }  // Another choice was waiting with it.
+      }
     }
     :merge(chosen, name) => if @current is some(job) {
       await regroup(job, job.plan.roster.merged(chosen, name))
     }
     :split(name) => if @current is some(job) { await regroup(job, job.plan.roster.split(name)) }
   }
+}
+
+fn Job.naming_field(self, options: Options) -> Text? {
+  if options.name_field is some(field) { field } else { @traced.fields.first() }
+}
+
+// This is asked when a request's turn comes, so it counts a merge that was just ahead of it.
+fn is_agreed(change: Change) -> Bool {
+  (title, merges) = work_at_stake() else (sample.title, 0)
+  is_given = await consent.is_given(change, merges, title != sample.title)
+  if is_given { @refusal = none }
+  is_given
+}
+
+// The map's title, and how many merges it has. If a reload was canceled, they're only in storage.
+fn work_at_stake() -> (Text, Size)? {
+  if @current is some(job) {
+    return (job.source.title, job.plan.roster.merged_names().size)
+  }
+
+  (source, settings) = try saved.load()
+  (source.title, settings.roster.merged_names().size)
 }
 
 fn open(take source: Source) {

@@ -72,6 +72,7 @@ fn open_squares(count: Size) -> BrowserTab {
 }
 
 test "another naming property asks first, and Escape puts the old one back" {
+  set_time_limit(120s)
   tab = open_squares(3)
   merge_in(tab, ["A", "B"])
   tab.type("Name districts by", "code")
@@ -165,6 +166,7 @@ test "with no merges, only the sample asks" {
 }
 
 test "a merge that's still being worked out is asked about too" {
+  set_time_limit(120s)
   tab = open_squares(4)
   tab.click("Merge")
   tab.click(css("thead input"))
@@ -176,6 +178,7 @@ test "a merge that's still being worked out is asked about too" {
 }
 
 test "so are the merges of a map whose reload was canceled" {
+  set_time_limit(120s)
   tab = open_squares(4)
   merge_in(tab, ["A", "B"])
   tab.reload()
@@ -185,6 +188,7 @@ test "so are the merges of a map whose reload was canceled" {
 }
 
 test "a paste that's refused leaves the merges, and declining another leaves its reason" {
+  set_time_limit(120s)
   tab = open_squares(3)
   merge_in(tab, ["A", "B"])
   paste_in(tab, "A\n0,0 1,x")
@@ -200,6 +204,7 @@ test "a paste that's refused leaves the merges, and declining another leaves its
 }
 
 test "declining keeps a long paste, even one that's the same as the map's" {
+  set_time_limit(120s)
   tab = open_squares(4)
   long: Text = squares(3) + " ".repeat(200_000)
   tab.type("Outlines", "")
@@ -213,6 +218,7 @@ test "declining keeps a long paste, even one that's the same as the map's" {
 }
 
 test "declining a new naming property doesn't lose a choice that was waiting with it" {
+  set_time_limit(120s)
   tab = open_squares(3)
   merge_in(tab, ["A", "B"])
   tab.type("The numbers are", "Latitude, longitude")

@@ -65,6 +65,7 @@ test "a merge from the table outlasts a new snap, but not a new paste" {
   expect tab.texts(css(".name")) == ["West + 3 more"]
   tab.click("Paste")
   tab.click("Read outlines")
+  tab.click("Replace the map")
   wait(1s)
   expect tab.count(css(".district")) == 4
 }

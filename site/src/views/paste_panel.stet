@@ -34,7 +34,7 @@ fn intercept_long_paste(event: TextEvent) {
 
 // Once it has been read, the next long paste starts a new map.
 task forget_long_paste {
-  run while not job.ask.running
+  restart on job.maps_opened
 
   if not @set_aside.is_empty() and job.current?.source.text == @set_aside + @draft {
     (@set_aside, @draft) = ("", "")
