@@ -1,7 +1,8 @@
 #!/usr/bin/env node
 // Pastes large maps into the built page, and checks their exports with code that shares nothing with
-// the page's. One has 320,000 points that nearly match, and one 576,000 that fit exactly. The last
-// has 400,000, in two halves that each fit but that have slid apart.
+// the page's. One has 320,000 points that nearly match, and one 576,000 that fit exactly. A third
+// has 400,000, in two halves that each fit but that have slid apart. The last has 484,000, which
+// straddle the 180th meridian and are written with decimal commas.
 import assert from "node:assert/strict";
 import { withPage } from "./support/chromium.mjs";
 
@@ -9,6 +10,7 @@ const maps = [
   { side: 20, pointsPerEdge: 200, error: 0.00002 },
   { side: 12, pointsPerEdge: 1000, error: 0 },
   { side: 10, pointsPerEdge: 1000, error: 0, slide: -0.00013 },
+  { side: 11, pointsPerEdge: 1000, error: 0, straddles: true },
 ];
 
 // Each shear can be undone, so the warped squares still fit together.
@@ -20,7 +22,13 @@ function warped(x, y) {
   return [-100 + x / 4, 35 + y / 4];
 }
 
-function pastedText({ side, pointsPerEdge, error, slide = 0 }) {
+// This puts the meridian 2 degrees into the map, with most of its points on the positive side.
+function straddlingRow([x, y]) {
+  const longitude = x + 278 > 180 ? x - 82 : x + 278;
+  return `${longitude.toFixed(6)};${y.toFixed(6)}`.replaceAll(".", ",");
+}
+
+function pastedText({ side, pointsPerEdge, error, slide = 0, straddles }) {
   const lines = [];
   for (let district = 0; district < side * side; district++) {
     lines.push(`Ward ${district}`);
@@ -30,7 +38,8 @@ function pastedText({ side, pointsPerEdge, error, slide = 0 }) {
         const along = (start, stride) => (start * pointsPerEdge + stride * step) / pointsPerEdge;
         const position = warped(along(x, across), along(y, up));
         const slip = Math.sin(lines.length) * error + (district % side < side / 2 ? 0 : slide);
-        lines.push(position.map((number) => (number + slip).toFixed(6)).join(", "));
+        const slipped = position.map((number) => number + slip);
+        lines.push(straddles ? straddlingRow(slipped) : slipped.map((it) => it.toFixed(6)).join(", "));
       }
       [x, y] = [x + across, y + up];
     }
@@ -76,7 +85,7 @@ function isInside([x, y], ring) {
   return crossed.length % 2 === 1;
 }
 
-function check(features, { side, error, slide }) {
+function check(features, { side, error, slide, straddles }) {
   assert.equal(features.length, side * side);
   const [points, edges] = [new Map(), new Map()];
   const note = (map, key, name) => map.set(key, [...(map.get(key) ?? []), name]);
@@ -85,6 +94,7 @@ function check(features, { side, error, slide }) {
     assert.equal(geometry.coordinates.length, 1);
     const [ring] = geometry.coordinates;
     assert(isInside(properties.label, ring), `${properties.name}'s label is outside it`);
+    if (straddles) assert(ring.every(([x]) => 177.5 < x && x < 181.5), `${properties.name} is astray`);
     ring.slice(1).forEach((point, at) => {
       note(points, `${point}`, properties.name);
       note(edges, [`${ring[at]}`, `${point}`].sort().join(" "), properties.name);
@@ -124,7 +134,7 @@ await withPage(process.env.SITE, async (inPage) => {
     await inPage(click, "Read outlines");
     await timed("pipeline", () => inPage(waitForDistricts, map.side ** 2));
     await inPage(click, "Export");
-    assert.equal(await inPage(() => document.querySelector("#upsets")?.textContent), undefined);
+    assert.equal(await inPage(() => document.querySelector("#upsets, #covered")?.textContent), undefined);
     await inPage(click, "GeoJSON");
     for (const position of ["0", "34", "66"]) {
       await timed(`slider at ${position}`, () => inPage(enter, "How far borders may move", position));

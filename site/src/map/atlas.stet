@@ -207,6 +207,8 @@ fn segment_at(borders: [Border], line: Size, step: Size) -> Segment {
 
 pub fn Atlas.names(self) -> List<Text> { @districts.map(district => district.name) }
 
+pub fn Atlas.area_of(self, district: Size) -> F64 { F64(@grounds[district]) / 2.0 }
+
 // Whether one of the district's borders has this point. Its outline has just those points.
 pub spec fn Atlas.passes(self, district: Size, point: Point) -> Bool {
   any line in @borders { line.bounds(district) and line.points.has(point) }

@@ -13,16 +13,15 @@ pub data Loss { district: Size, share: F64 }
 pub fn find(pasted: [Outline], sizes: Map<Size, F64>, atlas: Atlas) -> List<Loss> {
   var found = List<Loss>()
   for district, outlines in pasted.group_by(outline => outline.district) {
-    rings = atlas.outline(district)
-    ground = rings.sum(points => area(points))
+    ground = atlas.area_of(district)
 
     // Laying one over the other is slow, so it's skipped for a district that plainly has enough. A
     // ring snaps by at most a quarter of its thickness, which is worth half of its area.
     most_pasted = sizes[district] + outlines.sum(it => area(it.points).abs()) / 2.0
     if 2.0 * ground >= most_pasted { continue }
 
-    overlay = outlines + rings.map(points => Outline { district: district + 1, points })
-    share = borders.share_overlapped(overlay, district) else ground / sizes[district]
+    kept = atlas.outline(district).map(points => Outline { district: district + 1, points })
+    share = borders.share_overlapped(outlines + kept, district) else ground / sizes[district]
     if share < 0.5 { found.push(Loss { district, share }) }
   }
 
