@@ -82,7 +82,7 @@ pub fn Traced.of(text: Str, options: Options) -> Traced fails Problem {
 
   mended = mend(drawn, baseline)
   Traced {
-    losses: losses.find(baseline.outlines, found.sizes, mended.atlas),
+    losses: losses.find(baseline.outlines, found, mended.atlas),
     atlas: mended.atlas,
     grid,
     join: joined.join,

@@ -27,8 +27,9 @@ pub data Overlap { districts: List<Size>, bounds: Bounds }
 // `has_overlaps` counts slivers too.
 pub data Found {
   borders: List<Border>,
-  // The area that each district's outlines cover, before any of it goes to another.
+  // The area that each district's outlines cover, and how much of that overlaps give to others.
   sizes: Map<Size, F64>,
+  ceded: Map<Size, F64>,
   has_overlaps: Bool,
   overlaps: List<Overlap>,
   gaps_closed: Int,
@@ -48,6 +49,7 @@ pub fn find(outlines: [Outline], gap_limit: F64, ruler: Ruler, fit: Fit = Fit.em
 
   gauge = Gauge { gap_limit, ruler, reaches: reaches_of(outlines, gap_limit, ruler), sizes }
   overlaps = return_slivers(edit borders, covers, gauge, fit)
+  ceded = areas_ceded(borders, covers)
   borders.retain(it => it.left != it.right)
 
   // Sweeping a crumb can leave another behind, or turn its lake into a gap between districts.
@@ -62,6 +64,7 @@ pub fn find(outlines: [Outline], gap_limit: F64, ruler: Ruler, fit: Fit = Fit.em
   Found {
     borders: join(borders),
     sizes,
+    ceded,
     has_overlaps: covers.any(it => it.districts.size > 1),
     overlaps,
     gaps_closed,
@@ -142,6 +145,15 @@ fn areas_covered(borders: [Border], covers: [Cover]) -> Map<Size, F64> {
   }
 
   sizes
+}
+
+// The area that each district covers, but that another has been given.
+fn areas_ceded(borders: [Border], covers: [Cover]) -> Map<Size, F64> {
+  contested = covers.filter(cover => cover.districts.size > 1).map(cover => {
+    Cover { ..cover, districts: cover.districts.filter(it => cover.side.owner(borders) != it) }
+  })
+
+  if contested.is_empty() { Map() } else { areas_covered(borders, contested) }
 }
 
 // Where a ring is, and how far it may snap.

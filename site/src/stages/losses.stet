@@ -1,31 +1,32 @@
 // Finds the districts that overlaps have left with less than half of their ground.
 import ../geometry/ring { area }
 import ../map/atlas { Atlas }
-import ./borders
+import ./borders { Found }
 import ./roster { Roster }
 import ./snap { Outline }
 
 // `share` is how much the district still has of the ground that was pasted for it, out of 1.
 pub data Loss { district: Size, share: F64 }
 
-// `sizes` has the area that each district covered once it was snapped. Those that keep least are
-// first.
-pub fn find(pasted: [Outline], sizes: Map<Size, F64>, atlas: Atlas) -> List<Loss> {
-  var found = List<Loss>()
+// `found` tells of the outlines once they were snapped. Those that keep least are first.
+pub fn find(pasted: [Outline], found: Found, atlas: Atlas) -> List<Loss> {
+  var losses = List<Loss>()
   for district, outlines in pasted.group_by(outline => outline.district) {
-    ground = atlas.area_of(district)
+    // The atlas's area includes any gaps that it was given, and they weren't pasted for it.
+    size = found.sizes[district]
+    ground = min(atlas.area_of(district), size - (found.ceded.get(district) else 0.0))
 
     // Laying one over the other is slow, so it's skipped for a district that plainly has enough. A
     // ring snaps by at most a quarter of its thickness, which is worth half of its area.
-    most_pasted = sizes[district] + outlines.sum(it => area(it.points).abs()) / 2.0
+    most_pasted = size + outlines.sum(it => area(it.points).abs()) / 2.0
     if 2.0 * ground >= most_pasted { continue }
 
     kept = atlas.outline(district).map(points => Outline { district: district + 1, points })
-    share = borders.share_overlapped(outlines + kept, district) else ground / sizes[district]
-    if share < 0.5 { found.push(Loss { district, share }) }
+    share = borders.share_overlapped(outlines + kept, district) else ground / size
+    if share < 0.5 { losses.push(Loss { district, share }) }
   }
 
-  found.sorted_by(loss => loss.share)
+  losses.sorted_by(loss => loss.share)
 }
 
 // The losses to warn of, in the same order.

@@ -45,3 +45,17 @@ test "a district isn't warned of while it's merged, and others still are" {
   expect unmerged(all, roster) == all
   expect unmerged(all, roster.merged(["B", "C"], each("B", "C", "BC"))) == all[1..]
 }
+
+test "nor do the gaps that are closed beside a thin district" {
+  // Road has a gap on each side, and each is nearly a quarter of its size.
+  text = """
+    Road: 180,0 181,0 181,100 180,100
+    Lane: 180.2,0 180.8,0 180.8,100 180.2,100
+    West: 0,0 180,0 179.55,50 180,100 0,100
+    East: 181,0 360,0 360,100 181,100 181.45,50
+    Northwest: 0,100 90,100 90,200 0,200
+    Northeast: 270,100 360,100 360,200 270,200
+    """
+  expect Traced.of(text, Options { snap_step: 8 }).gaps_closed == 2
+  expect losses_in(text, 8) == [(0, 0.4)]
+}
