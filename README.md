@@ -8,19 +8,6 @@ written in Stet, whose pages are experimental, and it has only been tried in Chr
     stet prove --thorough            # proves the claims
     stet test --thorough --scripts   # runs the tests, which need Node 22 and Chromium
 
-## Open questions
-
-Each is a harm that the rules allow, so they want the owner's answer before a release.
-
-1. **Should a map be refused if snapping has changed districts that fit?** Now and then, joining a
-   ragged district does that in a way that can't be mended. Today it can be exported, under a
-   warning that names the districts, since a refusal would leave no map on which to shorten the
-   snap.
-5. **Should a lost speck of an island be reported?** One that's under about a millionth of the map's
-   size may be rounded away in silence. Refusing it would block a map over a rock.
-6. **Should an outline with no name, inside another, be its hole?** Today it's a district, since a
-   town in a county looks the same.
-
 ## Using it
 
 It opens on a made-up county. The slider under the map sets how far a border may move, in pixels on
@@ -66,12 +53,13 @@ kept only once it has been read.
   between them, a comma inside a number is a decimal comma, as in `10,5;59,3`. The first of those
   lines may follow a name and a colon.
 - That's the only place for a decimal comma, and the page never asks how numbers are grouped.
-  Anywhere else, as with a third column or a mark for thousands on any line of the outline, a comma
-  divides two numbers, which can give a scribble with no complaint. And on such lines, `0,0;10,0` is
-  one point and not two, and `1,234` is a little over one.
+  In any other outline, such as one with a third column or a number like `1.234,5`, a comma divides
+  two numbers, which can give a scribble with no complaint. And where the rule does apply,
+  `0,0;10,0` is one point and not two, and `1,234` is a little over one.
 - A height after a point's two numbers is dropped, and so is a measure in WKT. A line on which only
   some points have a height is refused. So are three columns of numbers, unless bare commas divide
-  them. Numbers in any other groups are paired off.
+  them. Numbers in any other groups are paired off with no complaint, as are heights with no mark
+  between the points.
 - A name with no points is refused. So is a WKT shape that's empty, that lacks a closing bracket, or
   that's followed on its line by anything but another shape.
 
@@ -85,6 +73,8 @@ kept only once it has been read.
   guessed to be x, y, and you can set it to degrees.
 - Parts of a district that were cut exactly along the meridian become one piece, and districts that
   meet there are neighbors.
+- Only points count, so an edge that's over 180 degrees long may be taken the short way round. Set
+  the numbers to x, y to keep it.
 - A map isn't joined if that would fold an outline into a line, as it would a belt whose only points
   are at -180 and 180.
 
@@ -108,9 +98,10 @@ kept only once it has been read.
 - If a ragged border is out by more than its points are apart, joining it can leave crumbs near its
   ends. Where that would change districts that fit, every point within the snap distance of that
   junction is gathered onto it. So a point there can move up to twice the snap distance in all.
-- If they're still changed after that, every stage but Paste has a warning. On very jagged generated
-  maps, that's about one in ten thousand, so a long `stet test --for` can fail on one. Outlines that
-  cross themselves and overlap can draw the warning too. There's never one at a snap distance of
+- If they're still changed after that, every stage but Paste has a warning, and the map can still be
+  exported. On very jagged generated maps, that's about one in ten thousand, so a long
+  `stet test --for` can fail on one. Outlines that cross themselves and overlap can draw the warning
+  too, as 2% of generated scribbles do at the longest snap. There's never one at a snap distance of
   zero.
 
 ### Overlaps
@@ -150,9 +141,10 @@ code is proved to agree with it.
 
 The proofs about maps would also hold for code that refused every map, so tests show that it
 doesn't, on generated patchworks and scribbles. Everything on the screen is only tested.
-[test/large_map.mjs](test/large_map.mjs) pastes three maps of 320,000 to 576,000 points into the
-built page: one ragged, one exact, and one in two halves that have slid apart. Each takes several
-seconds, and the script checks the exports with code of its own. No real survey has been tried.
+[test/large_map.mjs](test/large_map.mjs) pastes four maps of 320,000 to 576,000 points into the
+built page: one ragged, one exact, one in two halves that have slid apart, and one across the 180th
+meridian with decimal commas. Each takes several seconds, and the script checks the exports with
+code of its own. No real survey has been tried.
 
 Three kinds of map are slower. With 3,000 districts or 10,000 islands, a move of the slider takes
 one or two seconds. A map that needs mending takes half as long again to load. And the time grows
@@ -163,7 +155,7 @@ with the square of the points on one exactly north-south line, to about a minute
 - A junction goes only when all the districts round it are merged into one.
 - Coordinates are rounded once, before snapping, to a hundred-thousandth of the map's size or
   finer. Tiny rings get more decimals, but an island under about a millionth of the map's size may
-  be lost there. If a whole district would be, the paste is refused.
+  be lost there, in silence. If a whole district would be, the paste is refused.
 - A phone is 360 by 560 pixels. A district is tiny if it has no room there for a dot 8 pixels wide.
 - Whether the numbers are degrees is guessed, and can be corrected. Degrees are drawn with a plain
   stretch for their latitude.
@@ -184,5 +176,6 @@ files. Only `state/`, `views/` and `app.stet` have vars or views.
 
 The page uses Stet's look, tabs, dialog, toasts, icons, uploads, zoomable, data_table and code_view. It
 leaves out extra/panes, since the side panel is sized to hold a phone at its actual size, and
-extra/undo, since a merge has Split and the other choices are controls that can be put back. It
-draws the table's tick boxes itself, since data_table's own forget the rows that a search hides.
+extra/undo, since a merge has Split, whatever would drop one asks first, and the other choices are
+controls that can be put back. It draws the table's tick boxes itself, since data_table's own forget
+the rows that a search hides.
