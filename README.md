@@ -17,17 +17,18 @@ a phone, and shows the points and bytes that this saves. The stages are beside i
 2. **Snap** joins points that nearly match, and closes slivers between neighbors. It leaves
    districts that already fit as they are.
 3. **Borders** shows which borders are shared, and where the junctions are.
-4. **Merge** the districts that you click or tick. A search never changes which are chosen, and the
-   box at the top of the table changes only the rows that are shown. A merge can be split again. A
-   merge, a split or a new paste clears the choice.
+4. **Merge** the districts that you click or tick, or all those that share a property's value. A
+   search never changes which are chosen, and the box at the top of the table changes only the rows
+   that are shown. A merge can be split again. A merge, a split or a new paste clears the choice.
 5. **Simplify** puts a magnifier over the largest change, and marks each shortcut that was refused.
 6. **Export** TopoJSON, GeoJSON, SVG or plain lists, each with a label position for every district.
+   The first two also carry the properties that you choose.
 
-Reading a paste, opening a file, using the sample and changing the naming property each drop the
-merges. So if there are any, the page asks first, and says how many would go, counting each merged
-district as one. "Use the sample" also asks if it would replace a map of your own. Nothing else
-asks. If you decline or press Escape, everything is as it was, and a paste that's refused leaves the
-merges too.
+Reading a paste, opening a file, using the sample, changing the naming property, merging by a
+property and "Split all" each drop the merges. So if there are any, the page asks first, and says
+how many would go, counting each merged district as one. "Use the sample" also asks if it would
+replace a map of your own. Nothing else asks. If you decline or press Escape, everything is as it
+was, and a paste that's refused leaves the merges too.
 
 The work survives a reload of its tab, and so does the text in the Paste field, if they fit in the
 browser's storage of about 5 MB. The page says when they don't. A paste that's too long to show is
@@ -62,6 +63,40 @@ kept only once it has been read.
   between the points.
 - A name with no points is refused. So is a WKT shape that's empty, that lacks a closing bracket, or
   that's followed on its line by anything but another shape.
+
+### Properties
+
+- Only GeoJSON has properties. A value is text, a number, true or false, and a null, a list or an
+  object is no value. Points and lines are left out, with their properties.
+- A feature's own `id` is a property, unless its properties have an `id` that's text or a number.
+  True and false never name a district as it's read.
+- Two values are the same if they're written the same, apart from quotes and outer spaces of any
+  kind. So 7 is "7", but not "07" or 7.0.
+- Export offers "Leave out", "Keep" or "Add up" for each property that has any value. The choices
+  last until there's a new map, which starts with all of them left out.
+- A district with one member has its value as it was pasted, even if it has been renamed. A blank
+  is exported like any other value. With no value, the key is left out.
+- Under "Keep", a merged district has its first member's value if every member has the same one.
+- Under "Add up", it has the exact sum of those members that have a value, with no exponent or
+  trailing decimal zeros. If none has, there's no sum, and it isn't counted as one that lacks a
+  member.
+- "Add up" is offered only if all of a property's values are numbers, with at most 30 digits on each
+  side of the point when written out. Needless zeros don't count, and a sum may be longer.
+- `name`, `label` and `tiny` are the page's own keys. A property with one of them gets `pasted_`
+  before it, until it differs from every key that a district was pasted with, even with no value.
+
+### Merging by a property
+
+- Pasted districts with the same value become one, even if they don't touch, and its name is that
+  value without outer spaces. One with no value or a blank one stays by itself, and Merge counts
+  those together. Any earlier merges are replaced.
+- A district that's alone with its value takes that name too. If the name is new, it's listed,
+  counted and split like a merge, but it stays in any warning about overlaps, under its new name.
+- A group gets its name even if another district was pasted with it. While that one stands by
+  itself, it has the lowest number that's free, as in "2 (2)". It has its own name back once that's
+  free.
+- A merge by hand still can't take a name that another district has or was pasted with, but it can
+  always keep the name of one of the districts that it joins.
 
 ### The 180th meridian
 
@@ -159,8 +194,6 @@ with the square of the points on one exactly north-south line, to about a minute
 - A phone is 360 by 560 pixels. A district is tiny if it has no room there for a dot 8 pixels wide.
 - Whether the numbers are degrees is guessed, and can be corrected. Degrees are drawn with a plain
   stretch for their latitude.
-- Of GeoJSON's properties, only the one that names the districts is exported. Points and lines are
-  left out.
 - In the lists, a name that starts with "# " gets a no-break space, so that it isn't read back as a
   note. In the SVG, a control character in a name becomes a space, and the drawing is widened for a
   name that would run off its side. Its labels are rounded to a tenth of a pixel, so a district
