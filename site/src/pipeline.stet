@@ -4,6 +4,7 @@ import json { Json }
 import ./input/grid { Axes, Grid }
 import ./input/meridian { Join, joined_up }
 import ./input/paste
+import ./input/properties { Properties }
 import ./input/shape { Shape }
 import ./map/atlas { Atlas, Refusal }
 import ./problem { Problem }
@@ -35,6 +36,7 @@ pub data Traced {
   // How the map was joined up, if it straddles the 180th meridian.
   join: Join?,
   fields: List<Text>,
+  properties: Properties,
   pasted_points: List<Int>,
   moves: List<Move>,
   has_overlaps: Bool,
@@ -50,9 +52,11 @@ pub data Plan { roster: Roster, atlas: Atlas, ranking: Ranking }
 
 pub fn Traced.of(text: Str, options: Options) -> Traced fails Problem {
   // The map has each district that was read from the paste, under a name of its own, and no other.
+  // They're in the same order as their properties.
   claim if succeeds {
     if paste.read(text, name_field: options.name_field) returns pasted {
       result.atlas.names() == pasted.shapes.map(shape => shape.name)
+        and result.properties == pasted.properties
     }
   }
 
@@ -87,6 +91,7 @@ pub fn Traced.of(text: Str, options: Options) -> Traced fails Problem {
     grid,
     join: joined.join,
     fields: pasted.fields,
+    properties: pasted.properties,
     pasted_points: pasted.shapes.map(shape => shape.point_count()),
     moves: snapped.moves + mended.moves,
     has_overlaps: found.has_overlaps,

@@ -1,10 +1,12 @@
 // Reads GeoJSON: a FeatureCollection, one Feature or a bare geometry.
 import json
 import ../problem { Problem }
+import ./properties { Row }
 import ./shape { Position, Shape, read_coordinate }
+import ./value { Value }
 
 // Its shape has no name yet.
-pub data Feature { properties: Map<Text, Text>, shape: Shape }
+pub data Feature { properties: Row, shape: Shape }
 
 // Points and lines, such as towns and roads, are left out.
 pub fn read(text: Str) -> List<Feature> {
@@ -62,14 +64,20 @@ fn read_number(node: json.Node) -> F64 {
   fail node.error("isn't a coordinate")
 }
 
-fn read_properties(feature: json.Node) -> Map<Text, Text> {
-  var properties = Map<Text, Text>()
-  if feature.at("id").value() is :text(id) | :number(id) { properties["id"] = id }
+fn read_properties(feature: json.Node) -> Row {
+  var row: Row = Map()
+  if Value.read(feature.at("id")) is some(id) { row["id"] = id }
   for member in feature.at("properties").as_object() else json.no_members {
-    if member.value.value() is :text(value) | :number(value) { properties[member.name] = value }
+    // The feature's own id gives way only to one that could name it.
+    value = Value.read(member.value)
+    if name_in(value) is not none or not row.has(member.name) { row[member.name] = value }
   }
 
-  properties
+  row
+}
+
+fn name_in(value: Value?) -> Str? {
+  if value is some(:text(name) | :number(name)) { name } else { none }
 }
 
 // The properties that could name these features, best first. The best tells the most features
@@ -77,12 +85,14 @@ fn read_properties(feature: json.Node) -> Map<Text, Text> {
 pub fn naming_fields(features: [Feature]) -> List<Text> {
   var values = Map<Text, Set<Text>>()
   for feature in features {
-    for field, value in feature.properties { values.get_or_insert(field, Set()).add(value) }
+    for field, value in feature.properties {
+      if name_in(value) is some(name) { values.get_or_insert(field, Set()).add(name) }
+    }
   }
 
   values.keys().sorted_by(field => (-values[field].size, not field.lower_ascii().contains("name")))
 }
 
 pub fn Feature.named_by(self, field: Str) -> Shape {
-  Shape { ..@shape, name: (@properties.get(field) else "").trim() }
+  Shape { ..@shape, name: (name_in(@properties.get(field) else none) else "").trim() }
 }

@@ -3,12 +3,14 @@ import unicode
 import ../problem { Problem }
 import ./features
 import ./lists
+import ./properties { Properties }
 import ./shape { Shape }
 
 pub data Paste {
   shapes: List<Shape>,
   // For GeoJSON, the properties that could name the districts, best first.
   fields: List<Text> = [],
+  properties: Properties = Properties {},
 }
 
 pub fn read(text: Str, name_field: Str? = none) -> Paste {
@@ -19,7 +21,7 @@ pub fn read(text: Str, name_field: Str? = none) -> Paste {
     found = features.read(trimmed)
     fields = features.naming_fields(found)
     shapes = found.map(feature => feature.named_by(name_field else fields.first() else ""))
-    Paste { shapes, fields }
+    Paste { shapes, fields, properties: Properties.of(found.map(feature => feature.properties)) }
   } else {
     Paste { shapes: lists.read(text) }
   }
