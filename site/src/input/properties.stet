@@ -1,10 +1,11 @@
 // The data that came with the pasted districts.
+import ./amount { is_addable }
 import ./value { Value }
 
 // The exports use these keys for the page's own properties.
 const own_keys = ["name", "label", "tiny"]
 
-pub data Property { key: Text, exported_key: Text }
+pub data Property { key: Text, exported_key: Text, can_add_up: Bool }
 
 // One district's values. A key that was pasted with no value is here too.
 pub type Row = Map<Text, Value?>
@@ -14,18 +15,22 @@ pub type Row = Map<Text, Value?>
 pub data Properties { all: List<Property> = [], rows: List<Row> = [] }
 
 pub fn Properties.of(take rows: List<Row>) -> Properties {
-  var has_value = Map<Text, Bool>()
+  // For each pasted key, whether all its values can be added, or none if it has no value.
+  var can_add_up = Map<Text, Bool?>()
   for row in rows {
     for key, value in row {
-      edit is_found = has_value.get_or_insert(key, false)
-      is_found = is_found or value is not none
+      edit so_far = can_add_up.get_or_insert(key, none)
+      if value is some(it) { so_far = (so_far else true) and is_addable(it) }
     }
   }
 
-  pasted = has_value.keys()
-  all = pasted
-    .filter(key => has_value[key])
-    .map(key => Property { key, exported_key: exported_key(key, pasted) })
+  pasted = can_add_up.keys()
+  all = pasted.filter_map(key => Property {
+    key,
+    exported_key: exported_key(key, pasted),
+    can_add_up: try can_add_up[key],
+  })
+
   Properties { all, rows }
 }
 

@@ -55,3 +55,12 @@ test "one of the page's own keys is prefixed until it differs from every pasted 
   expect found.all.map(it => it.exported_key).join(" ")
     == "pasted_name pasted_pasted_pasted_label pasted_tiny Name pasted_label pasted_pasted_tiny"
 }
+
+test "a property can be added up only if all of its values can" {
+  found = read([
+    `"properties":{"votes":1,"ward":"1","open":true,"late":null,"long":1e30,"code":1}`,
+    `"properties":{"votes":[2],"ward":1,"open":1,"late":2.5,"long":1,"code":""}`,
+  ])
+
+  expect found.all.filter(it => it.can_add_up).map(it => it.key) == ["votes", "late"]
+}
