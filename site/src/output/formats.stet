@@ -4,6 +4,7 @@ import unicode
 import ../geometry/point { Point }
 import ../input/grid { Grid }
 import ../slim { Slim }
+import ./columns { Column }
 import ./json_formats
 import ./svg
 
@@ -16,10 +17,11 @@ pub table Format | label: Str | file_name: Str        | language: Str | advice: 
 
 Format is Json
 
-pub fn Format.write(self, slim: Slim) -> Text {
+// Only TopoJSON and GeoJSON carry the columns.
+pub fn Format.write(self, slim: Slim, columns: [Column] = []) -> Text {
   match self {
-    :topojson => json_formats.topojson(slim)
-    :geojson => json_formats.geojson(slim)
+    :topojson => json_formats.topojson(slim, columns)
+    :geojson => json_formats.geojson(slim, columns)
     :svg => svg.drawing(slim)
     :lists => lists(slim)
   }

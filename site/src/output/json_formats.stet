@@ -3,23 +3,24 @@ import json
 import ../geometry/point { Point }
 import ../input/grid { Grid }
 import ../slim { Slim }
+import ./columns { Column }
 import ./contents { Feature, Stride, Topology, features }
 
-pub fn geojson(slim: Slim) -> Text {
+pub fn geojson(slim: Slim, columns: [Column]) -> Text {
   written = features(slim).map(feature => {
     polygons = feature.pieces.map(rings => array(rings.map(it => positions(slim.grid, it))))
     shape = geometry("coordinates", polygons)
-    `{"type":"Feature",` + properties(slim.grid, feature) + `,"geometry":{` + shape + "}}"
+    `{"type":"Feature",` + properties(slim.grid, feature, columns) + `,"geometry":{` + shape + "}}"
   })
 
   `{"type":"FeatureCollection","features":` + array(written) + "}"
 }
 
-pub fn topojson(slim: Slim) -> Text {
+pub fn topojson(slim: Slim, columns: [Column]) -> Text {
   topology = Topology.of(slim)
   geometries = topology.features.map(feature => {
     polygons = feature.pieces.map(rings => array(rings.map(it => array(it.map(arc => "{arc}")))))
-    "\{{geometry("arcs", polygons)},{properties(slim.grid, feature)}}"
+    "\{{geometry("arcs", polygons)},{properties(slim.grid, feature, columns)}}"
   })
 
   var text: Text = `{"type":"Topology","transform":` + transform(slim.grid)
@@ -38,10 +39,17 @@ fn positions(grid: Grid, points: [Point]) -> Text { array(points.map(it => posit
 
 fn strides(arc: [Stride]) -> Text { array(arc.map(((across, up)) => "[{across},{up}]")) }
 
-fn properties<Ring>(grid: Grid, feature: Feature<Ring>) -> Text {
+fn properties<Ring>(grid: Grid, feature: Feature<Ring>, columns: [Column]) -> Text {
   var text: Text = `"properties":{"name":` + json.quote(feature.name)
   text += `,"label":` + position(grid, feature.label)
-  text + if feature.is_tiny { `,"tiny":true}` } else { "}" }
+  if feature.is_tiny { text += `,"tiny":true` }
+  for column in columns {
+    if column.cells[feature.name] is some(cell) {
+      text += ",{json.quote(column.property.exported_key)}:{cell.json()}"
+    }
+  }
+
+  text + "}"
 }
 
 fn geometry(member: Str, polygons: [Text]) -> Text {

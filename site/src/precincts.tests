@@ -1,0 +1,48 @@
+// Maps with properties, for the tests that export them or merge by them.
+import json
+
+// Squares that are 10 on a side, in rows from the least corner, with these properties.
+pub fn squares(properties: [Text], across: Int = 3) -> Text {
+  features = List.filled_by(properties.size, at => {
+    (x, y) = (at % across * 10, at / across * 10)
+    feature(properties[at], "[{x},{y}],[{x + 10},{y}],[{x + 10},{y + 10}],[{x},{y + 10}]")
+  })
+
+  collection(features)
+}
+
+pub fn feature(properties: Str, ring: Str) -> Text {
+  `{"properties":` + properties + `,"geometry":{"type":"Polygon","coordinates":[[` + ring + "]]}}"
+}
+
+pub fn collection(features: [Text]) -> Text {
+  `{"type":"FeatureCollection","features":[` + features.join(",") + "]}"
+}
+
+pub fn six_precincts() -> Text {
+  squares([
+    `{"name":"1","ward":2,"geoid":"007","votes":120,"km2":0.1,"town":"Elm"}`,
+    `{"name":"2","ward":1,"geoid":"008","votes":80,"km2":1.50,"town":"Oak"}`,
+    `{"name":"3","ward":"1 ","geoid":"009","votes":null,"km2":2,"town":"Elm"}`,
+    `{"name":"4","ward":2,"geoid":"010","votes":30,"km2":0.2,"town":"Elm"}`,
+    `{"name":"5","ward":3,"geoid":"011","votes":45,"km2":4,"town":"Oak"}`,
+    `{"name":"6","geoid":"012","votes":5,"km2":1,"town":""}`,
+  ])
+}
+
+// A line for each district in GeoJSON or TopoJSON, with its name and then each property that isn't
+// the page's own, as it's written. A key that's there twice is an error.
+pub fn carried_in(exported: Str) -> List<Text> {
+  document = json.parse(exported)
+  districts = document.root().get("features") else document.at("objects").at("districts").at("geometries")
+  districts.items().map(district => {
+    var line = district.at("properties").at("name").text() + ":"
+    for member in district.at("properties").entries() {
+      if member.name is not ("name" | "label" | "tiny") {
+        line.add(" {member.name}={member.value.json()}")
+      }
+    }
+
+    line
+  })
+}
