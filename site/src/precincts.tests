@@ -34,7 +34,8 @@ pub fn six_precincts() -> Text {
 // the page's own, as it's written. A key that's there twice is an error.
 pub fn carried_in(exported: Str) -> List<Text> {
   document = json.parse(exported)
-  districts = document.root().get("features") else document.at("objects").at("districts").at("geometries")
+  districts =
+    document.root().get("features") else document.at("objects").at("districts").at("geometries")
   districts.items().map(district => {
     var line = district.at("properties").at("name").text() + ":"
     for member in district.at("properties").entries() {

@@ -2,6 +2,7 @@
 import worker
 import widgets/toasts
 import ../input/sample
+import ../output/columns { Choices, Column, Handling }
 import ../output/formats { Format }
 import ../pipeline { Options, Plan, Source, Traced }
 import ../problem { Problem }
@@ -25,6 +26,7 @@ pub var current: Job? = none
 pub var maps_opened = 0
 pub var step: Step = usual_step
 pub var format = Format.topojson
+pub var choices: Choices = Map()
 
 // What the controls show. It's ahead of the job's own options while a change is being tried.
 pub var wanted = Options {}
@@ -35,7 +37,16 @@ pub var refusal: Text? = none
 pub type Preview = empty | ready(Slim) | refused(Text)
 
 pub live preview: Preview = if @current is some(job) { preview_of(job, @step) } else { :empty }
-pub live exported: Text = if @preview is :ready(ready) { @format.write(ready) } else { "" }
+
+pub live chosen_columns: List<Column> = match @current {
+  some(job) => columns.chosen(job.traced.properties, @choices, job.plan.roster.names())
+  none => []
+}
+
+pub live exported: Text = match @preview {
+  :ready(ready) => @format.write(ready, @chosen_columns)
+  else => ""
+}
 
 fn preview_of(job: Job, position: Step) -> Preview {
   :ready(Slim.at(job.plan, job.traced.grid, position) catch error {
@@ -46,6 +57,8 @@ fn preview_of(job: Job, position: Step) -> Preview {
 pub fn slide_to(position: Step) { @step = position }
 
 pub fn export_as(chosen: Format) { @format = chosen }
+
+pub fn handle(key: Str, handling: Handling) { @choices[key] = handling }
 
 pub fn choose(take options: Options) {
   // A new naming property may be declined, and then has to have changed nothing.
@@ -91,7 +104,7 @@ fn carry_out(request: Request) {
       await open(Source { title, text })
     }
     :restore(source, settings) => {
-      (@step, @format) = (settings.step, settings.format)
+      (@step, @format, @choices) = (settings.step, settings.format, settings.choices)
       await rebuild(source, settings.options, settings.roster)
       reset_controls()
     }
@@ -138,6 +151,7 @@ fn work_at_stake() -> (Text, Size)? {
 fn open(take source: Source) {
   await rebuild(source, Options {}, none)
   @maps_opened += 1
+  @choices = Map()
   reset_controls()
   @has_warned_of_room = not saved.keep_source(source)
   if @has_warned_of_room {
@@ -193,7 +207,7 @@ task start {
 }
 
 task save_settings {
-  restart on @current, @step, @format
+  restart on @current, @step, @format, @choices
 
   job = @current else return
   settings = Settings {
@@ -201,6 +215,7 @@ task save_settings {
     roster: job.plan.roster,
     step: @step,
     format: @format,
+    choices: @choices,
   }
 
   if not saved.keep_settings(settings) { warn_of_unsaved_changes() }

@@ -1,6 +1,6 @@
 // No control drops the merges, unless they're split or the reporter agrees.
 import test_tabs { BrowserTab, css, open_tab, wait }
-import ../views/visits { paste_in }
+import ../views/visits { open_map, paste_in, press }
 
 with test_tabs
 
@@ -15,11 +15,6 @@ fn merge_in(tab: BrowserTab, names: [Str]) {
   tab.click("Merge {names.size} districts")
   wait(1s)
   tab.click("Paste")
-}
-
-fn press(tab: BrowserTab, button: Str) {
-  tab.click(button)
-  wait(1s)
 }
 
 test "a paste asks before it drops a merge, and the sample before it replaces a map of my own" {
@@ -63,13 +58,7 @@ fn squares(count: Size) -> Text {
   `{"type":"FeatureCollection","features":[` + features.join(",") + "]}"
 }
 
-// The sample is slow to load, so this doesn't wait for it.
-fn open_squares(count: Size) -> BrowserTab {
-  tab = open_tab("/")
-  tab.click("Cancel")
-  paste_in(tab, squares(count))
-  tab
-}
+fn open_squares(count: Size) -> BrowserTab { open_map(squares(count)) }
 
 test "another naming property asks first, and Escape puts the old one back" {
   set_time_limit(120s)

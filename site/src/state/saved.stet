@@ -1,12 +1,19 @@
 // Keeps the work through a reload. Each tab has its own, so two maps can be open at once.
 import json { Json }
+import ../output/columns { Choices }
 import ../output/formats { Format }
 import ../pipeline { Options, Source }
 import ../slim { Step }
 import ../stages/roster { Roster }
 
 // These change far more often than the source, so they're saved apart from it.
-pub data Settings { options: Options, roster: Roster, step: Step, format: Format }
+pub data Settings {
+  options: Options,
+  roster: Roster,
+  step: Step,
+  format: Format,
+  choices: Choices = Map(),
+}
 
 Settings is Json { is_saved = true }
 

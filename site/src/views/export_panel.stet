@@ -2,10 +2,12 @@
 import icons { Icon }
 import extra/code_view
 import widgets/toasts
+import ../input/properties { Property }
 import ../output/formats { Format }
 import ../slim { Slim }
 import ../state/job
 import ./phone { Phone }
+import ./property_list { PropertyList }
 import ./wording
 
 // A longer file would make the slider stutter if it were colored and shown.
@@ -25,7 +27,7 @@ fn download() {
   Files.download(Files.from_bytes(job.format.file_name, "application/octet-stream", job.exported))
 }
 
-pub view ExportPanel(slim: Slim) {
+pub view ExportPanel(slim: Slim, properties: [Property]) {
   var shows_text = false
 
   <div class="segmented" role="group" aria-label="Format">
@@ -45,6 +47,7 @@ pub view ExportPanel(slim: Slim) {
       if @shows_text { "Show the phone" } else { "Show the text" }
     </button>
   </div>
+  <PropertyList properties={properties}/>
   if not @shows_text {
     <Phone slim={slim}/>
   } else if job.exported.size <= longest_shown {

@@ -110,6 +110,8 @@ view Reading(work: Job) {
         for field in traced.fields { <option value={field}>{field}</option> }
       </select>
     </label>
-    <small class="muted">"Only this property is exported. Changing it undoes any merges."</small>
+    <small class="muted">
+      "Changing this undoes any merges. Export can carry the other properties too."
+    </small>
   }
 }

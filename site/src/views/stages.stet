@@ -53,6 +53,8 @@ view Controls() {
     (:borders, some(work)) => <BordersPanel work={work}/>
     (:merge, some(work)) => <MergePanel roster={work.plan.roster}/>
     (:simplify, _) => if job.preview is :ready(slim) { <SimplifyPanel slim={slim}/> }
-    (:output, _) => if job.preview is :ready(slim) { <ExportPanel slim={slim}/> }
+    (:output, some(work)) => if job.preview is :ready(slim) {
+      <ExportPanel slim={slim} properties={work.traced.properties.all}/>
+    }
   }
 }
