@@ -67,15 +67,24 @@ fn tell_apart(edit shapes: List<Shape>) {
     invariant are_named_apart(shapes[..index])
 
     wanted: Text = if shape.name.is_empty() { "District {index + 1}" } else { shape.name }
-    var name = copy wanted, number = 2
-    while taken.has(name) or (name != shape.name and pasted.has(name)) {
-      name = "{wanted} ({number})"
-      number += 1
-    }
-
+    name = free_name(wanted, shape.name, taken, pasted)
     taken.add(name)
     shape.name = name
   }
+}
+
+// The name that's wanted, with a number if it needs one, for a district that was pasted as `own`.
+pub fn free_name(wanted: Str, own: Str, taken: Set<Text>, pasted: Set<Text>) -> Text {
+  claim not taken.has(result) and (result == own or not pasted.has(result))
+  claim if wanted == own and not taken.has(own) { result == own }
+
+  var name: Text = wanted, number = 2
+  while taken.has(name) or (name != own and pasted.has(name)) {
+    name = "{wanted} ({number})"
+    number += 1
+  }
+
+  name
 }
 
 fn check_rings(shape: Shape) {

@@ -5,7 +5,7 @@ import ../stages/roster { Roster }
 import ./wording
 
 pub view CoverWarning(traced: Traced, roster: Roster) {
-  names = traced.atlas.names()
+  names = roster.names()
   phrases: List<Text> = losses.unmerged(traced.losses, roster)
     .map(loss => "{names[loss.district]} with {share_in_words(loss.share)}")
 
