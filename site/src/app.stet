@@ -1,6 +1,7 @@
 import site
 import widgets/dialog
 import widgets/toasts
+import ./stages/roster { Roster }
 import ./state/consent
 import ./state/desk
 import ./state/job
@@ -15,6 +16,15 @@ claim before job.rebuild(_, _, roster) {
   roster is not none or any consent.is_given(_, merges, _) returned true {
     merges == 0 or dialog.confirm returned true
   }
+}
+
+// Nor does any control change the roster without that, except to make one merge or undo one.
+claim before job.regroup(_, roster) {
+  Roster.merged returned roster
+    or Roster.split returned roster
+    or any consent.is_given(_, merges, _) returned true {
+      merges == 0 or dialog.confirm returned true
+    }
 }
 
 view Page() {

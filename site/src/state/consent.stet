@@ -1,12 +1,14 @@
 // Asks the reporter before her work is thrown away.
 import widgets/dialog
 
-// The changes that start the districts afresh, with no merges.
-pub table Change | question: Str                          | agreement: Str {
-  read_paste     | "Replace the map with this paste?"     | "Replace the map"
-  open_file      | "Replace the map with this file?"      | "Replace the map"
-  use_sample     | "Replace the map with the sample?"     | "Replace the map"
-  rename         | "Name the districts by this property?" | "Rename them"
+// The changes that start the districts afresh, and so drop the merges.
+pub table Change | question: Str                           | agreement: Str {
+  read_paste     | "Replace the map with this paste?"      | "Replace the map"
+  open_file      | "Replace the map with this file?"       | "Replace the map"
+  use_sample     | "Replace the map with the sample?"      | "Replace the map"
+  rename         | "Name the districts by this property?"  | "Rename them"
+  merge_by       | "Merge the districts by this property?" | "Replace the merges"
+  split_all      | "Split all the merged districts?"       | "Split them"
 }
 
 pub fn is_given(change: Change, merges: Size, is_own_map: Bool) -> Bool {

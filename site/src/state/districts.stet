@@ -70,10 +70,11 @@ pub fn choose_all_shown(is_wanted: Bool) {
 }
 
 live names = job.current?.plan.atlas.names()
+live roster = job.current?.plan.roster
 
 // After a merge, a split or a new paste, a name may no longer mean the same district.
 task forget_choice {
-  restart on @names, job.maps_opened
+  restart on @roster, job.maps_opened
 
   @choice = selection.empty()
 }

@@ -20,7 +20,9 @@ pub type Request =
   | restore(Source, Settings)
   | apply_options
   | merge(chosen: List<Text>, name: Text)
+  | merge_by(key: Text)
   | split(name: Text)
+  | split_all
 
 pub var current: Job? = none
 pub var maps_opened = 0
@@ -122,8 +124,18 @@ fn carry_out(request: Request) {
     :merge(chosen, name) => if @current is some(job) {
       await regroup(job, job.plan.roster.merged(chosen, name))
     }
+    :merge_by(key) => if await is_agreed(:merge_by) and @current is some(job) {
+      await regroup(job, job.merged_by(key))
+    }
     :split(name) => if @current is some(job) { await regroup(job, job.plan.roster.split(name)) }
+    :split_all => if await is_agreed(:split_all) and @current is some(job) {
+      await regroup(job, Roster(job.plan.roster.pasted_names()))
+    }
   }
+}
+
+pub fn Job.merged_by(self, key: Str) -> Roster {
+  @plan.roster.merged_by(@traced.properties.values_of(key))
 }
 
 fn Job.naming_field(self, options: Options) -> Text? {

@@ -1,8 +1,9 @@
 import random
 import test_tabs { BrowserTab, css, wait }
 import ../covers { pile }
+import ../precincts { collection, feature }
 import ../state/desk { Stage }
-import ./visits { open_county, paste_in }
+import ./visits { districts_in, merge_by, open_county, open_map, paste_in }
 
 with test_tabs
 
@@ -35,6 +36,19 @@ test "a county that its wards all but cover is warned of, except while it's merg
   tab.click("Split County + East")
   wait(1s)
   expect warning_in(tab) == warning
+}
+
+test "a county that a property only renames is still warned of, under its new name" {
+  set_time_limit(120s)
+  tab = open_map(collection([
+    feature(`{"name":"County","zone":"X"}`, "[0,0],[100,0],[100,100],[0,100]"),
+    feature(`{"name":"West","zone":"Y"}`, "[0,0],[50,0],[50,100],[0,100]"),
+    feature(`{"name":"East","zone":"Y"}`, "[50,0],[100,0],[100,99],[50,99]"),
+  ]))
+
+  merge_by(tab, "zone")
+  expect districts_in(tab) == ["X:", "Y:"]
+  expect warning_in(tab).starts_with("Overlaps leave X with only 0.5% of")
 }
 
 test "a county that keeps exactly half isn't warned of" {

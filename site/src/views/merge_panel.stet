@@ -1,13 +1,20 @@
 // Choosing districts to merge, and splitting them again.
 import extra/data_table
-import ../stages/roster { Roster }
+import ../stages/roster { group_name }
 import ../state/districts
-import ../state/job
+import ../state/job { Job }
 
-pub view MergePanel(roster: Roster) {
+pub view MergePanel(work: Job) {
+  roster = work.plan.roster
+
   <p>"Click districts on the map, or tick them below. The borders between them will go."</p>
   <MergeForm/>
+  if not work.traced.properties.all.is_empty() { <PropertyForm key={job.maps_opened} work={work}/> }
   if not roster.merged_names().is_empty() {
+    <div class="row">
+      <h3>{roster.merged_names().size.with_noun("merge", "merges")}</h3>
+      <button class="small end" on.click={job.ask(:split_all)}>"Split all"</button>
+    </div>
     <ul class="list merges">
       for name in roster.merged_names() {
         <li>
@@ -86,4 +93,32 @@ view MergeForm() {
       }
     </button>
   </form>
+}
+
+view PropertyForm(work: Job) {
+  // A key can be empty, so the options go by their places in the list.
+  var place: Int? = none
+  live key: Text? = work.traced.properties.all.get(try @place)?.key
+
+  <form class="by-property" on.submit={if @key is some(key) { job.ask(:merge_by(key)) }}>
+    <label>
+      "Or merge by a property"
+      <select value={edit @place}>
+        <option value="">"Choose one"</option>
+        for at, property in work.traced.properties.all key at {
+          <option value={at}>{property.key}</option>
+        }
+      </select>
+    </label>
+    <button disabled={@key is none or job.ask.running}>"Merge by it"</button>
+  </form>
+  if @key is some(key) { <p id="outcome" role="status">{outcome_of(work, key)}</p> }
+}
+
+fn outcome_of(work: Job, key: Str) -> Text {
+  left = Set.of(work.merged_by(key).names()).size
+  alone = work.traced.properties.values_of(key).count(value => group_name(value) is none)
+  "{left.with_noun("district", "districts")} would be left. "
+    + "{alone.with_noun("has", "have")} no value or a blank one"
+    + if alone == 0 { "." } else { ", and won't be merged." }
 }

@@ -1,6 +1,11 @@
 import random
 import test_tabs { BrowserTab, css, open_tab, wait }
-import ./visits { county, open_county, paste_in }
+import ../output/readers { read_geojson }
+import ../precincts { six_precincts, squares }
+import ./visits {
+  choose_five, county, districts_in, export_of, merge_by, open_county, open_map, paste_in, press,
+  reports_in,
+}
 
 with test_tabs
 
@@ -154,4 +159,140 @@ test "the chosen districts are those that were picked, whatever is searched for"
 
     expect tab.texts(css(".merge button")) == [button]
   }
+}
+
+const wards: List<Text> = [
+  `2: ward=2 votes=150 km2=0.3 town="Elm"`,
+  "1: ward=1 votes=80 km2=3.5",
+  `3: ward=3 geoid="011" votes=45 km2=4 town="Oak"`,
+  `6: geoid="012" votes=5 km2=1 town=""`,
+]
+
+fn open_wards() -> BrowserTab {
+  tab = open_map(six_precincts())
+  choose_five(tab)
+  merge_by(tab, "ward")
+  tab
+}
+
+// The least and greatest corners of each piece of each exported district.
+fn grounds_in(tab: BrowserTab) -> List<Text> {
+  read_geojson(export_of(tab, "GeoJSON")).map(district => {
+    district.pieces
+      .map(rings => {
+        corners = rings[0].sorted()
+        (low, high) = (corners[0], corners[corners.size - 1])
+        "{low.0},{low.1} to {high.0},{high.1}"
+      })
+      .join(" and ")
+  })
+}
+
+test "Merge says what a property would leave, and changes nothing until I go ahead" {
+  set_time_limit(120s)
+  tab = open_map(six_precincts())
+  tab.click("Merge")
+  expect tab.is_disabled("Merge by it") and not tab.is_visible("Split all")
+  for (key, outcome) in [
+    ("ward", "4 districts would be left. 1 has no value or a blank one, and won't be merged."),
+    ("town", "3 districts would be left. 1 has no value or a blank one, and won't be merged."),
+    ("geoid", "6 districts would be left. 0 have no value or a blank one."),
+  ] {
+    tab.type("Or merge by a property", key)
+    expect tab.texts(css("#outcome")) == [outcome] and tab.count(css(".district")) == 6
+  }
+
+  paste_in(tab, county)
+  tab.click("Merge")
+  expect tab.count(css(".by-property")) == 0
+}
+
+test "precincts become wards with their data, and stay so through a reload and a snap" {
+  set_time_limit(120s)
+  tab = open_wards()
+  expect tab.texts(css(".merges small")) == ["1, 4", "2, 3", "5"]
+  for round in 0..3 {
+    if round == 1 { tab.reload() }
+    if round == 2 {
+      tab.click("Snap")
+      tab.type("Snap distance", "7")
+    }
+
+    wait(1s)
+    expect districts_in(tab) == wards
+    expect grounds_in(tab) == ["0,0 to 10,20", "10,0 to 30,10", "10,10 to 20,20", "20,10 to 30,20"]
+    expect reports_in(tab) == [
+      "ward: 1 district has no value.",
+      "geoid: 2 districts have no value.",
+      "votes: 0 districts have no value. 1 sum lacks a member.",
+      "km2: 0 districts have no value. 0 sums lack a member.",
+      "town: 1 district has no value.",
+    ]
+  }
+}
+
+test "a ward's precincts are numbered when it's split, until their names are free" {
+  set_time_limit(120s)
+  tab = open_map(six_precincts())
+  tab.click("Export")
+  tab.type("votes", "Add up")
+  merge_by(tab, "ward")
+  press(tab, "Split 1")
+  tab.reload()
+  wait(1s)
+  expect districts_in(tab)
+    == ["2: votes=150", "2 (2): votes=80", "3 (2):", "3: votes=45", "6: votes=5"]
+
+  tab.click("Merge")
+  expect tab.texts(css(".merges small")) == ["1, 4", "5"]
+  press(tab, "Split 3")
+  expect districts_in(tab) == ["2: votes=150", "2 (2): votes=80", "3:", "5: votes=45", "6: votes=5"]
+}
+
+test "merging by another property asks first, and so does splitting them all" {
+  set_time_limit(120s)
+  tab = open_wards()
+  merge_by(tab, "town")
+  expect tab.has_text(css("dialog"), "3 merges would go.")
+  press(tab, "Keep my work")
+  expect districts_in(tab) == wards
+
+  merge_by(tab, "town")
+  press(tab, "Replace the merges")
+  towns: List<Text> = [
+    `Elm: votes=150 km2=2.3 town="Elm"`,
+    `Oak: votes=125 km2=5.5 town="Oak"`,
+    wards[3],
+  ]
+  expect districts_in(tab) == towns
+  expect grounds_in(tab) == ["0,0 to 10,20 and 20,0 to 30,10", "10,0 to 20,20", "20,10 to 30,20"]
+
+  tab.click("Merge")
+  press(tab, "Split all")
+  expect tab.has_text(css("dialog"), "2 merges would go.")
+  tab.press("escape")
+  wait(1s)
+  expect districts_in(tab) == towns
+
+  tab.click("Merge")
+  press(tab, "Split all")
+  press(tab, "Split them")
+  expect districts_in(tab) == [
+    `1: ward=2 geoid="007" votes=120 km2=0.1 town="Elm"`,
+    `2: ward=1 geoid="008" votes=80 km2=1.50 town="Oak"`,
+    `3: ward="1 " geoid="009" km2=2 town="Elm"`,
+    `4: ward=2 geoid="010" votes=30 km2=0.2 town="Elm"`,
+    `5: ward=3 geoid="011" votes=45 km2=4 town="Oak"`,
+    wards[3],
+  ]
+}
+
+test "merging by a property clears the choice, even if the names stay the same" {
+  set_time_limit(120s)
+  tab = open_map(squares([`{"a":1,"b":1}`, `{"a":1,"b":2}`, `{"a":2,"b":2}`]))
+  merge_by(tab, "a")
+  tab.click("Select 2")
+  merge_by(tab, "b")
+  press(tab, "Replace the merges")
+  expect tab.texts(css(".name")) == ["1", "2"] and tab.count(css(".district.chosen")) == 0
 }

@@ -51,7 +51,7 @@ view Controls() {
     (_, none) => <p class="muted">"This stage needs outlines to work on."</p>
     (:snap, some(work)) => <SnapPanel work={work}/>
     (:borders, some(work)) => <BordersPanel work={work}/>
-    (:merge, some(work)) => <MergePanel roster={work.plan.roster}/>
+    (:merge, some(work)) => <MergePanel work={work}/>
     (:simplify, _) => if job.preview is :ready(slim) { <SimplifyPanel slim={slim}/> }
     (:output, some(work)) => if job.preview is :ready(slim) {
       <ExportPanel slim={slim} properties={work.traced.properties.all}/>

@@ -46,6 +46,12 @@ pub fn choose_five(tab: BrowserTab) {
   for key in ["ward", "geoid", "town"] { tab.type(key, "Keep") }
 }
 
+pub fn merge_by(tab: BrowserTab, key: Str) {
+  tab.click("Merge")
+  tab.type("Or merge by a property", key)
+  press(tab, "Merge by it")
+}
+
 pub fn export_of(tab: BrowserTab, format: Str) -> Text {
   for button in ["Export", format, "Copy it"] { tab.click(button) }
   tab.copied() else panic("nothing was copied")
