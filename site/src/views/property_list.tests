@@ -82,6 +82,15 @@ test "a hundred properties leave the download button in sight, and fit a phone" 
   expect ["html", ".panel", ".properties ul"].all(it => not tab.overflows_horizontally(css(it)))
 }
 
+test "what's said of a sum isn't cut off on a phone" {
+  set_time_limit(120s)
+  tab = open_map(six_precincts())
+  tab.resize(360, 740)
+  tab.click("Export")
+  tab.type("votes", "Add up")
+  expect not tab.overflows_horizontally(css(".properties li small"))
+}
+
 test "a map with no properties has no list" {
   tab = open_map("A: 0,0 9,0 0,9")
   tab.click("Export")
