@@ -5,6 +5,7 @@
 // straddle the 180th meridian and are written with decimal commas.
 import assert from "node:assert/strict";
 import { withPage } from "./support/chromium.mjs";
+import { catchCopies, click, enter, timed, waitForDistricts } from "./support/steps.mjs";
 
 const maps = [
   { side: 20, pointsPerEdge: 200, error: 0.00002 },
@@ -47,36 +48,6 @@ function pastedText({ side, pointsPerEdge, error, slide = 0, straddles }) {
   return lines.join("\n");
 }
 
-// The next four functions run in the page.
-async function waitForDistricts(count) {
-  while (document.querySelectorAll(".district").length !== count) {
-    const alert = document.querySelector(".alert.danger");
-    if (alert) throw Error(alert.textContent);
-    await new Promise((resolve) => setTimeout(resolve, 50));
-  }
-}
-
-async function click(label) {
-  [...document.querySelectorAll("button")].find((it) => it.textContent === label).click();
-  await new Promise((resolve) => requestAnimationFrame(() => setTimeout(resolve)));
-}
-
-async function enter(label, value) {
-  const field = document.querySelector(`[aria-label="${label}"]`);
-  const clipboardData = new DataTransfer();
-  clipboardData.setData("text/plain", value);
-  const paste = new ClipboardEvent("paste", { clipboardData, bubbles: true, cancelable: true });
-  if (field.dispatchEvent(paste)) {
-    field.value = value;
-    field.dispatchEvent(new Event("input", { bubbles: true }));
-  }
-  await new Promise((resolve) => requestAnimationFrame(() => setTimeout(resolve)));
-}
-
-function catchCopies() {
-  navigator.clipboard.writeText = async (text) => void (window.copied = text);
-}
-
 function isInside([x, y], ring) {
   const crossed = ring.slice(1).filter(([x2, y2], at) => {
     const [x1, y1] = ring[at];
@@ -116,12 +87,6 @@ function check(features, { side, error, slide, straddles }) {
 
   assert.equal(neighbors.size, 2 * side * (side - 1));
   assert.equal([...points.values()].filter((names) => names.length >= 3).length, (side - 1) ** 2);
-}
-
-async function timed(what, work) {
-  const start = performance.now();
-  await work();
-  console.log(`${what}: ${Math.round(performance.now() - start)} ms`);
 }
 
 await withPage(process.env.SITE, async (inPage) => {
