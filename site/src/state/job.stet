@@ -1,6 +1,7 @@
 // The map that's being worked on. A change is tried in a worker, and is kept only if it succeeds.
 import worker
 import widgets/toasts
+import ../input/properties { Properties }
 import ../input/sample
 import ../output/columns { Choices, Column, Handling }
 import ../output/formats { Format }
@@ -181,29 +182,33 @@ pub fn warn_of_unsaved_changes() {
 }
 
 // A failure can't leave a worker, so it comes back as a value.
-type Outcome = built(Job) | failed(Problem)
+type Outcome<T> = built(T) | failed(Problem)
 
-fn build(source: Source, options: Options, roster: Roster?) -> Outcome {
+fn build(source: Source, options: Options, roster: Roster?) -> Outcome<Job> {
   traced = Traced.of(source.text, options) catch error { return :failed(error) }
   plan = traced.plan(roster) catch error { return :failed(error) }
   :built(Job { source, options, traced, plan })
 }
 
 fn rebuild(take source: Source, take options: Options, take roster: Roster?) {
-  adopt(await worker.run(() => build(source, options, roster)))
+  @current = product_of(await worker.run(() => build(source, options, roster)))
 }
 
-fn replan(job: Job, take roster: Roster) -> Outcome {
-  :built(Job { ..job, plan: job.traced.plan(roster) catch error { return :failed(error) } })
+fn replan(traced: Traced, take roster: Roster) -> Outcome<Plan> {
+  :built(traced.plan(roster) catch error { return :failed(error) })
 }
 
+// The properties can be large, and a plan doesn't need them, so they stay out of the worker.
 fn regroup(take job: Job, take roster: Roster) {
-  adopt(await worker.run(() => replan(job, roster)))
+  traced = Traced { ..job.traced, properties: Properties {} }
+  plan = product_of(await worker.run(() => replan(traced, roster)))
+  @current = Job { ..job, plan }
 }
 
-fn adopt(take outcome: Outcome?) {
-  match outcome else fail no_worker() {
-    :built(job) => @current = job
+fn product_of<T>(take outcome: Outcome<T>?) -> T {
+  found = take outcome else fail no_worker()
+  match take found {
+    :built(product) => product
     :failed(error) => fail error
   }
 }
