@@ -62,11 +62,24 @@ fn Column.of(property: Property, members: [Member], is_added: Bool = false) -> C
     result.cells.values().sum(worth) == members.sum(member => units_of(member.value))
   }
 
+  groups = members.group_by(member => member.name)
+  proof sum_by_groups(members, member => member.name, groups, member => units_of(member.value))
+
+  listed = groups.entry_list()
   var cells = Map<Text, Cell?>(), short_sums = 0
-  for name, group in members.group_by(member => member.name) {
-    cell = cell_of(group, is_added)
-    if cell is some(:sum(_)) and group.any(member => member.value is none) { short_sums += 1 }
-    cells[name] = cell
+  for at, entry in listed {
+    invariant every name, _ in cells {
+      any done in listed[..at] { done.key == name }
+    }
+
+    invariant if is_added {
+      cells.values().sum(worth)
+        == listed[..at].sum(it => it.value.sum(member => units_of(member.value)))
+    }
+
+    cell = cell_of(entry.value, is_added)
+    if cell is some(:sum(_)) and entry.value.any(member => member.value is none) { short_sums += 1 }
+    cells[entry.key] = cell
   }
 
   Column { property, cells, short_sums }
@@ -76,11 +89,19 @@ fn cell_of(group: [Member], is_added: Bool) -> Cell? {
   require not group.is_empty()
 
   claim is_cell_of(result, group, is_added)
+  claim if is_added { worth(result) == group.sum(member => units_of(member.value)) }
 
   if is_added and group.size > 1 {
-    values = group.filter_map(member => member.value)
-    if values.is_empty() { return none }
-    return :sum(total(values.map(it => Amount.of(it) else panic("adding up wasn't offered"))))
+    var amounts = List<Amount>()
+    for at, member in group {
+      invariant amounts.sum(it => it.units.value()) == group[..at].sum(it => units_of(it.value))
+      invariant amounts.is_empty() == every earlier in group[..at] { earlier.value is none }
+
+      value = member.value else continue
+      amounts.push(Amount.of(value) else panic("adding up wasn't offered"))
+    }
+
+    return if amounts.is_empty() { none } else { :sum(total(amounts)) }
   }
 
   first = try group[0].value

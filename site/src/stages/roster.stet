@@ -40,6 +40,27 @@ fn Roster.naming(pasted: [Text], given: [Text?]) -> Roster {
   reserved = Set.of(pasted)
   var taken = Set.of(given.filter_map(name => name)), entries = List<Entry>()
   for at, own in pasted {
+    invariant entries.size == at and every done, entry in entries {
+      entry.pasted == pasted[done]
+        and taken.has(entry.name)
+        and if given[done] is some(name) {
+          entry.name == name and not entry.is_numbered
+        } else {
+          not given.has(entry.name)
+            and entry.is_numbered == (entry.name != entry.pasted)
+            and taken.has(entry.pasted)
+            and every place, other in entries { place == done or other.name != entry.name }
+        }
+    }
+
+    invariant every name in given {
+      if name is some(it) { taken.has(it) }
+    }
+
+    invariant every name in taken {
+      given.has(name) or any entry in entries { entry.name == name }
+    }
+
     name: Text = given[at] else free_name(own, own, taken, reserved)
     taken.add(name)
     entries.push(Entry { pasted: own, name, is_numbered: given[at] is none and name != own })
