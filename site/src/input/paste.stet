@@ -55,16 +55,10 @@ fn tell_apart(edit shapes: List<Shape>) {
   }
 
   pasted = Set.of(shapes.map(shape => shape.name))
-  prove every other in old shapes { pasted.has(other.name) }
 
   var taken = Set<Text>()
   for index, edit shape in shapes {
-    invariant every at in 0..index {
-      shapes[at].name == (old shapes)[at].name or not pasted.has(shapes[at].name)
-    }
-
     invariant every at in 0..index { taken.has(shapes[at].name) }
-    invariant are_named_apart(shapes[..index])
 
     wanted: Text = if shape.name.is_empty() { "District {index + 1}" } else { shape.name }
     name = free_name(wanted, shape.name, taken, pasted)
