@@ -1,5 +1,6 @@
 import test_tabs { css, open_tab, wait }
-import ./views/visits { open_county, paste_in }
+import ./precincts { six_precincts }
+import ./views/visits { choose_five, merge_by, open_county, open_map, paste_in }
 
 with test_tabs
 
@@ -79,4 +80,12 @@ test "every stage fits a phone" {
 test "random use doesn't break it" {
   set_time_limit(120s)
   open_county().run_random_steps(60)
+}
+
+test "nor does random use of a map that's merged by a property" {
+  set_time_limit(240s)
+  tab = open_map(six_precincts())
+  choose_five(tab)
+  merge_by(tab, "ward")
+  tab.run_random_steps(60)
 }

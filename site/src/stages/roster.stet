@@ -124,8 +124,8 @@ pub fn Roster.merged(self, chosen: [Text], name: Str) -> Roster {
     }
   }
 
-  // They take the new name, and the others keep theirs, unless it has only a number to lose. It's
-  // still a roster for the same paste.
+  // They take the new name, and the others keep theirs, though a numbered one may get its own back.
+  // It's still a roster for the same paste.
   claim if succeeds {
     result.pasted_names() == @pasted_names() and every at, entry in @entries {
       if chosen.has(entry.name) {
