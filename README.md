@@ -21,6 +21,7 @@ a phone, and shows the points and bytes that this saves. The stages are beside i
    search never changes which are chosen, and the box at the top of the table changes only the rows
    that are shown. A merge can be split again. A merge, a split or a new paste clears the choice.
 5. **Simplify** puts a magnifier over the largest change, and marks each shortcut that was refused.
+   It can also drop specks of islands.
 6. **Export** TopoJSON, GeoJSON, SVG or plain lists, each with a label position for every district.
    The first two also carry the properties that you choose.
 
@@ -82,6 +83,9 @@ kept only once it has been read.
   member.
 - "Add up" is offered only if all of a property's values are numbers, with at most 30 digits on each
   side of the point when written out. Needless zeros don't count, and a sum may be longer.
+- Export counts the districts with no value, and the sums that lack a member, and leaves out a count
+  of zero. If both are zero, it says "Every district has a value." So does Merge, if none is missing
+  or blank.
 - `name`, `label` and `tiny` are the page's own keys. A property with one of them gets `pasted_`
   before it, until it differs from every key that a district was pasted with, even with no value.
 
@@ -95,8 +99,27 @@ kept only once it has been read.
 - A group gets its name even if another district was pasted with it. While that one stands by
   itself, it has the lowest number that's free, as in "2 (2)". It has its own name back once that's
   free.
-- A merge by hand still can't take a name that another district has or was pasted with, but it can
-  always keep the name of one of the districts that it joins.
+- The same goes for a merge by hand. It's refused a name only if a district that wasn't chosen has
+  that name now, and that includes a numbered one such as "2 (2)".
+
+### Dropping islands
+
+- "Drop islands under" offers "Keep all", or 1, 4, 16 or 64 square pixels on a phone. The choice
+  lasts until there's a new map, which starts at "Keep all".
+- An island is a piece of a district that touches no other piece, even at a point. It may lie in a
+  lake. Its size is its ground, without its own lakes, after snapping and merging and before
+  simplifying.
+- Islands under the chosen size are left out of the map, the phone and all four exports, and
+  Simplify counts them. One of exactly that size stays. The size is rounded to half a cell of the
+  grid, so that the stretch for latitude can't tip such an island under it.
+- No lake is filled. An island's own lakes go with it, and an island in one of those is judged by
+  itself.
+- **A district that has nothing but such islands keeps its largest,** since no district may vanish.
+  In a tie, it keeps the one that's exported first. Simplify names those districts.
+- The slider works on what's left, so a dropped island blocks no shortcut, and the 75% that a
+  district keeps is of what's left. Labels are placed on what's left too, and Borders counts it.
+  But the Area column in Merge is out of the whole district, so it shows what the islands took.
+- The frame, the size of a pixel, the properties that are carried and the warnings don't change.
 
 ### The 180th meridian
 
