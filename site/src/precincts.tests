@@ -30,6 +30,17 @@ pub fn six_precincts() -> Text {
   ])
 }
 
+pub fn four_in_a_row() -> Text {
+  properties: List<Text> = [
+    `{"name":"1","ward":2}`,
+    `{"name":"2","ward":2}`,
+    `{"name":"3","ward":1}`,
+    `{"name":"4","ward":1}`,
+  ]
+
+  squares(properties, across: 4)
+}
+
 // A line for each district in GeoJSON or TopoJSON, with its name and then each property that isn't
 // the page's own, as it's written. A key that's there twice is an error.
 pub fn carried_in(exported: Str) -> List<Text> {

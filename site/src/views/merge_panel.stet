@@ -3,6 +3,7 @@ import extra/data_table
 import ../stages/roster { group_name }
 import ../state/districts
 import ../state/job { Job }
+import ./wording
 
 pub view MergePanel(work: Job) {
   roster = work.plan.roster
@@ -118,7 +119,11 @@ view PropertyForm(work: Job) {
 fn outcome_of(work: Job, key: Str) -> Text {
   left = Set.of(work.merged_by(key).names()).size
   alone = work.traced.properties.values_of(key).count(value => group_name(value) is none)
-  "{left.with_noun("district", "districts")} would be left. "
-    + "{alone.with_noun("has", "have")} no value or a blank one"
-    + if alone == 0 { "." } else { ", and won't be merged." }
+  missing: Text = if alone == 0 {
+    wording.nothing_missing
+  } else {
+    "{alone.with_noun("has", "have")} no value or a blank one, and won't be merged."
+  }
+
+  "{left.with_noun("district", "districts")} would be left. {missing}"
 }

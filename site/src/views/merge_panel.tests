@@ -1,7 +1,7 @@
 import random
 import test_tabs { BrowserTab, css, open_tab, wait }
 import ../output/readers { read_geojson }
-import ../precincts { six_precincts, squares }
+import ../precincts { four_in_a_row, six_precincts, squares }
 import ./visits {
   choose_five, county, districts_in, export_of, merge_by, open_county, open_map, paste_in, press,
   reports_in,
@@ -196,7 +196,7 @@ test "Merge says what a property would leave, and changes nothing until I go ahe
   for (key, outcome) in [
     ("ward", "4 districts would be left. 1 has no value or a blank one, and won't be merged."),
     ("town", "3 districts would be left. 1 has no value or a blank one, and won't be merged."),
-    ("geoid", "6 districts would be left. 0 have no value or a blank one."),
+    ("geoid", "6 districts would be left. Every district has a value."),
   ] {
     tab.type("Or merge by a property", key)
     expect tab.texts(css("#outcome")) == [outcome] and tab.count(css(".district")) == 6
@@ -224,8 +224,8 @@ test "precincts become wards with their data, and stay so through a reload and a
     expect reports_in(tab) == [
       "ward: 1 district has no value.",
       "geoid: 2 districts have no value.",
-      "votes: 0 districts have no value. 1 sum lacks a member.",
-      "km2: 0 districts have no value. 0 sums lack a member.",
+      "votes: 1 sum lacks a member.",
+      "km2: Every district has a value.",
       "town: 1 district has no value.",
     ]
   }
@@ -295,4 +295,18 @@ test "merging by a property clears the choice, even if the names stay the same" 
   merge_by(tab, "b")
   press(tab, "Replace the merges")
   expect tab.texts(css(".name")) == ["1", "2"] and tab.count(css(".district.chosen")) == 0
+}
+
+test "if no value is missing, Merge and Export say so, with no count of zero" {
+  set_time_limit(120s)
+  tab = open_map(four_in_a_row())
+  tab.click("Merge")
+  tab.type("Or merge by a property", "ward")
+  expect tab.texts(css("#outcome")) == ["2 districts would be left. Every district has a value."]
+
+  tab.click("Export")
+  for handling in ["Keep", "Add up"] {
+    tab.type("ward", handling)
+    expect reports_in(tab) == ["ward: Every district has a value."]
+  }
 }

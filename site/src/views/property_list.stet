@@ -2,6 +2,7 @@
 import ../input/properties { Property }
 import ../output/columns { Column, Handling, handling_of }
 import ../state/job
+import ./wording
 
 pub view PropertyList(properties: [Property]) {
   if properties.is_empty() { return }
@@ -22,7 +23,7 @@ view PropertyRow(property: Property) {
     <div>
       {property.key}
       if job.chosen_columns.first_where(it => it.property.key == property.key) is some(column) {
-        <small>{report(column, handling)}</small>
+        <small>{report(column)}</small>
       }
     </div>
     <select aria-label={property.key} value={handling} on.change={job.handle(property.key, value)}>
@@ -33,15 +34,20 @@ view PropertyRow(property: Property) {
   </li>
 }
 
-fn report(column: Column, handling: Handling) -> Text {
-  var text: Text = "{column.empty_cells().with_noun("district has", "districts have")} no value."
-  if handling is :add_up {
-    text.add(" {column.short_sums.with_noun("sum lacks", "sums lack")} a member.")
+fn report(column: Column) -> Text {
+  var sentences = List<Text>()
+  if column.empty_cells() > 0 {
+    sentences.push("{column.empty_cells().with_noun("district has", "districts have")} no value.")
   }
 
+  if column.short_sums > 0 {
+    sentences.push("{column.short_sums.with_noun("sum lacks", "sums lack")} a member.")
+  }
+
+  if sentences.is_empty() { sentences.push(wording.nothing_missing) }
   if column.property.exported_key != column.property.key {
-    text.add(" It's exported as {column.property.exported_key}.")
+    sentences.push("It's exported as {column.property.exported_key}.")
   }
 
-  text
+  sentences.join(" ")
 }

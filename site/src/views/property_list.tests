@@ -34,9 +34,9 @@ test "each property starts left out, and one that's kept is in two formats and t
   tab.type("name", "Keep")
   expect districts_in(tab)[0] == `1: pasted_name="1" votes=120 km2=0.1`
   expect reports_in(tab) == [
-    "name: 0 districts have no value. It's exported as pasted_name.",
+    "name: Every district has a value. It's exported as pasted_name.",
     "votes: 1 district has no value.",
-    "km2: 0 districts have no value.",
+    "km2: Every district has a value.",
   ]
 }
 
@@ -80,6 +80,20 @@ test "a hundred properties leave the download button in sight, and fit a phone" 
 
   tab.resize(360, 740)
   expect ["html", ".panel", ".properties ul"].all(it => not tab.overflows_horizontally(css(it)))
+}
+
+test "Export gives each count that isn't zero" {
+  set_time_limit(120s)
+  tab = open_map(squares([`{"name":"A","votes":1}`, `{"name":"B"}`, `{"name":"C"}`]))
+  tab.click("Export")
+  tab.type("votes", "Add up")
+  expect reports_in(tab) == ["votes: 2 districts have no value."]
+
+  tab.click("Merge")
+  for name in ["A", "B"] { tab.click("Select {name}") }
+  press(tab, "Merge 2 districts")
+  tab.click("Export")
+  expect reports_in(tab) == ["votes: 1 district has no value. 1 sum lacks a member."]
 }
 
 test "what's said of a sum isn't cut off on a phone" {

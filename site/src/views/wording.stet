@@ -26,6 +26,8 @@ pub fn rounded(number: F64) -> Text {
   number.round_to(places).without_exponent()
 }
 
+pub const nothing_missing = "Every district has a value."
+
 pub const most_listed = 3
 
 pub fn listed(names: [Text]) -> Text {
