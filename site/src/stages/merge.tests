@@ -30,7 +30,11 @@ test "a merged district can be merged again, and split back" {
   expect roster.split("Big").names() == ["A", "B", "C", "D"]
 }
 
-test "a merge can't take a name that another district has, or would get back" {
+test "a merge can't take a name that another district has, but can take one that it had" {
   roster = Roster(["A", "B", "C", "D", "E"]).merged(["A", "B"], "West")
-  expect roster.merged(["C", "D"], each("A", "West", "E")) fails Problem { .. }
+  expect roster.merged(["C", "D"], each("West", "E")) fails Problem { .. }
+
+  split = roster.merged(["C", "D"], "A").split("West")
+  expect split.names() == ["A (2)", "B", "A", "A", "E"]
+  expect split.split("A").names() == ["A", "B", "C", "D", "E"]
 }

@@ -136,16 +136,10 @@ pub fn Roster.merged(self, chosen: [Text], name: Str) -> Roster {
     }
   }
 
-  // It's refused only for a name that's another district's.
-  claim fails
-    == (not chosen.has(name) and any entry in @entries {
-      not chosen.has(entry.name) and [entry.name, entry.pasted].has(name)
-    })
+  // It's refused only for a name that a district which wasn't chosen has now.
+  claim fails == any entry in @entries { entry.name == name and not chosen.has(entry.name) }
 
-  if not chosen.has(name)
-      and @entries.any(
-        entry => not chosen.has(entry.name) and (entry.name == name or entry.pasted == name)
-      ) {
+  if not chosen.has(name) and @entries.any(entry => entry.name == name) {
     fail Problem { message: "The name “{name}” belongs to another district." }
   }
 

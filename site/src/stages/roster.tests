@@ -36,7 +36,13 @@ test "a district that's alone with its value counts as a merge only if its name 
 
 test "a group can be merged further under its own name, but no other district can take that" {
   expect wards().merged(["2", "6"], "2").names() == ["2", "1", "1", "2", "3", "2"]
-  expect wards().split("1").merged(["2 (2)", "6"], each("2", "3 (2)", "4")) fails Problem { .. }
+  expect wards().split("1").merged(["2 (2)", "6"], each("2", "3 (2)")) fails Problem { .. }
+}
+
+test "a merge by hand can take the name that a member of another group was pasted with" {
+  roster = wards().split("1").merged(["2 (2)", "6"], "4")
+  expect roster.names() == ["2", "4", "3 (2)", "2", "3", "4"]
+  expect roster.split("2").names() == ["1", "4", "3 (2)", "4 (2)", "3", "4"]
 }
 
 test "merges that were saved before districts could be numbered still open" {
@@ -87,7 +93,12 @@ test "whatever names clash, each district has just its members and their votes" 
       }
       :join(one, other, name) => {
         chosen: List<Text> = [before[one], before[other]]
-        roster = roster.merged(chosen, labels[name]) catch _ { continue }
+        if before.any(it => it == labels[name] and not chosen.has(it)) {
+          expect roster.merged(chosen, labels[name]) fails Problem { .. }
+          continue
+        }
+
+        roster = roster.merged(chosen, labels[name])
         for at in 0..6 {
           if chosen.has(before[at]) { model[at] = Text(labels[name]) }
         }

@@ -297,6 +297,25 @@ test "merging by a property clears the choice, even if the names stay the same" 
   expect tab.texts(css(".name")) == ["1", "2"] and tab.count(css(".district.chosen")) == 0
 }
 
+test "a ward that was split can be merged by hand under its old name" {
+  set_time_limit(120s)
+  tab = open_map(four_in_a_row())
+  merge_by(tab, "ward")
+  press(tab, "Split 1")
+  for name in ["3", "4"] { tab.click("Select {name}") }
+  tab.type("New name", "2")
+  press(tab, "Merge 2 districts")
+  expect tab.has_text(css(".alert"), "The name “2” belongs to another district.")
+
+  tab.type("New name", "1")
+  press(tab, "Merge 2 districts")
+  expect tab.texts(css(".name")) == ["2", "1"] and tab.count(css(".alert")) == 0
+
+  press(tab, "Split 2")
+  expect districts_in(tab) == ["1 (2):", "2:", "1:"]
+  expect grounds_in(tab) == ["0,0 to 10,10", "10,0 to 20,10", "20,0 to 40,10"]
+}
+
 test "if no value is missing, Merge and Export say so, with no count of zero" {
   set_time_limit(120s)
   tab = open_map(four_in_a_row())
