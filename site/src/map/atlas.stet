@@ -14,6 +14,24 @@ import ./parts { Ring, assemble }
 // has.
 pub data District { name: Text, rings: List<Ring>, ring_counts: List<Size> }
 
+// `rings` has something for each of the district's rings, such as its points.
+pub fn District.in_pieces<T: Copy + Equal>(self, rings: [T]) -> List<List<T>> {
+  proved require @ring_counts.sum() == rings.size
+  claim result.flat_map(it => it) == rings
+
+  var pieces = List<List<T>>(), start = 0
+  for at, count in @ring_counts {
+    invariant start == @ring_counts[..at].sum()
+      and start <= rings.size
+      and pieces.flat_map(it => it) == rings[..start]
+
+    pieces.push(rings[start..start + count])
+    start += count
+  }
+
+  pieces
+}
+
 pub type Refusal =
   | borders_cross
   | vanishes(name: Text)

@@ -111,16 +111,6 @@ fn feature_of<Ring: Copy + Equal>(slim: Slim, district: Size, rings: [Ring]) -> 
   proved require district < slim.figures.size and rings.size == slim.figures[district].rings.size
   claim result.stands_for(slim.figures[district]) and result.rings() == rings
 
-  (figure, counts) = (slim.figures[district], slim.atlas.districts[district].ring_counts)
-  var pieces = List<List<Ring>>(), start = 0
-  for at, count in counts {
-    invariant start == counts[..at].sum()
-      and start <= rings.size
-      and pieces.flat_map(it => it) == rings[..start]
-
-    pieces.push(rings[start..start + count])
-    start += count
-  }
-
+  (figure, pieces) = (slim.figures[district], slim.atlas.districts[district].in_pieces(rings))
   Feature { name: figure.name, label: figure.label.point, is_tiny: figure.is_tiny, pieces }
 }
