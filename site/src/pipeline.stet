@@ -9,6 +9,7 @@ import ./input/shape { Shape }
 import ./map/atlas { Atlas, Refusal }
 import ./problem { Problem }
 import ./stages/borders
+import ./stages/islands { Cutoff, Dropped, drop_islands }
 import ./stages/losses { Loss }
 import ./stages/mend { mend }
 import ./stages/merge { are_distinct, is_merge_of, merge }
@@ -47,8 +48,8 @@ pub data Traced {
   losses: List<Loss>,
 }
 
-// The map after merging, ready for the slider.
-pub data Plan { roster: Roster, atlas: Atlas, ranking: Ranking }
+// The map after merging and dropping islands, ready for the slider.
+pub data Plan { roster: Roster, atlas: Atlas, dropped: Dropped, ranking: Ranking }
 
 pub fn Traced.of(text: Str, options: Options) -> Traced fails Problem {
   // The map has each district that was read from the paste, under a name of its own, and no other.
@@ -112,7 +113,7 @@ fn outlines_of(shapes: [Shape], grid: Grid) -> List<Outline> {
 }
 
 // A roster that was made for other districts is set aside, and nothing is merged.
-pub fn Traced.plan(self, wanted: Roster? = none) -> Plan fails Problem {
+pub fn Traced.plan(self, wanted: Roster? = none, cutoff: Cutoff = :keep_all) -> Plan fails Problem {
   claim if succeeds {
     if wanted is some(it) and it.pasted_names() == @atlas.names() {
       result.roster == it
@@ -122,7 +123,7 @@ pub fn Traced.plan(self, wanted: Roster? = none) -> Plan fails Problem {
   }
 
   // The merges that are carried out are just the roster's.
-  claim if succeeds { is_merge_of(result.atlas, @atlas, result.roster.names()) }
+  claim if succeeds and cutoff is :keep_all { is_merge_of(result.atlas, @atlas, result.roster.names()) }
 
   // With no roster, every pasted district is still there.
   claim if succeeds and wanted is none and are_distinct(@atlas.names()) {
@@ -132,7 +133,8 @@ pub fn Traced.plan(self, wanted: Roster? = none) -> Plan fails Problem {
   names = @atlas.names()
   roster = if wanted is some(it) and it.pasted_names() == names { it } else { Roster(names) }
   merged = merge(@atlas, roster.names()) catch refusal { fail explain(refusal) }
-  Plan { roster, ranking: rank(merged, @grid.ruler()), atlas: merged }
+  (left, dropped) = drop_islands(merged, cutoff.doubled_area(@grid)) catch refusal { fail explain(refusal) }
+  Plan { roster, ranking: rank(left, @grid.ruler()), atlas: left, dropped }
 }
 
 pub fn explain(refusal: Refusal) -> Problem {

@@ -1,9 +1,30 @@
 // Drops the specks: islands that are under a given size.
+import json { Json }
 import ../geometry/point { Point }
 import ../geometry/ring { doubled_area }
+import ../input/grid { Grid }
 import ../map/atlas { Atlas }
 import ../map/border { Border, walk }
 import ../map/parts { Part }
+
+// The sizes on offer, in square pixels on a phone.
+pub table Cutoff | label: Str | square_pixels: F64 {
+  keep_all | "Keep all" | 0.0
+  one | "1 square pixel" | 1.0
+  four | "4 square pixels" | 4.0
+  sixteen | "16 square pixels" | 16.0
+  sixty_four | "64 square pixels" | 64.0
+}
+
+Cutoff is Json
+
+// Twice the area, in cells. An island's is a whole number, so this is rounded to one too. Otherwise
+// the slightest error in a latitude's cosine could drop an island of exactly this size.
+pub fn Cutoff.doubled_area(self, grid: Grid) -> Int {
+  if self is :keep_all { return 0 }
+  cells = @square_pixels * grid.phone_pixel() * grid.phone_pixel() / grid.ruler().cell_width
+  (2.0 * cells).round().to_int() else panic("a pixel is finite")
+}
 
 // `spared` names the districts that have nothing but specks, and so keep their largest.
 pub data Dropped { count: Int = 0, spared: List<Text> = [] }
