@@ -19,8 +19,9 @@ claim before job.rebuild(_, _, roster) {
 }
 
 // Nor does any control change the roster without that, except to make one merge or undo one.
-claim before job.regroup(_, roster) {
-  Roster.merged returned roster
+claim before job.regroup(work, roster) {
+  roster == work.plan.roster
+    or Roster.merged returned roster
     or Roster.split returned roster
     or any consent.is_given(_, merges, _) returned true {
       merges == 0 or dialog.confirm returned true

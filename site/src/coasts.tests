@@ -1,4 +1,5 @@
 // Maps with islands, from the paste to the exports.
+import json
 import ./output/formats { Format }
 import ./output/readers { Drawn, Spot, read_geojson, read_lists, read_svg, read_topojson }
 import ./pipeline { Options, Plan, Traced }
@@ -138,4 +139,9 @@ test "a size is measured as a phone shows it, in a tall map and at 60 degrees no
   )
 
   expect [Cutoff.one, :four, :sixteen].map(cutoff => count_of(text, cutoff)) == [0, 1, 2]
+}
+
+test "options that were saved before islands could be dropped keep them all" {
+  expect json.decode<Options>(`{"axes":null,"name_field":null,"snap_step":7}`)
+    == Options { snap_step: 7, cutoff: :keep_all }
 }

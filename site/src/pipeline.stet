@@ -27,8 +27,8 @@ pub data Source { title: Text, text: Text }
 
 Source is Json { is_saved = true }
 
-// How the text is read and snapped. A choice that's none is guessed.
-pub data Options is Json { axes: Axes? = none, name_field: Text? = none, snap_step: SnapStep = 5 }
+// How the text is read and snapped, and which islands are dropped. A choice that's none is guessed.
+pub data Options is Json { axes: Axes? = none, name_field: Text? = none, snap_step: SnapStep = 5, cutoff: Cutoff = :keep_all }
 
 // The map once its borders have been found, with a report of what that took.
 pub data Traced {

@@ -10,10 +10,10 @@ import ../map/parts { Part }
 // The sizes on offer, in square pixels on a phone.
 pub table Cutoff | label: Str | square_pixels: F64 {
   keep_all | "Keep all" | 0.0
-  one | "1 square pixel" | 1.0
-  four | "4 square pixels" | 4.0
-  sixteen | "16 square pixels" | 16.0
-  sixty_four | "64 square pixels" | 64.0
+  one | "1 square pixel on a phone" | 1.0
+  four | "4 square pixels on a phone" | 4.0
+  sixteen | "16 square pixels on a phone" | 16.0
+  sixty_four | "64 square pixels on a phone" | 64.0
 }
 
 Cutoff is Json

@@ -2,29 +2,28 @@
 import fields
 import extra/data_table
 import extra/data_table/selection
-import ../geometry/ring { area }
 import ../slim { Slim }
 import ./job { Job }
 
-// `area` is the percentage of its area that the district has after simplifying.
+// `area` is the percentage of its area that the district has after dropping islands and simplifying.
 pub data Summary { name: Text, pasted: Int, kept: Int, area: F64 }
 
 pub Summary is fields.Fields
 
 fn summaries(work: Job, slim: Slim) -> List<Summary> {
-  var pasted = Map<Text, Int>()
+  var pasted = Map<Text, Int>(), whole_area = Map<Text, F64>()
   for at, entry in work.plan.roster.entries {
     pasted.get_or_insert(entry.name, 0) += work.traced.pasted_points[at]
+    whole_area.get_or_insert(entry.name, 0.0) += work.traced.atlas.area_of(at)
   }
 
   List.filled_by(slim.figures.size, at => {
     figure = slim.figures[at]
-    before = work.plan.atlas.outline(at).sum(points => area(points))
     Summary {
       name: figure.name,
       pasted: pasted[figure.name],
       kept: figure.point_count(),
-      area: 100.0 * figure.area() / before,
+      area: 100.0 * figure.area() / whole_area[figure.name],
     }
   })
 }

@@ -8,6 +8,7 @@ import ../output/formats { Format }
 import ../pipeline { Options, Plan, Source, Traced }
 import ../problem { Problem }
 import ../slim { Slim, Step, usual_step }
+import ../stages/islands { Cutoff }
 import ../stages/roster { Roster }
 import ./consent { Change }
 import ./saved { Settings }
@@ -113,8 +114,12 @@ fn carry_out(request: Request) {
     }
     :apply_options => {
       job = @current else return
-      if job.naming_field(@wanted) == job.naming_field(job.options) {
-        if job.options != @wanted { await rebuild(job.source, @wanted, job.plan.roster) }
+      if job.options == @wanted { return }
+      if @wanted == (Options { ..job.options, cutoff: @wanted.cutoff }) {
+        // Islands are dropped after tracing, so that needn't be done again.
+        await regroup(Job { ..job, options: @wanted }, job.plan.roster)
+      } else if job.naming_field(@wanted) == job.naming_field(job.options) {
+        await rebuild(job.source, @wanted, job.plan.roster)
       } else if await is_agreed(:rename) {
         await rebuild(job.source, @wanted, none)
       } else {
@@ -186,7 +191,7 @@ type Outcome<T> = built(T) | failed(Problem)
 
 fn build(source: Source, options: Options, roster: Roster?) -> Outcome<Job> {
   traced = Traced.of(source.text, options) catch error { return :failed(error) }
-  plan = traced.plan(roster) catch error { return :failed(error) }
+  plan = traced.plan(roster, cutoff: options.cutoff) catch error { return :failed(error) }
   :built(Job { source, options, traced, plan })
 }
 
@@ -194,14 +199,15 @@ fn rebuild(take source: Source, take options: Options, take roster: Roster?) {
   @current = product_of(await worker.run(() => build(source, options, roster)))
 }
 
-fn replan(traced: Traced, take roster: Roster) -> Outcome<Plan> {
-  :built(traced.plan(roster) catch error { return :failed(error) })
+fn replan(traced: Traced, take roster: Roster, cutoff: Cutoff) -> Outcome<Plan> {
+  :built(traced.plan(roster, cutoff: cutoff) catch error { return :failed(error) })
 }
 
 // The properties can be large, and a plan doesn't need them, so they stay out of the worker.
 fn regroup(take job: Job, take roster: Roster) {
   traced = Traced { ..job.traced, properties: Properties {} }
-  plan = product_of(await worker.run(() => replan(traced, roster)))
+  cutoff = job.options.cutoff
+  plan = product_of(await worker.run(() => replan(traced, roster, cutoff)))
   @current = Job { ..job, plan }
 }
 

@@ -45,7 +45,7 @@ pub view SimplifyPanel(slim: Slim) {
     </div>
   </dl>
   <p class="muted">
-    "Every district keeps at least {wording.rounded(least_area_kept * 100.0)}% of its area, and every island stays. Districts that are easy to miss on a phone are circled."
+    "The slider leaves every district at least {wording.rounded(least_area_kept * 100.0)}% of its area, and drops no island. Districts that are easy to miss on a phone are circled."
   </p>
 }
 

@@ -6,6 +6,7 @@ import ../state/job
 import ./borders_panel { BordersPanel }
 import ./cover_warning { CoverWarning }
 import ./snap_panel { SnapPanel }
+import ./island_choice { IslandChoice }
 import ./join_notice { JoinNotice }
 import ./merge_panel { MergePanel }
 import ./simplify_panel { SimplifyPanel }
@@ -52,7 +53,11 @@ view Controls() {
     (:snap, some(work)) => <SnapPanel work={work}/>
     (:borders, some(work)) => <BordersPanel work={work}/>
     (:merge, some(work)) => <MergePanel work={work}/>
-    (:simplify, _) => if job.preview is :ready(slim) { <SimplifyPanel slim={slim}/> }
+    (:simplify, some(work)) => {
+      // This stays even if the map is refused, so that the choice can be put back.
+      <IslandChoice dropped={work.plan.dropped}/>
+      if job.preview is :ready(slim) { <SimplifyPanel slim={slim}/> }
+    }
     (:output, some(work)) => if job.preview is :ready(slim) {
       <ExportPanel slim={slim} properties={work.traced.properties.all}/>
     }
