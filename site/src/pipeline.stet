@@ -9,7 +9,7 @@ import ./input/shape { Shape }
 import ./map/atlas { Atlas, Refusal }
 import ./problem { Problem }
 import ./stages/borders
-import ./stages/islands { Cutoff, Dropped, drop_islands }
+import ./stages/islands { Cutoff, Dropped, drop_islands, is_left_of }
 import ./stages/losses { Loss }
 import ./stages/mend { mend }
 import ./stages/merge { are_distinct, is_merge_of, merge }
@@ -28,7 +28,12 @@ pub data Source { title: Text, text: Text }
 Source is Json { is_saved = true }
 
 // How the text is read and snapped, and which islands are dropped. A choice that's none is guessed.
-pub data Options is Json { axes: Axes? = none, name_field: Text? = none, snap_step: SnapStep = 5, cutoff: Cutoff = :keep_all }
+pub data Options is Json {
+  axes: Axes? = none,
+  name_field: Text? = none,
+  snap_step: SnapStep = 5,
+  cutoff: Cutoff = :keep_all,
+}
 
 // The map once its borders have been found, with a report of what that took.
 pub data Traced {
@@ -122,8 +127,19 @@ pub fn Traced.plan(self, wanted: Roster? = none, cutoff: Cutoff = :keep_all) -> 
     }
   }
 
-  // The merges that are carried out are just the roster's.
-  claim if succeeds and cutoff is :keep_all { is_merge_of(result.atlas, @atlas, result.roster.names()) }
+  // The merges that are carried out are just the roster's, and nothing else goes but specks.
+  claim if succeeds {
+    any merged: Atlas {
+      is_merge_of(merged, @atlas, result.roster.names())
+        and is_left_of(result.atlas, merged, cutoff.doubled_area(@grid))
+    }
+  }
+
+  // Keeping all leaves the merged map as it is.
+  claim if succeeds and cutoff is :keep_all {
+    is_merge_of(result.atlas, @atlas, result.roster.names())
+      and if merge(@atlas, result.roster.names()) returns merged { identical(result.atlas, merged) }
+  }
 
   // With no roster, every pasted district is still there.
   claim if succeeds and wanted is none and are_distinct(@atlas.names()) {
@@ -133,7 +149,10 @@ pub fn Traced.plan(self, wanted: Roster? = none, cutoff: Cutoff = :keep_all) -> 
   names = @atlas.names()
   roster = if wanted is some(it) and it.pasted_names() == names { it } else { Roster(names) }
   merged = merge(@atlas, roster.names()) catch refusal { fail explain(refusal) }
-  (left, dropped) = drop_islands(merged, cutoff.doubled_area(@grid)) catch refusal { fail explain(refusal) }
+  (left, dropped) = drop_islands(merged, cutoff.doubled_area(@grid)) catch refusal {
+    fail explain(refusal)
+  }
+
   Plan { roster, ranking: rank(left, @grid.ruler()), atlas: left, dropped }
 }
 

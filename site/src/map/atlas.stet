@@ -16,8 +16,8 @@ pub data District { name: Text, rings: List<Ring>, ring_counts: List<Size> }
 
 // `rings` has something for each of the district's rings, such as its points.
 pub fn District.in_pieces<T: Copy + Equal>(self, rings: [T]) -> List<List<T>> {
-  proved require @ring_counts.sum() == rings.size
-  claim result.flat_map(it => it) == rings
+  require @ring_counts.sum() == rings.size
+  claim result.flat_map(it => it) == rings and result.map(it => it.size) == @ring_counts
 
   var pieces = List<List<T>>(), start = 0
   for at, count in @ring_counts {

@@ -5,7 +5,8 @@ import extra/data_table/selection
 import ../slim { Slim }
 import ./job { Job }
 
-// `area` is the percentage of its area that the district has after dropping islands and simplifying.
+// `area` is the percentage of its area that the district has after dropping islands and
+// simplifying.
 pub data Summary { name: Text, pasted: Int, kept: Int, area: F64 }
 
 pub Summary is fields.Fields
