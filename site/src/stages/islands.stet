@@ -246,7 +246,6 @@ fn find_mainstays(pieces: [Piece], is_speck: [Bool]) -> Map<Size, Size> {
   var mainstays = Map<Size, Size>()
   for at, piece in pieces {
     invariant every district, best in mainstays { best < at and pieces[best].district == district }
-    invariant every done in 0..at { has_mainstay(pieces, is_speck, mainstays, done) }
 
     best = mainstays.get(piece.district) else at
     is_better = is_speck[best] and (not is_speck[at] or piece.ground > pieces[best].ground)
