@@ -192,42 +192,13 @@ fn find_specks(pieces: [Piece], least: Int) -> List<Bool> {
 
   var first = Map<Int, Size>(), shared = Set<Int>()
   for at, piece in pieces {
-    invariant every id, owner in first {
-      owner < at and any point in pieces[owner].points { point.id() == id }
-    }
-
-    invariant every done in 0..at {
-      every point in pieces[done].points {
-        first.get(point.id()) is some(owner) and (owner == done or shared.has(point.id()))
-      }
-    }
-
-    invariant every id in shared {
-      first.get(id) is some(owner) and any other in 0..at {
-        other != owner and any point in pieces[other].points { point.id() == id }
-      }
-    }
+    invariant is_true_of(pieces, at, first, shared)
+    invariant every done in 0..at { are_noted(pieces[done].points, done, first, shared) }
 
     for place, point in piece.points {
-      invariant every id, owner in first {
-        owner <= at and any it in pieces[owner].points { it.id() == id }
-      }
-
-      invariant every done in 0..at {
-        every it in pieces[done].points {
-          first.get(it.id()) is some(owner) and (owner == done or shared.has(it.id()))
-        }
-      }
-
-      invariant every it in piece.points[..place] {
-        first.get(it.id()) is some(owner) and (owner == at or shared.has(it.id()))
-      }
-
-      invariant every id in shared {
-        first.get(id) is some(owner) and any other in 0..=at {
-          other != owner and any it in pieces[other].points { it.id() == id }
-        }
-      }
+      invariant is_true_of(pieces, at + 1, first, shared)
+      invariant every done in 0..at { are_noted(pieces[done].points, done, first, shared) }
+      invariant are_noted(piece.points[..place], at, first, shared)
 
       // A piece may touch itself, as where a lake meets its coast.
       if first.get_or_insert(point.id(), at) != at { shared.add(point.id()) }
@@ -235,6 +206,27 @@ fn find_specks(pieces: [Piece], least: Int) -> List<Bool> {
   }
 
   pieces.map(piece => piece.ground < least and not piece.points.any(it => shared.has(it.id())))
+}
+
+// Within `count` pieces, each point's first owner has it, and so has another if it's shared.
+spec fn is_true_of(pieces: [Piece], count: Int, first: Map<Int, Size>, shared: Set<Int>) -> Bool {
+  require 0 <= count <= pieces.size
+
+  (every id, owner in first { owner < count and pieces[owner].has(id) }) and every id in shared {
+    first.get(id) is some(owner)
+      and any other in 0..count { other != owner and pieces[other].has(id) }
+  }
+}
+
+spec fn Piece.has(self, id: Int) -> Bool {
+  any point in @points { point.id() == id }
+}
+
+// Each of this piece's points is down as its own, or as shared.
+spec fn are_noted(points: [Point], piece: Int, first: Map<Int, Size>, shared: Set<Int>) -> Bool {
+  every point in points {
+    first.get(point.id()) is some(owner) and (owner == piece or shared.has(point.id()))
+  }
 }
 
 // A piece for each district to keep, whatever else goes. It's the first that isn't a speck, or else
