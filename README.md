@@ -183,13 +183,15 @@ each move of the slider. If a check fails, the page says why and exports nothing
 | Neighbors use exactly the same points along a shared border. | In a map that passes the check, both neighbors have every point of their border, and no district has a point that isn't on a border of its own. After simplifying, a point that two districts shared is kept by both or by neither. | That snapping joins borders that nearly match, at any latitude, and closes thin gaps but not lakes. That it leaves no crumbs where every district was traced apart. |
 | Snapping keeps the junctions, neighbors and pieces of districts that fit. | Only that mending leaves no more changes than it found, and doesn't touch a map that has none. The rule is checked on every snapped map, but breaking it gives a warning and not a refusal. | That check, and finding which districts fit. It counts a district's pieces and holes together, and excuses changes near a real overlap or on the rim of a long, thin gap. That the rule is kept, on generated maps that fit exactly, that have one ragged district, and that have two groups with a ragged seam. |
 | Junctions stay fixed after snapping. | That borders end wherever they meet is checked on every map. Merging keeps every border between districts that are still apart, point for point. A point on three districts is still on all three after simplifying, and both ends of every border stay. | |
-| No district vanishes unless it's merged. | Each district that's read from the paste is in the traced map, under a name of its own, and there are no others. A name that's made up is none that was pasted. A merge by hand joins the chosen districts and no others, and a split undoes just that merge. The merged map has one district for each name that's left, and just the borders between them. Simplifying keeps every district and ring, and that each has some area is checked on every map. | Reading the text into separate districts. That each gets the ground that was pasted for it. That the page passes on the districts that were ticked, and keeps merges through a new snap or a reload. |
+| No district vanishes unless it's merged. | Each district that's read from the paste is in the traced map, under a name of its own, and there are no others. A name that's made up is none that was pasted. A merge by hand joins the chosen districts and no others, and is refused just if another district has the name now. A split undoes just that merge. The merged map has one district for each name that's left, and just the borders between them. Dropping islands keeps every district, and simplifying keeps every district and ring. That each has some area is checked on every map. | Reading the text into separate districts. That each gets the ground that was pasted for it. That the page passes on the districts that were ticked, and keeps merges through a new snap or a reload. |
 | Two districts become one only if you chose them or they share the value. | Merging by a property joins just the districts whose values are the same and aren't blank, whatever their names, and names each group by its value. A district that's numbered is merged with no other, and has its number only while its own name is in use. | Reading the values, and taking off their quotes and spaces. Which number a district gets, what's listed as a merge, the counts that Merge shows, and "Split all". |
 | Merging by a property gives the outlines and labels that merging by hand does. | Either way, the merged map has just the borders between districts that are still apart. | That the outlines and labels are then the same, on generated groupings of six squares. |
 | Every exported value is that district's own. | Given each pasted district's value and the name that it has now, a district gets its one member's value, or the one that they all share, or their exact sum, and gets none only when the rules above say so. The total of a property that's added up is the pasted districts' total. A property's exported key is none of the page's own, and one that's prefixed is none that was pasted. | Reading a number's digits and writing a sum's. Pairing each value with its district, and writing it into that district's feature. Which properties are listed and can be added up, the counts that Export shows, and how long the choices last. |
+| Nothing is dropped but islands under the chosen size. | Given the size in grid cells, every border of the merged map stays, point for point, unless it's on a piece that has less ground than that and shares no point with another. No border is added. Every such piece goes and is counted, except the largest in a district that has no other kind. | Turning square pixels into cells, at any latitude. Which piece a lake goes with. That the borders which stay make the same rings in the same order, on generated boards of squares. Which districts Simplify names, and that the page passes on the choice and keeps it. |
+| Going back to "Keep all" gives the exports that you'd have had without the choice. | At "Keep all", the map that's planned for the slider is exactly the merged map. | That the page plans afresh at each choice, and that all four exports are then the same, byte for byte. |
 | No unmerged district loses over half of its ground to overlaps without a warning. | Of the districts that were found to have lost that much, just the merged ones are left out of the warning. | Finding them and their shares, on generated piles of rectangles and on a few other shapes. |
-| No control drops the merges, unless you split them or agree. | No control starts a map afresh, or replans it other than to make one merge or undo one, unless the count of merges was zero or you agreed to a question. | That count, and what the question says. That the other controls pass on the merges that there are, and that declining changes nothing. |
-| Tiny districts stay visible. | That simplifying leaves each district 75% of its area is checked on every map. | That tiny ones are circled, and keep about their shapes and sizes in snapping. |
+| No control drops the merges, unless you split them or agree. | No control starts a map afresh, or replans it other than to make one merge, to undo one or with the merges that it has, unless the count of merges was zero or you agreed to a question. | That count, and what the question says. That the other controls pass on the merges that there are, and that declining changes nothing. |
+| Tiny districts stay visible. | That simplifying leaves each district 75% of its area is checked on every map. That's of the area that it has once any islands are dropped. | That tiny ones are circled, and keep about their shapes and sizes in snapping. |
 | A simplification that would make borders cross is refused. | This is checked on every map, and the check misses no two segments that cross or touch, other than end to end. It also misses no grid point that's inside two districts, or in a hole outside its district, as when a border jumps an island. A simplified border only leaves points out, and keeps the rest in order. | That the simplifier avoids such shortcuts one at a time, so that the whole map needn't be refused. |
 | No border moves farther than the slider says. | This is checked on every map, for every point that a border had before simplifying. | The sums that give a distance and a phone's pixel. The slider's figure is rounded to two digits. |
 | Joining a map moves a point only by 360 degrees of longitude. | Joining keeps every district, outline and point, in order. A point keeps its latitude, and its longitude stays or has 360 added or taken away. Nothing moves in a map of x, y. The other rules' proofs are about the map after joining. | Finding the empty band and the side that moves. That the later stages are given the joined map, and make one piece of a district that was cut. |
@@ -206,12 +208,15 @@ doesn't, on generated patchworks and scribbles. Everything on the screen is only
 built page: one ragged, one exact, one in two halves that have slid apart, and one across the 180th
 meridian with decimal commas. Each takes several seconds, and the script checks the exports with
 code of its own. [test/many_districts.mjs](test/many_districts.mjs) merges 3,000 squares by a
-property and adds up their votes, which takes about a second. No real survey has been tried.
+property and adds up their votes, which takes about a second.
+[test/many_islands.mjs](test/many_islands.mjs) drops 10,000 islets, which takes under a second. No
+real survey has been tried.
 
 Three kinds of map are slower. With 3,000 districts or 10,000 islands, a move of the slider takes
 one or two seconds. A map that needs mending takes half as long again to load. And the time grows
 with the square of the points on one exactly north-south line, to about a minute for 50,000 of them.
-With 100 properties chosen on 3,000 districts, each further choice takes about half a second.
+With 100 properties chosen on 3,000 districts, each further choice takes about half a second. With
+9,000 islands and 500,000 points, a new size of island to drop takes five to ten seconds.
 
 ## Where the brief is silent
 
