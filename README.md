@@ -174,36 +174,47 @@ kept only once it has been read.
 
 ## The rules, and how far they're proved
 
-The stages only propose maps. What's exported comes from an `Atlas`
-([atlas.stet](site/src/map/atlas.stet)), which is **checked every time one is made**, including at
-each move of the slider. If a check fails, the page says why and exports nothing from that map.
+Every map is **checked before it's drawn or exported**, including at each move of the slider
+([atlas.stet](site/src/map/atlas.stet)). If a check fails, the page says why and exports nothing
+from that map. Where the table says "checked", it's proved that a map which breaks the rule can't
+pass.
+
+Two gaps are shared by all the rules:
+
+- **The proofs start once the paste has been read.** Reading it into districts, points and values
+  is only tested. A plain list can be misread with no warning, so that a district is lost, cut in
+  two or joined to another. [REVIEWS.md](REVIEWS.md) has the known cases.
+- **What's on the screen is only tested,** and so is passing your choices on to the proved code, and
+  keeping them through a new snap or a reload.
 
 | Rule | Proved | Only tested |
 |-|-|-|
-| Neighbors use exactly the same points along a shared border. | In a map that passes the check, both neighbors have every point of their border, and no district has a point that isn't on a border of its own. After simplifying, a point that two districts shared is kept by both or by neither. | That snapping joins borders that nearly match, at any latitude, and closes thin gaps but not lakes. That it leaves no crumbs where every district was traced apart. |
-| Snapping keeps the junctions, neighbors and pieces of districts that fit. | Only that mending leaves no more changes than it found, and doesn't touch a map that has none. The rule is checked on every snapped map, but breaking it gives a warning and not a refusal. | That check, and finding which districts fit. It counts a district's pieces and holes together, and excuses changes near a real overlap or on the rim of a long, thin gap. That the rule is kept, on generated maps that fit exactly, that have one ragged district, and that have two groups with a ragged seam. |
-| Junctions stay fixed after snapping. | That borders end wherever they meet is checked on every map. Merging keeps every border between districts that are still apart, point for point. A point on three districts is still on all three after simplifying, and both ends of every border stay. | |
-| No district vanishes unless it's merged. | Each district that's read from the paste is in the traced map, under a name of its own, and there are no others. A name that's made up is none that was pasted. A merge by hand joins the chosen districts and no others, and is refused just if another district has the name now. A split undoes just that merge. The merged map has one district for each name that's left, and just the borders between them. Dropping islands keeps every district, and simplifying keeps every district and ring. That each has some area is checked on every map. | Reading the text into separate districts. That each gets the ground that was pasted for it. That the page passes on the districts that were ticked, and keeps merges through a new snap or a reload. |
-| Two districts become one only if you chose them or they share the value. | Merging by a property joins just the districts whose values are the same and aren't blank, whatever their names, and names each group by its value. A district that's numbered is merged with no other, and has its number only while its own name is in use. | Reading the values, and taking off their quotes and spaces. Which number a district gets, what's listed as a merge, the counts that Merge shows, and "Split all". |
+| Neighbors use exactly the same points along a shared border. | Once a border is found to be shared, both neighbors have every point of it, and no district has a point that isn't on a border of its own. After simplifying, a point that two districts shared is kept by both or by neither. | That snapping joins borders that nearly match, at any latitude, and closes thin gaps but not lakes. A gap that it misses passes the check. That it leaves no crumbs where every district was traced separately. |
+| Snapping keeps the junctions, neighbors and pieces of districts that fit. | The rule itself isn't. The page looks for such changes after each snap, tries to repair them, and warns of any that are left. It's proved that a repair leaves no more than were found, and doesn't touch a map where none were. | The rule, on generated maps that fit exactly, that have one ragged district, and that have two groups with a ragged seam. Finding which districts fit, and what changed. That search counts a district's pieces and holes together, and excuses changes near a real overlap or beside a long, thin gap. |
+| Junctions stay fixed after snapping. | Merging keeps every border between districts that are still apart, point for point. Simplifying keeps both ends of every border, and a point on three districts stays on all three. That borders end wherever they meet is checked. | |
+| No district vanishes unless it's merged. | The snapped map has just the districts that were read, each under a name of its own. The merged map has one for each name that's left. Dropping islands keeps every district, and simplifying keeps every district, piece and hole. That each district has some area is checked, but that area may be a speck. | That each gets the ground that was pasted for it. |
+| Two districts become one only if you chose them or they share the value. | A merge by hand joins the chosen districts and no others. It's refused a name only if a district that wasn't chosen has it now. Merging by a property joins just those whose values are the same and aren't blank, and names each group by its value. A name or number that the page makes up never joins two districts, and a number for a name that a merge took goes once that name is free. | Taking off the values' quotes and spaces. Which number a district gets, what's listed as a merge, and the counts that Merge shows. |
+| A split changes only that merged district. | It goes back to the districts that were pasted, so **any earlier merges inside it are undone too.** Every other merge stands. | "Split all". |
 | Merging by a property gives the outlines and labels that merging by hand does. | Either way, the merged map has just the borders between districts that are still apart. | That the outlines and labels are then the same, on generated groupings of six squares. |
-| Every exported value is that district's own. | Given each pasted district's value and the name that it has now, a district gets its one member's value, or the one that they all share, or their exact sum, and gets none only when the rules above say so. The total of a property that's added up is the pasted districts' total. A property's exported key is none of the page's own, and one that's prefixed is none that was pasted. | Reading a number's digits and writing a sum's. Pairing each value with its district, and writing it into that district's feature. Which properties are listed and can be added up, the counts that Export shows, and how long the choices last. |
-| Nothing is dropped but islands under the chosen size. | Given the size in grid cells, every border of the merged map stays, point for point, unless it's on a piece that has less ground than that and shares no point with another. No border is added. Every such piece goes and is counted, except the largest in a district that has no other kind. | Turning square pixels into cells, at any latitude. Which piece a lake goes with. That the borders which stay make the same rings in the same order, on generated boards of squares. Which districts Simplify names, and that the page passes on the choice and keeps it. |
-| Going back to "Keep all" gives the exports that you'd have had without the choice. | At "Keep all", the map that's planned for the slider is exactly the merged map. | That the page plans afresh at each choice, and that all four exports are then the same, byte for byte. |
+| Every exported value is that district's own. | A district gets its one member's value, or the one that its members all share, or their exact sum. It gets none only when the rules above say so. A property that's added up has the same total as in the paste. A property is never exported as `name`, `label` or `tiny`, and a key that's given a prefix isn't one that was pasted. | Pairing each pasted value with its district, and writing the result into that district's feature. Reading a number's digits and writing a sum's. Which properties are listed and can be added up, and the counts that Export shows. |
+| Nothing is dropped but islands under the chosen size. | Every border of the merged map stays, point for point, unless it's on a piece that's under the size and touches no other. No border is added. The step that drops islands takes every such piece and counts it, except the largest in a district that has no other kind. | Turning square pixels into an area on the map, at any latitude. Which piece a lake goes with. That the borders which stay make the same outlines in the same order, on generated boards of squares. That the page shows and exports what that step leaves, and which districts Simplify names. |
+| Going back to "Keep all" gives the exports that you'd have had without the choice. | At "Keep all", the slider is given exactly the merged map. | That all four exports are then the same, byte for byte. |
 | No unmerged district loses over half of its ground to overlaps without a warning. | Of the districts that were found to have lost that much, just the merged ones are left out of the warning. | Finding them and their shares, on generated piles of rectangles and on a few other shapes. |
-| No control drops the merges, unless you split them or agree. | No control starts a map afresh, or replans it other than to make one merge, to undo one or with the merges that it has, unless the count of merges was zero or you agreed to a question. | That count, and what the question says. That the other controls pass on the merges that there are, and that declining changes nothing. |
-| Tiny districts stay visible. | That simplifying leaves each district 75% of its area is checked on every map. That's of the area that it has once any islands are dropped. | That tiny ones are circled, and keep about their shapes and sizes in snapping. |
-| A simplification that would make borders cross is refused. | This is checked on every map, and the check misses no two segments that cross or touch, other than end to end. It also misses no grid point that's inside two districts, or in a hole outside its district, as when a border jumps an island. A simplified border only leaves points out, and keeps the rest in order. | That the simplifier avoids such shortcuts one at a time, so that the whole map needn't be refused. |
-| No border moves farther than the slider says. | This is checked on every map, for every point that a border had before simplifying. | The sums that give a distance and a phone's pixel. The slider's figure is rounded to two digits. |
-| Joining a map moves a point only by 360 degrees of longitude. | Joining keeps every district, outline and point, in order. A point keeps its latitude, and its longitude stays or has 360 added or taken away. Nothing moves in a map of x, y. The other rules' proofs are about the map after joining. | Finding the empty band and the side that moves. That the later stages are given the joined map, and make one piece of a district that was cut. |
-| Each label is inside its district. | Every label is inside its district's rings, and on none of them. | That a spot is found, and is roomy. |
-| The exports say what's drawn. | The numbers that go into GeoJSON and TopoJSON give every district's name, label and rings, each point in order. TopoJSON's arcs and the SVG's paths add up to their points. A number of grid cells is written as exactly that decimal. | Spelling all that out as text, adding the map's origin back, and which piece a hole goes with. The rest of the SVG and the lists. All four formats are read back by readers of their own. |
+| No control drops the merges, unless you split them or agree. | Apart from making one merge or splitting one, no control clears or replaces the merges unless it counted none or you agreed to a question. | That count, and what the question says. That a control which keeps the merges passes on the right ones, and that declining changes nothing. |
+| Tiny districts stay visible. | That the slider leaves each district 75% of its area is checked. That's of the area it has once any islands are dropped, and dropping them can take nearly all of it. | That tiny ones are circled, and keep about their shapes and sizes in snapping. |
+| A simplification that would make borders cross is refused. | It's checked that no two edges cross or touch, other than end to end. It's also checked that no point of the coordinate grid is inside two districts, or in a hole outside its district, as when a border jumps an island. A simplified border only leaves points out, and keeps the rest in order. | That the simplifier avoids such shortcuts one at a time, so that the whole map needn't be refused. |
+| Simplifying moves no border farther than the slider says. | This is checked for every point that a border had after snapping. Whatever snapping moved comes on top. | Working out a distance, and the size of a phone's pixel. The slider's figure is rounded to two digits. |
+| Joining a map at the 180th meridian moves a point only by 360 degrees of longitude. | Joining keeps every district, outline and point, in order. A point keeps its latitude, and its longitude stays or has 360 added or taken away. Nothing moves in a map of x, y. The other proofs are about the map after joining. | Finding the empty band and the side that moves. That the later stages are given the joined map, and make one piece of a district that was cut. |
+| Each label is inside its district. | Every label position is inside its district, and not in a hole or on an edge. | That a spot is found, and is roomy. |
+| The exports say what's drawn. | The numbers that go into GeoJSON and TopoJSON give every district's name, label and outlines, with each point in order. A length on the coordinate grid is written as a decimal with no rounding. | Writing all that out as text, adding the map's origin back, and which piece a hole goes with. The SVG and the lists. The tests read all four formats back. |
 
 What the claims mean by crossing, area and being inside is in
 [meaning.stet](site/src/geometry/meaning.stet), which calls none of the code that it judges. That
 code is proved to agree with it.
 
 The proofs about maps would also hold for code that refused every map, so tests show that it
-doesn't, on generated patchworks and scribbles. Everything on the screen is only tested.
+doesn't, on generated patchworks and scribbles.
+
 [test/large_map.mjs](test/large_map.mjs) pastes four maps of 320,000 to 576,000 points into the
 built page: one ragged, one exact, one in two halves that have slid apart, and one across the 180th
 meridian with decimal commas. Each takes several seconds, and the script checks the exports with
