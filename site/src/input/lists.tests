@@ -238,3 +238,71 @@ test "a slip in a line that might have been a row is reported with that line" {
     message: "Line 4: “6O” isn't a coordinate.",
   }
 }
+
+fn complaint(text: Str) -> Text {
+  _ = read(text) catch problem { return problem.message }
+  "none"
+}
+
+// Each district's name, and the area of each of its outlines.
+fn areas_in(text: Str) -> List<Text> {
+  read(text).map(shape => {
+    areas = shape.rings.map(ring => {
+      laces = List.filled_by(ring.size, at => {
+        next = ring[(at + 1) % ring.size]
+        ring[at].x * next.y - next.x * ring[at].y
+      })
+
+      "{(laces.sum().abs() / 2.0).round_to(2)}"
+    })
+
+    "{shape.name}={areas.join("+")}"
+  })
+}
+
+fn west_and_east(fifth_line: Str) -> Text {
+  """
+    West:
+    -73.9,40.1
+    -73.5,40.1
+    -73.5,40.5
+    {fifth_line}
+    -73.7,40.7
+    -73.9,40.5
+    -74,40.3
+    East: -73.5,40.1 -73.1,40.1 -73.1,40.5 -73.5,40.5
+    """
+}
+
+test "one bad point is refused, and doesn't cut its district in two" {
+  slip = each("-73.6.40.6", "-73.6-40.6", "NaN,NaN", "NA,40.6", "#N/A\t#N/A")
+  message = complaint(west_and_east(slip))
+  expect message.starts_with("Line 5: ") and message.contains("needs a colon")
+  expect areas_in(west_and_east("-73.6,40.6")) == ["West=0.22", "East=0.16"]
+}
+
+const five_squares: Str = """
+  Ward 1
+  0,0 10,0 10,10 0,10
+  北区
+  10,0 20,0 20,10 10,10
+  Washington, D.C.:
+  20,0 30,0 30,10 20,10
+  12-03:
+  30,0 40,0 40,10 30,10
+  West;POLYGON((40 0,50 0,50 10,40 10,40 0))
+  """
+
+test "a name needs a colon if it has no letter, or has a comma between its words" {
+  expect areas_in(five_squares)
+    == ["Ward 1=100", "北区=100", "Washington, D.C.=100", "12-03=100", "West=100"]
+  (written, changed, line) = each(
+    ("D.C.:", "D.C.", 5),
+    ("12-03:", "12-03", 7),
+    ("12-03:", "12", 7),
+    ("12-03:", "12, North", 7),
+    ("Ward 1", "North 0,5 0,2", 1),
+  )
+  message = complaint(five_squares.replace(written, changed))
+  expect message.starts_with("Line {line}: ") and message.contains("needs a colon")
+}
