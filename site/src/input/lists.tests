@@ -306,3 +306,47 @@ test "a name needs a colon if it has no letter, or has a comma between its words
   message = complaint(five_squares.replace(written, changed))
   expect message.starts_with("Line {line}: ") and message.contains("needs a colon")
 }
+
+// What a spreadsheet or a script leaves where a number is missing.
+const placeholders = ["NaN", "NA", "#N/A", "#DIV/0!", "null", "None", "inf", "?", "н/д", "欠損"]
+const marks = [",", ", ", ";", "\t", ".", "-", "/", "|", "_", "\u{a0}", "，", "°", ""]
+
+type Spoiled = first | second | both | mark
+
+test "a point that's spoiled is read or refused on its line, and never starts a district" (
+  spots: List<(i16, i16)>,
+  spoiled: Spoiled,
+  pick: u8,
+  place: u8,
+  has_brackets: Bool,
+) {
+  (placeholder, divider) = (placeholders[pick % placeholders.size], marks[place % 4])
+  (x, y) = spots.first() else (1, 2)
+  point: Text = match spoiled {
+    :first => "{placeholder}{divider}{y}.5"
+    :second => "{x}.5{divider}{placeholder}"
+    :both => "{placeholder}{divider}{placeholder}"
+    :mark => "{x}.5{marks[pick % marks.size]}{y}.5"
+  }
+
+  var lines: List<Text> = ["A", "0.25,0", "5,-1", "9,0"]
+  lines += spots.map(((across, up)) => "{across},{up}")
+  at = 1 + place % lines.size
+  lines.insert(at, if has_brackets { "[{point}]," } else { point })
+  shapes = read(lines.join("\n")) catch problem {
+    expect problem.message.starts_with("Line {at + 1}: ")
+    return
+  }
+
+  expect shapes.map(shape => (shape.name[..], shape.point_count())) == [("A", lines.size - 1)]
+}
+
+const name_words = [
+  "Ward", "北区", "Київ", "حي", "वार्ड", "St.", "O'Hare", "(old)", "&", "No.7", "12-03",
+]
+
+test "words with a letter among them are a name, with no colon" (picks: List<u8>, first: u8) {
+  words = [name_words[first % 7]] + picks.map(pick => name_words[pick % name_words.size])
+  name = words.join(" ")
+  expect read("{name}\n0,0 4.5,0 0,-3") == [Shape { name, rings: [triangle] }]
+}

@@ -49,7 +49,7 @@ test "what can't be a district is refused, and not skipped" {
 type Style = plain | plain_beside_name | plain_below_name | wkt | wkt_beside_name | wkt_below_name
 
 const names = ["West", "2", "Ward 1 (old)", "-1.5", "Polygon (2)", "Lee, N: [a|b]", "Étang"]
-const dividers = ["\t", " ", ",", " | ", ": ", ":", ",\t"]
+const dividers = ["\t", " ", ",", " | ", ": ", ":", ",\t", ";", "; "]
 const prefixes = ["", "SRID=4326;", "srid=27700; "]
 const keywords = ["MULTIPOLYGON", "MultiPolygon ", "GEOMETRYCOLLECTION"]
 
