@@ -41,12 +41,14 @@ kept only once it has been read.
   outline. Under a name, further outlines are that district's islands and holes.
 - A plain outline that isn't under a name is a district of its own. **A hole can't be told from a
   district there, so it becomes one.** Give the district a name to keep its hole.
-- A name on a line of its own needs a colon after it if it's a number, or all but two numbers, such
-  as "A1 2". Otherwise it's taken for a point with a slip in it, and is refused.
+- A name on a line with no colon must have a letter, in any script, and no comma, semicolon or tab
+  between its words. It also can't start with a number, as "2 Ward" does, or be all but two numbers,
+  such as "A1 2". Otherwise it's taken for a point with a slip in it, and the paste is refused with
+  that line's number. A colon after the name gets it read.
 - Each WKT shape is one district, with all its parts and holes, and may run over several lines. Its
-  name is the text before it on its line, without the tab, spaces, comma, bar or colon between them,
-  or a prefix such as `SRID=4326;`. With no name there, it takes the one above, if that has no
-  points yet.
+  name is the text before it on its line, which needs no colon. That's without the tab, spaces,
+  comma, semicolon, bar or colon between them, or a prefix such as `SRID=4326;`. With no name there,
+  it takes the one above, if that has no points yet.
 - In WKT or GeoJSON, a district has the ground of all its polygons, even where they overlap. In a
   plain list, wherever two of its outlines overlap is a hole.
 - A district with no name is "District N", by its place in the paste. A repeated name gets a number.
@@ -64,6 +66,14 @@ kept only once it has been read.
   between the points.
 - A name with no points is refused. So is a WKT shape that's empty, that lacks a closing bracket, or
   that's followed on its line by anything but another shape.
+
+### What a plain list can still hide
+
+These rules don't catch every misreading. Besides the commas and heights above, each of these is
+read with no warning, so check the districts that Paste counts.
+
+- A bad line that passes for a name, such as `NaN NaN`, `NA` or a heading `x y`, starts a district.
+  So does `North 0 0 10 0`, whose numbers are taken as part of the name.
 
 ### Properties
 

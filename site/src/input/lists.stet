@@ -67,9 +67,27 @@ fn Reader.read_line(edit self, line: Str, number: Size) {
     @start_shape(name.trim())
     if not @hold(Line { number, text: rest.trim() }) { @read_list(rest) }
   } else if is_name(line) {
+    if needs_colon(line) { fail neither_point_nor_name(line) }
     @start_shape(line)
   } else {
-    @read_list(line)
+    @read_list(line) catch problem {
+      // A line such as "12" or "12, North" has no point in it, so it may be meant as a name.
+      if words_of(line).count(word => word.bytes.any(byte => byte.is_digit())) >= 2 { fail problem }
+      fail Problem { message: "{problem.message} If that line is a name, it needs a colon after it." }
+    }
+  }
+}
+
+// Without one, "-73.6.40.6" and "NaN,NaN" are more likely to be bad points than names.
+fn needs_colon(name: Str) -> Bool {
+  not name.chars.any(unicode.is_letter)
+    or name.trim_chars(separators).find_in(cell_dividers) is not none
+}
+
+fn neither_point_nor_name(line: Str) -> Problem {
+  Problem {
+    message: "“{line.first_bytes(40)}” isn't a point. A name with no letter, or with a comma, "
+      + "semicolon or tab in it, needs a colon after it.",
   }
 }
 
@@ -186,6 +204,7 @@ fn Reader.add_point(edit self, position: Position) {
 }
 
 const separators = ascii_set(" \t,;()[]")
+const cell_dividers = ascii_set("\t,;")
 
 fn words_of(line: Str) -> List<Str> {
   var words = List<Str>(), start = line.bytes.skip(0, separators)

@@ -3,7 +3,7 @@
 // A keyword comes before any that it ends with.
 const keywords = ["GEOMETRYCOLLECTION", "MULTIPOLYGON", "CURVEPOLYGON", "POLYGON"]
 const dimensions = ["ZM", "Z", "M"]
-const dividers = ascii_set(" \t,|:")
+const dividers = ascii_set(" \t,;|:")
 
 // `body` runs from the shape's first bracket to the end of the line.
 pub data Start { name: Str, body: Str }
