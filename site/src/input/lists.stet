@@ -73,7 +73,9 @@ fn Reader.read_line(edit self, line: Str, number: Size) {
     @read_list(line) catch problem {
       // A line such as "12" or "12, North" has no point in it, so it may be meant as a name.
       if words_of(line).count(word => word.bytes.any(byte => byte.is_digit())) >= 2 { fail problem }
-      fail Problem { message: "{problem.message} If that line is a name, it needs a colon after it." }
+      fail Problem {
+        message: "{problem.message} If that line is a name, it needs a colon after it.",
+      }
     }
   }
 }

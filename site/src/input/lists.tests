@@ -350,3 +350,34 @@ test "words with a letter among them are a name, with no colon" (picks: List<u8>
   name = words.join(" ")
   expect read("{name}\n0,0 4.5,0 0,-3") == [Shape { name, rings: [triangle] }]
 }
+
+test "a closing point that's repeated at the end of its line doesn't run the next outlines together" {
+  squares = """
+    0,0 10,0 10,10 0,10 0,0 0,0
+    20,0 30,0 30,10 20,10 20,0
+    40,0 50,0 50,10 40,10 40,0
+    """
+  expect areas_in(squares) == ["=100", "=100", "=100"]
+  expect areas_in("A:\n{squares}") == ["A=100+100+100"]
+}
+
+test "any other repeat of a closing point starts the next outline" {
+  triangles = "0,0 10,0 10,10 0,0\n0,0 10,10 0,10 0,0"
+  text = each(triangles, triangles.replace(" ", "\n"), triangles.replace("\n", " "))
+  expect areas_in(text) == ["=50", "=50"]
+}
+
+test "the bracket that closes a list of points ends its outline" {
+  neighbors = "[[0,0],[10,0],[10,10],[0,10]]\n[[10,0],[20,0],[20,10],[10,10]]"
+  expect areas_in(neighbors) == ["=100", "=100"]
+
+  holed = "A: [[[0,0],[100,0],[100,100],[0,100]],[[40,40],[60,40],[60,60],[40,60]]]"
+  spread = "A:\n[\n[\n[0,0],\n[100,0],\n[100,100],\n[0,100]\n],\n[\n[40,40],\n[60,40],\n[60,60],\n[40,60]\n]\n]"
+  expect areas_in(each(holed, spread)) == ["A=10000+400"]
+}
+
+test "brackets that hold several points each don't end an outline" {
+  text =
+    each("[0,0 10,0]\n[10,10 0,10]", "[[0,0 10,0]]\n[[10,10 0,10]]", "(0,0) (10,0)\n(10,10) (0,10)")
+  expect areas_in(text) == ["=100"]
+}
