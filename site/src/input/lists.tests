@@ -381,3 +381,49 @@ test "brackets that hold several points each don't end an outline" {
     each("[0,0 10,0]\n[10,10 0,10]", "[[0,0 10,0]]\n[[10,10 0,10]]", "(0,0) (10,0)\n(10,10) (0,10)")
   expect areas_in(text) == ["=100"]
 }
+
+// What tells a reader that an outline is over, and whether its points are in brackets.
+type Stop = blank_line | closing_point | square_bracket | round_bracket
+
+// `breaks` says, one bit at a time, which points and brackets start a new line.
+type Listed { stop: Stop, spots: List<(i16, i16)>, repeats: Few, breaks: u16, has_height: Bool }
+
+// It starts with three points that are like no others.
+fn Listed.ring(self, place: Int) -> List<Position> {
+  ring_of([(F64(place) + 0.5, 0.5), (0.25, 1.0), (-0.25, 2.0)])
+    + ring_of(@spots.map(((x, y)) => (F64(x), F64(y))))
+}
+
+fn Listed.write(self, ring: [Position]) -> Text {
+  (opening, closing) = match @stop {
+    :square_bracket => ("[", "]")
+    :round_bracket => ("(", ")")
+    else => ("", "")
+  }
+
+  height = if @has_height { ",7" } else { "" }
+  var parts = ring.map(it => "{opening}{it.x},{it.y}{height}{closing}")
+  closings = if @stop is :closing_point { @repeats + 1 } else { @repeats }
+  if closings > 0 { parts.push(List.filled(closings, parts[0]).join(" ")) }
+  if not opening.is_empty() { parts = ["{opening}"] + parts + ["{closing},"] }
+
+  var text = ""
+  for at, part in parts {
+    text += if (@breaks >> (at % 16)) & 1 == 1 { "\n{part}" } else { " {part}" }
+  }
+
+  text.trim() + if @stop is :blank_line { "\n\n" } else { "\n" }
+}
+
+test "each outline has just its own points, however it's ended and broken into lines" (
+  outlines: List<Listed>,
+  is_named: Bool,
+) {
+  rings = List.filled_by(outlines.size, at => outlines[at].ring(at))
+  text = List.filled_by(outlines.size, at => outlines[at].write(rings[at])).join("")
+  if is_named {
+    expect read("A: {text}") == [Shape { name: "A", rings }]
+  } else {
+    expect read(text) == rings.map(ring => Shape { name: "", rings: [ring] })
+  }
+}
