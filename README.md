@@ -39,6 +39,10 @@ kept only once it has been read.
 
 - In a plain list, most punctuation will do. A blank line, or a return to the first point, ends an
   outline. Under a name, further outlines are that district's islands and holes.
+- Where each point is in brackets, square or round, the bracket that closes their list ends the
+  outline too, on whichever line it comes.
+- A repeat of a closing point is dropped if it's at the end of that point's own line. Any other
+  repeat starts the next outline, as it must when two outlines start at the same corner.
 - A plain outline that isn't under a name is a district of its own. **A hole can't be told from a
   district there, so it becomes one.** Give the district a name to keep its hole.
 - A name on a line with no colon must have a letter, in any script, and no comma, semicolon or tab
@@ -74,6 +78,10 @@ read with no warning, so check the districts that Paste counts.
 
 - A bad line that passes for a name, such as `NaN NaN`, `NA` or a heading `x y`, starts a district.
   So does `North 0 0 10 0`, whose numbers are taken as part of the name.
+- A closing point that's repeated on the next line, or that has more points after it on its own,
+  is taken for the start of the next outline. If it isn't, outlines run together.
+- So do outlines that aren't closed and have no blank line between them, unless each point has its
+  own brackets and so does each list. `[0,0 10,0 10,10] [20,0 30,0 30,10]` is one outline.
 
 ### Properties
 

@@ -8,12 +8,16 @@ import ./wkt
 type Line { number: Size, text: Str }
 type Row { line: Line, point: Position }
 
+// How far a plain list is through a point that has brackets of its own, such as [0, 0].
+type Bracketed = outside | opened | has_point | closed
+
 type Reader {
   shapes: List<Shape> = [],
   ring: List<Position> = [],
   // Lines that may be a spreadsheet's. What their commas mean depends on how the outline goes on.
   held: List<Row> = [],
   has_just_closed: Bool = false,
+  bracketed: Bracketed = :outside,
   // How many brackets are open in the WKT shape that's being read, which may take several lines.
   depth: Int = 0,
   has_just_opened: Bool = false,
@@ -114,7 +118,42 @@ fn is_nearly_a_number(word: Str) -> Bool {
   strays <= 1 and word.bytes.any(byte => byte.is_digit())
 }
 
-fn Reader.read_list(edit self, line: Str) { @read_points(line, point_size(points_in(line), [3])) }
+const list_brackets = ascii_set("()[]")
+
+fn Reader.read_list(edit self, line: Str) {
+  size = point_size(points_in(line), [3])
+  positions = positions_in(line, size)
+
+  // The points after this one only repeat it.
+  last_new = (positions.find_last_where(it => it != positions[positions.size - 1]) else -1) + 1
+
+  // The points are added a bracket at a time, since any bracket may end the outline.
+  var rest = line, numbers = 0, added = 0
+  loop {
+    (piece, after) = rest.cut_in(list_brackets)
+    numbers = if after is none { positions.size * size } else { numbers + words_of(piece).size }
+    for at in added..numbers / size {
+      is_spare = at > last_new and @has_just_closed and @ring.is_empty()
+      if not is_spare { @add_point(positions[at]) }
+      @bracketed = if @bracketed is :opened { :has_point } else { :outside }
+    }
+
+    added = numbers / size
+    @pass_bracket(rest.get(piece.size) else return)
+    rest = rest[piece.size + 1..]
+  }
+}
+
+// A bracket that closes straight after a point's own is the end of their list.
+fn Reader.pass_bracket(edit self, bracket: u8) {
+  if bracket is '(' | '[' {
+    @bracketed = :opened
+    return
+  }
+
+  if @bracketed is :closed { @end_ring() }
+  @bracketed = if @bracketed is :has_point { :closed } else { :outside }
+}
 
 // The line's points, cut apart by whichever mark leaves two or three numbers in each. If none does,
 // the numbers are just paired off.
@@ -144,7 +183,8 @@ fn Reader.read_wkt(edit self, line: Str) {
       @has_just_opened = true
       @depth += 1
     } else {
-      @read_points(piece, point_size(piece.split(',').list(), [3, 4]))
+      size = point_size(piece.split(',').list(), [3, 4])
+      for position in positions_in(piece, size) { @add_point(position) }
       if after is none { return }
       if @ring.size > 3 and @ring.first() == @ring.last() { _ = @ring.pop() }
       @end_ring()
@@ -183,7 +223,7 @@ fn point_size(points: [Str], longer_sizes: [Size]) -> Size {
   longer_sizes.first_where(longer => sizes.all(size => size == longer)) else 2
 }
 
-fn Reader.read_points(edit self, line: Str, size: Size) {
+fn positions_in(line: Str, size: Size) -> List<Position> {
   numbers = words_of(line).map(word => {
     read_coordinate(word)
       else fail Problem { message: "“{word.first_bytes(40)}” isn't a coordinate." }
@@ -193,7 +233,7 @@ fn Reader.read_points(edit self, line: Str, size: Size) {
     fail Problem { message: "each point needs two numbers, and one is left over." }
   }
 
-  for pair in numbers.chunks(size) { @add_point(Position { x: pair[0], y: pair[1] }) }
+  numbers.chunks(size).map(pair => Position { x: pair[0], y: pair[1] })
 }
 
 fn Reader.add_point(edit self, position: Position) {
