@@ -427,3 +427,30 @@ test "each outline has just its own points, however it's ended and broken into l
     expect read(text) == rings.map(ring => Shape { name: "", rings: [ring] })
   }
 }
+
+fn two_wards(rest: Str) -> Text {
+  "# From the county\nWard 1:\n0,0 10,0 10,10 0,10 0,0\n{rest}"
+}
+
+test "a note that may be a district's name is refused, and its ground goes to no other" {
+  square = "10,0 20,0 20,10 10,10 10,0"
+  expect complaint(two_wards("# 2 Ward\n{square}")).starts_with("Line 4: ")
+  expect complaint(two_wards("# 5\tPOLYGON((10 0,20 0,20 10,10 10,10 0))")).starts_with("Line 4: ")
+  expect areas_in(two_wards("# 2 Ward\nWard 2:\n{square}")) == ["Ward 1=100", "Ward 2=100"]
+}
+
+test "a note is refused if it holds a WKT shape, but not if it only speaks of one" {
+  shape = each(
+    "SRID=4326;MultiPolygon (((0 0,1 0,0 1)))",
+    "GEOMETRYCOLLECTION(POLYGON((0 0,1 0,0 1)))",
+    "POLYGON((\n0 0,1 0,0 1))",
+  )
+  expect complaint("# 5: {shape}\nA: 0,0 9,0 0,9").starts_with("Line 1: ")
+  remark = each(
+    "One polygon (north, south)",
+    "As POLYGON((x y, …))",
+    "A polygon (see the",
+    "Polygon (1, 2)",
+  )
+  expect areas_in("# {remark}\nA: 0,0 10,0 0,10") == ["A=50"]
+}
