@@ -454,3 +454,47 @@ test "a note is refused if it holds a WKT shape, but not if it only speaks of on
   )
   expect areas_in("# {remark}\nA: 0,0 10,0 0,10") == ["A=50"]
 }
+
+// A line, and the district that its points are on, if it has any.
+type Placed = (Text, Int?)
+
+// An `island` is under the name before it, if there's one.
+type Kind = named | island | rows | closed | wkt | pinched
+
+fn lines_of(kinds: [Kind]) -> List<Placed> {
+  var lines = List<Placed>(), district = 0, is_under_a_name = false
+  for kind in kinds {
+    if kind is :named | :wkt or not is_under_a_name { district += 1 }
+    if kind is :named | :wkt { is_under_a_name = kind is :named }
+    written: List<Text> = match kind {
+      :named => ["A:", "0,0 9,0", "0,9", ""]
+      :island => ["[", "[0,0],[9,0],", "[0,9]", "]"]
+      :rows => ["0,5;0", "9;0", "0;9", ""]
+      :closed => ["0,0 9,0 0,9", "0,0"]
+      :wkt => ["POLYGON((", "0 0,9 0,0 9),", "(1 1,2 1,1 2", "))"]
+      :pinched => ["0,0 9,0 0,9 0,0", "-9,0 0,-9", ""]
+    }
+
+    lines += written.map(
+      line => (line, if line.has('0') or line.has('1') { some(district) } else { none })
+    )
+  }
+
+  lines
+}
+
+test "a note is refused between two points of one district, and changes nothing elsewhere" (
+  kinds: List<Kind>,
+  place: u16,
+) {
+  lines = lines_of(kinds)
+  at = place % (lines.size + 1)
+  (above, below) = (lines[..at].filter_map(line => line.1), lines[at..].filter_map(line => line.1))
+  plain = lines.map(line => line.0)
+  noted = (plain[..at] + ["# 2 Ward"] + plain[at..]).join("\n")
+  if not above.is_empty() and above.last() == below.first() {
+    expect complaint(noted).starts_with("Line {at + 1}: ")
+  } else {
+    expect read(noted) == read(plain.join("\n"))
+  }
+}
