@@ -43,6 +43,9 @@ kept only once it has been read.
   outline too, on whichever line it comes.
 - A repeat of a closing point is dropped if it's at the end of that point's own line. Any other
   repeat starts the next outline, as it must when two outlines start at the same corner.
+- A line that's "#", or starts with "# ", is a note, and is skipped. But it may be a name, such as
+  "# 2 Ward". So the paste is refused if a note lies between two points of one district, or holds a
+  WKT shape.
 - A plain outline that isn't under a name is a district of its own. **A hole can't be told from a
   district there, so it becomes one.** Give the district a name to keep its hole.
 - A name on a line with no colon must have a letter, in any script, and no comma, semicolon or tab
@@ -82,6 +85,7 @@ read with no warning, so check the districts that Paste counts.
   is taken for the start of the next outline. If it isn't, outlines run together.
 - So do outlines that aren't closed and have no blank line between them, unless each point has its
   own brackets and so does each list. `[0,0 10,0 10,10] [20,0 30,0 30,10]` is one outline.
+- A note that's skipped takes with it any name, and any plain points, that are on its line.
 
 ### Properties
 

@@ -8,12 +8,18 @@ import ./wkt
 type Line { number: Size, text: Str }
 type Row { line: Line, point: Position }
 
+// The lines of the first and the last of some points.
+type Span { first: Size = 0, last: Size = 0 }
+
 // How far a plain list is through a point that has brackets of its own, such as [0, 0].
 type Bracketed = outside | opened | has_point | closed
 
 type Reader {
   shapes: List<Shape> = [],
   ring: List<Position> = [],
+  // There's a span for each shape that has points.
+  shape_spans: List<Span> = [],
+  ring_span: Span = Span {},
   // Lines that may be a spreadsheet's. What their commas mean depends on how the outline goes on.
   held: List<Row> = [],
   has_just_closed: Bool = false,
@@ -24,10 +30,16 @@ type Reader {
 }
 
 pub fn read(text: Str) -> List<Shape> {
-  var reader = Reader {}
+  var reader = Reader {}, notes = List<Line>()
   for index, untrimmed in text.lines() {
     line = Line { number: index + 1, text: unicode.trim(untrimmed) }
-    if line.text == "#" or line.text.starts_with("# ") or reader.hold(line) { continue }
+    if line.text == "#" or line.text.starts_with("# ") {
+      if holds_a_shape(line.text) { fail line.misplaced_note("holds a WKT shape") }
+      notes.push(line)
+      continue
+    }
+
+    if reader.hold(line) { continue }
     if not reader.held.is_empty() { reader.read_held(is_list(line.text)) }
     reader.read_line(line.text, line.number) catch problem { fail line.blamed_for(problem) }
   }
@@ -35,7 +47,33 @@ pub fn read(text: Str) -> List<Shape> {
   reader.read_held(false)
   if reader.depth > 0 { fail reader.cut_short() }
   reader.end_ring()
+  if notes.first_where(note => reader.is_amid_a_shape(note.number)) is some(note) {
+    fail note.misplaced_note("is between two points of one district")
+  }
+
   reader.shapes
+}
+
+// A note may also speak of a shape, as "# One polygon (north, south)" does.
+fn holds_a_shape(note: Str) -> Bool {
+  start = wkt.find_start(note) else return false
+  words = words_of(start.body)
+  goes_on_below = not start.body.has(')') and words.all(is_number)
+  goes_on_below or words.count(is_number) >= 4
+}
+
+fn is_number(word: Str) -> Bool { word.to_float() is not none }
+
+fn Reader.is_amid_a_shape(self, number: Size) -> Bool {
+  next = @shape_spans.partition_point(span => span.last < number)
+  @shape_spans.get(next) is some(span) and span.first < number
+}
+
+fn Line.misplaced_note(self, fault: Str) -> Problem {
+  @blamed_for(Problem {
+    message: "that note {fault}. If it names a district, take off the “#” and put a colon after "
+      + "the name. Otherwise, remove it.",
+  })
 }
 
 fn Line.blamed_for(self, problem: Problem) -> Problem {
@@ -54,9 +92,9 @@ fn Reader.hold(edit self, line: Line) -> Bool {
 fn Reader.read_held(edit self, is_followed_by_list: Bool) {
   held = replace(edit @held, [])
   count = rows.count_in_outlines(held.map(row => row.point), is_followed_by_list)
-  for row in held[..count] { @add_point(row.point) }
+  for row in held[..count] { @add_point(row.point, row.line.number) }
   for row in held[count..] {
-    @read_list(row.line.text) catch problem { fail row.line.blamed_for(problem) }
+    @read_list(row.line.text, row.line.number) catch problem { fail row.line.blamed_for(problem) }
   }
 }
 
@@ -66,15 +104,15 @@ fn Reader.read_line(edit self, line: Str, number: Size) {
   if line.is_empty() and @depth == 0 { return @end_ring() }
   if wkt.is_empty_shape(line) { fail Problem { message: "that shape has no points." } }
   if @depth > 0 or wkt.find_start(line) is not none {
-    @read_wkt(line)
+    @read_wkt(line, number)
   } else if line.cut_last(':') is (name, some(rest)) {
     @start_shape(name.trim())
-    if not @hold(Line { number, text: rest.trim() }) { @read_list(rest) }
+    if not @hold(Line { number, text: rest.trim() }) { @read_list(rest, number) }
   } else if is_name(line) {
     if needs_colon(line) { fail neither_point_nor_name(line) }
     @start_shape(line)
   } else {
-    @read_list(line) catch problem {
+    @read_list(line, number) catch problem {
       // A line such as "12" or "12, North" has no point in it, so it may be meant as a name.
       if words_of(line).count(word => word.bytes.any(byte => byte.is_digit())) >= 2 { fail problem }
       fail Problem {
@@ -106,10 +144,10 @@ fn is_list(line: Str) -> Bool {
 fn is_name(line: Str) -> Bool {
   words = words_of(line)
   first = words.first() else return false
-  if first.to_float() is not none { return false }
+  if is_number(first) { return false }
   if words.size == 1 { return true }
   last = words[words.size - 1]
-  if first[0] is '0'..='9' | '-' | '.' and last.to_float() is not none { return false }
+  if first[0] is '0'..='9' | '-' | '.' and is_number(last) { return false }
   not (is_nearly_a_number(first) and is_nearly_a_number(last))
 }
 
@@ -120,7 +158,7 @@ fn is_nearly_a_number(word: Str) -> Bool {
 
 const list_brackets = ascii_set("()[]")
 
-fn Reader.read_list(edit self, line: Str) {
+fn Reader.read_list(edit self, line: Str, line_number: Size) {
   size = point_size(points_in(line), [3])
   positions = positions_in(line, size)
 
@@ -134,7 +172,7 @@ fn Reader.read_list(edit self, line: Str) {
     numbers = if after is none { positions.size * size } else { numbers + words_of(piece).size }
     for at in added..numbers / size {
       is_spare = at > last_new and @has_just_closed and @ring.is_empty()
-      if not is_spare { @add_point(positions[at]) }
+      if not is_spare { @add_point(positions[at], line_number) }
       @bracketed = if @bracketed is :opened { :has_point } else { :outside }
     }
 
@@ -169,7 +207,7 @@ fn points_in(line: Str) -> List<Str> {
 
 const brackets = ascii_set("()")
 
-fn Reader.read_wkt(edit self, line: Str) {
+fn Reader.read_wkt(edit self, line: Str, line_number: Size) {
   var rest = line
   while not rest.is_empty() {
     if @depth == 0 { rest = @start_wkt(rest) }
@@ -184,7 +222,7 @@ fn Reader.read_wkt(edit self, line: Str) {
       @depth += 1
     } else {
       size = point_size(piece.split(',').list(), [3, 4])
-      for position in positions_in(piece, size) { @add_point(position) }
+      for position in positions_in(piece, size) { @add_point(position, line_number) }
       if after is none { return }
       if @ring.size > 3 and @ring.first() == @ring.last() { _ = @ring.pop() }
       @end_ring()
@@ -236,7 +274,9 @@ fn positions_in(line: Str, size: Size) -> List<Position> {
   numbers.chunks(size).map(pair => Position { x: pair[0], y: pair[1] })
 }
 
-fn Reader.add_point(edit self, position: Position) {
+fn Reader.add_point(edit self, position: Position, line_number: Size) {
+  if @ring.is_empty() { @ring_span.first = line_number }
+  @ring_span.last = line_number
   if @depth == 0 and @ring.size >= 3 and position == @ring[0] {
     @end_ring()
     @has_just_closed = true
@@ -273,11 +313,13 @@ fn Reader.end_ring(edit self) {
     edit rings = @shapes[@shapes.size - 1].rings
     edit last = rings[rings.size - 1]
     last += [last[0]] + ring
-    return
+  } else {
+    if not @takes_another_ring() { @shapes.push(Shape { name: "" }) }
+    if @shapes[@shapes.size - 1].rings.is_empty() { @shape_spans.push(@ring_span) }
+    @shapes[@shapes.size - 1].rings.push(ring)
   }
 
-  if not @takes_another_ring() { @shapes.push(Shape { name: "" }) }
-  @shapes[@shapes.size - 1].rings.push(ring)
+  @shape_spans[@shape_spans.size - 1].last = @ring_span.last
 }
 
 // Only a name, or the brackets of a WKT shape, can make several outlines one district.

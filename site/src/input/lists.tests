@@ -204,12 +204,11 @@ test "each outline comes back as it was written, with decimal commas or without"
     spots = outline.spots.map(((x, y)) => (F64(x) / 100.0, F64(y) / 100.0))
     ring = ring_of([(400.5, -400.25), (401.0, 402.0), (-403.0, 0.5)]) + ring_of(spots)
     for position in ring { text += outline.layout.write(position) }
-    if outline.has_note {
-      text += if text.ends_with("\n") { "# A note\n" } else { "\n# A note\n" }
-    }
-
     if outline.ending is :first_point { text += outline.layout.write(ring[0]) }
     if not text.ends_with("\n") { text += "\n" }
+
+    // A note may come only after a district's last point.
+    if outline.has_note and outline.ending is :new_name | :name_beside_next { text += "# A note\n" }
     text += match outline.ending {
       :blank_line => "\n"
       :first_point => ""
