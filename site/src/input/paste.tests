@@ -133,3 +133,19 @@ test "a district keeps its name, even if an earlier one would be given it" {
 test "a WKT ring that has collapsed to a line doesn't get the paste refused" {
   expect summary(read("A: POLYGON((0 0,9 0,0 9,0 0),(1 1,2 2,1 1))")) == ["A 2/6"]
 }
+
+fn bare_collection(members: [Text]) -> Text {
+  `{"type":"GeometryCollection","geometries":[` + members.join(",\n") + "]}"
+}
+
+fn feature_of(geometry: Str) -> Text { `{"type":"Feature","geometry":` + geometry + "}" }
+
+test "each member of a bare collection is a district, but a feature's collection is one" {
+  layer = bare_collection([
+    `{"type":"Polygon","coordinates":[[[0,0],[10,0],[10,10],[0,10],[0,0]]]}`,
+    `{"type":"MultiPolygon","coordinates":[[[[10,0],[20,0],[20,10],[10,10],[10,0]]],`
+      + `[[[30,0],[35,0],[35,5],[30,5],[30,0]]]]}`,
+  ])
+  expect summary(read(layer)) == ["District 1 1/4", "District 2 2/8"]
+  expect summary(read(feature_of(layer))) == ["District 1 3/12"]
+}
