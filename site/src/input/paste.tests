@@ -149,3 +149,27 @@ test "each member of a bare collection is a district, but a feature's collection
   expect summary(read(layer)) == ["District 1 1/4", "District 2 2/8"]
   expect summary(read(feature_of(layer))) == ["District 1 3/12"]
 }
+
+type Member = polygon | multipolygon | collection | point | line | with_properties
+
+fn Member.at(self, x: Int) -> Text {
+  ring = "[[{x},0],[{x + 1},0],[{x},1]]"
+  polygon = `{"type":"Polygon","coordinates":[` + ring + "]}"
+  match self {
+    :polygon => polygon
+    :multipolygon => `{"type":"MultiPolygon","coordinates":[[` + "{ring}],[{ring}]]}"
+    :collection => bare_collection([polygon, polygon])
+    :point => `{"type":"Point","coordinates":[0,0]}`
+    :line => `{"type":"LineString","coordinates":` + ring + "}"
+    :with_properties => `{"id":7,"properties":{"name":"A"},` + polygon[1..]
+  }
+}
+
+test "a layer reads the same as a bare collection as it does as features with no properties" (
+  members: List<Member>,
+) {
+  geometries = [Member.polygon.at(-5)] + List.filled_by(members.size, at => members[at].at(2 * at))
+  layer = `{"type":"FeatureCollection","features":[` + geometries.map(feature_of).join(",") + "]}"
+  expect read(bare_collection(geometries)) == read(layer)
+  expect read(layer).shapes.size == 1 + members.count(member => member is not (:point | :line))
+}
