@@ -56,6 +56,8 @@ kept only once it has been read.
   name is the text before it on its line, which needs no colon. That's without the tab, spaces,
   comma, semicolon, bar or colon between them, or a prefix such as `SRID=4326;`. With no name there,
   it takes the one above, if that has no points yet.
+- If the whole paste is a GeoJSON GeometryCollection, each member is read as a feature with no
+  properties. As a member, as a feature's geometry or in WKT, a collection is one district.
 - In WKT or GeoJSON, a district has the ground of all its polygons, even where they overlap. In a
   plain list, wherever two of its outlines overlap is a hole.
 - A district with no name is "District N", by its place in the paste. A repeated name gets a number.

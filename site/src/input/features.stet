@@ -1,4 +1,4 @@
-// Reads GeoJSON: a FeatureCollection, one Feature or a bare geometry.
+// Reads GeoJSON: a FeatureCollection, one Feature, a bare GeometryCollection or one bare geometry.
 import json
 import ../problem { Problem }
 import ./properties { Row }
@@ -23,12 +23,14 @@ fn read_all(text: Str) -> List<Feature?> {
     "FeatureCollection" =>
       document.at("features").items().map(node => read_feature(node, node.at("geometry")))
     "Feature" => [read_feature(document.root(), document.at("geometry"))]
+    // Some tools write a layer this way when it has no properties.
+    "GeometryCollection" => document.at("geometries").items().map(node => read_feature(none, node))
     "Topology" => fail Problem { message: "That's TopoJSON. Paste GeoJSON or coordinate lists." }
     else => [read_feature(document.root(), document.root())]
   }
 }
 
-fn read_feature(feature: json.Node, geometry: json.Node) -> Feature? {
+fn read_feature(feature: json.Node?, geometry: json.Node) -> Feature? {
   if (geometry.at("type").as_text() else "") is "Point" | "MultiPoint" | "LineString"
       | "MultiLineString" {
     return none
@@ -40,7 +42,7 @@ fn read_feature(feature: json.Node, geometry: json.Node) -> Feature? {
     for ring in polygon.items() { shape.rings.push(read_ring(ring)) }
   }
 
-  Feature { properties: read_properties(feature), shape }
+  Feature { properties: if feature is some(node) { read_properties(node) } else { Map() }, shape }
 }
 
 fn polygons_in(geometry: json.Node) -> List<json.Node> {
