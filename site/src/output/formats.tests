@@ -201,6 +201,25 @@ test "a name that looks like a note is still a name, and the drawing has no cont
   expect Format.svg.write(named("Old\u{b}Town")).contains(">Old Town</text>")
 }
 
+// GeoJSON for one district in two pieces.
+fn islands_named(name: Str) -> Text {
+  `{"type":"Feature","properties":{"name":`
+    + json.encode(name)
+    + `},"geometry":`
+    + `{"type":"MultiPolygon","coordinates":[[[[0,0],[9,0],[0,9]]],[[[20,0],[29,0],[20,9]]]]}}`
+}
+
+fn outlines_in(slim: Slim) -> List<(Text, F64, Size)> {
+  slim.figures.map(it => (it.name, it.area(), it.rings.size))
+}
+
+test "a name that looks like points, WKT, GeoJSON or nothing comes back from the lists" {
+  name = each("1, 2, 3, 4", "Ward: 1,2,3,4", "Polygon (north, old)", "\{none}", "\u{a0}")
+  first = slimmed(islands_named(name))
+  expect first.atlas.names() == [name]
+  expect outlines_in(slimmed(Format.lists.write(first))) == outlines_in(first)
+}
+
 test "the name of a town on the map's edge isn't cut off" {
   text = "Big: 0,0 360,0 360,200 0,200\nSaint Augustine Beach: 1,100 3,100 3,102 1,102"
   drawing = Format.svg.write(slimmed(text))
