@@ -220,6 +220,38 @@ test "a name that looks like points, WKT, GeoJSON or nothing comes back from the
   expect outlines_in(slimmed(Format.lists.write(first))) == outlines_in(first)
 }
 
+// Anything that means something in a paste, or that can't be seen.
+const list_parts: List<Text> = [
+  "x",
+  "1",
+  "0,0 9,0 ",
+  "[[0,0],[9,0]]",
+  ",",
+  ";",
+  ":",
+  "#",
+  "# ",
+  "\{",
+  "(",
+  ")",
+]
+  + ["POLYGON", " EMPTY", "POLYGON((0 0,9 0,0 9))"]
+  + [" ", "\t", "\n", "\r", "\u{a0}", "\u{feff}", "\u{2060}"]
+
+fn as_it_reads(name: Str) -> Text { unicode.words(name.replace("\u{feff}", "")).join(" ") }
+
+test "the lists paste back as the same district, whatever its name" (picks: List<u8>) {
+  parts = picks.map(pick => list_parts[pick % list_parts.size])
+
+  // A short name is the likeliest to be taken for something else.
+  for size in [1, 2, 3, parts.size] {
+    first = slimmed(islands_named(parts[..min(size, parts.size)].join("")))
+    second = slimmed(Format.lists.write(first))
+    expect second.figures.map(it => (as_it_reads(it.name), it.area(), it.rings.size))
+      == [(as_it_reads(first.figures[0].name), first.figures[0].area(), 2)]
+  }
+}
+
 test "the name of a town on the map's edge isn't cut off" {
   text = "Big: 0,0 360,0 360,200 0,200\nSaint Augustine Beach: 1,100 3,100 3,102 1,102"
   drawing = Format.svg.write(slimmed(text))
