@@ -262,8 +262,12 @@ With 100 properties chosen on 3,000 districts, each further choice takes about h
 - A phone is 360 by 560 pixels. A district is tiny if it has no room there for a dot 8 pixels wide.
 - Whether the numbers are degrees is guessed, and can be corrected. Degrees are drawn with a plain
   stretch for their latitude.
-- In the lists, a name that starts with "# " gets a no-break space, so that it isn't read back as a
-  note. In the SVG, a control character in a name becomes a space, and the drawing is widened for a
+- The lists paste back as the same districts, whatever their names. A line break in a name becomes
+  a space, and a name that starts with "# " gets a no-break space, so that it isn't read back as a
+  note. Any other that would be misread, such as "Polygon (north, old)", is written after an
+  invisible word joiner, U+2060. From there to a colon at its end, a pasted line is a name as it
+  stands, so such a name comes back exactly.
+- In the SVG, a control character in a name becomes a space, and the drawing is widened for a
   name that would run off its side. Its labels are rounded to a tenth of a pixel, so a district
   that's smaller than that may be just off the middle of its circle.
 - Outlines that cross more than 300,000 times are refused. Untangling isn't proved to finish, but no

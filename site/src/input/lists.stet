@@ -5,6 +5,9 @@ import ./rows
 import ./shape { Position, Shape, read_coordinate }
 import ./wkt
 
+// Between this invisible word joiner and a last colon, a line is a name, whatever it looks like.
+pub const name_mark = "\u{2060}"
+
 type Line { number: Size, text: Str }
 type Row { line: Line, point: Position }
 
@@ -102,6 +105,10 @@ fn Reader.read_line(edit self, line: Str, number: Size) {
   from line
 
   if line.is_empty() and @depth == 0 { return @end_ring() }
+  if @depth == 0 and line.strip_prefix(name_mark)?.strip_suffix(":") is some(name) {
+    return @start_shape(name)
+  }
+
   if wkt.is_empty_shape(line) { fail Problem { message: "that shape has no points." } }
   if @depth > 0 or wkt.find_start(line) is not none {
     @read_wkt(line, number)

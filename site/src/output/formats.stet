@@ -3,6 +3,8 @@ import json { Json }
 import unicode
 import ../geometry/point { Point }
 import ../input/grid { Grid }
+import ../input/lists { name_mark }
+import ../input/paste
 import ../slim { Slim }
 import ./columns { Column }
 import ./json_formats
@@ -23,11 +25,11 @@ pub fn Format.write(self, slim: Slim, columns: [Column] = []) -> Text {
     :topojson => json_formats.topojson(slim, columns)
     :geojson => json_formats.geojson(slim, columns)
     :svg => svg.drawing(slim)
-    :lists => lists(slim)
+    :lists => plain_lists(slim)
   }
 }
 
-fn lists(slim: Slim) -> Text {
+fn plain_lists(slim: Slim) -> Text {
   var text = ""
   for figure in slim.figures {
     text.add("{heading(figure.name)}:\n# label {pair(slim.grid, figure.label.point)}\n")
@@ -40,10 +42,17 @@ fn lists(slim: Slim) -> Text {
   text
 }
 
-// A line that starts with "# " is a note, so a name that starts that way gets a no-break space.
+// A line that starts with "# " is a note, so a name that starts that way gets a no-break space. Any
+// other that would be misread is marked as a name.
 fn heading(name: Str) -> Text {
-  line = name.lines().join(" ")
-  if unicode.trim(line).strip_prefix("# ") is some(rest) { "#\u{a0}{rest}" } else { line }
+  var line = name.replace("\r\n", " ").replace("\n", " ")
+  if unicode.trim(line).strip_prefix("# ") is some(rest) { line = "#\u{a0}{rest}" }
+  if reads_back(line) { line } else { name_mark + line }
+}
+
+fn reads_back(name: Str) -> Bool {
+  pasted = paste.read("{name}:\n0,0 1,0 0,1") catch _ { return false }
+  pasted.shapes is [only] and only.name == name
 }
 
 fn pair(grid: Grid, point: Point) -> Text {
