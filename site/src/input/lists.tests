@@ -497,3 +497,10 @@ test "a note is refused between two points of one district, and changes nothing 
     expect read(noted) == read(plain.join("\n"))
   }
 }
+
+test "two districts on one line are refused, but a name may have a colon in it" {
+  message = complaint(each("A: ", "") + "0,0 10,0 10,10 0,10; B: 10,0 20,0 20,10 10,10")
+  expect message.starts_with("Line 1: ") and message.contains("each district on a new line")
+  expect areas_in("Ward 1: North: 0,0 10,0 10,10 0,10") == ["Ward 1: North=100"]
+  expect areas_in("1, 2, 3: 4, 5 and 6, 7: 0,0 10,0 10,10 0,10") == ["1, 2, 3: 4, 5 and 6, 7=100"]
+}

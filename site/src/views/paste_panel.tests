@@ -83,3 +83,13 @@ test "long pastes with no names stay separate" {
   wait(1s)
   expect tab.texts(css(".name")) == ["District 1", "District 2"]
 }
+
+test "a long paste starts on a new line, after the text that was in the field" {
+  set_time_limit(120s)
+  tab = open_county()
+  tab.type("Outlines", "A: 0,0 10,0 10,10 0,10")
+  tab.paste("Outlines", "B:\n20,0 30,0 30,10 20,10{" ".repeat(longest_shown)}")
+  tab.click("Read outlines")
+  wait(1s)
+  expect tab.texts(css(".name")) == ["A", "B"]
+}
