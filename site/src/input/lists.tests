@@ -504,3 +504,27 @@ test "two districts on one line are refused, but a name may have a colon in it" 
   expect areas_in("Ward 1: North: 0,0 10,0 10,10 0,10") == ["Ward 1: North=100"]
   expect areas_in("1, 2, 3: 4, 5 and 6, 7: 0,0 10,0 10,10 0,10") == ["1, 2, 3: 4, 5 and 6, 7=100"]
 }
+
+// What comes between one district's last point and the next one's name.
+const joints = ["\n", "\n\n", "; ", " ", "", "\t", " | ", ", "]
+
+test "every district keeps its own points, or the first line that has two is refused" (
+  picks: List<(u8, u8, Bool)>,
+) {
+  var text = "", expected = List<Shape>(), crowded_line: Int? = none
+  for at, (style, pick, is_named_above) in picks {
+    (opening, divider, closing, between) = punctuations[style % punctuations.size]
+    joint = if at == 0 { "" } else { joints[pick % joints.size] }
+    if at > 0 and not joint.has('\n') { crowded_line = crowded_line else text.lines().size }
+    name: Text = ["B", "Ward 1: North", "12", "北区"][pick % 4]
+    text += "{joint}{name}:" + if is_named_above { "\n" } else { " " }
+    text += triangle.map(it => "{opening}{it.x}{divider}{it.y}{closing}").join(between)
+    expected.push(Shape { name, rings: [triangle] })
+  }
+
+  if crowded_line is some(number) {
+    expect complaint(text).starts_with("Line {number}: ")
+  } else {
+    expect read(text) == expected
+  }
+}

@@ -93,3 +93,29 @@ test "a long paste starts on a new line, after the text that was in the field" {
   wait(1s)
   expect tab.texts(css(".name")) == ["A", "B"]
 }
+
+test "wherever the caret is, a long paste takes none of the field's points and adds no blank line" {
+  set_time_limit(120s)
+  tab = open_county()
+  padding = " ".repeat(longest_shown)
+  for (typed, keys, pasted, read) in [
+    ("A: 0,0 10,0 10,10 0,10", "home", "B: 20,0 30,0 30,10", "2 districts, 7 points"),
+    (
+      "A: 0,0 10,0 10,10 0,10",
+      "left left left left",
+      "B: 20,0 30,0 30,10",
+      "2 districts, 7 points",
+    ),
+    ("0,0 10,0 10,10", "end", "5,12 0,10 -2,5", "1 district, 6 points"),
+    ("0,0 10,0 10,10\n", "end", "5,12 0,10 -2,5", "1 district, 6 points"),
+    ("A: 0,0 10,0 10,10 0,10", "shift+home", "B: 20,0 30,0 30,10", "1 district, 3 points"),
+  ] {
+    tab.type("Outlines", typed)
+    for key in keys.words() { tab.press_in("Outlines", key) }
+    tab.paste("Outlines", "{pasted}{padding}")
+    tab.click("Read outlines")
+    wait(1s)
+    expect tab.texts(css("#read")) == [read] and tab.count(css(".alert")) == 0
+    if read.starts_with("2") { expect tab.texts(css(".name")) == ["A", "B"] }
+  }
+}
