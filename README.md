@@ -52,6 +52,11 @@ kept only once it has been read.
   between its words. It also can't start with a number, as "2 Ward" does, or be all but two numbers,
   such as "A1 2". Otherwise it's taken for a point with a slip in it, and the paste is refused with
   that line's number. A colon after the name gets it read.
+- With a colon, the name is all that comes before the line's last one, as in "Ward 1: North". In a
+  plain list, a line is refused if that would begin with two points, or have two straight after a
+  colon, since each district has to start on a new line. Any four numbers count as two points.
+- A paste that's too long to show, at over 200 KB, starts on a new line after all the text that was
+  in the field, wherever the caret was. It replaces any text that was selected.
 - Each WKT shape is one district, with all its parts and holes, and may run over several lines. Its
   name is the text before it on its line, which needs no colon. That's without the tab, spaces,
   comma, semicolon, bar or colon between them, or a prefix such as `SRID=4326;`. With no name there,
@@ -87,6 +92,8 @@ read with no warning, so check the districts that Paste counts.
   is taken for the start of the next outline. If it isn't, outlines run together.
 - So do outlines that aren't closed and have no blank line between them, unless each point has its
   own brackets and so does each list. `[0,0 10,0 10,10] [20,0 30,0 30,10]` is one outline.
+- Points can still vanish into a name on their line: if there's only one, as in `0,10 B:`, if they
+  follow a name with no colon, as in `A 0,0 10,0 10,10; B:`, or if a WKT shape comes after them.
 - A note that's skipped takes with it any name, and any plain points, that are on its line.
 
 ### Properties
@@ -264,7 +271,7 @@ With 100 properties chosen on 3,000 districts, each further choice takes about h
   stretch for their latitude.
 - The lists paste back as the same districts, whatever their names. A line break in a name becomes
   a space, and a name that starts with "# " gets a no-break space, so that it isn't read back as a
-  note. Any other that would be misread, such as "Polygon (north, old)", is written after an
+  note. Any other that would be misread, such as "1, 2, 3, 4", is written after an
   invisible word joiner, U+2060. From there to a colon at its end, a pasted line is a name as it
   stands, so such a name comes back exactly.
 - In the SVG, a control character in a name becomes a space, and the drawing is widened for a

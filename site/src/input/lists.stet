@@ -113,6 +113,10 @@ fn Reader.read_line(edit self, line: Str, number: Size) {
   if @depth > 0 or wkt.find_start(line) is not none {
     @read_wkt(line, number)
   } else if line.cut_last(':') is (name, some(rest)) {
+    if name.split(':').any(starts_with_two_points) {
+      fail Problem { message: "there are points before a name. Start each district on a new line." }
+    }
+
     @start_shape(name.trim())
     if not @hold(Line { number, text: rest.trim() }) { @read_list(rest, number) }
   } else if is_name(line) {
@@ -127,6 +131,11 @@ fn Reader.read_line(edit self, line: Str, number: Size) {
       }
     }
   }
+}
+
+fn starts_with_two_points(text: Str) -> Bool {
+  words = words_of(text)
+  words.size >= 4 and words[..4].all(is_number)
 }
 
 // Without one, "-73.6.40.6" and "NaN,NaN" are more likely to be bad points than names.

@@ -19,8 +19,8 @@ task save_draft {
   if not saved.keep_draft(@draft) and not @draft.is_empty() { job.warn_of_unsaved_changes() }
 }
 
-// A field takes seconds to lay out a few megabytes. So a long paste is set aside, with the text
-// that came before it, and the field holds only what comes after.
+// A field takes seconds to lay out a few megabytes. So a long paste is set aside, after the text
+// that was in the field, and the field holds only what's typed later.
 const longest_shown = 200_000
 var set_aside = ""
 
@@ -28,8 +28,10 @@ fn intercept_long_paste(event: TextEvent) {
   if event.text.size <= longest_shown { return }
   event.prevent_default()
   (start, end) = event.selection else (@draft.size, @draft.size)
-  @set_aside += "{@draft[..start]}{event.text}\n\n"  // The blank line ends its outline.
-  @draft = @draft[end..]
+  kept = "{@draft[..start]}{@draft[end..]}"
+  line_break = if kept.is_empty() or kept.ends_with("\n") { "" } else { "\n" }
+  @set_aside += "{kept}{line_break}{event.text}\n\n"  // The blank line ends its outline.
+  @draft = ""
 }
 
 // Once it has been read, the next long paste starts a new map.
