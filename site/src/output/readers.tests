@@ -128,3 +128,23 @@ pub fn read_svg(text: Str) -> List<Drawn> {
     Drawn { name, label, is_tiny, pieces: [rings] }
   })
 }
+
+// The names that a drawing shows, each with the middle of its baseline.
+pub fn names_drawn(text: Str) -> List<(Text, Spot)> {
+  text.split_text("<text").list()[1..].map(tag => {
+    (
+      between(tag, ">", "</text>"),
+      (number(between(tag, " x='", "'")), number(between(tag, " y='", "'"))),
+    )
+  })
+}
+
+// Each circle's middle and radius.
+pub fn circles_drawn(text: Str) -> List<(Spot, F64)> {
+  text.split_text("<circle").list()[1..].map(tag => {
+    (
+      (number(between(tag, "cx='", "'")), number(between(tag, "cy='", "'"))),
+      number(between(tag, " r='", "'")),
+    )
+  })
+}

@@ -1,5 +1,7 @@
-import test_tabs { css }
-import ./visits { open_county, paste_in }
+import test_tabs { BrowserTab, css, open_tab, wait }
+import ../crowds { county_of_precincts, grid_of_precincts }
+import ../output/readers { circles_drawn, names_drawn }
+import ./visits { export_of, open_county, open_map, paste_in }
 
 with test_tabs
 
@@ -30,4 +32,29 @@ test "the text that's shown follows the format" {
   expect tab.has_text(css("aside"), `{"type":"Topology"`)
   tab.click("GeoJSON")
   expect tab.has_text(css("aside"), `{"type":"FeatureCollection"`)
+}
+
+// Checks that the phone and the SVG agree, and returns how many names and circles they have.
+fn drawn_in(tab: BrowserTab) -> (Size, Size) {
+  svg = export_of(tab, "SVG")
+  expect tab.texts(css(".phone text")) == names_drawn(svg).map(it => it.0)
+  expect tab.count(css(".phone circle")) == circles_drawn(svg).size
+  (names_drawn(svg).size, circles_drawn(svg).size)
+}
+
+test "the phone and the SVG have the same names, and Export counts the rest" {
+  set_time_limit(120s)
+  (map, districts, tiny) = each((county_of_precincts(), 101, 100), (grid_of_precincts(), 144, 0))
+  tab = open_map(map)
+  (names, circles) = drawn_in(tab)
+  expect circles == tiny
+  expect tab.texts(css("#left-out"))
+    == ["{districts - names} names don't fit, and are left out of the phone and the SVG drawing."]
+}
+
+test "the sample has room for all its names" {
+  set_time_limit(120s)
+  tab = open_tab("/")
+  wait(1s)
+  expect drawn_in(tab) == (15, 2) and tab.count(css("#left-out")) == 0
 }
