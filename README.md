@@ -133,6 +133,21 @@ read with no warning, so check the districts that Paste counts.
 - The same goes for a merge by hand. It's refused a name only if a district that wasn't chosen has
   that name now, and that includes a numbered one such as "2 (2)".
 
+### Names and circles
+
+- The SVG draws the same names and circles as the phone in Export, in the same places. The large map
+  has its own, which change with its zoom, and may overlap.
+- Every tiny district is circled. A circle that would cross more than two others is small and faint.
+- No name overprints another, or covers a tiny district or its circle. It may run over a border.
+- The roomiest districts are named first. A name goes on its label position, or a line above or
+  below if the district has room. A tiny district's goes above, below or beside its circle.
+- A name that fits in none of those places isn't drawn, and Export counts those, if there are any.
+  Each path in the SVG still has its district's `data-name`, and its position as `data-label`.
+- The drawing is widened for a name that would run off its side, and so is the phone's.
+- The reader's font isn't known, so a name is given the room that it takes in DejaVu Sans, which is
+  wider than Arial. In a wider font still, or with rare letters, names could touch.
+- Borders are 0.6 pixels wide, so districts of a pixel or two can't be told apart in a crowd.
+
 ### Dropping islands
 
 - "Drop islands under" offers "Keep all", or 1, 4, 16 or 64 square pixels on a phone. The choice
@@ -150,7 +165,8 @@ read with no warning, so check the districts that Paste counts.
 - The slider works on what's left, so a dropped island blocks no shortcut, and the 75% that a
   district keeps is of what's left. Labels are placed on what's left too, and Borders counts it.
   But the Area column in Merge is out of the whole district, so it shows what the islands took.
-- The frame, the size of a pixel, the properties that are carried and the warnings don't change.
+- The frame, the size of a pixel, the properties that are carried and the warnings don't change,
+  though a name that moves may widen the phone's drawing.
 
 ### The 180th meridian
 
@@ -232,7 +248,8 @@ Two gaps are shared by all the rules:
 | Going back to "Keep all" gives the exports that you'd have had without the choice. | At "Keep all", the slider is given exactly the merged map. | That all four exports are then the same, byte for byte. |
 | No unmerged district loses over half of its ground to overlaps without a warning. | Of the districts that were found to have lost that much, just the merged ones are left out of the warning. | Finding them and their shares, on generated piles of rectangles and on a few other shapes. |
 | No control drops the merges, unless you split them or agree. | Apart from making one merge or splitting one, no control clears or replaces the merges unless it counted none or you agreed to a question. | That count, and what the question says. That a control which keeps the merges passes on the right ones, and that declining changes nothing. |
-| Tiny districts stay visible. | That the slider leaves each district 75% of its area is checked. That's of the area it has once any islands are dropped, and dropping them can take nearly all of it. | That tiny ones are circled, and keep about their shapes and sizes in snapping. |
+| Tiny districts stay visible. | That the slider leaves each district 75% of its area is checked. That's of the area it has once any islands are dropped, and dropping them can take nearly all of it. | That tiny ones are circled and can be made out in the SVG, and keep about their shapes and sizes in snapping. |
+| No name on the phone or in the SVG overprints another, or hides a tiny district. | No two names get the same pixel, and none gets a pixel that was marked to be kept clear. A name is left out only if each place that it could go would break that. | Which pixels a name needs, and which a tiny district and its circle are on. Where a name could go, and that it's drawn in the place that it got. That the phone and the SVG agree, and the count in Export. |
 | A simplification that would make borders cross is refused. | It's checked that no two edges cross or touch, other than end to end. It's also checked that no point of the coordinate grid is inside two districts, or in a hole outside its district, as when a border jumps an island. A simplified border only leaves points out, and keeps the rest in order. | That the simplifier avoids such shortcuts one at a time, so that the whole map needn't be refused. |
 | Simplifying moves no border farther than the slider says. | This is checked for every point that a border had after snapping. Whatever snapping moved comes on top. | Working out a distance, and the size of a phone's pixel. The slider's figure is rounded to two digits. |
 | Joining a map at the 180th meridian moves a point only by 360 degrees of longitude. | Joining keeps every district, outline and point, in order. A point keeps its latitude, and its longitude stays or has 360 added or taken away. Nothing moves in a map of x, y. The other proofs are about the map after joining. | Finding the empty band and the side that moves. That the later stages are given the joined map, and make one piece of a district that was cut. |
@@ -251,8 +268,9 @@ built page: one ragged, one exact, one in two halves that have slid apart, and o
 meridian with decimal commas. Each takes several seconds, and the script checks the exports with
 code of its own. [test/many_districts.mjs](test/many_districts.mjs) merges 3,000 squares by a
 property and adds up their votes, which takes about a second.
-[test/many_islands.mjs](test/many_islands.mjs) drops 10,000 islets, which takes under a second. No
-real survey has been tried.
+[test/many_islands.mjs](test/many_islands.mjs) drops 10,000 islets, which takes under a second.
+[test/crowded_maps.mjs](test/crowded_maps.mjs) has Chromium measure the names and circles of 17
+maps, of up to 3,600 districts, on the phone and in the SVG. No real survey has been tried.
 
 Three kinds of map are slower. With 3,000 districts or 10,000 islands, a move of the slider takes
 one or two seconds. A map that needs mending takes half as long again to load. And the time grows
@@ -274,9 +292,8 @@ With 100 properties chosen on 3,000 districts, each further choice takes about h
   note. Any other that would be misread, such as "1, 2, 3, 4", is written after an
   invisible word joiner, U+2060. From there to a colon at its end, a pasted line is a name as it
   stands, so such a name comes back exactly.
-- In the SVG, a control character in a name becomes a space, and the drawing is widened for a
-  name that would run off its side. Its labels are rounded to a tenth of a pixel, so a district
-  that's smaller than that may be just off the middle of its circle.
+- In the SVG, a control character in a name becomes a space. Its labels are rounded to a tenth of a
+  pixel, so a district that's smaller than that may be just off the middle of its circle.
 - Outlines that cross more than 300,000 times are refused. Untangling isn't proved to finish, but no
   generated map with fewer crossings has been refused.
 

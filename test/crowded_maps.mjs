@@ -51,9 +51,10 @@ async function waitUntilIdle() {
   while (document.querySelector(".working")) await new Promise((resolve) => setTimeout(resolve, 50));
 }
 
-// This runs in the blank page, and shows the file at a phone's size.
-function show(file) {
-  const svg = new DOMParser().parseFromString(file, "image/svg+xml").documentElement;
+// This runs in the blank page, and shows the file at a phone's size, in a reader's font.
+function show(file, font) {
+  const text = file.replace("sans-serif", font);
+  const svg = new DOMParser().parseFromString(text, "image/svg+xml").documentElement;
   svg.setAttribute("width", svg.viewBox.baseVal.width);
   document.body.replaceChildren(svg);
 }
@@ -128,7 +129,9 @@ await withPage(fileURLToPath(new URL("support/blank", import.meta.url)), async (
     const top = Math.max(...rectangles.map(([, y, , height]) => y + height));
     const grounds = rectangles.map(([x, y, width, height]) => [x, top - y - height, width, height]);
     const tiny = grounds.filter(([, , width, height]) => Math.min(width, height) < 8);
-    await inPage(show, text);
+    await inPage(show, text, "DejaVu Sans, sans-serif"); // That's a wide one, if it's installed.
+    check(await inPage(measure, "svg"), tiny);
+    await inPage(show, text, "sans-serif");
     const file = await inPage(measure, "svg");
     const shares = await inPage(lightShares, text, file.view, tiny);
     assert(Math.min(...shares) > 0.4, "a tiny district is blotted out");

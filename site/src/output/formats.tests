@@ -3,7 +3,7 @@ import ../geometry/ring { area, surrounds_midpoint }
 import ../input/grid { Axes }
 import ../pipeline { Options, Traced }
 import ../slim { Step }
-import ./readers { Drawn, Spot, read_geojson, read_lists, read_svg, read_topojson }
+import ./readers { Drawn, Spot, names_drawn, read_geojson, read_lists, read_svg, read_topojson }
 
 fn slimmed(text: Str, axes: Axes = :y_up) -> Slim {
   traced = Traced.of(text, Options { axes })
@@ -61,7 +61,7 @@ test "the drawing is phone-sized, escapes names and circles what's tiny" {
   expect drawing.contains("matrix(0.0030000000 0 0 -0.0030000000 0 270.00)")
   expect drawing.contains("d='M5000 5000l1000 0 0 1000-1000 0z'")
   expect drawing.contains("<circle cx='16.5' cy='253.5'")
-  expect drawing.contains("<text x='16.5' y='269.5'>Dot</text>")
+  expect drawing.contains("<text x='16.5' y='270.5'>Dot</text>")
   expect drawing.contains("&lt;&amp; Co&apos;s&gt;</text>")
 }
 
@@ -266,13 +266,15 @@ type Letters = Int where 1 <= it <= 40
 
 test "every name is within the drawing" (x: Across, letters: Letters, is_tiny: Bool) {
   (name, right) = ("N".repeat(letters), x + if is_tiny { 2 } else { 20 })
-  town = "{name}: {x},100 {right},100 {right},120 {x},120"
+  town = "{name}: {x},10 {right},10 {right},30 {x},30"  // This is clear of Big's name.
   drawing = Format.svg.write(slimmed("Big: 0,0 360,0 360,200 0,200\n{town}"))
   box = (drawing.cut_text("viewBox='").1 else "").words().list()
   (left, width) =
     (box[0].to_float() else panic("no left"), box[2].to_float() else panic("no width"))
 
   // At this size, a capital N is 6.5 pixels wide.
-  (middle, half) = (read_svg(drawing)[1].label.0, 3.25 * F64(letters))
+  (_, (middle, _)) =
+    names_drawn(drawing).first_where(it => it.0 == name) else panic("it isn't drawn")
+  half = 3.25 * F64(letters)
   expect left <= middle - half and middle + half <= left + width
 }

@@ -103,29 +103,20 @@ fn between(text: Str, start: Str, end: Str) -> Text {
   (text.cut_text(start).1 else panic("something is missing")).cut_text(end).0
 }
 
-// Its spots are in pixels. Only a circle is at a label's own height, so for a district with none,
-// this takes the middle of the letters.
+// Its spots are in pixels. A district is tiny if a circle is centered on its label.
 pub fn read_svg(text: Str) -> List<Drawn> {
   matrix = between(text, "matrix(", ")").words().map(word => number(word))
-  paths = text.lines().filter(line => line.starts_with("<path"))
-  labels = text.lines().filter(line => line.contains("<text"))
-  List.filled_by(max(paths.size, labels.size), at => {
-    rings = between(paths[at], " d='M", "'").split('M').map(path => {
+  circles = circles_drawn(text)
+  text.lines().filter(line => line.starts_with("<path")).map(line => {
+    rings = between(line, " d='M", "'").split('M').map(path => {
       numbers = path.replace("l", " ").replace("-", " -").replace("z", "").words().map(number)
       added_up(numbers.chunks(2).map(pair => (pair[0], pair[1])))
         .map(((x, y)) => (x * matrix[0] + matrix[4], y * matrix[3] + matrix[5]))
     })
 
-    (line, is_tiny) = (labels[at], labels[at].starts_with("<circle"))
-    name = between(line, "<text", "</text>").cut('>').1 else ""
-    if name != between(paths[at], "data-name='", "'") { panic("a name is on the wrong path") }
-    label = if is_tiny {
-      (number(between(line, "cx='", "'")), number(between(line, "cy='", "'")))
-    } else {
-      (number(between(line, " x='", "'")), number(between(line, " y='", "'")) - 3.0)
-    }
-
-    Drawn { name, label, is_tiny, pieces: [rings] }
+    (name, label) =
+      (between(line, "data-name='", "'"), spots_in(between(line, "data-label='", "'"))[0])
+    Drawn { name, label, is_tiny: circles.any(circle => circle.0 == label), pieces: [rings] }
   })
 }
 

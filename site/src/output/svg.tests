@@ -33,3 +33,31 @@ test "names that are wider than their districts don't overprint" {
 
   expect spots.size >= 12 * 4
 }
+
+type Place = Int where 10 <= it <= 350
+
+test "no name lies across a thin strip, whichever way it slants" (start: Place, end: Place) {
+  strip = "Strip: {start},10 {start + 4},10 {end + 4},350 {end},350"
+  svg = drawing_of("A county with a rather long name: 0,0 360,0 360,360 0,360\n{strip}")
+  expect circles_drawn(svg).size == 1 and names_drawn(svg).size >= 1
+  for (name, (x, y)) in names_drawn(svg) {
+    half = if name == "Strip" { 9.0 } else { 65.0 }
+    for step in 0..=340 {
+      middle = (F64(start) + 2.0 + F64((end - start) * step) / 340.0, 350.0 - F64(step))
+      expect (middle.0 - x).abs() > half or not (y - least_height < middle.1 < y)
+    }
+  }
+}
+
+test "a name steps aside for a larger district's, and is left out only if it can't" {
+  (west, east) = ("The western district, which is wide", "The eastern district, which is not")
+  tall = drawing_of(
+    "{east}: 300,0 360,0 360,60 300,60\n{west}: 230,0 300,0 300,60 230,60\nFar: 0,0 60,0 0,60"
+  )
+  expect names_drawn(tall).map(it => it.0) == [east, west, "Far"]
+  low = drawing_of(
+    "{east}: 340,0 360,0 360,20 340,20\n{west}: 310,0 340,0 340,30 310,30\nFar: 0,0 60,0 0,60"
+  )
+  expect names_drawn(low).map(it => it.0) == [west, "Far"]
+  expect read_svg(low).map(it => it.name) == [east, west, "Far"]
+}

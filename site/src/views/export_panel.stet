@@ -4,6 +4,7 @@ import extra/code_view
 import widgets/toasts
 import ../input/properties { Property }
 import ../output/formats { Format }
+import ../output/lettering { Lettering }
 import ../slim { Slim }
 import ../state/job
 import ./phone { Phone }
@@ -27,8 +28,13 @@ fn download() {
   Files.download(Files.from_bytes(job.format.file_name, "application/octet-stream", job.exported))
 }
 
+fn left_out_of(count: Int) -> Text {
+  count.with_noun("name doesn't fit, and is", "names don't fit, and are")
+}
+
 pub view ExportPanel(slim: Slim, properties: [Property]) {
   var shows_text = false
+  live marks = Lettering.of(slim)
 
   <div class="segmented" role="group" aria-label="Format">
     for format in Format.all {
@@ -48,8 +54,13 @@ pub view ExportPanel(slim: Slim, properties: [Property]) {
     </button>
   </div>
   <PropertyList properties={properties}/>
+  if @marks.left_out() > 0 {
+    <p id="left-out">
+      "{left_out_of(@marks.left_out())} left out of the phone and the SVG drawing."
+    </p>
+  }
   if not @shows_text {
-    <Phone slim={slim}/>
+    <Phone slim={slim} marks={@marks}/>
   } else if job.exported.size <= longest_shown {
     <code_view.Code
       text={job.exported}

@@ -1,11 +1,11 @@
-// The districts' names, and the circles round the tiny ones.
+// The large map's names, and its circles round tiny districts. The phone has the SVG's instead.
 import ../slim { Figure }
 import ./frame { Frame }
 
 // With more tiny districts than this, their names would bury the map.
 const most_tiny_names = 10
 
-// `scale` is the size of the lettering, where 1 is that of the large map before it's zoomed.
+// `scale` is the size of the lettering, which is 1 before the map is zoomed.
 pub view Names(figures: [Figure], frame: Frame, scale: F64, on.pick: Text) {
   is_crowded = figures.count(figure => figure.is_tiny) > most_tiny_names
 

@@ -9,4 +9,9 @@
 }
 
 svg { display: block; overflow: visible; max-width: 100%; margin: 0.5rem auto 0 }
-path { fill-rule: evenodd; stroke: var(--ink); stroke-width: 0.6; stroke-linejoin: round }
+path { fill-rule: evenodd; stroke: var(--ink); stroke-linejoin: round }
+
+.locator { fill: none; stroke: var(--ink) }
+
+/* This is the SVG's font, and not the page's, so that names take the same room in both. */
+.name { font-family: sans-serif; text-anchor: middle; fill: var(--ink) }

@@ -1,31 +1,36 @@
-// The map at the size that readers will see.
+// The map at the size that readers will see, with just the names and circles that the SVG has.
+import ../output/lettering { Lettering, font_size, line_width }
 import ../slim { Slim }
 import ./frame { Frame, tints }
-import ./names { Names }
 
-const margin = 8.0
-
-// This makes the large map's names about 9 pixels high.
-const name_scale = 0.56
-
-pub view Phone(slim: Slim) {
+pub view Phone(slim: Slim, marks: Lettering) {
   frame = Frame.on_phone(slim.grid)
-  (width, height) =
-    (F64(slim.grid.width) * frame.across + 2.0 * margin, frame.bottom + 2.0 * margin)
 
   <figure class="phone light">
     <figcaption>"Actual size on a phone"</figcaption>
     <svg
-      viewBox="{-margin} {-margin} {width} {height}"
-      width={width.round()}
+      viewBox={marks.view.as_view_box()}
+      width={marks.view.width}
+      stroke-width={line_width}
       role="img"
       aria-label="The map on a phone"
-      style.--unit="{name_scale}px"
+      style.font-size="{font_size}px"
     >
       for at, tint in tints(slim.atlas) key at {
         <path class="tint-{tint}" d={frame.shape(slim.figures[at].rings)}/>
       }
-      <Names figures={slim.figures} frame={frame} scale={name_scale}/>
+      for at, circle in marks.circles key at {
+        <circle
+          class="locator"
+          cx={circle.middle.x}
+          cy={circle.middle.y}
+          r={circle.radius}
+          stroke-opacity={circle.opacity()}
+        />
+      }
+      for name in marks.names key name.text {
+        <text class="name" x={name.spot.x} y={name.spot.y}>{name.text}</text>
+      }
     </svg>
   </figure>
 }
