@@ -33,7 +33,9 @@ was, and a paste that's refused leaves the merges too.
 
 The work survives a reload of its tab, and so does the text in the Paste field, if they fit in the
 browser's storage of about 5 MB. The page says when they don't. A paste that's too long to show is
-kept only once it has been read.
+kept only once it has been read, and so is the text that was in the field before it. A reload before
+then loses both, with no warning. And if a map only just fits, so that the page says there's no room
+to save your changes, a reload can bring it back with the choices of the map before it.
 
 ### Pasting
 
@@ -94,6 +96,8 @@ read with no warning, so check the districts that Paste counts.
   own brackets and so does each list. `[0,0 10,0 10,10] [20,0 30,0 30,10]` is one outline.
 - Points can still vanish into a name on their line: if there's only one, as in `0,10 B:`, if they
   follow a name with no colon, as in `A 0,0 10,0 10,10; B:`, or if a WKT shape comes after them.
+- Rows of `id,x,y` are read as x, y and a height. An outline that's listed twice under one name is
+  its own hole, and vanishes.
 - A note that's skipped takes with it any name, and any plain points, that are on its line.
 
 ### Properties
@@ -229,8 +233,8 @@ pass.
 Two gaps are shared by all the rules:
 
 - **The proofs start once the paste has been read.** Reading it into districts, points and values
-  is only tested. A plain list can be misread with no warning, so that a district is lost, cut in
-  two or joined to another. [REVIEWS.md](REVIEWS.md) has the known cases.
+  is only tested. A plain list can still be misread with no warning, so that a district is lost, cut
+  in two or joined to another. [The known cases](#what-a-plain-list-can-still-hide) are above.
 - **What's on the screen is only tested,** and so is passing your choices on to the proved code, and
   keeping them through a new snap or a reload.
 
@@ -253,8 +257,8 @@ Two gaps are shared by all the rules:
 | A simplification that would make borders cross is refused. | It's checked that no two edges cross or touch, other than end to end. It's also checked that no point of the coordinate grid is inside two districts, or in a hole outside its district, as when a border jumps an island. A simplified border only leaves points out, and keeps the rest in order. | That the simplifier avoids such shortcuts one at a time, so that the whole map needn't be refused. |
 | Simplifying moves no border farther than the slider says. | This is checked for every point that a border had after snapping. Whatever snapping moved comes on top. | Working out a distance, and the size of a phone's pixel. The slider's figure is rounded to two digits. |
 | Joining a map at the 180th meridian moves a point only by 360 degrees of longitude. | Joining keeps every district, outline and point, in order. A point keeps its latitude, and its longitude stays or has 360 added or taken away. Nothing moves in a map of x, y. The other proofs are about the map after joining. | Finding the empty band and the side that moves. That the later stages are given the joined map, and make one piece of a district that was cut. |
-| Each label is inside its district. | Every label position is inside its district, and not in a hole or on an edge. | That a spot is found, and is roomy. |
-| The exports say what's drawn. | The numbers that go into GeoJSON and TopoJSON give every district's name, label and outlines, with each point in order. A length on the coordinate grid is written as a decimal with no rounding. | Writing all that out as text, adding the map's origin back, and which piece a hole goes with. The SVG and the lists. The tests read all four formats back. |
+| Each label is inside its district. | Every label position is inside its district, and not in a hole or on an edge. | That a spot is found, and is roomy. Among very many islets, it may not be. |
+| The exports say what's drawn. | The numbers that go into GeoJSON and TopoJSON give every district's name, label and outlines, with each point in order. A length on the coordinate grid is written as a decimal with no rounding. | Writing all that out as text, adding the map's origin back, and which piece a hole goes with. The SVG and the lists. The tests read all four formats back, and paste the lists back under generated names. |
 
 What the claims mean by crossing, area and being inside is in
 [meaning.stet](site/src/geometry/meaning.stet), which calls none of the code that it judges. That
@@ -285,6 +289,8 @@ With 100 properties chosen on 3,000 districts, each further choice takes about h
   finer. Tiny rings get more decimals, but an island under about a millionth of the map's size may
   be lost there, in silence. If a whole district would be, the paste is refused.
 - A phone is 360 by 560 pixels. A district is tiny if it has no room there for a dot 8 pixels wide.
+  The search for that room can miss the main island among a hundred or more islets. Such a district
+  is then labeled on a speck, and called tiny.
 - Whether the numbers are degrees is guessed, and can be corrected. Degrees are drawn with a plain
   stretch for their latitude.
 - The lists paste back as the same districts, whatever their names. A line break in a name becomes
