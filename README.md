@@ -90,8 +90,8 @@ read with no warning, so check the districts that Paste counts.
 
 - A bad line that passes for a name, such as `NaN NaN`, `NA` or a heading `x y`, starts a district.
   So does `North 0 0 10 0`, whose numbers are taken as part of the name.
-- A closing point that's repeated on the next line, or that has more points after it on its own,
-  is taken for the start of the next outline. If it isn't, outlines run together.
+- A repeat of a closing point that's on the next line, or that has other points after it on its
+  line, is taken for the start of the next outline. If it isn't one, outlines run together.
 - So do outlines that aren't closed and have no blank line between them, unless each point has its
   own brackets and so does each list. `[0,0 10,0 10,10] [20,0 30,0 30,10]` is one outline.
 - Points can still vanish into a name on their line: if there's only one, as in `0,10 B:`, if they
@@ -295,9 +295,9 @@ With 100 properties chosen on 3,000 districts, each further choice takes about h
   stretch for their latitude.
 - The lists paste back as the same districts, whatever their names. A line break in a name becomes
   a space, and a name that starts with "# " gets a no-break space, so that it isn't read back as a
-  note. Any other that would be misread, such as "1, 2, 3, 4", is written after an
-  invisible word joiner, U+2060. From there to a colon at its end, a pasted line is a name as it
-  stands, so such a name comes back exactly.
+  note. Any other that would be misread, such as "1, 2, 3, 4", is written after an invisible word
+  joiner, U+2060. A pasted line that starts with that and ends in a colon is a name, whatever is
+  between them, so such a name comes back exactly.
 - In the SVG, a control character in a name becomes a space. Its labels are rounded to a tenth of a
   pixel, so a district that's smaller than that may be just off the middle of its circle.
 - Outlines that cross more than 300,000 times are refused. Untangling isn't proved to finish, but no
