@@ -40,13 +40,7 @@ fn add_run(edit columns: Set<Int>, left: Int, right: Int) {
     columns.has(x) == ((old columns).has(x) or left <= x <= right)
   }
 
-  for next in left..=right {
-    invariant every x: Int {
-      columns.has(x) == ((old columns).has(x) or (left <= x <= right and x < next))
-    }
-
-    columns.add(next)
-  }
+  for next in left..=right { columns.add(next) }
 }
 
 fn Clearing.meets(self, patch: Patch) -> Bool {
