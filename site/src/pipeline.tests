@@ -544,8 +544,9 @@ test "parts of one shape that overlap or repeat are still its ground" {
 test "a GeoJSON collection inside another keeps its polygons" {
   near = `{"type":"Polygon","coordinates":[[[0,0],[9,0],[0,9]]]}`
   far = `{"type":"Polygon","coordinates":[[[20,0],[29,0],[20,9]]]}`
-  start = `{"type":"GeometryCollection","geometries":[`
-  expect pieces(Traced.of("{start}{near},{start}{far}]}]}", Options {})) == ["District 1: 1+1"]
+  nested = collection_of([near, collection_of([far])])
+  expect pieces(Traced.of(feature_of(nested), Options {})) == ["District 1: 1+1"]
+  expect pieces(Traced.of(nested, Options {})) == ["District 1: 1", "District 2: 1"]
 }
 
 type Offset = Int where 0 <= it <= 3
@@ -570,6 +571,8 @@ fn collection_of(members: [Text]) -> Text {
   `{"type":"GeometryCollection","geometries":[` + members.join(",") + "]}"
 }
 
+fn feature_of(geometry: Str) -> Text { `{"type":"Feature","geometry":` + geometry + "}" }
+
 fn Tile.as_geojson(self) -> Text {
   rings = @rings().map(ring => "[{ring.map(((x, y)) => "[{x},{y}]").join(",")}]").join(",")
   polygon: Text = `{"type":"Polygon","coordinates":[` + rings + "]}"
@@ -584,7 +587,7 @@ test "a district has just the ground that any of its polygons has" (tiles: Tiles
   texts: List<Text> = [
     "MULTIPOLYGON({tiles.map(it => it.as_wkt()).join(",")})",
     "GEOMETRYCOLLECTION({tiles.map(it => "POLYGON{it.as_wkt()}").join(",")})",
-    collection_of(tiles.map(it => it.as_geojson())),
+    feature_of(collection_of(tiles.map(it => it.as_geojson()))),
   ]
 
   for text in texts {
