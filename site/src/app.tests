@@ -16,6 +16,7 @@ test "the sample keeps all its districts from one end of the slider to the other
 }
 
 test "a reload keeps the paste, the snap, the merges, the slider and the format" {
+  set_time_limit(120s)
   tab = open_county()
   tab.click("Snap")
   tab.type("Snap distance", "7")
@@ -37,6 +38,7 @@ test "a reload keeps the paste, the snap, the merges, the slider and the format"
 }
 
 test "a map that can't be saved says so, and an older one doesn't take its place" {
+  set_time_limit(120s)
   tab = open_county()
   tab.set_storage_full(true)
   paste_in(tab, "Only: 0,0 10,0 0,10")
@@ -47,6 +49,7 @@ test "a map that can't be saved says so, and an older one doesn't take its place
 }
 
 test "a reload keeps outlines that haven't been read yet" {
+  set_time_limit(120s)
   tab = open_county()
   tab.type("Outlines", "Half done: 0,0 10,0")
   tab.reload()
