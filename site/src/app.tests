@@ -1,6 +1,6 @@
 import test_tabs { css, open_tab, wait }
-import ./precincts { six_precincts }
-import ./views/visits { choose_five, merge_by, open_county, open_map, paste_in }
+import ./test_support/precincts { six_precincts }
+import ./test_support/visits { choose_five, merge_by, open_county, open_map, paste_in }
 
 with test_tabs
 

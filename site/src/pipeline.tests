@@ -6,7 +6,7 @@ import ./geometry/ruler { Ruler }
 import ./input/sample
 import ./map/border { all_sides, junctions }
 import ./map/parts { assemble }
-import ./quilts { Patch, Spot, astray, pasted, quilt, seams, traced_apart }
+import ./test_support/quilts { Patch, Spot, astray, pasted, quilt, seams, traced_apart }
 
 fn sketch(traced: Traced, points: [Point]) -> Text {
   points.map(point => "{traced.grid.written(point).0},{traced.grid.written(point).1}").join(" ")

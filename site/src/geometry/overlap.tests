@@ -1,4 +1,4 @@
-import ../sketches { points }
+import ../test_support/sketches { points }
 
 // There's a sketch for each region, with a "|" between its rings.
 fn overlaps(sketches: [Str]) -> Bool {

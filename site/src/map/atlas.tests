@@ -1,4 +1,4 @@
-import ../sketches { atlas_of, points, sketch_of }
+import ../test_support/sketches { atlas_of, points, sketch_of }
 
 test "neighbors walk their border in opposite directions" {
   atlas = atlas_of(["0,0 10,0 12,3 9,6 10,10", "10,0 12,3 9,6 10,10 20,5"])

@@ -1,10 +1,10 @@
 import random
 import ../pipeline { Options, Traced }
-import ../precincts { carried_in, six_precincts, squares }
 import ../slim { Slim }
 import ../stages/roster { Roster }
+import ../test_support/precincts { carried_in, six_precincts, squares }
+import ../test_support/readers { read_geojson }
 import ./formats { Format }
-import ./readers { read_geojson }
 
 fn choosing(kept: Str = "", added: Str = "") -> Choices {
   var choices: Choices = Map()

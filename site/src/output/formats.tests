@@ -3,7 +3,9 @@ import ../geometry/ring { area, surrounds_midpoint }
 import ../input/grid { Axes }
 import ../pipeline { Options, Traced }
 import ../slim { Step }
-import ./readers { Drawn, Spot, names_drawn, read_geojson, read_lists, read_svg, read_topojson }
+import ../test_support/readers {
+  Drawn, Spot, names_drawn, read_geojson, read_lists, read_svg, read_topojson,
+}
 
 fn slimmed(text: Str, axes: Axes = :y_up) -> Slim {
   traced = Traced.of(text, Options { axes })

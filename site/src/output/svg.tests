@@ -1,7 +1,7 @@
-import ../crowds { county_of_precincts, grid_of_precincts }
 import ../pipeline { Options, Traced }
 import ../slim { usual_step }
-import ./readers { circles_drawn, names_drawn, read_svg }
+import ../test_support/crowds { county_of_precincts, grid_of_precincts }
+import ../test_support/readers { circles_drawn, names_drawn, read_svg }
 
 fn drawing_of(text: Str) -> Text {
   traced = Traced.of(text, Options {})

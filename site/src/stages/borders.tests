@@ -1,4 +1,4 @@
-import ../sketches { outlines, sketch_of }
+import ../test_support/sketches { outlines, sketch_of }
 
 const west = "0,0 10,0 10,10 0,10"
 

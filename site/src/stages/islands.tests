@@ -1,6 +1,6 @@
 import random
 import ../geometry/ring { area }
-import ../sketches { atlas_of }
+import ../test_support/sketches { atlas_of }
 import ./merge { merge }
 
 fn square(x: Int, y: Int, side: Int) -> Text {

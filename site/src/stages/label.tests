@@ -1,4 +1,4 @@
-import ../sketches
+import ../test_support/sketches
 
 fn label_in(sketch: Str) -> Label? {
   place_label(sketch.split('|').map(it => sketches.points(it)), Ruler {})

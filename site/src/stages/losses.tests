@@ -1,6 +1,6 @@
 import random
-import ../covers { pile }
 import ../pipeline { Options, SnapStep, Traced }
+import ../test_support/piles { pile }
 
 fn losses_in(text: Str, snap_step: SnapStep) -> List<(Size, F64)> {
   Traced.of(text, Options { snap_step }).losses.map(it => (it.district, it.share.round_to(4)))

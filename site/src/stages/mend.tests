@@ -1,4 +1,4 @@
-import ../sketches { atlas_of, baseline_of, sketch_of }
+import ../test_support/sketches { atlas_of, baseline_of, sketch_of }
 
 const west = "0,0 100,0 100,100 0,100"
 const east = "100,0 200,0 200,100 100,100"

@@ -1,6 +1,6 @@
 import ../geometry/ring { area }
 import ../problem { Problem }
-import ../sketches { atlas_of }
+import ../test_support/sketches { atlas_of }
 import ./roster { Roster }
 
 fn row_of_three() -> Atlas {

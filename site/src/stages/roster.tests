@@ -1,8 +1,8 @@
 import random
 import ../output/columns
 import ../pipeline { Options, Traced }
-import ../precincts { squares }
 import ../slim { Slim, Step }
+import ../test_support/precincts { squares }
 
 // There's a word for each district, and "-" is no value.
 fn values(words: Str) -> List<Value?> {

@@ -1,5 +1,5 @@
 import ../map/atlas { Refusal }
-import ../sketches { atlas_of, sketch_of }
+import ../test_support/sketches { atlas_of, sketch_of }
 
 fn shared_border(atlas: Atlas, tolerance: F64) -> Text {
   slim = atlas.thinned(rank(atlas, Ruler {}).weights, tolerance)

@@ -1,4 +1,4 @@
-import ../sketches { outlines, sketch_of }
+import ../test_support/sketches { outlines, sketch_of }
 
 fn snapped(sketches: [Str], distance: F64) -> List<Text> {
   snap(outlines(sketches), distance, Ruler {}).outlines.map(outline => sketch_of(outline.points))

@@ -1,7 +1,7 @@
 import random
 import ../geometry/point { Coordinate }
 import ../geometry/ruler { Ruler }
-import ../sketches { outlines, sketch_of }
+import ../test_support/sketches { outlines, sketch_of }
 
 fn shared_edges(sketches: [Str]) -> List<Text> {
   untangle(outlines(sketches))

@@ -1,4 +1,4 @@
-import ../sketches { atlas_of, baseline_of }
+import ../test_support/sketches { atlas_of, baseline_of }
 
 // What's wrong with the second map, as what became of the first.
 fn upsets(pasted: [Str], snapped: [Str]) -> List<Text> {

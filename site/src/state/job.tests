@@ -1,6 +1,6 @@
 // No control drops the merges, unless they're split or the reporter agrees.
 import test_tabs { BrowserTab, css, open_tab, wait }
-import ../views/visits { open_map, paste_in, press }
+import ../test_support/visits { open_map, paste_in, press }
 
 with test_tabs
 

@@ -1,9 +1,9 @@
 import random
 import test_tabs { BrowserTab, css, wait }
-import ../covers { pile }
-import ../precincts { collection, feature }
 import ../state/desk { Stage }
-import ./visits { districts_in, merge_by, open_county, open_map, paste_in }
+import ../test_support/piles { pile }
+import ../test_support/precincts { collection, feature }
+import ../test_support/visits { districts_in, merge_by, open_county, open_map, paste_in }
 
 with test_tabs
 

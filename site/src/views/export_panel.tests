@@ -1,7 +1,7 @@
 import test_tabs { BrowserTab, css, open_tab, wait }
-import ../crowds { county_of_precincts, grid_of_precincts }
-import ../output/readers { circles_drawn, names_drawn }
-import ./visits { export_of, open_county, open_map, paste_in }
+import ../test_support/crowds { county_of_precincts, grid_of_precincts }
+import ../test_support/readers { circles_drawn, names_drawn }
+import ../test_support/visits { export_of, open_county, open_map, paste_in }
 
 with test_tabs
 

@@ -1,4 +1,4 @@
-import ../sketches { atlas_of }
+import ../test_support/sketches { atlas_of }
 
 test "neighbors get different tints, even when the tints have come round again" {
   islands = List.filled_by(6, at => "{at * 20},0 {at * 20 + 9},0 {at * 20},9")

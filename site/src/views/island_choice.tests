@@ -1,8 +1,8 @@
 import test_tabs { BrowserTab, css, wait }
-import ../coasts { coast, landmarks_in }
 import ../output/formats { Format }
-import ../precincts { collection, feature }
-import ./visits { districts_in, export_of, merge_by, open_map, paste_in, press }
+import ../test_support/coasts { coast, landmarks_in }
+import ../test_support/precincts { collection, feature }
+import ../test_support/visits { districts_in, export_of, merge_by, open_map, paste_in, press }
 
 with test_tabs
 

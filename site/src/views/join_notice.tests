@@ -1,7 +1,7 @@
 import test_tabs { BrowserTab, css, wait }
 import ../state/desk { Stage }
-import ../straddling { alaska, half_the_world_apart }
-import ./visits { open_county, paste_in }
+import ../test_support/globe { alaska, half_the_world_apart }
+import ../test_support/visits { open_county, paste_in }
 
 with test_tabs
 

@@ -1,7 +1,9 @@
 import test_tabs { BrowserTab, css, wait }
-import ../precincts { carried_in, six_precincts, squares }
+import ../test_support/precincts { carried_in, six_precincts, squares }
+import ../test_support/visits {
+  choose_five, districts_in, export_of, open_map, paste_in, press, reports_in,
+}
 import ./wording
-import ./visits { choose_five, districts_in, export_of, open_map, paste_in, press, reports_in }
 
 with test_tabs
 

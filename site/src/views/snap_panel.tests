@@ -1,5 +1,5 @@
 import test_tabs { css, wait }
-import ./visits { open_county, paste_in }
+import ../test_support/visits { open_county, paste_in }
 
 with test_tabs
 

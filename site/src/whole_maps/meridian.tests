@@ -1,16 +1,12 @@
 // These paste maps that straddle the 180th meridian, and read back what's exported.
 import random
-import ./input/grid { Axes }
-import ./output/formats { Format }
-import ./output/readers { Drawn, Spot, read_geojson }
-import ./pipeline { Options, SnapStep, Traced, snap_pixels }
-import ./quilts { patch_size, quilt }
-import ./slim { Slim, usual_step }
-
-pub const alaska = """
-  Mainland: -170.5,52.5 -160.5,52.5 -160.5,58.5 -170.5,58.5
-  Attu: 172.5,52.5 174.5,52.5 173.5,53.5
-  """
+import ../input/grid { Axes }
+import ../output/formats { Format }
+import ../pipeline { Options, SnapStep, Traced, snap_pixels }
+import ../slim { Slim, usual_step }
+import ../test_support/globe { alaska, half_the_world_apart }
+import ../test_support/quilts { patch_size, quilt }
+import ../test_support/readers { Drawn, Spot, read_geojson }
 
 const mainland: List<Spot> = [(-170.5, 52.5), (-170.5, 58.5), (-160.5, 52.5), (-160.5, 58.5)]
 
@@ -55,11 +51,6 @@ test "numbers that are set to x, y aren't moved" {
   expect exported(alaska, axes: each(Axes.y_up, Axes.y_down)).map(it => corners(it))
     == [[mainland], [[(172.5, 52.5), (173.5, 53.5), (174.5, 52.5)]]]
 }
-
-pub const half_the_world_apart = """
-  West: -100.5,10 -90,10 -90,20 -100.5,20
-  East: 90,10 100.5,10 100.5,20 90,20
-  """
 
 test "nor is a map whose empty band is exactly 180 degrees wide" {
   expect exported(half_the_world_apart).map(it => corners(it)) == [

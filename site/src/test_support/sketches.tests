@@ -1,10 +1,10 @@
 // A short way to write points in tests, as in "0,0 10,0 0,10".
-import ./geometry/point { Coordinate, Point }
-import ./geometry/ruler { Ruler }
-import ./map/atlas { Atlas }
-import ./stages/borders
-import ./stages/snap { Outline, snap }
-import ./stages/upsets { Baseline }
+import ../geometry/point { Coordinate, Point }
+import ../geometry/ruler { Ruler }
+import ../map/atlas { Atlas }
+import ../stages/borders
+import ../stages/snap { Outline, snap }
+import ../stages/upsets { Baseline }
 
 pub fn points(sketch: Str) -> List<Point> {
   sketch.words().map(word => {

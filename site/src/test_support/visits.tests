@@ -1,6 +1,6 @@
 // What the page tests share.
 import test_tabs { BrowserTab, css, open_tab, wait }
-import ../precincts { carried_in }
+import ./precincts { carried_in }
 
 // This map is 360 units wide, so a unit is a pixel on a phone. North's copy of one corner is 0.08
 // out. West bulges into North by 2, and into South by 10, with a town inside that bulge.
