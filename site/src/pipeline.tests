@@ -6,6 +6,7 @@ import ./geometry/ruler { Ruler }
 import ./input/sample
 import ./map/border { all_sides, junctions }
 import ./map/parts { assemble }
+import ./test_support/geojson { feature_of, geometry_collection }
 import ./test_support/quilts { Patch, Spot, astray, pasted, quilt, seams, traced_apart }
 
 fn sketch(traced: Traced, points: [Point]) -> Text {
@@ -544,7 +545,7 @@ test "parts of one shape that overlap or repeat are still its ground" {
 test "a GeoJSON collection inside another keeps its polygons" {
   near = `{"type":"Polygon","coordinates":[[[0,0],[9,0],[0,9]]]}`
   far = `{"type":"Polygon","coordinates":[[[20,0],[29,0],[20,9]]]}`
-  nested = collection_of([near, collection_of([far])])
+  nested = geometry_collection([near, geometry_collection([far])])
   expect pieces(Traced.of(feature_of(nested), Options {})) == ["District 1: 1+1"]
   expect pieces(Traced.of(nested, Options {})) == ["District 1: 1", "District 2: 1"]
 }
@@ -567,16 +568,10 @@ fn Tile.as_wkt(self) -> Text {
   "({@rings().map(ring => "({ring.map(((x, y)) => "{x} {y}").join(",")})").join(",")})"
 }
 
-fn collection_of(members: [Text]) -> Text {
-  `{"type":"GeometryCollection","geometries":[` + members.join(",") + "]}"
-}
-
-fn feature_of(geometry: Str) -> Text { `{"type":"Feature","geometry":` + geometry + "}" }
-
 fn Tile.as_geojson(self) -> Text {
   rings = @rings().map(ring => "[{ring.map(((x, y)) => "[{x},{y}]").join(",")}]").join(",")
   polygon: Text = `{"type":"Polygon","coordinates":[` + rings + "]}"
-  if @is_nested { collection_of([polygon]) } else { polygon }
+  if @is_nested { geometry_collection([polygon]) } else { polygon }
 }
 
 test "a district has just the ground that any of its polygons has" (tiles: Tiles) {
@@ -587,7 +582,7 @@ test "a district has just the ground that any of its polygons has" (tiles: Tiles
   texts: List<Text> = [
     "MULTIPOLYGON({tiles.map(it => it.as_wkt()).join(",")})",
     "GEOMETRYCOLLECTION({tiles.map(it => "POLYGON{it.as_wkt()}").join(",")})",
-    feature_of(collection_of(tiles.map(it => it.as_geojson()))),
+    feature_of(geometry_collection(tiles.map(it => it.as_geojson()))),
   ]
 
   for text in texts {

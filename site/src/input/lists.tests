@@ -1,3 +1,5 @@
+import ../test_support/pastes { complaint }
+
 const triangle: List<Position> = [
   Position { x: 0.0, y: 0.0 },
   Position { x: 4.5, y: 0.0 },
@@ -236,11 +238,6 @@ test "a slip in a line that might have been a row is reported with that line" {
   expect read("A\n10,5;59,3\n11,5;59,3\n11,5;6O,3\n10,5;60,3") fails Problem {
     message: "Line 4: “6O” isn't a coordinate.",
   }
-}
-
-fn complaint(text: Str) -> Text {
-  _ = read(text) catch problem { return problem.message }
-  "none"
 }
 
 // Each district's name, and the area of each of its outlines.

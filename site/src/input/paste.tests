@@ -1,7 +1,9 @@
 import random
+import ../test_support/geojson { feature_collection, feature_of, geometry_collection }
+import ../test_support/pastes { complaint }
 import ./shape { Position }
 
-const collection = `{"type": "FeatureCollection", "features": [`
+const ohio = `{"type": "FeatureCollection", "features": [`
   + `{"properties": {"STATE_NAME": "Ohio", "GEOID": 3901, "NAME": "First"}, "geometry":`
   + `  {"type": "Polygon", "coordinates": [[[0,0],[9,0],[0,9.5],[0,0]], [[1,1],[2,1],[1,2]]]}},`
   + `{"properties": {"NAME": "A town"}, "geometry": {"type": "Point", "coordinates": [1,1]}},`
@@ -13,25 +15,20 @@ fn summary(paste: Paste) -> List<Text> {
 }
 
 test "GeoJSON's polygons are named by a property that tells them apart" {
-  expect summary(read(collection)) == ["First 2/6", "Second 1/4"]
-  expect read(collection).shapes[0].rings[0][2].y == 9.5
-  expect read(collection).fields == ["NAME", "GEOID", "STATE_NAME"]
-  expect summary(read(collection, name_field: "GEOID")) == ["3901 2/6", "3902 1/4"]
+  expect summary(read(ohio)) == ["First 2/6", "Second 1/4"]
+  expect read(ohio).shapes[0].rings[0][2].y == 9.5
+  expect read(ohio).fields == ["NAME", "GEOID", "STATE_NAME"]
+  expect summary(read(ohio, name_field: "GEOID")) == ["3901 2/6", "3902 1/4"]
 }
 
 test "a bare geometry is one district" {
   polygon = `{"type": "Polygon", "coordinates": [[[0,0],[9,0],[0,9]]]}`
-  text = each(polygon, `{"type": "GeometryCollection", "geometries": [` + polygon + "]}")
+  text = each(polygon, geometry_collection([polygon]))
   expect summary(read(text)) == ["District 1 1/3"]
 }
 
 test "districts with one name are kept apart" {
-  expect summary(read(collection, name_field: "STATE_NAME")) == ["Ohio 2/6", "Ohio (2) 1/4"]
-}
-
-fn complaint(text: Str) -> Text {
-  _ = read(text) catch problem { return problem.message }
-  "none"
+  expect summary(read(ohio, name_field: "STATE_NAME")) == ["Ohio 2/6", "Ohio (2) 1/4"]
 }
 
 test "what can't be a district is refused, and not skipped" {
@@ -39,8 +36,8 @@ test "what can't be a district is refused, and not skipped" {
   expect complaint("A\nB: 0,0 1,0 0,1") == "“A” reads as a district's name, but has no points."
   expect complaint("A: 0,0 1,0") == "A has an outline with fewer than three points."
   expect complaint(`{"type": "Topology"}`).starts_with("That's TopoJSON")
-  expect complaint(collection.first_bytes(90)).starts_with("That GeoJSON can't be read")
-  expect complaint(collection.replace("9.5", "null")).contains("isn't a coordinate")
+  expect complaint(ohio.first_bytes(90)).starts_with("That GeoJSON can't be read")
+  expect complaint(ohio.replace("9.5", "null")).contains("isn't a coordinate")
   expect complaint(`{"type": "Feature", "properties": {"name": "B"}, "geometry": null}`)
     == "“B” reads as a district's name, but has no points."
 }
@@ -120,7 +117,7 @@ test "districts come back as they were written, in any mix of styles" (
 }
 
 test "GeoJSON may start with a byte order mark" {
-  expect summary(read("\u{feff}{collection}")) == ["First 2/6", "Second 1/4"]
+  expect summary(read("\u{feff}{ohio}")) == ["First 2/6", "Second 1/4"]
 }
 
 test "a district keeps its name, even if an earlier one would be given it" {
@@ -134,14 +131,8 @@ test "a WKT ring that has collapsed to a line doesn't get the paste refused" {
   expect summary(read("A: POLYGON((0 0,9 0,0 9,0 0),(1 1,2 2,1 1))")) == ["A 2/6"]
 }
 
-fn bare_collection(members: [Text]) -> Text {
-  `{"type":"GeometryCollection","geometries":[` + members.join(",\n") + "]}"
-}
-
-fn feature_of(geometry: Str) -> Text { `{"type":"Feature","geometry":` + geometry + "}" }
-
 test "each member of a bare collection is a district, but a feature's collection is one" {
-  layer = bare_collection([
+  layer = geometry_collection([
     `{"type":"Polygon","coordinates":[[[0,0],[10,0],[10,10],[0,10],[0,0]]]}`,
     `{"type":"MultiPolygon","coordinates":[[[[10,0],[20,0],[20,10],[10,10],[10,0]]],`
       + `[[[30,0],[35,0],[35,5],[30,5],[30,0]]]]}`,
@@ -158,7 +149,7 @@ fn Member.at(self, x: Int) -> Text {
   match self {
     :polygon => polygon
     :multipolygon => `{"type":"MultiPolygon","coordinates":[[` + "{ring}],[{ring}]]}"
-    :collection => bare_collection([polygon, polygon])
+    :collection => geometry_collection([polygon, polygon])
     :point => `{"type":"Point","coordinates":[0,0]}`
     :line => `{"type":"LineString","coordinates":` + ring + "}"
     :with_properties => `{"id":7,"properties":{"name":"A"},` + polygon[1..]
@@ -169,7 +160,7 @@ test "a layer reads the same as a bare collection as it does as features with no
   members: List<Member>,
 ) {
   geometries = [Member.polygon.at(-5)] + List.filled_by(members.size, at => members[at].at(2 * at))
-  layer = `{"type":"FeatureCollection","features":[` + geometries.map(feature_of).join(",") + "]}"
-  expect read(bare_collection(geometries)) == read(layer)
+  layer = feature_collection(geometries.map(feature_of))
+  expect read(geometry_collection(geometries)) == read(layer)
   expect read(layer).shapes.size == 1 + members.count(member => member is not (:point | :line))
 }

@@ -1,13 +1,13 @@
+import ../test_support/geojson { feature_collection }
 import ./paste
 
 // A triangle for each feature, which has these members beside its geometry.
-fn read(features: [Str]) -> Properties { paste.read(collection(features)).properties }
-
-fn collection(features: [Str]) -> Text {
+fn triangles(features: [Str]) -> Text {
   geometry = `"geometry":{"type":"Polygon","coordinates":[[[0,0],[9,0],[0,9]]]}`
-  written: List<Text> = features.map(members => "\{{members},{geometry}}")
-  `{"type":"FeatureCollection","features":[` + written.join(",") + "]}"
+  feature_collection(features.map(members => "\{{members},{geometry}}"))
 }
+
+fn read(features: [Str]) -> Properties { paste.read(triangles(features)).properties }
 
 fn Properties.written(self, key: Str) -> List<Text> {
   @values_of(key).map(value => value?.json() else "none")
@@ -35,14 +35,14 @@ test "a feature's own id is the same property that it is for naming" {
   ]
 
   expect read(features).written("id") == ["1", `"b"`, `"c"`, "4"]
-  expect paste.read(collection(features)).shapes.map(it => it.name) == ["1", "b", "c", "4"]
+  expect paste.read(triangles(features)).shapes.map(it => it.name) == ["1", "b", "c", "4"]
 }
 
 test "true and false don't name districts" {
   found =
-    paste.read(collection([`"properties":{"a":null,"open":true,"b":1}`, `"properties":{"a":2}`]))
+    paste.read(triangles([`"properties":{"a":null,"open":true,"b":1}`, `"properties":{"a":2}`]))
   expect found.fields == ["b", "a"]
-  mixed = collection([`"properties":{"a":true}`, `"properties":{"a":"x"}`])
+  mixed = triangles([`"properties":{"a":true}`, `"properties":{"a":"x"}`])
   expect paste.read(mixed).shapes.map(it => it.name) == ["District 1", "x"]
 }
 

@@ -2,7 +2,8 @@ import random
 import ../pipeline { Options, Traced }
 import ../slim { Slim }
 import ../stages/roster { Roster }
-import ../test_support/precincts { carried_in, six_precincts, squares }
+import ../test_support/geojson { squares }
+import ../test_support/precincts { carried_in, six_precincts }
 import ../test_support/readers { read_geojson }
 import ./formats { Format }
 

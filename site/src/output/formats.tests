@@ -3,33 +3,29 @@ import ../geometry/ring { area, surrounds_midpoint }
 import ../input/grid { Axes }
 import ../pipeline { Options, Traced }
 import ../slim { Step }
+import ../test_support/pastes { slim_of }
 import ../test_support/readers {
   Drawn, Spot, names_drawn, read_geojson, read_lists, read_svg, read_topojson,
-}
-
-fn slimmed(text: Str, axes: Axes = :y_up) -> Slim {
-  traced = Traced.of(text, Options { axes })
-  Slim.at(traced.plan(), traced.grid, 0)
 }
 
 const halves = "West: -1,1 1,1 1,3 -1,3\nEast: 1,1 3,1 3,3 1,3"
 
 test "GeoJSON has closed, counterclockwise rings" {
-  east = json.parse(Format.geojson.write(slimmed(halves))).at("features").item(1).json()
+  east = json.parse(Format.geojson.write(slim_of(halves, step: 0))).at("features").item(1).json()
   expect east
     == `{"type":"Feature","properties":{"name":"East","label":[2,2]},"geometry":`
       + `{"type":"Polygon","coordinates":[[[1,3],[1,1],[3,1],[3,3],[1,3]]]}}`
 }
 
 test "TopoJSON has the shared border once, and clockwise rings" {
-  expect Format.topojson.write(slimmed(halves))
+  expect Format.topojson.write(slim_of(halves, step: 0))
     == `{"type":"Topology","transform":{"scale":[0.00001,0.00001],"translate":[-1,1]},`
       + `"objects":{"districts":{"type":"GeometryCollection","geometries":[`
       + `{"type":"Polygon","arcs":[[-2,0]],"properties":{"name":"West","label":[0,2]}},`
       + `{"type":"Polygon","arcs":[[-3,1]],"properties":{"name":"East","label":[2,2]}}]}},`
       + `"arcs":[[[200000,0],[-200000,0],[0,200000],[200000,0]],[[200000,0],[0,200000]],`
       + `[[200000,0],[200000,0],[0,200000],[-200000,0]]]}`
-  expect Format.topojson.write(slimmed(halves, axes: :y_down))
+  expect Format.topojson.write(slim_of(halves, axes: :y_down, step: 0))
     .contains(`[0.00001,-0.00001],"translate":[-1,3]`)
 }
 
@@ -37,7 +33,7 @@ const islands =
   "#1 \"Isle\" <& Co's>: 0,0 90,0 90,90 0,90 0,0 100,0 120,0 120,20\nDot: 5,5 6,5 6,6 5,6"
 
 test "holes stay with their piece, and a tiny district is marked" {
-  document = json.parse(Format.geojson.write(slimmed(islands)))
+  document = json.parse(Format.geojson.write(slim_of(islands, step: 0)))
   features = document.at("features").items().list()
   expect features[0].at("geometry").at("coordinates").items().map(it => it.items().count())
     == [2, 1]
@@ -50,15 +46,15 @@ test "GeoJSON and lists can be pasted back" {
     (Format.lists, Axes.y_down),
     (Format.lists, Axes.latitude_first),
   )
-  first = slimmed(islands, axes: axes)
-  second = slimmed(format.write(first), axes: axes)
+  first = slim_of(islands, axes: axes, step: 0)
+  second = slim_of(format.write(first), axes: axes, step: 0)
   expect second.grid == first.grid
   expect second.figures.map(it => (it.name, it.area(), it.label.point))
     == first.figures.map(it => (it.name, it.area(), it.label.point))
 }
 
 test "the drawing is phone-sized, escapes names and circles what's tiny" {
-  drawing = Format.svg.write(slimmed(islands))
+  drawing = Format.svg.write(slim_of(islands, step: 0))
   expect drawing.contains("viewBox='-8 -20 376 310'")
   expect drawing.contains("matrix(0.0030000000 0 0 -0.0030000000 0 270.00)")
   expect drawing.contains("d='M5000 5000l1000 0 0 1000-1000 0z'")
@@ -116,8 +112,7 @@ fn is_at(spot: Spot, wanted: (Spot, F64), slack: F64 = 0.0) -> Bool {
 
 test "every export says just what's drawn" (seed: u64, axes: Axes, step: Step) {
   set_time_limit(120s)
-  traced = Traced.of(tangle(seed), Options { axes })
-  slim = Slim.at(traced.plan(), traced.grid, step)
+  slim = slim_of(tangle(seed), axes: axes, step: step)
   for format in Format.all {
     text = format.write(slim)
     found = match format {
@@ -190,7 +185,7 @@ test "no name can break an export" (picks: List<u8>) {
   slim = named(name)
   expect read_geojson(Format.geojson.write(slim)).map(it => it.name) == ["A", name]
   expect read_topojson(Format.topojson.write(slim)).map(it => it.name) == ["A", name]
-  expect slimmed(Format.lists.write(slim)).figures.map(it => it.rings.size) == [1, 1]
+  expect slim_of(Format.lists.write(slim), step: 0).figures.map(it => it.rings.size) == [1, 1]
 
   // XML has no way to write most control characters.
   drawing = Format.svg.write(slim)
@@ -199,7 +194,7 @@ test "no name can break an export" (picks: List<u8>) {
 }
 
 test "a name that looks like a note is still a name, and the drawing has no control character" {
-  expect slimmed(Format.lists.write(named("# 2"))).atlas.names() == ["A", "#\u{a0}2"]
+  expect slim_of(Format.lists.write(named("# 2")), step: 0).atlas.names() == ["A", "#\u{a0}2"]
   expect Format.svg.write(named("Old\u{b}Town")).contains(">Old Town</text>")
 }
 
@@ -217,9 +212,9 @@ fn outlines_in(slim: Slim) -> List<(Text, F64, Size)> {
 
 test "a name that looks like points, WKT, GeoJSON or nothing comes back from the lists" {
   name = each("1, 2, 3, 4", "Ward: 1,2,3,4", "Polygon (north, old)", "\{none}", "\u{a0}")
-  first = slimmed(islands_named(name))
+  first = slim_of(islands_named(name), step: 0)
   expect first.atlas.names() == [name]
-  expect outlines_in(slimmed(Format.lists.write(first))) == outlines_in(first)
+  expect outlines_in(slim_of(Format.lists.write(first), step: 0)) == outlines_in(first)
 }
 
 // Anything that means something in a paste, or that can't be seen.
@@ -247,8 +242,8 @@ test "the lists paste back as the same district, whatever its name" (picks: List
 
   // A short name is the likeliest to be taken for something else.
   for size in [1, 2, 3, parts.size] {
-    first = slimmed(islands_named(parts[..min(size, parts.size)].join("")))
-    second = slimmed(Format.lists.write(first))
+    first = slim_of(islands_named(parts[..min(size, parts.size)].join("")), step: 0)
+    second = slim_of(Format.lists.write(first), step: 0)
     expect second.figures.map(it => (as_it_reads(it.name), it.area(), it.rings.size))
       == [(as_it_reads(first.figures[0].name), first.figures[0].area(), 2)]
   }
@@ -256,7 +251,7 @@ test "the lists paste back as the same district, whatever its name" (picks: List
 
 test "the name of a town on the map's edge isn't cut off" {
   text = "Big: 0,0 360,0 360,200 0,200\nSaint Augustine Beach: 1,100 3,100 3,102 1,102"
-  drawing = Format.svg.write(slimmed(text))
+  drawing = Format.svg.write(slim_of(text, step: 0))
 
   // In Chromium, this name is just over 91 pixels wide, and it's centered 2 from the edge.
   left = drawing.cut_text("viewBox='").1?.cut(' ').0.to_int() else panic("there's no viewBox")
@@ -269,7 +264,7 @@ type Letters = Int where 1 <= it <= 40
 test "every name is within the drawing" (x: Across, letters: Letters, is_tiny: Bool) {
   (name, right) = ("N".repeat(letters), x + if is_tiny { 2 } else { 20 })
   town = "{name}: {x},10 {right},10 {right},30 {x},30"  // This is clear of Big's name.
-  drawing = Format.svg.write(slimmed("Big: 0,0 360,0 360,200 0,200\n{town}"))
+  drawing = Format.svg.write(slim_of("Big: 0,0 360,0 360,200 0,200\n{town}", step: 0))
   box = (drawing.cut_text("viewBox='").1 else "").words().list()
   (left, width) =
     (box[0].to_float() else panic("no left"), box[2].to_float() else panic("no width"))

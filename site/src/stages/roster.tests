@@ -2,7 +2,7 @@ import random
 import ../output/columns
 import ../pipeline { Options, Traced }
 import ../slim { Slim, Step }
-import ../test_support/precincts { squares }
+import ../test_support/geojson { squares }
 
 // There's a word for each district, and "-" is no value.
 fn values(words: Str) -> List<Value?> {

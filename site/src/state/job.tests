@@ -1,5 +1,7 @@
 // No control drops the merges, unless they're split or the reporter agrees.
+import json
 import test_tabs { BrowserTab, css, open_tab, wait }
+import ../test_support/geojson { squares }
 import ../test_support/visits { open_map, paste_in, press }
 
 with test_tabs
@@ -42,23 +44,15 @@ test "a paste asks before it drops a merge, and the sample before it replaces a 
 }
 
 // Squares in a row, with a `name` and a `code` each.
-fn squares(count: Size) -> Text {
-  features: List<Text> = List.filled_by(count, at => {
-    ring = "[[{at},0],[{at + 1},0],[{at + 1},1],[{at},1]]"
-    `{"properties":{"name":"`
-      + "ABCD"[at..at + 1]
-      + `","code":"`
-      + "xyzw"[at..at + 1]
-      + `"},`
-      + `"geometry":{"type":"Polygon","coordinates":[`
-      + ring
-      + "]}}"
+fn coded_squares(count: Size) -> Text {
+  properties = List.filled_by(count, at => {
+    json.fill(`{"name":?,"code":?}`, "ABCD"[at..at + 1], "xyzw"[at..at + 1])
   })
 
-  `{"type":"FeatureCollection","features":[` + features.join(",") + "]}"
+  squares(properties, across: count)
 }
 
-fn open_squares(count: Size) -> BrowserTab { open_map(squares(count)) }
+fn open_squares(count: Size) -> BrowserTab { open_map(coded_squares(count)) }
 
 test "another naming property asks first, and Escape puts the old one back" {
   set_time_limit(120s)
@@ -144,7 +138,7 @@ test "with no merges, only the sample asks" {
   tab = open_squares(4)
   tab.add_file("nord.txt", "text/plain", nord.bytes)
   for control in [Control.name_by_code, :read_paste, :open_file, :drop_file, :use_sample] {
-    paste_in(tab, squares(2))
+    paste_in(tab, coded_squares(2))
     control.work(tab)
     expect question_in(tab).is_empty() == (control is not :use_sample)
   }
@@ -195,7 +189,7 @@ test "a paste that's refused leaves the merges, and declining another leaves its
 test "declining keeps a long paste, even one that's the same as the map's" {
   set_time_limit(120s)
   tab = open_squares(4)
-  long: Text = squares(3) + " ".repeat(200_000)
+  long: Text = coded_squares(3) + " ".repeat(200_000)
   tab.type("Outlines", "")
   tab.paste("Outlines", long)
   press(tab, "Read outlines")

@@ -1,23 +1,6 @@
 // Maps with properties, for the tests that export them or merge by them.
 import json
-
-// Squares that are 10 on a side, in rows from the least corner, with these properties.
-pub fn squares(properties: [Text], across: Int = 3) -> Text {
-  features = List.filled_by(properties.size, at => {
-    (x, y) = (at % across * 10, at / across * 10)
-    feature(properties[at], "[{x},{y}],[{x + 10},{y}],[{x + 10},{y + 10}],[{x},{y + 10}]")
-  })
-
-  collection(features)
-}
-
-pub fn feature(properties: Str, ring: Str) -> Text {
-  `{"properties":` + properties + `,"geometry":{"type":"Polygon","coordinates":[[` + ring + "]]}}"
-}
-
-pub fn collection(features: [Text]) -> Text {
-  `{"type":"FeatureCollection","features":[` + features.join(",") + "]}"
-}
+import ./geojson { squares }
 
 pub fn six_precincts() -> Text {
   squares([

@@ -1,8 +1,8 @@
 import random
 import test_tabs { BrowserTab, css, wait }
 import ../state/desk { Stage }
+import ../test_support/geojson { feature, feature_collection }
 import ../test_support/piles { pile }
-import ../test_support/precincts { collection, feature }
 import ../test_support/visits { districts_in, merge_by, open_county, open_map, paste_in }
 
 with test_tabs
@@ -40,7 +40,7 @@ test "a county that its wards all but cover is warned of, except while it's merg
 
 test "a county that a property only renames is still warned of, under its new name" {
   set_time_limit(120s)
-  tab = open_map(collection([
+  tab = open_map(feature_collection([
     feature(`{"name":"County","zone":"X"}`, "[0,0],[100,0],[100,100],[0,100]"),
     feature(`{"name":"West","zone":"Y"}`, "[0,0],[50,0],[50,100],[0,100]"),
     feature(`{"name":"East","zone":"Y"}`, "[50,0],[100,0],[100,99],[50,99]"),

@@ -1,7 +1,7 @@
 import test_tabs { BrowserTab, css, wait }
 import ../output/formats { Format }
 import ../test_support/coasts { coast, landmarks_in }
-import ../test_support/precincts { collection, feature }
+import ../test_support/geojson { feature, feature_collection }
 import ../test_support/visits { districts_in, export_of, merge_by, open_map, paste_in, press }
 
 with test_tabs
@@ -132,7 +132,7 @@ test "a size that's chosen while a snap is being worked out loses neither" {
 
 // Main is 100 square pixels, and the two rocks are 1 and 9.
 fn rocks() -> Text {
-  collection([
+  feature_collection([
     feature(`{"name":"Main","code":"m","ward":1,"votes":100}`, "[0,0],[10,0],[10,10],[0,10]"),
     feature(`{"name":"Rock","code":"r","ward":2,"votes":20}`, "[359,0],[360,0],[360,1],[359,1]"),
     feature(`{"name":"Skerry","code":"s","ward":2,"votes":3}`, "[90,0],[93,0],[93,3],[90,3]"),

@@ -1,6 +1,7 @@
 import random
 import test_tabs { BrowserTab, css, open_tab, wait }
-import ../test_support/precincts { four_in_a_row, six_precincts, squares }
+import ../test_support/geojson { squares }
+import ../test_support/precincts { four_in_a_row, six_precincts }
 import ../test_support/readers { read_geojson }
 import ../test_support/visits {
   choose_five, county, districts_in, export_of, merge_by, open_county, open_map, paste_in, press,

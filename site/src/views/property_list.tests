@@ -1,5 +1,6 @@
 import test_tabs { BrowserTab, css, wait }
-import ../test_support/precincts { carried_in, six_precincts, squares }
+import ../test_support/geojson { squares }
+import ../test_support/precincts { carried_in, six_precincts }
 import ../test_support/visits {
   choose_five, districts_in, export_of, open_map, paste_in, press, reports_in,
 }

@@ -5,12 +5,8 @@ import ../pipeline { Options, Plan, Traced }
 import ../slim { Slim, Step, last_step, usual_step }
 import ../stages/islands { Cutoff }
 import ../test_support/coasts { coast, landmarks_in }
+import ../test_support/pastes { slim_of }
 import ../test_support/readers { read_geojson }
-
-fn slim_of(text: Str, cutoff: Cutoff, step: Step = usual_step) -> Slim {
-  traced = Traced.of(text, Options {})
-  Slim.at(traced.plan(cutoff: cutoff), traced.grid, step)
-}
 
 fn count_of(text: Str, cutoff: Cutoff) -> Int {
   Traced.of(text, Options {}).plan(cutoff: cutoff).dropped.count
@@ -28,7 +24,7 @@ test "each size drops just its islands from every export, wherever the slider is
 
   expect count_of(coast, cutoff) == count
   for step in [Step(0), usual_step, last_step] {
-    slim = slim_of(coast, cutoff, step: step)
+    slim = slim_of(coast, cutoff: cutoff, step: step)
     expect read_geojson(Format.geojson.write(slim)).map(it => it.pieces.size) == pieces
     for format in Format.all {
       expect landmarks_in(format, format.write(slim))
@@ -38,14 +34,15 @@ test "each size drops just its islands from every export, wherever the slider is
 }
 
 test "the drawing keeps its frame and its scale, and a district that loses nothing its path" {
-  whole = Format.svg.write(slim_of(coast, :keep_all))
+  whole = Format.svg.write(slim_of(coast, cutoff: :keep_all))
   expect whole.lines()[2].starts_with("<path data-name='West'")
-  expect Format.svg.write(slim_of(coast, :one)).lines()[..3] == whole.lines()[..3]
+  expect Format.svg.write(slim_of(coast, cutoff: :one)).lines()[..3] == whole.lines()[..3]
 }
 
 test "two sizes that drop the same islands give the same exports" {
   format = each(Format.all)
-  expect format.write(slim_of(coast, :sixteen)) == format.write(slim_of(coast, :sixty_four))
+  expect format.write(slim_of(coast, cutoff: :sixteen))
+    == format.write(slim_of(coast, cutoff: :sixty_four))
 }
 
 test "a merge makes one island of two pieces that touched" {
@@ -64,14 +61,15 @@ test "an island that snapping joins to its neighbor stays" {
 
 test "a dropped island no longer blocks a shortcut" {
   text = "A:\n0,0 360,0 360,100 180,90 0,100 0,0\n179,95 181,95 180,96 179,95"
-  expect [Cutoff.keep_all, :four].map(it => slim_of(text, it, step: last_step).point_count())
-    == [8, 4]
+  expect [Cutoff.keep_all, :four].map(
+    it => slim_of(text, cutoff: it, step: last_step).point_count()
+  ) == [8, 4]
 }
 
 test "a label moves off an island that's dropped" {
   text = "A: 0,0 360,0 360,100 0,100\nB:\n0,100 200,100 200,101 0,101 0,100\n300,150 307,150 307,157 300,157 300,150"
   heights = [Cutoff.keep_all, :sixty_four].map(
-    it => read_geojson(Format.geojson.write(slim_of(text, it)))[1].label.1
+    it => read_geojson(Format.geojson.write(slim_of(text, cutoff: it)))[1].label.1
   )
   expect 150.0 < heights[0] < 157.0 and 100.0 < heights[1] < 101.0
 }

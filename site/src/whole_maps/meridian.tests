@@ -3,17 +3,15 @@ import random
 import ../input/grid { Axes }
 import ../output/formats { Format }
 import ../pipeline { Options, SnapStep, Traced, snap_pixels }
-import ../slim { Slim, usual_step }
+import ../slim { Slim }
 import ../test_support/globe { alaska, half_the_world_apart }
+import ../test_support/pastes { slim_of }
 import ../test_support/quilts { patch_size, quilt }
 import ../test_support/readers { Drawn, Spot, read_geojson }
 
 const mainland: List<Spot> = [(-170.5, 52.5), (-170.5, 58.5), (-160.5, 52.5), (-160.5, 58.5)]
 
-fn exported(text: Str, axes: Axes? = none) -> List<Drawn> {
-  traced = Traced.of(text, Options { axes })
-  read_geojson(Format.geojson.write(Slim.at(traced.plan(), traced.grid, usual_step)))
-}
+fn as_exported(slim: Slim) -> List<Drawn> { read_geojson(Format.geojson.write(slim)) }
 
 // The corners of each of a district's rings, from west to east.
 fn corners(district: Drawn) -> List<List<Spot>> {
@@ -28,7 +26,7 @@ fn turns_at(spot: Spot, ring: [Spot]) -> Bool {
 }
 
 test "an island beyond the meridian is brought round to its mainland" {
-  [main, attu] = exported(alaska) else panic("there aren't two districts")
+  [main, attu] = as_exported(slim_of(alaska)) else panic("there aren't two districts")
   expect corners(attu) == [[(-187.5, 52.5), (-186.5, 53.5), (-185.5, 52.5)]]
   expect corners(main) == [mainland] and not main.is_tiny and not attu.is_tiny
   expect 52.5 < attu.label.1 < 53.5 - (attu.label.0 + 186.5).abs()
@@ -41,19 +39,19 @@ test "a district that was cut along the meridian is one piece" {
   text = "Viti: 177.5,-18 178.5,-18 178.5,-17.5 177.5,-17.5\n"
     + "Taveuni\tMULTIPOLYGON(((179 -17,180 -17,180 -16,179 -16,179 -17)),"
     + "((-180 -17,-179.5 -17,-179.5 -16,-180 -16,-180 -17)))"
-  expect exported(text).map(it => corners(it)) == [
+  expect as_exported(slim_of(text)).map(it => corners(it)) == [
     [[(177.5, -18.0), (177.5, -17.5), (178.5, -18.0), (178.5, -17.5)]],
     [[(179.0, -17.0), (179.0, -16.0), (180.5, -17.0), (180.5, -16.0)]],
   ]
 }
 
 test "numbers that are set to x, y aren't moved" {
-  expect exported(alaska, axes: each(Axes.y_up, Axes.y_down)).map(it => corners(it))
+  expect as_exported(slim_of(alaska, axes: each(Axes.y_up, Axes.y_down))).map(it => corners(it))
     == [[mainland], [[(172.5, 52.5), (173.5, 53.5), (174.5, 52.5)]]]
 }
 
 test "nor is a map whose empty band is exactly 180 degrees wide" {
-  expect exported(half_the_world_apart).map(it => corners(it)) == [
+  expect as_exported(slim_of(half_the_world_apart)).map(it => corners(it)) == [
     [[(-100.5, 10.0), (-100.5, 20.0), (-90.0, 10.0), (-90.0, 20.0)]],
     [[(90.0, 10.0), (90.0, 20.0), (100.5, 10.0), (100.5, 20.0)]],
   ]
@@ -68,14 +66,14 @@ test "nor is one whose band is that wide between decimals that a computer can't 
 
 test "nor is one with a belt round the globe, which would vanish" {
   text = "Tropics: -180,-23.5 180,-23.5 180,23.5 -180,23.5\nAttu: 172.5,52.5 174.5,52.5 173.5,53.5"
-  expect corners(exported(text)[0])
+  expect corners(as_exported(slim_of(text))[0])
     == [[(-180.0, -23.5), (-180.0, 23.5), (180.0, -23.5), (180.0, 23.5)]]
 }
 
 test "districts that meet at the meridian are neighbors, and in a tie the positive side moves" {
   text = "A: 179,0.5 180,0.5 180,2 179,2\nB: -180,0.5 -179,0.5 -179,2 -180,2"
   expect layout(Traced.of(text, Options {})) == ["A: 1", "B: 1", "A|B"]
-  expect corners(exported(text)[0])
+  expect corners(as_exported(slim_of(text))[0])
     == [[(-181.0, 0.5), (-181.0, 2.0), (-180.0, 0.5), (-180.0, 2.0)]]
 }
 
@@ -119,7 +117,8 @@ test "islands anywhere on the globe are exported where they belong" (isles: Isle
     moved.map(((x, y)) => (F64(x), F64(y))).sorted()
   })
 
-  expect exported(lines.join("\n\n"), axes: axes).flat_map(it => corners(it)) == expected
+  expect as_exported(slim_of(lines.join("\n\n"), axes: axes)).flat_map(it => corners(it))
+    == expected
 }
 
 // Each district's pieces and holes, and who is beside each shared border.
