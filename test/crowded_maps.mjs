@@ -4,7 +4,7 @@
 import assert from "node:assert/strict";
 import { fileURLToPath } from "node:url";
 import { withPage } from "./support/chromium.mjs";
-import { catchCopies, click, enter, timed, waitForDistricts } from "./support/steps.mjs";
+import { withSlimmer } from "./support/steps.mjs";
 
 const words = ["Precinct", "WWWW", "mmm", "I", "St. Agnes", "Щёлково", "шишми", "北区", "حي", "@%&", "🌲"];
 
@@ -44,11 +44,6 @@ function pastedText(rectangles, isPlain) {
     return `${name} ${at}: ${x},${y} ${right},${y} ${right},${top} ${x},${top}`;
   });
   return lines.join("\n");
-}
-
-// This runs in the page. The map before may have had as many districts, so it can't go by those.
-async function waitUntilIdle() {
-  while (document.querySelector(".working")) await new Promise((resolve) => setTimeout(resolve, 50));
 }
 
 // This runs in the blank page, and shows the file at a phone's size, in a reader's font.
@@ -105,21 +100,12 @@ function check({ view, names, boxes, circles }, tiny) {
 }
 
 const exports = [];
-await withPage(process.env.SITE, async (inPage) => {
-  await inPage(waitForDistricts, 15);
-  await inPage(catchCopies);
+await withSlimmer(async (page) => {
   for (const [number, rectangles] of maps.entries()) {
-    await inPage(click, "Paste your own");
-    await inPage(enter, "Outlines", pastedText(rectangles, number < 5));
-    await inPage(click, "Read outlines");
-    await inPage(waitUntilIdle);
-    await inPage(waitForDistricts, rectangles.length);
-    await timed(`export ${rectangles.length} districts`, async () => {
-      for (const button of ["Export", "SVG", "Copy it"]) await inPage(click, button);
-    });
-
-    const count = await inPage(() => document.querySelector("#left-out")?.textContent ?? "0");
-    const [text, phone] = [await inPage(() => window.copied), await inPage(measure, ".phone svg")];
+    await page.paste(pastedText(rectangles, number < 5), rectangles.length);
+    const text = await page.exported("SVG");
+    const count = (await page.textOf("#left-out")) ?? "0";
+    const phone = await page.run(measure, ".phone svg");
     exports.push({ rectangles, text, phone, leftOut: parseInt(count.replace(",", "")) });
   }
 });

@@ -4,8 +4,7 @@
 // has 400,000, in two halves that each fit but that have slid apart. The last has 484,000, which
 // straddle the 180th meridian and are written with decimal commas.
 import assert from "node:assert/strict";
-import { withPage } from "./support/chromium.mjs";
-import { catchCopies, click, enter, timed, waitForDistricts } from "./support/steps.mjs";
+import { timed, withSlimmer } from "./support/steps.mjs";
 
 const maps = [
   { side: 20, pointsPerEdge: 200, error: 0.00002 },
@@ -89,22 +88,14 @@ function check(features, { side, error, slide, straddles }) {
   assert.equal([...points.values()].filter((names) => names.length >= 3).length, (side - 1) ** 2);
 }
 
-await withPage(process.env.SITE, async (inPage) => {
-  await timed("sample", () => inPage(waitForDistricts, 15));
-  await inPage(catchCopies);
+await withSlimmer(async (page) => {
   for (const map of maps) {
-    await inPage(click, "Paste your own");
-    const text = pastedText(map);
-    await timed("paste", () => inPage(enter, "Outlines", text));
-    await inPage(click, "Read outlines");
-    await timed("pipeline", () => inPage(waitForDistricts, map.side ** 2));
-    await inPage(click, "Export");
-    assert.equal(await inPage(() => document.querySelector("#upsets, #covered")?.textContent), undefined);
-    await inPage(click, "GeoJSON");
+    await page.paste(pastedText(map), map.side ** 2);
+    await page.click("Export", "GeoJSON");
+    assert.equal(await page.textOf("#upsets, #covered"), undefined);
     for (const position of ["0", "34", "66"]) {
-      await timed(`slider at ${position}`, () => inPage(enter, "How far borders may move", position));
-      await inPage(click, "Copy it");
-      check(JSON.parse(await inPage(() => window.copied)).features, map);
+      await timed(`slider at ${position}`, () => page.enter("How far borders may move", position));
+      check(JSON.parse(await page.exported("GeoJSON")).features, map);
     }
   }
 });

@@ -2,8 +2,7 @@
 // Pastes 3,000 squares into the built page, merges them by a property, and checks the exported sums.
 // It does that once with three properties, and once with a hundred.
 import assert from "node:assert/strict";
-import { withPage } from "./support/chromium.mjs";
-import { catchCopies, choose, click, enter, timed, waitForDistricts } from "./support/steps.mjs";
+import { timed, withSlimmer } from "./support/steps.mjs";
 
 const [rows, columns] = [50, 60];
 
@@ -21,37 +20,26 @@ function pastedText(extraKeys) {
   return JSON.stringify({ type: "FeatureCollection", features });
 }
 
-await withPage(process.env.SITE, async (inPage) => {
-  async function exported() {
-    for (const button of ["Export", "GeoJSON", "Copy it"]) await inPage(click, button);
-    return JSON.parse(await inPage(() => window.copied)).features;
-  }
+await withSlimmer(async (page) => {
+  const exported = async () => JSON.parse(await page.exported("GeoJSON")).features;
 
-  await inPage(waitForDistricts, 15);
-  await inPage(catchCopies);
   for (const extras of [0, 97]) {
     const extraKeys = Array.from({ length: extras }, (_, at) => `p${at}`);
-    await inPage(click, "Paste your own");
-    await inPage(enter, "Outlines", pastedText(extraKeys));
-    await timed("pipeline", async () => {
-      await inPage(click, "Read outlines");
-      if (extras > 0) await inPage(click, "Replace the map");
-      await inPage(waitForDistricts, rows * columns);
-    });
+    await page.paste(pastedText(extraKeys), rows * columns, extras > 0 ? "Replace the map" : null);
 
-    await inPage(click, "Merge");
+    await page.click("Merge");
     const milliseconds = await timed("merge and add up", async () => {
-      await inPage(choose, ".by-property select", "row");
-      await inPage(click, "Merge by it");
-      await inPage(waitForDistricts, rows);
-      await inPage(click, "Export");
-      await inPage(choose, "[aria-label=votes]", "Add up");
+      await page.choose(".by-property select", "row");
+      await page.click("Merge by it");
+      await page.waitForDistricts(rows);
+      await page.click("Export");
+      await page.choose("[aria-label=votes]", "Add up");
     });
     assert(milliseconds < 10_000);
 
     const addedKeys = extraKeys.slice(0, 20);
     await timed(`add up ${addedKeys.length} more`, async () => {
-      for (const key of addedKeys) await inPage(choose, `[aria-label=${key}]`, "Add up");
+      for (const key of addedKeys) await page.choose(`[aria-label=${key}]`, "Add up");
     });
 
     const features = await exported();
@@ -63,10 +51,10 @@ await withPage(process.env.SITE, async (inPage) => {
     });
   }
 
-  await inPage(click, "Merge");
+  await page.click("Merge");
   await timed("split all", async () => {
-    for (const button of ["Split all", "Split them"]) await inPage(click, button);
-    await inPage(waitForDistricts, rows * columns);
+    await page.click("Split all", "Split them");
+    await page.waitForDistricts(rows * columns);
   });
   const votes = (await exported()).map((feature) => feature.properties.votes);
   assert.deepEqual(votes, Array.from(votes, (_, at) => (at % columns) + 1));
