@@ -1,4 +1,5 @@
 import ../test_support/pastes { complaint }
+import ./paste
 
 const triangle: List<Position> = [
   Position { x: 0.0, y: 0.0 },
@@ -524,4 +525,27 @@ test "every district keeps its own points, or the first line that has two is ref
   } else {
     expect read(text) == expected
   }
+}
+
+test "a slip is reported before a misplaced note, and that before a name with no points" {
+  text = "A:\n0,0 10,0\n# corner\n10,10 0,10\n"
+  expect complaint("{text}B: 20,0 30,0 30,x") == "Line 5: “x” isn't a coordinate."
+  expect complaint(text + each("B: 20,0 30,0 30,10", "B:"))
+    .starts_with("Line 3: that note is between two points of one district.")
+}
+
+test "a plain outline after a WKT shape belongs to it only if that has a name" {
+  text = "A\tCURVEPOLYGON((0 0,10 0,10 10,0 10,0 0))\n"
+    + "B POLYGON M ((10 0 7,20 0 7,20 10 7,10 10 7))\n30,0 35,0 35,5 30,5"
+  expect areas_in(text) == ["A=100", "B=100+25"]
+  unnamed = text.replace("B ", "")
+  expect areas_in(unnamed) == ["A=100", "=100", "=25"]
+  expect paste.read(unnamed).shapes.map(it => it.name) == ["A", "District 2", "District 3"]
+}
+
+test "a third column is a height only if bare commas divide the columns" {
+  text = "A:\n0,0,5\n10,0,5\n10,10,5\n0,10,5"
+  expect areas_in(text) == ["A=100"]
+  expect complaint(text.replace(",", each("\t", ", ")))
+    == "Line 2: each point needs two numbers, and one is left over."
 }

@@ -1,7 +1,7 @@
 // No control drops the merges, unless they're split or the reporter agrees.
 import json
 import test_tabs { BrowserTab, css, open_tab, wait }
-import ../test_support/geojson { squares }
+import ../test_support/geojson { feature, feature_collection, squares }
 import ../test_support/visits { open_map, paste_in, press }
 
 with test_tabs
@@ -210,4 +210,38 @@ test "declining a new naming property doesn't lose a choice that was waiting wit
   press(tab, "Keep my work")
   expect question_in(tab) == "" and names_in(tab) == ["A + B", "C"]
   expect tab.value("The numbers are") == "y_down" and tab.value("Name districts by") == "name"
+}
+
+// From snap 7 on, A and B snap together, and one of them would vanish.
+fn open_twins() -> BrowserTab {
+  tab = open_map(feature_collection([
+    feature(`{"name":"A","code":"x"}`, "[0,0],[360,0],[360,360],[0,360]"),
+    feature(`{"name":"B","code":"y"}`, "[0.2,0.2],[360.2,0.2],[360.2,360.2],[0.2,360.2]"),
+    feature(`{"name":"C","code":"z"}`, "[0,-40],[40,-40],[40,-20]"),
+    feature(`{"name":"D","code":"w"}`, "[90,-40],[130,-40],[130,-20]"),
+  ]))
+
+  merge_in(tab, ["C", "D"])
+  tab
+}
+
+test "a choice that's refused says why, even if a naming property was declined after it" {
+  set_time_limit(120s)
+  has_paste_waiting = each(false, true)
+  tab = open_twins()
+  tab.type("Outlines", "A\n0,0 1,x")
+  tab.click("Snap")
+  tab.type("Snap distance", "8")
+  tab.click("Paste")
+  tab.type("Name districts by", "code")
+  if has_paste_waiting { tab.click("Read outlines") }
+  wait(1s)
+  press(tab, "Keep my work")
+
+  // The choice goes behind the paste, so its reason is the one that's left.
+  if has_paste_waiting { press(tab, "Replace the map") }
+  expect tab.has_text(css(".alert.danger"), "would vanish.")
+  expect tab.value("Name districts by") == "name"
+  tab.click("Snap")
+  expect tab.value("Snap distance") == "5"
 }

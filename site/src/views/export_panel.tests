@@ -1,5 +1,5 @@
 import test_tabs { BrowserTab, css, open_tab, wait }
-import ../test_support/crowds { county_of_precincts, grid_of_precincts }
+import ../test_support/crowds { county_of_precincts, grid_of_precincts, square }
 import ../test_support/readers { circles_drawn, names_drawn }
 import ../test_support/visits { export_of, open_county, open_map, paste_in }
 
@@ -32,6 +32,18 @@ test "the text that's shown follows the format" {
   expect tab.has_text(css("aside"), `{"type":"Topology"`)
   tab.click("GeoJSON")
   expect tab.has_text(css("aside"), `{"type":"FeatureCollection"`)
+}
+
+test "a text that's too long isn't shown, and a shorter format of the same map is" {
+  set_time_limit(240s)
+  squares = List.filled_by(900, at => square("P{at}", at % 30 * 12, at / 30 * 12, 12))
+  tab = open_map(squares.join("\n"))
+  for button in ["Export", "GeoJSON", "Show the text"] { tab.click(button) }
+  too_long = "It's too long to show here, but you can copy or download it."
+  expect tab.is_visible(too_long)
+  tab.click("Lists")
+  expect not tab.is_visible(too_long)
+  expect tab.texts(css("aside pre")).join("").starts_with("P0: # label 6,6 ")
 }
 
 // Checks that the phone and the SVG agree, and returns how many names and circles they have.

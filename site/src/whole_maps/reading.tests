@@ -2,6 +2,7 @@
 import ../geometry/ring { area }
 import ../pipeline { Options, Traced }
 import ../test_support/geojson { feature_of, geometry_collection }
+import ../test_support/pastes { complaint, slim_of }
 import ../test_support/summaries { pieces, shared_borders }
 
 const west = "POLYGON((0 0,10 0,10 10,0 10,0 0))"
@@ -95,4 +96,19 @@ test "a district has just the ground that any of its polygons has" (tiles: Tiles
     expect (ground * traced.grid.real_length(1.0).powi(2)).is_near(F64(units), 1e-6)
     expect traced.upsets.is_empty() and not traced.has_overlaps
   }
+}
+
+// The area of each ring of each district, in the units that were pasted.
+fn areas_of(text: Str) -> List<List<F64>> {
+  slim = slim_of(text)
+  cell_area = slim.grid.real_length(1.0).powi(2)
+  slim.figures.map(it => it.rings.map(points => (area(points) * cell_area).round_to(6)))
+}
+
+test "two points after a closed outline are more of it, but three are another outline" {
+  closed = "0,0 10,0 10,10 0,0\n"
+  expect areas_of("{closed}-10,0 0,-10") == [[50.0, 50.0]]
+  expect complaint("{closed}\n-10,0 0,-10")
+    == "District 2 has an outline with fewer than three points."
+  expect areas_of("{closed}-10,0 -10,-10 0,-10") == [[50.0], [50.0]]
 }
