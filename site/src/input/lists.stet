@@ -1,14 +1,14 @@
 // Reads plain coordinate lists and WKT: a district's name, and then its points.
 import unicode
 import ../problem { Problem }
+import ./line { Line }
+import ./names
+import ./notes
 import ./rows
-import ./shape { Position, Shape, read_coordinate }
+import ./shape { Position, Shape }
 import ./wkt
+import ./words { point_size, positions_in, separators, words_of }
 
-// Between this invisible word joiner and a last colon, a line is a name, whatever it looks like.
-pub const name_mark = "\u{2060}"
-
-type Line { number: Size, text: Str }
 type Row { line: Line, point: Position }
 
 // The lines of the first and the last of some points.
@@ -32,144 +32,78 @@ type Reader {
   has_just_opened: Bool = false,
 }
 
+// A `name` may have points after it. A `row` is a point that may be from a spreadsheet.
+type LineKind = note | wkt | row(Position) | blank | name | points
+
 pub fn read(text: Str) -> List<Shape> {
-  var reader = Reader {}, notes = List<Line>()
+  var reader = Reader {}, skipped = List<Line>()
   for index, untrimmed in text.lines() {
     line = Line { number: index + 1, text: unicode.trim(untrimmed) }
-    if line.text == "#" or line.text.starts_with("# ") {
-      if holds_a_shape(line.text) { fail line.misplaced_note("holds a WKT shape") }
-      notes.push(line)
-      continue
-    }
-
-    if reader.hold(line) { continue }
-    if not reader.held.is_empty() { reader.read_held(is_list(line.text)) }
-    reader.read_line(line.text, line.number) catch problem { fail line.blamed_for(problem) }
+    kind = reader.kind_of(line.text)
+    if kind is not (:note | :row(_)) { reader.read_held(kind is :points) }
+    if kind is :note { skipped.push(line) }
+    reader.read_line(line, kind) catch problem { fail line.blamed_for(problem) }
   }
 
   reader.read_held(false)
   if reader.depth > 0 { fail reader.cut_short() }
   reader.end_ring()
-  if notes.first_where(note => reader.is_amid_a_shape(note.number)) is some(note) {
-    fail note.misplaced_note("is between two points of one district")
+  if skipped.first_where(note => reader.is_amid_a_shape(note.number)) is some(note) {
+    fail note.blamed_for(notes.misplaced("is between two points of one district"))
   }
 
   reader.shapes
 }
 
-// A note may also speak of a shape, as "# One polygon (north, south)" does.
-fn holds_a_shape(note: Str) -> Bool {
-  start = wkt.find_start(note) else return false
-  words = words_of(start.body)
-  goes_on_below = not start.body.has(')') and words.all(is_number)
-  goes_on_below or words.count(is_number) >= 4
+// The first that fits is the line's kind.
+fn Reader.kind_of(self, line: Str) -> LineKind {
+  if notes.is_note(line) { return :note }
+  if @depth > 0 { return :wkt }
+  if @ring.is_empty() and rows.point_in(line) is some(point) { return :row(point) }
+  if line.is_empty() { return :blank }
+  if wkt.find_start(line) is not none and not names.is_marked(line) { return :wkt }
+  if names.starts_with_a_name(line) { :name } else { :points }
 }
 
-fn is_number(word: Str) -> Bool { word.to_float() is not none }
+fn Reader.read_line(edit self, line: Line, kind: LineKind) {
+  from line
+
+  if kind is :wkt | :name | :points and wkt.is_empty_shape(line.text) {
+    fail Problem { message: "that shape has no points." }
+  }
+
+  match kind {
+    :note => notes.check_holds_no_shape(line.text)
+    :wkt => @read_wkt(line.text, line.number)
+    :row(point) => @held.push(Row { line, point })
+    :blank => @end_ring()
+    :name => {
+      (name, rest) = names.split_off(line.text)
+      @start_shape(name)
+      match rows.point_in(rest.trim()) {
+        some(point) => @held.push(Row { line: Line { ..line, text: rest.trim() }, point })
+        none => @read_list(rest, line.number)
+      }
+    }
+    :points => @read_list(line.text, line.number) catch problem {
+      fail names.with_advice(problem, line.text)
+    }
+  }
+}
 
 fn Reader.is_amid_a_shape(self, number: Size) -> Bool {
   next = @shape_spans.partition_point(span => span.last < number)
   @shape_spans.get(next) is some(span) and span.first < number
 }
 
-fn Line.misplaced_note(self, fault: Str) -> Problem {
-  @blamed_for(Problem {
-    message: "that note {fault}. If it names a district, take off the “#” and put a colon after "
-      + "the name. Otherwise, remove it.",
-  })
-}
-
-fn Line.blamed_for(self, problem: Problem) -> Problem {
-  Problem { message: "Line {@number}: {problem.message}" }
-}
-
-// Returns false if the line isn't a row, or its outline already has a line that isn't.
-fn Reader.hold(edit self, line: Line) -> Bool {
-  from line
-
-  if @depth > 0 or not @ring.is_empty() { return false }
-  @held.push(Row { line, point: rows.point_in(line.text) else return false })
-  true
-}
-
 fn Reader.read_held(edit self, is_followed_by_list: Bool) {
+  if @held.is_empty() { return }
   held = replace(edit @held, [])
   count = rows.count_in_outlines(held.map(row => row.point), is_followed_by_list)
   for row in held[..count] { @add_point(row.point, row.line.number) }
   for row in held[count..] {
     @read_list(row.line.text, row.line.number) catch problem { fail row.line.blamed_for(problem) }
   }
-}
-
-fn Reader.read_line(edit self, line: Str, number: Size) {
-  from line
-
-  if line.is_empty() and @depth == 0 { return @end_ring() }
-  if @depth == 0 and line.strip_prefix(name_mark)?.strip_suffix(":") is some(name) {
-    return @start_shape(name)
-  }
-
-  if wkt.is_empty_shape(line) { fail Problem { message: "that shape has no points." } }
-  if @depth > 0 or wkt.find_start(line) is not none {
-    @read_wkt(line, number)
-  } else if line.cut_last(':') is (name, some(rest)) {
-    if name.split(':').any(starts_with_two_points) {
-      fail Problem { message: "there are points before a name. Start each district on a new line." }
-    }
-
-    @start_shape(name.trim())
-    if not @hold(Line { number, text: rest.trim() }) { @read_list(rest, number) }
-  } else if is_name(line) {
-    if needs_colon(line) { fail neither_point_nor_name(line) }
-    @start_shape(line)
-  } else {
-    @read_list(line, number) catch problem {
-      // A line such as "12" or "12, North" has no point in it, so it may be meant as a name.
-      if words_of(line).count(word => word.bytes.any(byte => byte.is_digit())) >= 2 { fail problem }
-      fail Problem {
-        message: "{problem.message} If that line is a name, it needs a colon after it.",
-      }
-    }
-  }
-}
-
-fn starts_with_two_points(text: Str) -> Bool {
-  words = words_of(text)
-  words.size >= 4 and words[..4].all(is_number)
-}
-
-// Without one, "-73.6.40.6" and "NaN,NaN" are more likely to be bad points than names.
-fn needs_colon(name: Str) -> Bool {
-  not name.chars.any(unicode.is_letter)
-    or name.trim_chars(separators).find_in(cell_dividers) is not none
-}
-
-fn neither_point_nor_name(line: Str) -> Problem {
-  Problem {
-    message: "“{line.first_bytes(40)}” isn't a point. A name with no letter, or with a comma, "
-      + "semicolon or tab in it, needs a colon after it.",
-  }
-}
-
-// Whether the line has nothing but points.
-fn is_list(line: Str) -> Bool {
-  not (line.is_empty() or wkt.find_start(line) is not none or line.has(':') or is_name(line))
-}
-
-// "1st Ward" and "Ward 1" are names, but "1O.5, 40.2" and "l0.5, 40.2" are points with slips in.
-fn is_name(line: Str) -> Bool {
-  words = words_of(line)
-  first = words.first() else return false
-  if is_number(first) { return false }
-  if words.size == 1 { return true }
-  last = words[words.size - 1]
-  if first[0] is '0'..='9' | '-' | '.' and is_number(last) { return false }
-  not (is_nearly_a_number(first) and is_nearly_a_number(last))
-}
-
-fn is_nearly_a_number(word: Str) -> Bool {
-  strays = word.char_count() - word.bytes.count(byte => byte is '0'..='9' | '-' | '.')
-  strays <= 1 and word.bytes.any(byte => byte.is_digit())
 }
 
 const list_brackets = ascii_set("()[]")
@@ -267,29 +201,6 @@ fn Reader.cut_short(self) -> Problem {
   Problem { message: "“{label}” is missing a closing bracket. Was it cut short?" }
 }
 
-// How many numbers each point has. KML and some WKT add a height, and WKT may add a measure too.
-fn point_size(points: [Str], longer_sizes: [Size]) -> Size {
-  sizes = points.map(point => words_of(point).size).filter(size => size > 0)
-  if sizes.has(2) and sizes.has(3) and sizes.all(size => size is 2 | 3) {
-    fail Problem { message: "some points have a height, and some don't." }
-  }
-
-  longer_sizes.first_where(longer => sizes.all(size => size == longer)) else 2
-}
-
-fn positions_in(line: Str, size: Size) -> List<Position> {
-  numbers = words_of(line).map(word => {
-    read_coordinate(word)
-      else fail Problem { message: "“{word.first_bytes(40)}” isn't a coordinate." }
-  })
-
-  if size == 2 and numbers.size % 2 == 1 {
-    fail Problem { message: "each point needs two numbers, and one is left over." }
-  }
-
-  numbers.chunks(size).map(pair => Position { x: pair[0], y: pair[1] })
-}
-
 fn Reader.add_point(edit self, position: Position, line_number: Size) {
   if @ring.is_empty() { @ring_span.first = line_number }
   @ring_span.last = line_number
@@ -299,20 +210,6 @@ fn Reader.add_point(edit self, position: Position, line_number: Size) {
   } else {
     @ring.push(position)
   }
-}
-
-const separators = ascii_set(" \t,;()[]")
-const cell_dividers = ascii_set("\t,;")
-
-fn words_of(line: Str) -> List<Str> {
-  var words = List<Str>(), start = line.bytes.skip(0, separators)
-  while start < line.size {
-    end = start + line.bytes[start..].find_in_or_end(separators)
-    words.push(line[start..end])
-    start = line.bytes.skip(end, separators)
-  }
-
-  words
 }
 
 fn Reader.start_shape(edit self, name: Str) {

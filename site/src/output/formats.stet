@@ -3,7 +3,7 @@ import json { Json }
 import unicode
 import ../geometry/point { Point }
 import ../input/grid { Grid }
-import ../input/lists { name_mark }
+import ../input/names { name_mark }
 import ../input/paste
 import ../slim { Slim }
 import ./columns { Column }
