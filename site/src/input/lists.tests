@@ -1,3 +1,4 @@
+import ../problem { Problem }
 import ../test_support/pastes { complaint }
 import ./paste
 
