@@ -1,19 +1,18 @@
 // A finished drawing at phone size. Its paths are in whole grid cells, and a transform scales them,
 // so that they aren't rounded.
 import ../geometry/point { Point }
+import ../phone/lettering { Lettering, font_size, line_width }
 import ../slim { Slim }
 import ./contents { strides_along }
-import ./lettering { Lettering, font_size, line_width }
 
 pub fn drawing(slim: Slim) -> Text {
-  up = 1.0 / slim.grid.phone_pixel()
-  (across, height) = (up * slim.grid.ruler().cell_width, F64(slim.grid.height) * up)
   marks = Lettering.of(slim)
+  (across, up, bottom) = (marks.scale.across(), marks.scale.up(), marks.scale.bottom())
 
   var text: Text = "<svg xmlns='http://www.w3.org/2000/svg' "
   text += "viewBox='{marks.view.as_view_box()}' stroke-width='{line_width}'>\n"
   text += "<g fill='#e8e2d4' fill-rule='evenodd' stroke='#444' stroke-linejoin='round' "
-  text += "transform='matrix({across.to_fixed(10)} 0 0 -{up.to_fixed(10)} 0 {height.to_fixed(2)})'>\n"
+  text += "transform='matrix({across.to_fixed(10)} 0 0 -{up.to_fixed(10)} 0 {bottom.to_fixed(2)})'>\n"
   for at, figure in slim.figures {
     label = marks.labels[at]
     text += "<path data-name='{escaped(figure.name)}' data-label='{label.x},{label.y}' "

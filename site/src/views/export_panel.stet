@@ -4,7 +4,7 @@ import extra/code_view
 import widgets/toasts
 import ../input/properties { Property }
 import ../output/formats { Format }
-import ../output/lettering { Lettering }
+import ../phone/lettering { Lettering }
 import ../slim { Slim }
 import ../state/job
 import ./phone { Phone }

@@ -2,6 +2,7 @@
 import ../geometry/point { Point }
 import ../input/grid { Grid }
 import ../map/atlas { Atlas }
+import ../phone/scale { Scale }
 
 pub const width = 1000.0
 pub const height = 700.0
@@ -23,9 +24,8 @@ pub fn Frame.fitting(grid: Grid) -> Frame {
   }
 }
 
-pub fn Frame.on_phone(grid: Grid) -> Frame {
-  up = 1.0 / grid.phone_pixel()
-  Frame { left: 0.0, bottom: F64(grid.height) * up, across: up * grid.ruler().cell_width, up }
+pub fn Frame.on_phone(scale: Scale) -> Frame {
+  Frame { left: 0.0, bottom: scale.bottom(), across: scale.across(), up: scale.up() }
 }
 
 // A closer look, with the point at the origin.

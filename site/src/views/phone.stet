@@ -1,10 +1,10 @@
 // The map at the size that readers will see, with just the names and circles that the SVG has.
-import ../output/lettering { Lettering, font_size, line_width }
+import ../phone/lettering { Lettering, font_size, line_width }
 import ../slim { Slim }
 import ./frame { Frame, tints }
 
 pub view Phone(slim: Slim, marks: Lettering) {
-  frame = Frame.on_phone(slim.grid)
+  frame = Frame.on_phone(marks.scale)
 
   <figure class="phone light">
     <figcaption>"Actual size on a phone"</figcaption>

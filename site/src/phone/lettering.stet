@@ -1,9 +1,8 @@
 // The names and circles of the map at phone size. The phone and the SVG both draw just these, in
 // pixels from the map's top left corner.
-import ../geometry/point { Point }
-import ../input/grid { Grid }
 import ../slim { Figure, Slim, tiny_pixels }
-import ./room { Clearing, Patch, share_out }
+import ./clearing { Clearing, Patch, share_out }
+import ./scale { Scale, Spot }
 
 pub const font_size = 9.0
 pub const line_width = 0.6
@@ -23,8 +22,6 @@ const full_radius = 7.0
 const least_radius = 2.0
 const most_crossed = 2
 
-pub data Spot { x: F64, y: F64 }
-
 // Its spot is the middle of its baseline.
 pub data Name { text: Text, spot: Spot }
 
@@ -40,6 +37,7 @@ pub data View { left: F64, top: F64, width: F64, height: F64 }
 pub fn View.as_view_box(self) -> Text { "{@left} {@top} {@width} {@height}" }
 
 pub data Lettering {
+  scale: Scale,
   // Each district's label position, whether or not its name is drawn.
   labels: List<Spot>,
   names: List<Name>,
@@ -50,40 +48,27 @@ pub data Lettering {
 pub fn Lettering.left_out(self) -> Int { @labels.size - @names.size }
 
 pub fn Lettering.of(slim: Slim) -> Lettering {
-  labels = slim.figures.map(figure => spot_of(figure.label.point, slim.grid).rounded())
-  circles = circles_of(slim, labels)
+  scale = Scale.of(slim.grid)
+  labels = slim.figures.map(figure => scale.spot_of(figure.label.point).rounded())
+  circles = circles_of(slim.figures, labels, scale)
   var clearing = Clearing()
   for at, figure in slim.figures {
     circle = circles[at] else continue
     clearing.add(patch_between(circle.middle, circle.middle, circle.radius + half_stroke))
     for points in figure.rings {
-      keep_clear(edit clearing, points.map(point => spot_of(point, slim.grid)))
+      keep_clear(edit clearing, points.map(point => scale.spot_of(point)))
     }
   }
 
-  names = names_of(slim, labels, circles, clearing)
+  names = names_of(slim.figures, labels, circles, clearing, scale)
   Lettering {
-    view: view_of(slim.grid, names),
+    scale,
+    view: view_of(scale, names),
     labels,
     names,
     circles: circles.filter_map(it => it),
   }
 }
-
-fn spot_of(point: Point, grid: Grid) -> Spot {
-  up = 1.0 / grid.phone_pixel()
-  Spot { x: F64(point.x) * up * grid.ruler().cell_width, y: F64(grid.height - point.y) * up }
-}
-
-fn width_of(grid: Grid) -> F64 {
-  F64(grid.width) * grid.ruler().cell_width / grid.phone_pixel()
-}
-
-fn room_of(figure: Figure, grid: Grid) -> F64 { figure.label.room / grid.phone_pixel() }
-
-fn Spot.rounded(self) -> Spot { Spot { x: @x.round_to(1), y: @y.round_to(1) } }
-fn Spot.moved(self, across: F64, down: F64) -> Spot { Spot { x: @x + across, y: @y + down } }
-fn Spot.distance(self, other: Spot) -> F64 { (@x - other.x).hypot(@y - other.y) }
 
 fn pixel_at(length: F64) -> Int {
   length.floor().to_int() else panic("a drawing has a finite size")
@@ -99,22 +84,22 @@ fn patch_between(one: Spot, other: Spot, rim: F64) -> Patch {
 }
 
 // Each tiny district has a circle. In a crowd, that's a small, faint one.
-fn circles_of(slim: Slim, labels: [Spot]) -> List<Circle?> {
+fn circles_of(figures: [Figure], labels: [Spot], scale: Scale) -> List<Circle?> {
   var cells = Map<(Int, Int), List<Spot>>()
-  for at, figure in slim.figures {
+  for at, figure in figures {
     if figure.is_tiny {
       cells.get_or_insert(cell_of(labels[at]), []).push(labels[at])
     }
   }
 
   List.filled_by(labels.size, at => {
-    (figure, middle) = (slim.figures[at], labels[at])
+    (figure, middle) = (figures[at], labels[at])
     if not figure.is_tiny { return none }
     if not is_in_a_crowd(middle, cells) {
       return Circle { middle, radius: full_radius, is_in_a_crowd: false }
     }
 
-    radius = max(0.7 * room_of(figure, slim.grid), least_radius).round_to(1)
+    radius = max(0.7 * scale.pixels_in(figure.label.room), least_radius).round_to(1)
     Circle { middle, radius, is_in_a_crowd: true }
   })
 }
@@ -151,14 +136,20 @@ fn keep_clear(edit clearing: Clearing, ring: [Spot]) {
 }
 
 // The roomiest districts choose first.
-fn names_of(slim: Slim, labels: [Spot], circles: [Circle?], clearing: Clearing) -> List<Name> {
-  large = slim.figures.filter(figure => not figure.is_tiny)
-  turns = List.filled_by(labels.size, at => at).sorted_by(at => -slim.figures[at].label.room)
+fn names_of(
+  figures: [Figure],
+  labels: [Spot],
+  circles: [Circle?],
+  clearing: Clearing,
+  scale: Scale,
+) -> List<Name> {
+  large = figures.filter(figure => not figure.is_tiny)
+  turns = List.filled_by(labels.size, at => at).sorted_by(at => -figures[at].label.room)
   wishes = turns.map(at => {
-    figure = slim.figures[at]
+    figure = figures[at]
     spots = match circles[at] {
-      some(circle) => spots_round(circle, figure, figure.is_named_below(large), slim.grid)
-      none => spots_within(labels[at], room_of(figure, slim.grid))
+      some(circle) => spots_round(circle, figure, figure.is_named_below(large), scale)
+      none => spots_within(labels[at], scale.pixels_in(figure.label.room))
     }
 
     spots.map(spot => Name { text: figure.name, spot: spot.rounded() })
@@ -180,9 +171,9 @@ fn spots_within(label: Spot, room: F64) -> List<Spot> {
 }
 
 // Above or below the circle, or else to one side.
-fn spots_round(circle: Circle, figure: Figure, prefers_below: Bool, grid: Grid) -> List<Spot> {
+fn spots_round(circle: Circle, figure: Figure, prefers_below: Bool, scale: Scale) -> List<Spot> {
   // The extra pixel keeps a name off any pixel that the circle touches.
-  reach = max(circle.radius, room_of(figure, grid)) + half_stroke + 1.0
+  reach = max(circle.radius, scale.pixels_in(figure.label.room)) + half_stroke + 1.0
   (above, below) =
     (circle.middle.moved(0.0, -reach - descent), circle.middle.moved(0.0, reach + ascent))
   var spots: List<Spot> = if prefers_below { [below, above] } else { [above, below] }
@@ -191,7 +182,7 @@ fn spots_round(circle: Circle, figure: Figure, prefers_below: Bool, grid: Grid) 
   for side in [1.0, -1.0] {
     // A crowd's names would line both sides of the map, and shrink it on a phone.
     spot = circle.middle.moved(side * (reach + half), drop)
-    is_on_the_map = half - margin <= spot.x <= width_of(grid) + margin - half
+    is_on_the_map = half - margin <= spot.x <= scale.map_width() + margin - half
     if is_on_the_map or not circle.is_in_a_crowd { spots.push(spot) }
   }
 
@@ -227,13 +218,13 @@ fn ems_of(letter: Char) -> F64 {
 }
 
 // The drawing is widened for any name that would run off its side.
-fn view_of(grid: Grid, names: [Name]) -> View {
-  var west = -margin, east = width_of(grid) + margin
+fn view_of(scale: Scale, names: [Name]) -> View {
+  var west = -margin, east = scale.map_width() + margin
   for name in names {
     half = half_width(name.text)
     (west, east) = (min(west, (name.spot.x - half).floor()), max(east, (name.spot.x + half).ceil()))
   }
 
-  height = F64(grid.height) / grid.phone_pixel() + 2.0 * headroom
+  height = scale.map_height() + 2.0 * headroom
   View { left: west, top: -headroom, width: (east - west).round(), height: height.round() }
 }
