@@ -28,17 +28,6 @@ pub data Figure { name: Text, rings: List<List<Point>>, label: Label, is_tiny: B
 pub fn Figure.point_count(self) -> Int { @rings.sum(points => points.size) }
 pub fn Figure.area(self) -> F64 { @rings.sum(points => area(points)) }
 
-// A tiny district is named above or below its circle, away from the nearest large district's name.
-pub fn Figure.is_named_below(self, figures: [Figure]) -> Bool {
-  nearest: read Figure? = figures.min_by(other => if other.is_tiny {
-    F64.infinity()
-  } else {
-    Ruler {}.distance(@label.point, other.label.point)
-  })
-
-  nearest is some(other) and other.label.point.y > @label.point.y
-}
-
 spec fn Figure.has(self, point: Point) -> Bool {
   any points in @rings { points.has(point) }
 }

@@ -1,16 +1,17 @@
 // A finished drawing at phone size. Its paths are in whole grid cells, and a transform scales them,
 // so that they aren't rounded.
 import ../geometry/point { Point }
-import ../phone/lettering { Lettering, font_size, line_width }
+import ../phone/font { font_size }
+import ../phone/marks { Marks, line_width }
 import ../slim { Slim }
 import ./contents { strides_along }
 
 pub fn drawing(slim: Slim) -> Text {
-  marks = Lettering.of(slim)
+  marks = Marks.of(slim)
   (across, up, bottom) = (marks.scale.across(), marks.scale.up(), marks.scale.bottom())
 
   var text: Text = "<svg xmlns='http://www.w3.org/2000/svg' "
-  text += "viewBox='{marks.view.as_view_box()}' stroke-width='{line_width}'>\n"
+  text += "viewBox='{marks.view_box.as_attribute()}' stroke-width='{line_width}'>\n"
   text += "<g fill='#e8e2d4' fill-rule='evenodd' stroke='#444' stroke-linejoin='round' "
   text += "transform='matrix({across.to_fixed(10)} 0 0 -{up.to_fixed(10)} 0 {bottom.to_fixed(2)})'>\n"
   for at, figure in slim.figures {

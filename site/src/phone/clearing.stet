@@ -1,11 +1,26 @@
-// Finds room for names in a drawing, so that none covers another, or a pixel that's kept clear.
+// Shares out a drawing's pixels, so that no name covers another, or a pixel that's kept clear.
+import ./scale { Spot }
 
 // The pixels from one corner to the other, both included.
-pub data Patch { left: Int, top: Int, right: Int, bottom: Int }
+pub data PixelBox { left: Int, top: Int, right: Int, bottom: Int }
 
-spec fn Patch.has(self, x: Int, y: Int) -> Bool { @left <= x <= @right and @top <= y <= @bottom }
+pub fn pixel_at(length: F64) -> Int {
+  length.floor().to_int() else panic("a drawing has a finite size")
+}
 
-fn Patch.overlaps(self, other: Patch) -> Bool {
+// The pixels that lie between two corners, or within `rim` of that.
+pub fn PixelBox.between(one: Spot, other: Spot, rim: F64) -> PixelBox {
+  PixelBox {
+    left: pixel_at(min(one.x, other.x) - rim),
+    top: pixel_at(min(one.y, other.y) - rim),
+    right: pixel_at(max(one.x, other.x) + rim),
+    bottom: pixel_at(max(one.y, other.y) + rim),
+  }
+}
+
+spec fn PixelBox.has(self, x: Int, y: Int) -> Bool { @left <= x <= @right and @top <= y <= @bottom }
+
+fn PixelBox.overlaps(self, other: PixelBox) -> Bool {
   claim if result { @has(max(@left, other.left), max(@top, other.top)) }
   claim if result { other.has(max(@left, other.left), max(@top, other.top)) }
 
@@ -22,16 +37,16 @@ spec fn Clearing.has(self, x: Int, y: Int) -> Bool {
   @rows.get(y) is some(columns) and columns.has(x)
 }
 
-pub fn Clearing.add(edit self, patch: Patch) {
-  claim every x: Int, y: Int { @has(x, y) == ((old self).has(x, y) or patch.has(x, y)) }
+pub fn Clearing.add(edit self, box: PixelBox) {
+  claim every x: Int, y: Int { @has(x, y) == ((old self).has(x, y) or box.has(x, y)) }
 
-  for y in patch.top..=patch.bottom {
+  for y in box.top..=box.bottom {
     invariant every across: Int, down: Int {
-      @has(across, down) == ((old self).has(across, down) or (patch.has(across, down) and down < y))
+      @has(across, down) == ((old self).has(across, down) or (box.has(across, down) and down < y))
     }
 
     edit columns = @rows.get_or_insert(y, Set())
-    add_run(edit columns, patch.left, patch.right)
+    add_run(edit columns, box.left, box.right)
   }
 }
 
@@ -43,13 +58,13 @@ fn add_run(edit columns: Set<Int>, left: Int, right: Int) {
   for next in left..=right { columns.add(next) }
 }
 
-fn Clearing.meets(self, patch: Patch) -> Bool {
-  claim result == any x: Int, y: Int { @has(x, y) and patch.has(x, y) }
+fn Clearing.meets(self, box: PixelBox) -> Bool {
+  claim result == any x: Int, y: Int { @has(x, y) and box.has(x, y) }
 
-  for y in patch.top..=patch.bottom {
-    invariant every x: Int, down: Int { not (@has(x, down) and patch.has(x, down) and down < y) }
+  for y in box.top..=box.bottom {
+    invariant every x: Int, down: Int { not (@has(x, down) and box.has(x, down) and down < y) }
 
-    if @rows.get(y) is some(columns) and columns.any(x => patch.left <= x <= patch.right) {
+    if @rows.get(y) is some(columns) and columns.any(x => box.left <= x <= box.right) {
       return true
     }
   }
@@ -57,25 +72,25 @@ fn Clearing.meets(self, patch: Patch) -> Bool {
   false
 }
 
-// Each name has a list of the patches that it could take, best first, and the names choose in turn.
+// Each name has a list of the boxes that it could take, best first, and the names choose in turn.
 // The result is the position in its list of the one that each gets.
-pub fn share_out(wishes: [List<Patch>], clearing: Clearing) -> List<Size?> {
+pub fn share_out(wishes: [List<PixelBox>], clearing: Clearing) -> List<Size?> {
   claim result.size == wishes.size
   claim hides_nothing(wishes, result, clearing) and wastes_nothing(wishes, result, clearing)
 
-  var choices = List<Size?>(), taken = List<Patch>()
-  for name, patches in wishes {
+  var choices = List<Size?>(), taken = List<PixelBox>()
+  for name, boxes in wishes {
     invariant choices.size == name
     invariant hides_nothing(wishes, choices, clearing) and wastes_nothing(wishes, choices, clearing)
     invariant every x: Int, y: Int {
-      (any patch in taken { patch.has(x, y) }) == is_covered(wishes, choices, name, x, y)
+      (any box in taken { box.has(x, y) }) == is_covered(wishes, choices, name, x, y)
     }
 
-    choice = patches.find_where(patch => {
-      not clearing.meets(patch) and not taken.any(other => other.overlaps(patch))
+    choice = boxes.find_where(box => {
+      not clearing.meets(box) and not taken.any(other => other.overlaps(box))
     })
 
-    if choice is some(at) { taken.push(patches[at]) }
+    if choice is some(at) { taken.push(boxes[at]) }
     choices.push(choice)
   }
 
@@ -83,7 +98,7 @@ pub fn share_out(wishes: [List<Patch>], clearing: Clearing) -> List<Size?> {
 }
 
 // No name covers a pixel that's kept clear, or one that an earlier name has.
-spec fn hides_nothing(wishes: [List<Patch>], choices: [Size?], clearing: Clearing) -> Bool {
+spec fn hides_nothing(wishes: [List<PixelBox>], choices: [Size?], clearing: Clearing) -> Bool {
   choices.size <= wishes.size and every name, choice in choices {
     if choice is some(at) {
       at < wishes[name].size and every x: Int, y: Int {
@@ -95,19 +110,19 @@ spec fn hides_nothing(wishes: [List<Patch>], choices: [Size?], clearing: Clearin
   }
 }
 
-// A name is left out only if it would do one or the other, whichever patch it took.
-spec fn wastes_nothing(wishes: [List<Patch>], choices: [Size?], clearing: Clearing) -> Bool {
+// A name is left out only if it would do one or the other, whichever box it took.
+spec fn wastes_nothing(wishes: [List<PixelBox>], choices: [Size?], clearing: Clearing) -> Bool {
   choices.size <= wishes.size and every name, choice in choices {
-    choice is not none or every patch in wishes[name] {
+    choice is not none or every box in wishes[name] {
       any x: Int, y: Int {
-        patch.has(x, y) and (clearing.has(x, y) or is_covered(wishes, choices, name, x, y))
+        box.has(x, y) and (clearing.has(x, y) or is_covered(wishes, choices, name, x, y))
       }
     }
   }
 }
 
 // Whether one of the first `count` names has the pixel.
-spec fn is_covered(wishes: [List<Patch>], choices: [Size?], count: Int, x: Int, y: Int) -> Bool {
+spec fn is_covered(wishes: [List<PixelBox>], choices: [Size?], count: Int, x: Int, y: Int) -> Bool {
   any name in 0..count {
     name < min(choices.size, wishes.size)
       and choices[name] is some(at)

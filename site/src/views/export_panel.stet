@@ -4,7 +4,7 @@ import extra/code_view
 import widgets/toasts
 import ../input/properties { Property }
 import ../output/formats { Format }
-import ../phone/lettering { Lettering }
+import ../phone/marks { Marks }
 import ../slim { Slim }
 import ../state/job
 import ./phone { Phone }
@@ -34,7 +34,7 @@ fn left_out_of(count: Int) -> Text {
 
 pub view ExportPanel(slim: Slim, properties: [Property]) {
   var shows_text = false
-  live marks = Lettering.of(slim)
+  live marks = Marks.of(slim)
 
   <div class="segmented" role="group" aria-label="Format">
     for format in Format.all {
@@ -54,9 +54,9 @@ pub view ExportPanel(slim: Slim, properties: [Property]) {
     </button>
   </div>
   <PropertyList properties={properties}/>
-  if @marks.left_out() > 0 {
+  if @marks.names_left_out() > 0 {
     <p id="left-out">
-      "{left_out_of(@marks.left_out())} left out of the phone and the SVG drawing."
+      "{left_out_of(@marks.names_left_out())} left out of the phone and the SVG drawing."
     </p>
   }
   if not @shows_text {

@@ -1,16 +1,17 @@
 // The map at the size that readers will see, with just the names and circles that the SVG has.
-import ../phone/lettering { Lettering, font_size, line_width }
+import ../phone/font { font_size }
+import ../phone/marks { Marks, line_width }
 import ../slim { Slim }
 import ./frame { Frame, tints }
 
-pub view Phone(slim: Slim, marks: Lettering) {
+pub view Phone(slim: Slim, marks: Marks) {
   frame = Frame.on_phone(marks.scale)
 
   <figure class="phone light">
     <figcaption>"Actual size on a phone"</figcaption>
     <svg
-      viewBox={marks.view.as_view_box()}
-      width={marks.view.width}
+      viewBox={marks.view_box.as_attribute()}
+      width={marks.view_box.width}
       stroke-width={line_width}
       role="img"
       aria-label="The map on a phone"
