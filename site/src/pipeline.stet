@@ -8,15 +8,16 @@ import ./input/properties { Properties }
 import ./input/shape { Shape }
 import ./map/atlas { Atlas, Refusal }
 import ./problem { Problem }
-import ./stages/borders
+import ./stages/first_pass { FirstPass }
 import ./stages/islands { Cutoff, Dropped, drop_islands, is_left_of }
 import ./stages/losses { Loss }
 import ./stages/mend { mend }
 import ./stages/merge { are_distinct, is_merge_of, merge }
+import ./stages/outline { Outline }
 import ./stages/roster { Roster }
 import ./stages/simplify { Ranking, rank }
-import ./stages/snap { Move, Outline, snap }
-import ./stages/upsets { Baseline, Upset }
+import ./stages/snap { Move }
+import ./stages/upsets { Upset }
 
 // The snap distances on offer, in pixels on a phone.
 pub const snap_pixels = [0.0, 0.005, 0.01, 0.02, 0.05, 0.1, 0.2, 0.5, 1.0, 2.0, 4.0]
@@ -72,22 +73,11 @@ pub fn Traced.of(text: Str, options: Options) -> Traced fails Problem {
   axes = options.axes else Axes.guess(pasted.shapes)
   joined = joined_up(pasted.shapes, axes)
   grid = Grid.fitting(joined.shapes, axes)
-  distance = snap_pixels[options.snap_step] * grid.phone_pixel()
-  outlines = outlines_of(joined.shapes, grid)
-  snapped = snap(outlines, distance, grid.ruler())
-  found = borders.find(snapped.outlines, distance, grid.ruler(), snapped.fit)
+  snap_distance = snap_pixels[options.snap_step] * grid.phone_pixel()
+  FirstPass { moves, found, baseline } =
+    take FirstPass.of(outlines_of(joined.shapes, grid), snap_distance, grid.ruler())
   drawn = Atlas(found.borders, pasted.shapes.map(shape => shape.name)) catch refusal {
     fail explain(refusal)
-  }
-
-  baseline = Baseline {
-    outlines,
-    fit: snapped.fit,
-    joints: snapped.joints,
-    overlaps: found.overlaps,
-    slot_rims: found.slot_rims,
-    distance,
-    ruler: grid.ruler(),
   }
 
   mended = mend(drawn, baseline)
@@ -99,7 +89,7 @@ pub fn Traced.of(text: Str, options: Options) -> Traced fails Problem {
     fields: pasted.fields,
     properties: pasted.properties,
     pasted_points: pasted.shapes.map(shape => shape.point_count()),
-    moves: snapped.moves + mended.moves,
+    moves: moves + mended.moves,
     has_overlaps: found.has_overlaps,
     gaps_closed: found.gaps_closed,
     upsets: mended.upsets,

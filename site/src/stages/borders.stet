@@ -10,7 +10,7 @@ import ../map/border { Border, Side, all_sides, join, walk }
 import ../map/parts { assemble }
 import ./fit { Fit }
 import ./label { roomiest_spot }
-import ./snap { Outline }
+import ./outline { Outline, Reach, reaches_of }
 import ./untangle { Edge, Polygon, toggle, untangle }
 
 const max_sweeps = 8
@@ -37,8 +37,13 @@ pub data Found {
   slot_rims: Set<Point>,
 }
 
-// A gap between districts is closed if it's thinner than `gap_limit`.
-pub fn find(outlines: [Outline], gap_limit: F64, ruler: Ruler, fit: Fit = Fit.empty()) -> Found {
+// A gap between districts is closed if it's thinner than the snap distance.
+pub fn find(
+  outlines: [Outline],
+  snap_distance: F64,
+  ruler: Ruler,
+  fit: Fit = Fit.empty(),
+) -> Found {
   edges = untangle(outlines)
   var borders = unowned_borders(edges)
   covers = find_covers(borders, edges)
@@ -47,7 +52,7 @@ pub fn find(outlines: [Outline], gap_limit: F64, ruler: Ruler, fit: Fit = Fit.em
     give(edit borders, cover.side, cover.districts.min_by(district => (sizes[district], district)))
   }
 
-  gauge = Gauge { gap_limit, ruler, reaches: reaches_of(outlines, gap_limit, ruler), sizes }
+  gauge = Gauge { snap_distance, ruler, reaches: reaches_of(outlines, snap_distance, ruler), sizes }
   overlaps = return_slivers(edit borders, covers, gauge, fit)
   ceded = areas_ceded(borders, covers)
   borders.retain(it => it.left != it.right)
@@ -156,23 +161,12 @@ fn areas_ceded(borders: [Border], covers: [Cover]) -> Map<Size, F64> {
   if contested.is_empty() { Map() } else { areas_covered(borders, contested) }
 }
 
-// Where a ring is, and how far it may snap.
-pub data Reach { district: Size, bounds: Bounds, distance: F64 }
-
-pub fn reaches_of(outlines: [Outline], distance: F64, ruler: Ruler) -> List<Reach> {
-  outlines.map(it => Reach {
-    district: it.district,
-    bounds: Bounds.of(it.points),
-    distance: it.reach(distance, ruler),
-  })
-}
-
 // Tells which patches of ground are thin enough to change hands.
-type Gauge { gap_limit: F64, ruler: Ruler, reaches: List<Reach>, sizes: Map<Size, F64> }
+type Gauge { snap_distance: F64, ruler: Ruler, reaches: List<Reach>, sizes: Map<Size, F64> }
 
 // It has to be thin on average, and also have no spot that's farther than the limit from its rim.
 fn Gauge.is_thin_gap(self, rim: [Point]) -> Bool {
-  thickness(rim, @ruler) <= @gap_limit and roomiest_spot([rim], @ruler, @gap_limit) is none
+  thickness(rim, @ruler) <= @snap_distance and roomiest_spot([rim], @ruler, @snap_distance) is none
 }
 
 fn Gauge.is_pond(self, patch: [Point]) -> Bool {

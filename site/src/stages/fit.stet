@@ -4,7 +4,7 @@ import ../geometry/crossing { cross }
 import ../geometry/point { Point }
 import ../geometry/ring { Bounds, surrounds_midpoint }
 import ./mesh { Mesh, Node, Shore }
-import ./snap { Outline }
+import ./outline { Outline }
 
 // Two districts that touch or nearly do. They're ragged if they overlap, or have a thin gap
 // between them.

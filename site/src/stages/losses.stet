@@ -2,8 +2,8 @@
 import ../geometry/ring { area }
 import ../map/atlas { Atlas }
 import ./borders { Found }
+import ./outline { Outline }
 import ./roster { Roster }
-import ./snap { Outline }
 
 // `share` is how much the district still has of the ground that was pasted for it, out of 1.
 pub data Loss { district: Size, share: F64 }

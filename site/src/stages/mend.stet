@@ -6,10 +6,12 @@ import ../geometry/point { Point }
 import ../geometry/ring { Bounds }
 import ../map/atlas { Atlas }
 import ./borders
-import ./snap { Move, Outline }
+import ./outline { Outline, reaches_of }
+import ./snap { Move }
 import ./upsets { Baseline, Junction, Upset }
 
-// Both districts at an upset may have snapped, so it can be this many distances from its junction.
+// Both districts at an upset may have snapped, so it can be this many snap distances from its
+// junction.
 const farthest_upset = 2.0
 
 pub data Mended { atlas: Atlas, upsets: List<Upset>, moves: List<Move> = [] }
@@ -35,19 +37,19 @@ pub fn mend(take atlas: Atlas, baseline: Baseline) -> Mended {
 type Hub { point: Point, radius: F64, bounds: Bounds }
 
 fn hubs_for(upsets: [Upset], baseline: Baseline) -> List<Hub> {
-  (junctions, distance, ruler) = (baseline.junctions(), baseline.distance, baseline.ruler)
-  reaches = borders.reaches_of(baseline.outlines, distance, ruler)
+  (junctions, snap_distance, ruler) = (baseline.junctions(), baseline.snap_distance, baseline.ruler)
+  reaches = reaches_of(baseline.outlines, snap_distance, ruler)
   var hubs = List<Hub>()
   for upset in upsets {
     point = center_of(upset, junctions, baseline) else continue
 
     // Two junctions that face each other share a hub.
-    if hubs.any(hub => ruler.distance(hub.point, point) <= distance) { continue }
+    if hubs.any(hub => ruler.distance(hub.point, point) <= snap_distance) { continue }
 
     // It reaches no farther than any ring there may snap, so that a tiny one isn't crushed.
-    bounds = Bounds.of([point]).grown(distance, ruler)
+    bounds = Bounds.of([point]).grown(snap_distance, ruler)
     radius = reaches.filter(it => it.bounds.overlaps(bounds)).map(it => it.distance).min()
-    hubs.push(Hub { point, radius: radius else distance, bounds })
+    hubs.push(Hub { point, radius: radius else snap_distance, bounds })
   }
 
   hubs
@@ -56,13 +58,18 @@ fn hubs_for(upsets: [Upset], baseline: Baseline) -> List<Hub> {
 // The nearest junction. Where there's none about, a small crumb is gathered into one of its points.
 fn center_of(upset: Upset, junctions: [Junction], baseline: Baseline) -> Point? {
   (ruler, place) = (baseline.ruler, upset.place[0])
-  near =
-    junctions.filter(it => ruler.distance(it.point, place) <= farthest_upset * baseline.distance)
+  near = junctions.filter(
+    it => ruler.distance(it.point, place) <= farthest_upset * baseline.snap_distance
+  )
   if near.min_by(it => (not it.ends_a_border, ruler.distance(it.point, place))) is some(nearest) {
     return nearest.point
   }
 
-  if upset.place.all(it => ruler.distance(it, place) <= baseline.distance) { place } else { none }
+  if upset.place.all(it => ruler.distance(it, place) <= baseline.snap_distance) {
+    place
+  } else {
+    none
+  }
 }
 
 fn gathered(atlas: Atlas, hubs: [Hub], baseline: Baseline) -> Mended {
@@ -87,7 +94,7 @@ fn gathered(atlas: Atlas, hubs: [Hub], baseline: Baseline) -> Mended {
     }
   }
 
-  found = borders.find(outlines, baseline.distance, baseline.ruler, baseline.fit)
+  found = borders.find(outlines, baseline.snap_distance, baseline.ruler, baseline.fit)
   redrawn = Atlas(found.borders, atlas.names())
   Mended { upsets: baseline.upsets_in(redrawn), atlas: redrawn, moves: moves.values() }
 }

@@ -4,7 +4,7 @@ import ../geometry/point { Point }
 import ../geometry/point_index { PointIndex }
 import ../geometry/ring { Bounds, area, surrounds_midpoint }
 import ../geometry/ruler { Ruler }
-import ./snap { Outline }
+import ./outline { Outline }
 
 // Two spots are across a gap from each other only if the walk along the edges is this many times
 // as far. A notch is that narrow if its sides are within about 11 degrees.
@@ -34,12 +34,12 @@ pub data Sighting { shore: Shore, distance: F64 }
 
 pub data Mesh { ruler: Ruler, nodes: List<Node>, index: PointIndex, courses: List<Course> = [] }
 
-pub fn Mesh.new(outlines: [Outline], distance: F64, ruler: Ruler) -> Mesh {
+pub fn Mesh.new(outlines: [Outline], snap_distance: F64, ruler: Ruler) -> Mesh {
   var nodes = List<Node>(), by_id = Map<Int, Size>(), pasted = List<Course>()
   for outline in outlines {
     var course = Course {
       district: outline.district,
-      reach: outline.reach(distance, ruler),
+      reach: outline.reach(snap_distance, ruler),
       nodes: [],
     }
 

@@ -4,17 +4,14 @@
 // small ring only snaps by a small share of its own width. So a generous distance doesn't crush a
 // tiny district, close a narrow corridor or tear a map that was joined.
 import ../geometry/point { Point, turn }
-import ../geometry/ring { Bounds, thickness }
+import ../geometry/ring { Bounds }
 import ../geometry/ruler { Ruler }
 import ./fit { Fit }
 import ./joints { Joints }
 import ./mesh { Course, Mesh, Shore }
+import ./outline { Outline }
 
-const share_of_thickness = 0.25
 const partners_tried = 4
-
-// One ring of one of a district's polygons. The district is known by its position in the paste.
-pub data Outline { district: Size, polygon: Size = 0, points: List<Point> }
 
 pub data Move { from: Point, to: Point }
 pub data Snapped { outlines: List<Outline>, moves: List<Move>, fit: Fit, joints: Joints }
@@ -30,8 +27,8 @@ type Site {
 
 type Sites { mesh: Mesh, fit: Fit, all: List<Site> }
 
-pub fn snap(outlines: [Outline], distance: F64, ruler: Ruler) -> Snapped {
-  var sites = Sites(outlines, distance, ruler)
+pub fn snap(outlines: [Outline], snap_distance: F64, ruler: Ruler) -> Snapped {
+  var sites = Sites(outlines, snap_distance, ruler)
   for (_, one, other) in sites.close_pairs() { sites.weld(one, other) }
 
   courses = sites.mesh.courses.map(course => sites.without_stray_nodes(course))
@@ -52,12 +49,8 @@ pub fn snap(outlines: [Outline], distance: F64, ruler: Ruler) -> Snapped {
   }
 }
 
-pub fn Outline.reach(self, distance: F64, ruler: Ruler) -> F64 {
-  min(distance, thickness(@points, ruler) * share_of_thickness)
-}
-
-fn Sites.new(outlines: [Outline], distance: F64, ruler: Ruler) -> Sites {
-  network = Mesh(outlines, distance, ruler)
+fn Sites.new(outlines: [Outline], snap_distance: F64, ruler: Ruler) -> Sites {
+  network = Mesh(outlines, snap_distance, ruler)
   all = network.nodes.map(it => Site { point: it.point, districts: it.owners, reach: it.reach })
   Sites { fit: Fit(outlines, network), mesh: network, all }
 }
@@ -169,8 +162,6 @@ fn Sites.count_edges(self, courses: [Course]) -> Map<(Int, Int), Int> {
 
   edge_uses
 }
-
-pub fn Outline.after(self, at: Size) -> Point { @points[(at + 1) % @points.size] }
 
 type Stitch { site: Size, district: Size, edge: Size, along: F64, distance: F64 }
 

@@ -3,7 +3,7 @@ import ../geometry/crossing { Segment, crossings }
 import ../geometry/point { Point, turn }
 import ../geometry/ring { Bounds }
 import ../problem { Problem }
-import ./snap { Outline }
+import ./outline { Outline }
 
 // A cut is rounded to the grid, which can cause a new crossing, so cutting takes a few rounds.
 const max_rounds = 30

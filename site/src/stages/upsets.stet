@@ -12,7 +12,7 @@ import ../map/parts { assemble }
 import ./borders { Overlap }
 import ./fit { Fit }
 import ./joints { Joints, Touch }
-import ./snap { Outline }
+import ./outline { Outline }
 
 pub type Kind = junction | neighbors | pieces
 
@@ -26,13 +26,13 @@ pub data Baseline {
   joints: Joints,
   overlaps: List<Overlap>,
   slot_rims: Set<Point>,
-  distance: F64,
+  snap_distance: F64,
   ruler: Ruler,
 }
 
 pub fn Baseline.upsets_in(self, atlas: Atlas) -> List<Upset> {
   // Nothing is snapped at no distance, so any change is an overlap's doing.
-  if @distance == 0.0 { return [] }
+  if @snap_distance == 0.0 { return [] }
 
   now = Joints.of(atlas.borders, @fit)
   at_points =
@@ -76,7 +76,7 @@ pub fn Baseline.junctions(self) -> List<Junction> {
 
 // The end of a border never moves to a mere corner.
 fn Baseline.may_move(self, from: Junction, to: Junction) -> Bool {
-  0.0 < @ruler.distance(from.point, to.point) <= @distance
+  0.0 < @ruler.distance(from.point, to.point) <= @snap_distance
     and (to.ends_a_border or not from.ends_a_border)
     and from.districts.any(one => to.districts.any(other => @fit.is_ragged(one, other)))
 }

@@ -3,7 +3,8 @@ import ../geometry/point { Coordinate, Point }
 import ../geometry/ruler { Ruler }
 import ../map/atlas { Atlas }
 import ../stages/borders
-import ../stages/snap { Outline, snap }
+import ../stages/first_pass { FirstPass }
+import ../stages/outline { Outline }
 import ../stages/upsets { Baseline }
 
 pub fn points(sketch: Str) -> List<Point> {
@@ -31,16 +32,6 @@ pub fn atlas_of(sketches: [Str]) -> Atlas {
   Atlas(borders.find(outlines(sketches), 0.0, Ruler {}).borders, names)
 }
 
-pub fn baseline_of(sketches: [Str], distance: F64) -> Baseline {
-  snapped = snap(outlines(sketches), distance, Ruler {})
-  found = borders.find(snapped.outlines, distance, Ruler {}, snapped.fit)
-  Baseline {
-    outlines: outlines(sketches),
-    overlaps: found.overlaps,
-    slot_rims: found.slot_rims,
-    fit: snapped.fit,
-    joints: snapped.joints,
-    distance,
-    ruler: Ruler {},
-  }
+pub fn baseline_of(sketches: [Str], snap_distance: F64) -> Baseline {
+  FirstPass.of(outlines(sketches), snap_distance, Ruler {}).baseline
 }
