@@ -18,6 +18,10 @@ pub fn Side.owner(self, borders: [Border]) -> Size? {
   if @is_reversed { borders[@border].right } else { borders[@border].left }
 }
 
+pub fn Side.give_to(self, owner: Size?, edit borders: List<Border>) {
+  if @is_reversed { borders[@border].right = owner } else { borders[@border].left = owner }
+}
+
 pub fn Side.point(self, borders: [Border], at: Size) -> Point {
   points = borders[@border].points
   points[if @is_reversed { points.size - 1 - at } else { at }]

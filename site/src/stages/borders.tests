@@ -1,3 +1,6 @@
+import ../geometry/ring { area }
+import ../map/border { all_sides, walk }
+import ../map/parts { assemble }
 import ../test_support/sketches { outlines, sketch_of }
 
 const west = "0,0 10,0 10,10 0,10"

@@ -2,6 +2,7 @@
 import ../geometry/ring { area }
 import ../map/atlas { Atlas }
 import ./borders { Found }
+import ./covers { share_overlapped }
 import ./outline { Outline }
 import ./roster { Roster }
 
@@ -22,7 +23,7 @@ pub fn find(pasted: [Outline], found: Found, atlas: Atlas) -> List<Loss> {
     if 2.0 * ground >= most_pasted { continue }
 
     kept = atlas.outline(district).map(points => Outline { district: district + 1, points })
-    share = borders.share_overlapped(outlines + kept, district) else ground / size
+    share = share_overlapped(outlines + kept, district) else ground / size
     if share < 0.5 { losses.push(Loss { district, share }) }
   }
 

@@ -78,17 +78,11 @@ fn Sites.close_pairs(self) -> List<(F64, Size, Size)> {
   pairs
 }
 
-// The site with more at stake stays where it is, or else that of the smaller ring. The other comes
-// to it with its followers.
+// One of the two stays where it is, and the other comes to it with its followers.
 fn Sites.weld(edit self, one: Size, other: Size) {
   (first, second) = (@all[one].leader else one, @all[other].leader else other)
   if @all[first].shares_a_district(@all[second]) { return }
-  (stays, goes) = if @readiness(first) <= @readiness(second) {
-    (first, second)
-  } else {
-    (second, first)
-  }
-
+  (stays, goes) = if @holds_its_place(first, second) { (first, second) } else { (second, first) }
   if @mesh.nodes[goes].is_inland() or not @is_mismatch(one, other) { return }
   (movers, reach) = (@members(goes), min(@all[stays].reach, @all[goes].reach))
   for mover in movers {
@@ -103,8 +97,11 @@ fn Sites.weld(edit self, one: Size, other: Size) {
   @all[stays].reach = reach
 }
 
-fn Sites.readiness(self, site: Size) -> (Int, F64) {
-  (-Int(@fit.stake_in(@mesh.nodes[site])), @all[site].reach)
+// The site with more at stake does, or else that of the smaller ring, whose reach is shorter.
+fn Sites.holds_its_place(self, site: Size, other: Size) -> Bool {
+  (stake, other_stake) = (@fit.stake_in(@mesh.nodes[site]), @fit.stake_in(@mesh.nodes[other]))
+  if stake != other_stake { return Int(stake) > Int(other_stake) }
+  @all[site].reach <= @all[other].reach
 }
 
 fn Sites.members(self, leader: Size) -> List<Size> { @all[leader].followers + [leader] }

@@ -9,10 +9,11 @@ import ../geometry/ruler { Ruler }
 import ../map/atlas { Atlas }
 import ../map/border { all_sides, walk }
 import ../map/parts { assemble }
-import ./borders { Overlap }
+import ./borders
 import ./fit { Fit }
 import ./joints { Joints, Touch }
 import ./outline { Outline }
+import ./slivers { Overlap }
 
 pub type Kind = junction | neighbors | pieces
 
