@@ -5,6 +5,8 @@ import ./stages/roster { Roster }
 import ./state/consent
 import ./state/desk
 import ./state/job
+import ./state/preview
+import ./state/session  // Its tasks start with the page.
 import ./views/map_view { MapView }
 import ./views/savings { Savings }
 import ./views/stages { Stages }
@@ -37,7 +39,7 @@ view Page() {
     </header>
     <main>
       <div class="light-table">
-        match job.preview {
+        match preview.map {
           :ready(slim) => if job.current is some(work) {
             <MapView key={slim.grid} work={work} slim={slim}/>
           }

@@ -4,6 +4,7 @@ import extra/data_table
 import extra/data_table/selection
 import ../slim { Slim }
 import ./job { Job }
+import ./preview
 
 // `area` is the percentage of its area that the district has after dropping islands and
 // simplifying.
@@ -29,7 +30,7 @@ fn summaries(work: Job, slim: Slim) -> List<Summary> {
   })
 }
 
-live rows: List<Summary> = match (job.current, job.preview) {
+live rows: List<Summary> = match (job.current, preview.map) {
   (some(work), :ready(ready)) => summaries(work, ready)
   else => []
 }

@@ -1,16 +1,11 @@
 // The map that's being worked on. A change is tried in a worker, and is kept only if it succeeds.
-import worker
-import widgets/toasts
-import ../input/properties { Properties }
 import ../input/sample
-import ../output/columns { Choices, Column, Handling }
-import ../output/formats { Format }
 import ../pipeline { Options, Plan, Source, Traced }
 import ../problem { Problem }
-import ../slim { Slim, Step, usual_step }
-import ../stages/islands { Cutoff }
 import ../stages/roster { Roster }
+import ./background
 import ./consent { Change }
+import ./export_settings
 import ./saved { Settings }
 
 pub data Job { source: Source, options: Options, traced: Traced, plan: Plan }
@@ -28,41 +23,12 @@ pub type Request =
 
 pub var current: Job? = none
 pub var maps_opened = 0
-pub var step: Step = usual_step
-pub var format = Format.topojson
-pub var choices: Choices = Map()
 
 // What the controls show. It's ahead of the job's own options while a change is being tried.
 pub var wanted = Options {}
 
 // Why the last request was refused, if it was.
 pub var refusal: Text? = none
-
-pub type Preview = empty | ready(Slim) | refused(Text)
-
-pub live preview: Preview = if @current is some(job) { preview_of(job, @step) } else { :empty }
-
-pub live chosen_columns: List<Column> = match @current {
-  some(job) => columns.chosen(job.traced.properties, @choices, job.plan.roster.names())
-  none => []
-}
-
-pub live exported: Text = match @preview {
-  :ready(ready) => @format.write(ready, @chosen_columns)
-  else => ""
-}
-
-fn preview_of(job: Job, position: Step) -> Preview {
-  :ready(Slim.at(job.plan, job.traced.grid, position) catch error {
-    return :refused(error.message)
-  })
-}
-
-pub fn slide_to(position: Step) { @step = position }
-
-pub fn export_as(chosen: Format) { @format = chosen }
-
-pub fn handle(key: Str, handling: Handling) { @choices[key] = handling }
 
 pub fn choose(take options: Options) {
   // A new naming property may be declined, and then has to have changed nothing.
@@ -97,7 +63,7 @@ pub action ask(request: Request) {
 fn carry_out(request: Request) {
   match request {
     :open_sample => if await is_agreed(:use_sample) {
-      text = await worker.run(() => sample.text()) else fail no_worker()
+      text = await background.sample_text()
       await open(Source { title: sample.title, text })
     }
     :open(source) => if await is_agreed(:read_paste) { await open(source) }
@@ -108,7 +74,7 @@ fn carry_out(request: Request) {
       await open(Source { title, text })
     }
     :restore(source, settings) => {
-      (@step, @format, @choices) = (settings.step, settings.format, settings.choices)
+      export_settings.restore(settings.step, settings.format, settings.choices)
       await rebuild(source, settings.options, settings.roster)
       reset_controls()
     }
@@ -169,77 +135,17 @@ fn work_at_stake() -> (Text, Size)? {
 fn open(take source: Source) {
   await rebuild(source, Options {}, none)
   @maps_opened += 1
-  @choices = Map()
+  export_settings.forget_choices()
   reset_controls()
-  @has_warned_of_room = not saved.keep_source(source)
-  if @has_warned_of_room {
-    toasts.show("There's no room to save this map, so a reload will lose it.", kind: :warning)
-  }
-}
-
-// Once for each map is enough, or every move of the slider would say it again.
-var has_warned_of_room = false
-
-pub fn warn_of_unsaved_changes() {
-  if @has_warned_of_room { return }
-  @has_warned_of_room = true
-  toasts.show("There's no room to save your changes, so a reload will lose them.", kind: :warning)
-}
-
-// A failure can't leave a worker, so it comes back as a value.
-type Outcome<T> = built(T) | failed(Problem)
-
-fn build(source: Source, options: Options, roster: Roster?) -> Outcome<Job> {
-  traced = Traced.of(source.text, options) catch error { return :failed(error) }
-  plan = traced.plan(roster, cutoff: options.cutoff) catch error { return :failed(error) }
-  :built(Job { source, options, traced, plan })
+  saved.keep_source(source)
 }
 
 fn rebuild(take source: Source, take options: Options, take roster: Roster?) {
-  @current = product_of(await worker.run(() => build(source, options, roster)))
+  (traced, plan) = await background.trace_and_plan(source.text, options, roster)
+  @current = Job { source, options, traced, plan }
 }
 
-fn replan(traced: Traced, take roster: Roster, cutoff: Cutoff) -> Outcome<Plan> {
-  :built(traced.plan(roster, cutoff: cutoff) catch error { return :failed(error) })
-}
-
-// The properties can be large, and a plan doesn't need them, so they stay out of the worker.
 fn regroup(take job: Job, take roster: Roster) {
-  traced = Traced { ..job.traced, properties: Properties {} }
-  cutoff = job.options.cutoff
-  plan = product_of(await worker.run(() => replan(traced, roster, cutoff)))
+  plan = await background.plan(job.traced, roster, job.options.cutoff)
   @current = Job { ..job, plan }
-}
-
-fn product_of<T>(take outcome: Outcome<T>?) -> T {
-  found = take outcome else fail no_worker()
-  match take found {
-    :built(product) => product
-    :failed(error) => fail error
-  }
-}
-
-fn no_worker() -> Problem {
-  Problem { message: "Part of this page didn't load. Check your connection, and try again." }
-}
-
-task start {
-  ask(
-    if saved.load() is some((source, settings)) { :restore(source, settings) } else { :open_sample }
-  )
-}
-
-task save_settings {
-  restart on @current, @step, @format, @choices
-
-  job = @current else return
-  settings = Settings {
-    options: job.options,
-    roster: job.plan.roster,
-    step: @step,
-    format: @format,
-    choices: @choices,
-  }
-
-  if not saved.keep_settings(settings) { warn_of_unsaved_changes() }
 }

@@ -6,7 +6,9 @@ import ../input/properties { Property }
 import ../output/formats { Format }
 import ../phone/marks { Marks }
 import ../slim { Slim }
+import ../state/export_settings
 import ../state/job
+import ../state/preview
 import ./phone { Phone }
 import ./property_list { PropertyList }
 import ./wording
@@ -17,7 +19,7 @@ const longest_shown = 60_000
 action copy_export() {
   skip if running
 
-  if await Clipboard.write(job.exported) {
+  if await Clipboard.write(preview.exported) {
     toasts.show("Copied.", kind: :success)
   } else {
     toasts.show("This browser wouldn't copy it. Download it instead.", kind: :error)
@@ -25,7 +27,9 @@ action copy_export() {
 }
 
 fn download() {
-  Files.download(Files.from_bytes(job.format.file_name, "application/octet-stream", job.exported))
+  Files.download(
+    Files.from_bytes(export_settings.format.file_name, "application/octet-stream", preview.exported)
+  )
 }
 
 fn left_out_of(count: Int) -> Text {
@@ -38,15 +42,18 @@ pub view ExportPanel(slim: Slim, properties: [Property]) {
 
   <div class="segmented" role="group" aria-label="Format">
     for format in Format.all {
-      <button aria-pressed={format == job.format} on.click={job.export_as(format)}>
+      <button
+        aria-pressed={format == export_settings.format}
+        on.click={export_settings.export_as(format)}
+      >
         {format.label}
       </button>
     }
   </div>
-  <p>"{job.format.advice} Each district comes with a label position inside it."</p>
+  <p>"{export_settings.format.advice} Each district comes with a label position inside it."</p>
   <div class="row">
     <button class="primary" disabled={job.ask.running} on.click={download()}>
-      <Icon name={icons.download}/>"Download {wording.file_size(job.exported.size)}"
+      <Icon name={icons.download}/>"Download {wording.file_size(preview.exported.size)}"
     </button>
     <button disabled={job.ask.running} on.click={copy_export()}>"Copy it"</button>
     <button class="ghost" on.click={@shows_text = not @shows_text}>
@@ -61,11 +68,11 @@ pub view ExportPanel(slim: Slim, properties: [Property]) {
   }
   if not @shows_text {
     <Phone slim={slim} marks={@marks}/>
-  } else if job.exported.size <= longest_shown {
+  } else if preview.exported.size <= longest_shown {
     <code_view.Code
-      text={job.exported}
-      title={job.format.file_name}
-      language={job.format.language}
+      text={preview.exported}
+      title={export_settings.format.file_name}
+      language={export_settings.format.language}
       line_numbers={false}
       wrap={true}
     />

@@ -16,7 +16,7 @@ var draft = saved.load_draft()
 task save_draft {
   restart on @draft
 
-  if not saved.keep_draft(@draft) and not @draft.is_empty() { job.warn_of_unsaved_changes() }
+  saved.keep_draft(@draft)
 }
 
 // A field takes seconds to lay out a few megabytes. So a long paste is set aside, after the text

@@ -1,7 +1,8 @@
 // Choosing which of the pasted properties are exported.
 import ../input/properties { Property }
 import ../output/columns { Column, Handling, handling_of }
-import ../state/job
+import ../state/export_settings
+import ../state/preview
 import ./wording
 
 pub view PropertyList(properties: [Property]) {
@@ -17,16 +18,20 @@ pub view PropertyList(properties: [Property]) {
 }
 
 view PropertyRow(property: Property) {
-  handling = handling_of(property, job.choices)
+  handling = handling_of(property, export_settings.choices)
 
   <li>
     <div>
       {property.key}
-      if job.chosen_columns.first_where(it => it.property.key == property.key) is some(column) {
+      if preview.chosen_columns.first_where(it => it.property.key == property.key) is some(column) {
         <small>{report(column)}</small>
       }
     </div>
-    <select aria-label={property.key} value={handling} on.change={job.handle(property.key, value)}>
+    <select
+      aria-label={property.key}
+      value={handling}
+      on.change={export_settings.handle(property.key, value)}
+    >
       for offer in Handling.all if offer.suits(property) {
         <option value={offer.name}>{offer.label}</option>
       }

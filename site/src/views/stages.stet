@@ -3,15 +3,16 @@ import icons { Icon }
 import widgets/tabs
 import ../state/desk { Stage }
 import ../state/job
+import ../state/preview
 import ./borders_panel { BordersPanel }
 import ./cover_warning { CoverWarning }
-import ./snap_panel { SnapPanel }
+import ./export_panel { ExportPanel }
 import ./island_choice { IslandChoice }
 import ./join_notice { JoinNotice }
 import ./merge_panel { MergePanel }
-import ./simplify_panel { SimplifyPanel }
-import ./export_panel { ExportPanel }
 import ./paste_panel { PastePanel }
+import ./simplify_panel { SimplifyPanel }
+import ./snap_panel { SnapPanel }
 import ./upset_warning { UpsetWarning }
 
 pub view Stages() {
@@ -56,9 +57,9 @@ view Controls() {
     (:simplify, some(work)) => {
       // This stays even if the map is refused, so that the choice can be put back.
       <IslandChoice dropped={work.plan.dropped}/>
-      if job.preview is :ready(slim) { <SimplifyPanel slim={slim}/> }
+      if preview.map is :ready(slim) { <SimplifyPanel slim={slim}/> }
     }
-    (:output, some(work)) => if job.preview is :ready(slim) {
+    (:output, some(work)) => if preview.map is :ready(slim) {
       <ExportPanel slim={slim} properties={work.traced.properties.all}/>
     }
   }
