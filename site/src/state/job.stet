@@ -4,22 +4,38 @@ import ../pipeline { Options, Plan, Source, Traced }
 import ../problem { Problem }
 import ../stages/roster { Roster }
 import ./background
-import ./consent { Change }
+import ./consent { FreshStart }
 import ./export_settings
 import ./saved { Settings }
 
 pub data Job { source: Source, options: Options, traced: Traced, plan: Plan }
 
+// `apply_options` brings the job up to the wanted options, and is a `rename` if they have another
+// naming property.
 pub type Request =
   | open_sample
   | open(Source)
   | open_file(File)
   | restore(Source, Settings)
   | apply_options
+  | rename
   | merge(chosen: List<Text>, name: Text)
   | merge_by(key: Text)
   | split(name: Text)
   | split_all
+
+// A request that starts the districts afresh needs the reporter's consent.
+fn Request.fresh_start(self) -> FreshStart? {
+  match self {
+    :open_sample => :use_sample
+    :open(_) => :read_paste
+    :open_file(_) => :open_file
+    :rename => :rename
+    :merge_by(_) => :merge_by
+    :split_all => :split_all
+    :restore(_, _) | :apply_options | :merge(_, _) | :split(_) => none
+  }
+}
 
 pub var current: Job? = none
 pub var maps_opened = 0
@@ -30,14 +46,23 @@ pub var wanted = Options {}
 // Why the last request was refused, if it was.
 pub var refusal: Text? = none
 
+pub fn dismiss_refusal() { @refusal = none }
+
+type Progress = made | begun
+
+// A request clears the last refusal as it begins, so that one which is declined changes nothing.
+// But options may be waiting behind the very request that's refused, so they clear it when made.
+fn clear_refusal_if_due(request: Request, progress: Progress) {
+  due = if request is :apply_options { Progress.made } else { Progress.begun }
+  if progress == due { dismiss_refusal() }
+}
+
 pub fn choose(take options: Options) {
-  // A new naming property may be declined, and then has to have changed nothing.
-  if options.name_field == @wanted.name_field { @refusal = none }
+  is_renaming = options.name_field != @wanted.name_field
+  clear_refusal_if_due(if is_renaming { :rename } else { :apply_options }, :made)
   @wanted = options
   ask(:apply_options)
 }
-
-pub fn dismiss_refusal() { @refusal = none }
 
 pub fn cancel() {
   ask.stop()
@@ -49,60 +74,53 @@ fn reset_controls() { @wanted = @current?.options else Options {} }
 pub action ask(request: Request) {
   queue if running
 
-  // A choice may have been waiting behind the request that was refused, so it doesn't clear that.
-  // A request that may be declined clears it only once it's agreed to.
-  (is_choice, tried) = (request is :apply_options, @wanted)
-  if request is :merge(_, _) | :split(_) { @refusal = none }
+  await take_turn(if request is :apply_options and wants_other_names() { :rename } else { request })
+}
+
+// Consent is asked for when a request's turn comes, so it counts a merge that was just ahead of it.
+fn take_turn(request: Request) {
+  if request.fresh_start() is some(start) and not await is_agreed(start) {
+    if request is :rename { put_names_back() }
+    return
+  }
+
+  clear_refusal_if_due(request, :begun)
+  tried = @wanted
   await carry_out(request) catch Problem(error) {
-    if is_choice and @wanted != tried { return }  // A later choice is waiting its turn.
+    if request is :apply_options | :rename {
+      if @wanted != tried { return }  // A later choice is waiting its turn.
+      reset_controls()
+    }
+
     @refusal = error.message
-    if is_choice { reset_controls() }
   }
 }
 
 fn carry_out(request: Request) {
   match request {
-    :open_sample => if await is_agreed(:use_sample) {
-      text = await background.sample_text()
-      await open(Source { title: sample.title, text })
-    }
-    :open(source) => if await is_agreed(:read_paste) { await open(source) }
-    :open_file(file) => if await is_agreed(:open_file) {
-      title = Files.name(file)
-      text = await Files.read_text(file)
-        else fail Problem { message: "{title} isn't text. Save it as GeoJSON first." }
-      await open(Source { title, text })
-    }
-    :restore(source, settings) => {
-      export_settings.restore(settings.step, settings.format, settings.choices)
-      await rebuild(source, settings.options, settings.roster)
-      reset_controls()
-    }
-    :apply_options => {
-      job = @current else return
-      if job.options == @wanted { return }
-      if @wanted == (Options { ..job.options, cutoff: @wanted.cutoff }) {
-        // Islands are dropped after tracing, so that needn't be done again.
-        await regroup(Job { ..job, options: @wanted }, job.plan.roster)
-      } else if job.naming_field(@wanted) == job.naming_field(job.options) {
-        await rebuild(job.source, @wanted, job.plan.roster)
-      } else if await is_agreed(:rename) {
-        await rebuild(job.source, @wanted, none)
-      } else {
-        @wanted.name_field = job.options.name_field
-        if job.options != @wanted { ask(:apply_options) }  // Another choice was waiting with it.
-      }
-    }
+    :open_sample => await open(Source { title: sample.title, text: await background.sample_text() })
+    :open(source) => await open(source)
+    :open_file(file) => await open(await source_in(file))
+    :restore(source, settings) => await restore(source, settings)
+    :apply_options => if @current is some(job) { await apply_options(job) }
+    :rename => if @current is some(job) { await rebuild(job.source, @wanted, none) }
     :merge(chosen, name) => if @current is some(job) {
       await regroup(job, job.plan.roster.merged(chosen, name))
     }
-    :merge_by(key) => if await is_agreed(:merge_by) and @current is some(job) {
-      await regroup(job, job.merged_by(key))
-    }
+    :merge_by(key) => if @current is some(job) { await regroup(job, job.merged_by(key)) }
     :split(name) => if @current is some(job) { await regroup(job, job.plan.roster.split(name)) }
-    :split_all => if await is_agreed(:split_all) and @current is some(job) {
+    :split_all => if @current is some(job) {
       await regroup(job, Roster(job.plan.roster.pasted_names()))
     }
+  }
+}
+
+fn apply_options(job: Job) {
+  // Islands are dropped after tracing, so a new size for them doesn't need that done again.
+  if @wanted != (Options { ..job.options, cutoff: @wanted.cutoff }) {
+    await rebuild(job.source, @wanted, job.plan.roster)
+  } else if @wanted != job.options {
+    await regroup(Job { ..job, options: @wanted }, job.plan.roster)
   }
 }
 
@@ -110,16 +128,24 @@ pub fn Job.merged_by(self, key: Str) -> Roster {
   @plan.roster.merged_by(@traced.properties.values_of(key))
 }
 
+fn wants_other_names() -> Bool {
+  @current is some(job) and job.naming_field(@wanted) != job.naming_field(job.options)
+}
+
+// Any other options that were wanted along with the names still are, as a request of their own.
+fn put_names_back() {
+  job = @current else return
+  @wanted.name_field = job.options.name_field
+  if @wanted != job.options { ask(:apply_options) }
+}
+
 fn Job.naming_field(self, options: Options) -> Text? {
   if options.name_field is some(field) { field } else { @traced.fields.first() }
 }
 
-// This is asked when a request's turn comes, so it counts a merge that was just ahead of it.
-fn is_agreed(change: Change) -> Bool {
+fn is_agreed(start: FreshStart) -> Bool {
   (title, merges) = work_at_stake() else (sample.title, 0)
-  is_given = await consent.is_given(change, merges, title != sample.title)
-  if is_given { @refusal = none }
-  is_given
+  await consent.is_given(start, merges, title != sample.title)
 }
 
 // The map's title, and how many merges it has. If a reload was canceled, they're only in storage.
@@ -130,6 +156,19 @@ fn work_at_stake() -> (Text, Size)? {
 
   (source, settings) = try saved.load()
   (source.title, settings.roster.merged_names().size)
+}
+
+fn source_in(file: File) -> Source {
+  title = Files.name(file)
+  text = await Files.read_text(file)
+    else fail Problem { message: "{title} isn't text. Save it as GeoJSON first." }
+  Source { title, text }
+}
+
+fn restore(take source: Source, settings: Settings) {
+  export_settings.restore(settings.step, settings.format, settings.choices)
+  await rebuild(source, settings.options, settings.roster)
+  reset_controls()
 }
 
 fn open(take source: Source) {
