@@ -130,8 +130,6 @@ pub fn Slim.at(plan: Plan, grid: Grid, step: Step) -> Slim fails Problem {
   }
 }
 
-pub fn Slim.point_count(self) -> Int { @figures.sum(figure => figure.point_count()) }
-
 fn figure_of(thinned: Atlas, district: Size, grid: Grid) -> Figure {
   claim if succeeds {
     result.name == thinned.districts[district].name and result.rings == thinned.outline(district)

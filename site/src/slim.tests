@@ -4,6 +4,7 @@ import ./geometry/point { Coordinate }
 import ./geometry/ring { is_inside }
 import ./input/paste
 import ./pipeline { Options, SnapStep, Traced }
+import ./test_support/pastes { points_in }
 
 // A patchwork of nine districts with ragged borders. Each has its own slightly wrong copy of them,
 // and the middle one has a town close to its edge.
@@ -38,7 +39,7 @@ test "a ragged patchwork keeps every rule at any step" (seed: u64, step: Step) {
   before = List.filled_by(10, district => points_of(traced.atlas.outline(district)))
   after = slim.figures.map(figure => points_of(figure.rings))
   expect traced.atlas.borders.count(line => line.is_shared()) == 13
-  expect points_by_step(plan, traced.grid)[step] == slim.point_count()
+  expect points_by_step(plan, traced.grid)[step] == points_in(slim)
 
   var farthest = 0.0
   for district, figure in slim.figures {
@@ -139,12 +140,12 @@ test "a border may move just as far as the slider says, even if the ranking woul
   for bulge in ["0.999", "1.001"] {
     traced = Traced.of("A: 0,0 180,-{bulge} 360,0 360,360 0,360", Options { axes: :y_up })
     var plan = traced.plan()
-    expect Slim.at(plan, traced.grid, 40).point_count() == if bulge == "0.999" { 4 } else { 5 }
+    expect points_in(Slim.at(plan, traced.grid, 40)) == if bulge == "0.999" { 4 } else { 5 }
 
     plan.ranking.weights =
       plan.atlas.borders.map(line => line.points.map(it => if it.y == 0 { 0.0 } else { 1e9 }))
     if bulge == "0.999" {
-      expect Slim.at(plan, traced.grid, 40).point_count() == 4
+      expect points_in(Slim.at(plan, traced.grid, 40)) == 4
     } else {
       expect Slim.at(plan, traced.grid, 40) fails Problem {
         message: "That would move a border farther than the slider allows.",

@@ -1,12 +1,12 @@
 // Reads GeoJSON: a FeatureCollection, one Feature, a bare GeometryCollection or one bare geometry.
 import json
 import ../problem { Problem }
-import ./properties { Row }
+import ./properties { Values }
 import ./shape { Position, Shape, read_coordinate }
 import ./value { Value }
 
 // Its shape has no name yet.
-pub data Feature { properties: Row, shape: Shape }
+pub data Feature { properties: Values, shape: Shape }
 
 // Points and lines, such as towns and roads, are left out.
 pub fn read(text: Str) -> List<Feature> {
@@ -66,16 +66,16 @@ fn read_number(node: json.Node) -> F64 {
   fail node.error("isn't a coordinate")
 }
 
-fn read_properties(feature: json.Node) -> Row {
-  var row: Row = Map()
-  if Value.read(feature.at("id")) is some(id) { row["id"] = id }
+fn read_properties(feature: json.Node) -> Values {
+  var values: Values = Map()
+  if Value.read(feature.at("id")) is some(id) { values["id"] = id }
   for member in feature.at("properties").as_object() else json.no_members {
     // The feature's own id gives way only to one that could name it.
     value = Value.read(member.value)
-    if name_in(value) is not none or not row.has(member.name) { row[member.name] = value }
+    if name_in(value) is not none or not values.has(member.name) { values[member.name] = value }
   }
 
-  row
+  values
 }
 
 fn name_in(value: Value?) -> Str? {

@@ -8,17 +8,17 @@ const own_keys = ["name", "label", "tiny"]
 pub data Property { key: Text, exported_key: Text, can_add_up: Bool }
 
 // One district's values. A key that was pasted with no value is here too.
-pub type Row = Map<Text, Value?>
+pub type Values = Map<Text, Value?>
 
-// `all` has those with any value, as they first appear. `rows` has one for each pasted district, or
-// none at all if the paste wasn't GeoJSON.
-pub data Properties { all: List<Property> = [], rows: List<Row> = [] }
+// `all` has those with any value, as they first appear. `by_district` is in the order of the paste,
+// and is empty if the paste wasn't GeoJSON.
+pub data Properties { all: List<Property> = [], by_district: List<Values> = [] }
 
-pub fn Properties.of(take rows: List<Row>) -> Properties {
+pub fn Properties.of(take by_district: List<Values>) -> Properties {
   // For each pasted key, whether all its values can be added, or none if it has no value.
   var can_add_up = Map<Text, Bool?>()
-  for row in rows {
-    for key, value in row {
+  for values in by_district {
+    for key, value in values {
       edit so_far = can_add_up.get_or_insert(key, none)
       if value is some(it) { so_far = (so_far else true) and is_addable(it) }
     }
@@ -31,7 +31,7 @@ pub fn Properties.of(take rows: List<Row>) -> Properties {
     can_add_up: try can_add_up[key],
   })
 
-  Properties { all, rows }
+  Properties { all, by_district }
 }
 
 fn exported_key(key: Str, pasted: [Text]) -> Text {
@@ -46,5 +46,5 @@ fn exported_key(key: Str, pasted: [Text]) -> Text {
 
 // What each pasted district has for this property.
 pub fn Properties.values_of(self, key: Str) -> List<Value?> {
-  @rows.map(row => row.get(key) else none)
+  @by_district.map(values => values.get(key) else none)
 }

@@ -1,5 +1,5 @@
-// The numbers that go into the exported files, and what a reader makes of them. The other modules
-// here only spell them out.
+// The numbers that go into GeoJSON and TopoJSON, and what a reader makes of them. json_formats.stet
+// spells them out. The SVG borrows only `strides_along`, and the lists use none of this.
 import ../geometry/point { Point }
 import ../map/border { Border, Side, leg, path_along }
 import ../slim { Figure, Slim }

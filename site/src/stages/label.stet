@@ -15,9 +15,9 @@ const edges_tried = 100
 pub data Label { point: Point, room: F64 }
 
 // A rectangle that's still to be searched, and the most room that a spot in it could have.
-type Patch { bounds: Bounds, promise: F64 }
+type Prospect { bounds: Bounds, promise: F64 }
 
-fn is_better(one: Patch, other: Patch) -> Bool { one.promise > other.promise }
+fn is_better(one: Prospect, other: Prospect) -> Bool { one.promise > other.promise }
 
 // Returns none if the shape is so thin that no grid point is found in it.
 pub fn place_label(rings: [List<Point>], ruler: Ruler) -> Label? {
@@ -51,27 +51,29 @@ pub fn roomiest_spot(rings: [List<Point>], ruler: Ruler, least_room: F64) -> Lab
   claim if result is some(label) { lies_inside(label.point, rings) }
 
   var best: Label? = none
-  var patches = Heap<Patch>()
-  patches.push(
-    Patch { bounds: Bounds.of(rings.flat_map(points => points)), promise: 0.0 },
+  var prospects = Heap<Prospect>()
+  prospects.push(
+    Prospect { bounds: Bounds.of(rings.flat_map(points => points)), promise: 0.0 },
     is_better,
   )
   for probes in 0..max_probes {
-    patch = patches.pop(is_better) else break
+    prospect = prospects.pop(is_better) else break
     if best is some(label)
-        and (probes > probes_once_inside or patch.promise <= label.room * worthwhile_gain) {
+        and (probes > probes_once_inside or prospect.promise <= label.room * worthwhile_gain) {
       break
     }
 
-    point = middle(patch.bounds)
+    point = middle(prospect.bounds)
     room = distance_to_edge(point, rings, ruler)
     is_within = is_inside(point, rings)
     if is_within and room > (best?.room else least_room) { best = Label { point, room } }
 
-    corner = Point { x: Coordinate(patch.bounds.east), y: Coordinate(patch.bounds.north) }
+    corner = Point { x: Coordinate(prospect.bounds.east), y: Coordinate(prospect.bounds.north) }
     promise = ruler.distance(point, corner) + if is_within { room } else { -room }
     if promise <= least_room { continue }
-    for bounds in halves(patch.bounds) { patches.push(Patch { bounds, promise }, is_better) }
+    for bounds in halves(prospect.bounds) {
+      prospects.push(Prospect { bounds, promise }, is_better)
+    }
   }
 
   best

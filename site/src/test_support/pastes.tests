@@ -16,6 +16,8 @@ pub fn slim_of(
   Slim.at(traced.plan(cutoff: cutoff), traced.grid, step)
 }
 
+pub fn points_in(slim: Slim) -> Int { slim.figures.sum(figure => figure.point_count()) }
+
 // Why the paste can't be read, or "none".
 pub fn complaint(text: Str) -> Text {
   _ = paste.read(text) catch problem { return problem.message }

@@ -5,10 +5,10 @@ import ../state/desk { Stage }
 import ../state/job
 import ../state/preview
 import ./borders_panel { BordersPanel }
-import ./cover_warning { CoverWarning }
 import ./export_panel { ExportPanel }
 import ./island_choice { IslandChoice }
 import ./join_notice { JoinNotice }
+import ./loss_warning { LossWarning }
 import ./merge_panel { MergePanel }
 import ./paste_panel { PastePanel }
 import ./simplify_panel { SimplifyPanel }
@@ -34,7 +34,7 @@ pub view Stages() {
       }
       if job.current is some(work) and desk.stage is not :paste {
         <UpsetWarning traced={work.traced}/>
-        <CoverWarning traced={work.traced} roster={work.plan.roster}/>
+        <LossWarning traced={work.traced} roster={work.plan.roster}/>
       }
       if desk.stage is :paste | :output { <JoinNotice join={job.current?.traced.join}/> }
       <Controls/>

@@ -5,7 +5,7 @@ import ../pipeline { Options, Plan, Traced }
 import ../slim { Slim, Step, last_step, usual_step }
 import ../stages/islands { Cutoff }
 import ../test_support/coasts { coast, landmarks_in }
-import ../test_support/pastes { slim_of }
+import ../test_support/pastes { points_in, slim_of }
 import ../test_support/readers { read_geojson }
 
 fn count_of(text: Str, cutoff: Cutoff) -> Int {
@@ -61,9 +61,8 @@ test "an island that snapping joins to its neighbor stays" {
 
 test "a dropped island no longer blocks a shortcut" {
   text = "A:\n0,0 360,0 360,100 180,90 0,100 0,0\n179,95 181,95 180,96 179,95"
-  expect [Cutoff.keep_all, :four].map(
-    it => slim_of(text, cutoff: it, step: last_step).point_count()
-  ) == [8, 4]
+  maps = [Cutoff.keep_all, :four].map(it => slim_of(text, cutoff: it, step: last_step))
+  expect maps.map(it => points_in(it)) == [8, 4]
 }
 
 test "a label moves off an island that's dropped" {

@@ -4,7 +4,7 @@ import ../stages/losses
 import ../stages/roster { Roster }
 import ./wording
 
-pub view CoverWarning(traced: Traced, roster: Roster) {
+pub view LossWarning(traced: Traced, roster: Roster) {
   names = roster.names()
   phrases: List<Text> = losses.unmerged(traced.losses, roster)
     .map(loss => "{names[loss.district]} with {share_in_words(loss.share)}")
