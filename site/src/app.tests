@@ -1,6 +1,6 @@
 import test_tabs { css, open_tab, wait }
 import ./test_support/precincts { six_precincts }
-import ./test_support/visits { choose_five, merge_by, open_county, open_map, paste_in }
+import ./test_support/visits { choose_five, export_of, merge_by, open_county, open_map, paste_in }
 
 with test_tabs
 
@@ -13,6 +13,23 @@ test "the sample keeps all its districts from one end of the slider to the other
     expect tab.count(css(".district")) == 15 and tab.count(css("#upsets, #covered")) == 0
     expect tab.texts(css(".name.tiny")) == ["Old Mint", "St. Agnes"]
   }
+}
+
+test "the README's example gives the export that it shows" {
+  tab = open_map("""
+    West: 0,0 180,0 190.2,50 200,100 180,200 0,200
+    East: 180,0 360,0 360,200 180.05,200 200,100 190.2,50
+    """)
+  expect tab.texts(css("#read")) == ["2 districts, 12 points"]
+  expect tab.texts(css("#allowance, #points dd")) == ["0.5 px", "10", "from 12"]
+  expect export_of(tab, "Lists").lines() == [
+    "West:",
+    "# label 100,100",
+    "180,200 0,200 0,0 180,0 200,100 180,200",
+    "East:",
+    "# label 278.438,82.813",
+    "180,200 200,100 180,0 360,0 360,200 180,200",
+  ]
 }
 
 test "a reload keeps the paste, the snap, the merges, the slider and the format" {
