@@ -1,5 +1,5 @@
 // A note is a line that's skipped. But it may have been meant as a name, such as "# 2 Ward", so
-// it's refused wherever skipping it would lose a district or join two.
+// it's refused if it holds a WKT shape, or lies between two points of one district.
 import ../problem { Problem }
 import ./line { Line }
 import ./shape_list { ShapeList }
